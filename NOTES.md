@@ -1,0 +1,15 @@
+# Notes
+
+## Open questions
+- SPEC.md says that two numbers are equal only when the separation bound proves it. Exact identities, such as `x - x = 0`, `√x · √x = x` and arithmetic on small fractions, are applied as a number is built, so the bound is given the simplified difference, which may be plain 0. Is that allowed? We took it that it is, since otherwise a complicated number could be undecided against itself.
+- SPEC.md doesn't say when a division by zero is reported. We report it at the division, so that every number that exists has a value. A divisor whose sign is undecided is refused too, with its own failure.
+- SPEC.md doesn't mention the square root of a negative number. We refuse it in the same way.
+- SPEC.md gives no precision limit. The caller chooses one, and the default is 2^20 bits.
+
+## Rules that must always hold
+1. When I'm told less or greater, it's true, however close the two numbers are.
+2. Two numbers are called equal only when the separation bound proves it.
+3. If the precision limit is reached, I'm told undecided, and never given a guess.
+4. If the limit is high enough, I get an answer: equal numbers are found equal.
+5. Dividing by zero is reported, however the zero was disguised, and so is the root of a negative number. Neither ever gives me a number.
+6. A part that I use many times is stored once and counted once, so sharing never blows up.
