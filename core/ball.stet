@@ -1,0 +1,99 @@
+// Multiword fixed-point numbers that carry a bound on their own error.
+//
+// If real numbers lie in the balls that an operation is given, their exact result lies in the ball
+// that it returns. `bits` is the most binary places that the result may have.
+
+import big
+import ./magnitude { Magnitude }
+
+// The numbers within `radius` of center / 2^scale. A short number, such as 3 or 1/2, keeps a short
+// center at any precision, so multiplying or dividing by it takes only linear time.
+pub data Ball { center: big.Integer, scale: Size, radius: Magnitude }
+
+pub fn exact(take n: big.Integer) -> Ball { Ball { center: n, scale: 0, radius: :zero } }
+
+fn around_zero(radius: Magnitude) -> Ball {
+  Ball { center: big.Integer.from_int(0), scale: 0, radius }
+}
+
+// Returns the ball that holds every number.
+pub fn unknown() -> Ball { around_zero(:huge) }
+
+fn last_place(scale: Size) -> Magnitude { magnitude.round_up(1, -scale) }
+
+fn Ball.center_above(self) -> Magnitude { magnitude.above(@center.magnitude, @scale) }
+fn Ball.center_below(self) -> Magnitude { magnitude.below(@center.magnitude, @scale) }
+
+// No number in the ball is farther from zero than this.
+pub fn Ball.max_abs(self) -> Magnitude { @center_above().add_up(@radius) }
+
+// Returns true only if all the numbers in the ball have the center's sign.
+pub fn Ball.excludes_zero(self) -> Bool { @radius.is_below(@center_below()) }
+
+// Returns how many bits the center has before the point.
+pub fn Ball.whole_bits(self) -> Int { max(@center.magnitude.bit_length() - @scale, 0) }
+
+// Returns this ball with at most `bits` places.
+pub fn Ball.shortened(self, bits: Size) -> Ball {
+  if @scale <= bits { return self }
+  Ball { center: @center.shr(@scale - bits), scale: bits, radius: @radius.add_up(last_place(bits)) }
+}
+
+pub fn Ball.add(self, other: Ball) -> Ball { @aligned(other, (a, b) => a.add(b)) }
+pub fn Ball.sub(self, other: Ball) -> Ball { @aligned(other, (a, b) => a.sub(b)) }
+
+// Lines up the two points, and adds or subtracts the centers.
+fn Ball.aligned(self, other: Ball, combine: fn(big.Integer, big.Integer) -> big.Integer) -> Ball {
+  center = if @scale == other.scale {
+    combine(@center, other.center)
+  } else if @scale < other.scale {
+    combine(@center.shl(other.scale - @scale), other.center)
+  } else {
+    combine(@center, other.center.shl(@scale - other.scale))
+  }
+
+  Ball { center, scale: max(@scale, other.scale), radius: @radius.add_up(other.radius) }
+}
+
+// If x is within r of a, and y is within s of b, then |xy - ab| <= |a|s + (|b| + s)r.
+pub fn Ball.mul(self, other: Ball, bits: Size) -> Ball {
+  radius = @center_above().mul_up(other.radius).add_up(other.max_abs().mul_up(@radius))
+  if radius is :huge { return unknown() }
+  product = Ball { center: @center.mul(other.center), scale: @scale + other.scale, radius }
+  if product.scale <= bits { product } else { product.shortened(bits) }
+}
+
+// If x is within r of a, and y is within s of b, then |x/y - a/b| <= (r + |a/b|s) / (|b| - s).
+pub fn Ball.div(self, divisor: Ball, bits: Size) -> Ball {
+  require @scale <= bits
+
+  ratio = @center_above().div_up(divisor.center_below())
+  least_divisor = divisor.center_below().sub_down(divisor.radius)
+  radius = @radius.add_up(ratio.mul_up(divisor.radius)).div_up(least_divisor)
+  if radius is :huge { return unknown() }
+
+  dividend = @center.shl(bits - @scale + divisor.scale)
+  division = dividend.div_rem_truncated(divisor.center) else panic("the divisor excludes zero")
+  if division.remainder.is_zero() {
+    return without_trailing_zeros(division.quotient, bits, radius)
+  }
+
+  Ball { center: division.quotient, scale: bits, radius: radius.add_up(last_place(bits)) }
+}
+
+fn without_trailing_zeros(center: big.Integer, scale: Size, radius: Magnitude) -> Ball {
+  zeros = center.magnitude.trailing_zeros() else return around_zero(radius)
+  dropped = min(zeros, scale)
+  Ball { center: center.shr(dropped), scale: scale - dropped, radius }
+}
+
+// Encloses the roots of those numbers in the ball that aren't negative.
+// If x >= 0 is within r of a > 0, then |√x - √a| = |x - a| / (√x + √a) <= r / √a.
+pub fn Ball.sqrt(self, bits: Size) -> Ball {
+  require @scale <= bits
+
+  if @center.negative or not @excludes_zero() { return around_zero(@max_abs().sqrt_up()) }
+  root = @center.magnitude.shl(2 * bits - @scale).sqrt()
+  radius = @radius.div_up(magnitude.below(root, bits)).add_up(last_place(bits))
+  Ball { center: root.to_integer(), scale: bits, radius }
+}
