@@ -1,0 +1,157 @@
+// Expressions, stored so that each distinct part appears once.
+//
+// Building a node applies only exact identities. It never asks for a sign, so the caller has to
+// know that a divisor isn't zero and that the number under a root isn't negative.
+
+import big
+import ./fraction { Fraction, Numerator }
+
+// A node's position in its graph. Its operands always come before it.
+pub type Id = u32
+
+pub type Op =
+  | fraction(Fraction)
+  | large(u32)  // An integer that doesn't fit in a Fraction, by its position in `large_integers`.
+  | add(Id, Id)
+  | sub(Id, Id)
+  | mul(Id, Id)
+  | div(Id, Id)
+  | sqrt(Id)
+
+// The hash depends on the whole expression, and not on the positions of its parts.
+type Node { op: Op, hash: u64 }
+
+// An entry of the hash table. The tag is part of the node's hash, or 0 if the slot is empty.
+type Slot { tag: u32 = 0, id: Id = 0 }
+
+pub type Graph {
+  nodes: List<Node> = [],
+  slots: List<Slot> = List.filled(16, Slot {}),  // A power of two of them, at most half in use.
+  large_integers: List<big.Integer> = [],
+  large_positions: Map<big.Integer, u32> = Map(),
+}
+
+pub fn Graph.new() -> Graph { Graph {} }
+
+pub fn Graph.size(self) -> Size { @nodes.size }
+
+pub fn Graph.op(self, id: Id) -> Op { @nodes[id].op }
+
+pub fn Graph.large_integer(self, position: u32) -> read big.Integer { @large_integers[position] }
+
+pub fn Graph.integer(edit self, n: Int) -> Id {
+  small = Numerator.of(n) else return @big_integer(big.Integer.from_int(n))
+  @intern(:fraction(fraction.whole(small)))
+}
+
+pub fn Graph.big_integer(edit self, n: big.Integer) -> Id {
+  if n.to_int() is some(word) and Numerator.of(word) is some(small) {
+    return @intern(:fraction(fraction.whole(small)))
+  }
+
+  position = @large_positions.get_or_insert(n, u32(@large_integers.size))
+  if position == @large_integers.size { @large_integers.push(n) }
+  @intern(:large(position))
+}
+
+pub fn Graph.add(edit self, a: Id, b: Id) -> Id {
+  if @op(a) is :fraction(x) and @op(b) is :fraction(y) and x.add(y) is some(sum) {
+    return @intern(:fraction(sum))
+  }
+
+  if @is_whole(a, 0) { return b }
+  if @is_whole(b, 0) { return a }
+  @intern(:add(min(a, b), max(a, b)))
+}
+
+pub fn Graph.sub(edit self, a: Id, b: Id) -> Id {
+  if @op(a) is :fraction(x) and @op(b) is :fraction(y) and x.add(y.neg()) is some(difference) {
+    return @intern(:fraction(difference))
+  }
+
+  if a == b { return @integer(0) }
+  if @is_whole(b, 0) { return a }
+  @intern(:sub(a, b))
+}
+
+pub fn Graph.mul(edit self, a: Id, b: Id) -> Id {
+  if @op(a) is :fraction(x) and @op(b) is :fraction(y) and x.mul(y) is some(product) {
+    return @intern(:fraction(product))
+  }
+
+  if @is_whole(a, 0) or @is_whole(b, 1) { return a }
+  if @is_whole(b, 0) or @is_whole(a, 1) { return b }
+  if a == b and @op(a) is :sqrt(radicand) { return radicand }
+  @intern(:mul(min(a, b), max(a, b)))
+}
+
+pub fn Graph.div(edit self, a: Id, divisor: Id) -> Id {
+  if @op(divisor) is :fraction(x) { return @mul(a, @intern(:fraction(x.inverse()))) }
+  if a == divisor { return @integer(1) }
+  if @is_whole(a, 0) { return a }
+  @intern(:div(a, divisor))
+}
+
+pub fn Graph.sqrt(edit self, a: Id) -> Id {
+  if @op(a) is :fraction(x) and x.sqrt() is some(root) { return @intern(:fraction(root)) }
+  @intern(:sqrt(a))
+}
+
+fn Graph.is_whole(self, id: Id, n: Int) -> Bool { @op(id) is :fraction(x) and x.is_whole(n) }
+
+// Returns the node for `op`, and adds one if there's none yet.
+fn Graph.intern(edit self, op: Op) -> Id {
+  hash = @hash_of(op)
+  tag = tag_of(hash)
+  var at = home(tag, @slots.size)
+  while @slots[at].tag != 0 {
+    slot = @slots[at]
+    if slot.tag == tag and @nodes[slot.id].op == op { return slot.id }
+    at = (at + 1) & (@slots.size - 1)
+  }
+
+  id = Id(@nodes.size)
+  @nodes.push(Node { op, hash })
+  @slots[at] = Slot { tag, id }
+  if 2 * @nodes.size > @slots.size { @slots = doubled(@slots) }
+  id
+}
+
+fn doubled(slots: [Slot]) -> List<Slot> {
+  var larger = List.filled(2 * slots.size, Slot {})
+  for slot in slots {
+    if slot.tag == 0 { continue }
+    var at = home(slot.tag, larger.size)
+    while larger[at].tag != 0 { at = (at + 1) & (larger.size - 1) }
+    larger[at] = slot
+  }
+
+  larger
+}
+
+fn tag_of(hash: u64) -> u32 { max(u32(hash >> 32), 1) }
+
+fn home(tag: u32, slot_count: Size) -> Int { Int(tag) & (slot_count - 1) }
+
+fn Graph.hash_of(self, op: Op) -> u64 {
+  match op {
+    :fraction(x) => mix(mix(1, u64.wrap(x.numerator)), u64(x.denominator))
+    :large(position) => hash_of_integer(@large_integers[position])
+    :add(a, b) => mix(mix(2, @nodes[a].hash), @nodes[b].hash)
+    :sub(a, b) => mix(mix(3, @nodes[a].hash), @nodes[b].hash)
+    :mul(a, b) => mix(mix(4, @nodes[a].hash), @nodes[b].hash)
+    :div(a, b) => mix(mix(5, @nodes[a].hash), @nodes[b].hash)
+    :sqrt(a) => mix(6, @nodes[a].hash)
+  }
+}
+
+fn hash_of_integer(n: big.Integer) -> u64 {
+  var hash: u64 = if n.negative { 7 } else { 8 }
+  for limb in n.magnitude.limbs { hash = mix(hash, limb) }
+  hash
+}
+
+fn mix(hash: u64, word: u64) -> u64 {
+  spread = ((hash *% 0x9e37_79b9_7f4a_7c15) ^ word) *% 0xbf58_476d_1ce4_e5b9
+  (spread ^ (spread >> 32)) *% 0x94d0_49bb_1331_11eb
+}
