@@ -18,8 +18,17 @@ pub type Op =
   | div(Id, Id)
   | sqrt(Id)
 
+// Returns the two operands, the only operand twice, or none for a constant.
+pub fn Op.operands(self) -> (Id, Id)? {
+  match self {
+    :fraction(_) | :large(_) => none
+    :add(a, b) | :sub(a, b) | :mul(a, b) | :div(a, b) => (a, b)
+    :sqrt(a) => (a, a)
+  }
+}
+
 // The hash depends on the whole expression, and not on the positions of its parts.
-type Node { op: Op, hash: u64 }
+type Node { op: Op, hash: u64, depth: u32 }
 
 // An entry of the hash table. The tag is part of the node's hash, or 0 if the slot is empty.
 type Slot { tag: u32 = 0, id: Id = 0 }
@@ -36,6 +45,9 @@ pub fn Graph.new() -> Graph { Graph {} }
 pub fn Graph.size(self) -> Size { @nodes.size }
 
 pub fn Graph.op(self, id: Id) -> Op { @nodes[id].op }
+
+// Returns the length of the longest path from this node to a constant.
+pub fn Graph.depth(self, id: Id) -> u32 { @nodes[id].depth }
 
 pub fn Graph.large_integer(self, position: u32) -> read big.Integer { @large_integers[position] }
 
@@ -111,7 +123,8 @@ fn Graph.intern(edit self, op: Op) -> Id {
   }
 
   id = Id(@nodes.size)
-  @nodes.push(Node { op, hash })
+  depth = if op.operands() is some((a, b)) { max(@depth(a), @depth(b)) + 1 } else { 0 }
+  @nodes.push(Node { op, hash, depth })
   @slots[at] = Slot { tag, id }
   if 2 * @nodes.size > @slots.size { @slots = doubled(@slots) }
   id

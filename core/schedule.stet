@@ -1,0 +1,47 @@
+// An order in which to visit the parts of an expression. It's found without recursion, so an
+// expression can be of any depth.
+
+import ./graph { Graph, Id }
+
+pub data Schedule {
+  order: List<Id>,          // Each node comes once, after its operands.
+  last_use: Map<Id, Size>,  // For each operand, the last position in `order` that reads it.
+}
+
+type Visit = enter(Id) | leave(Id)
+
+// Schedules `root` and its parts, but doesn't include or look inside a node that `is_ready`.
+pub fn of(graph: Graph, root: Id, is_ready: fn(Id) -> Bool) -> Schedule {
+  var order = List<Id>(), last_use = Map<Id, Size>(), pending: List<Visit> = [:enter(root)]
+  while pending.pop() is some(visit) {
+    match visit {
+      :enter(id) => {
+        if last_use.has(id) { continue }
+        last_use[id] = 0
+        if is_ready(id) { continue }
+        pending.push(:leave(id))
+        (a, b) = graph.op(id).operands() else continue
+
+        // The deeper operand is visited first, so that few results wait in memory for their use.
+        (deep, shallow) = if graph.depth(a) >= graph.depth(b) { (a, b) } else { (b, a) }
+        pending.push(:enter(shallow))
+        pending.push(:enter(deep))
+      }
+      :leave(id) => {
+        if graph.op(id).operands() is some((a, b)) {
+          last_use[a] = order.size
+          last_use[b] = order.size
+        }
+
+        order.push(id)
+      }
+    }
+  }
+
+  Schedule { order, last_use }
+}
+
+// Returns true if a node that comes after `position` reads this one.
+pub fn Schedule.is_read_after(self, id: Id, position: Size) -> Bool {
+  @last_use.get(id) is some(last) and last > position
+}
