@@ -14,7 +14,7 @@ type Mantissa = Int where min_mantissa <= it <= max_mantissa
 type Exponent = Int where -max_exponent <= it <= max_exponent
 
 // A mantissa and an exponent as they come out of an operation, before they're rounded.
-type WideMantissa = Int where 0 <= it <= 1 << 62
+type WideMantissa = Int where it >= 0
 type WideExponent = Int where -(1 << 62) <= it <= 1 << 62
 
 // `finite(m, e)` is m · 2^e. `huge` is an upper bound that says nothing: it stands for a real

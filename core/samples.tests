@@ -1,0 +1,95 @@
+// Random expressions with their exact values, rich in disguised zeros and near misses.
+
+import big { Integer }
+import random
+import ./graph { Graph, Id }
+import ./model { Model, Value }
+
+// The model's time grows exponentially with the number of roots.
+const max_roots = 3
+
+// The operands are the positions of earlier steps.
+pub type Step =
+  | integer(Integer)
+  | add(Int, Int)
+  | sub(Int, Int)
+  | mul(Int, Int)
+  | div(Int, Int)
+  | sqrt(Int)
+
+// Each step has a value, so none divides by zero or takes the root of a negative number.
+pub data Sample { model: Model, steps: List<Step>, values: List<Value> }
+
+pub fn generate(seed: u64) -> Sample {
+  var rng = random.new(seed), sample = Sample { model: Model.new(), steps: [], values: [] }
+  var results = [sample.integer(rng.below(7) + 2), sample.integer(rng.below(13) - 6)].map(n => n)
+  for _ in 0..7 {
+    x = results[results.size - 1 - rng.below(min(results.size, 3))]
+    y = results[rng.below(results.size)]
+    results.push(sample.random_step(edit rng, x, y) else x)
+  }
+
+  sample
+}
+
+fn Sample.random_step(edit self, edit rng: random.Rng, x: Int, y: Int) -> Int? {
+  match rng.below(13) {
+    0 => @integer(rng.below(41) - 20)
+    1 => @push(:add(x, y))
+    2 => @push(:sub(x, y))
+    3 => @push(:mul(x, y))
+    4 | 5 => @push(:div(x, y))
+    6..=8 => @push(:sqrt(x))
+
+    // These give x or |x| in disguise.
+    9 => @push(:sub(try @push(:add(x, y)), y))
+    10 => @push(:div(try @push(:mul(x, y)), y))
+    11 => @push(:sqrt(try @push(:mul(x, x))))
+
+    // This gives a number that's very close to x.
+    else => {
+      large = try @push(:integer(Integer.from_int(3).shl(rng.below(300)).add_int(rng.below(2))))
+      @push(:add(x, try @push(:div(y, large))))
+    }
+  }
+}
+
+fn Sample.integer(edit self, n: Int) -> Int {
+  @push(:integer(Integer.from_int(n))) else panic("an integer has a value")
+}
+
+fn Sample.push(edit self, step: Step) -> Int? {
+  value = match step {
+    :integer(n) => model.dyadic(n, 0)
+    :add(a, b) => @model.add(@values[a], @values[b])
+    :sub(a, b) => @model.sub(@values[a], @values[b])
+    :mul(a, b) => @model.mul(@values[a], @values[b])
+    :div(a, b) => try @model.div(@values[a], @values[b])
+    :sqrt(a) => if @model.root_count() < max_roots {
+      try @model.sqrt(@values[a])
+    } else {
+      return none
+    }
+  }
+
+  @steps.push(step)
+  @values.push(value)
+  @steps.size - 1
+}
+
+// Returns the node of each step.
+pub fn Sample.build(self, edit graph: Graph) -> List<Id> {
+  var ids = List<Id>()
+  for step in @steps {
+    ids.push(match step {
+      :integer(n) => graph.big_integer(n)
+      :add(a, b) => graph.add(ids[a], ids[b])
+      :sub(a, b) => graph.sub(ids[a], ids[b])
+      :mul(a, b) => graph.mul(ids[a], ids[b])
+      :div(a, b) => graph.div(ids[a], ids[b])
+      :sqrt(a) => graph.sqrt(ids[a])
+    })
+  }
+
+  ids
+}

@@ -1,0 +1,102 @@
+import big { Integer }
+import ./model { Model, Value }
+import ./samples
+
+// Says whether |x| · bound >= 1, as it must be for any x but zero.
+fn is_separated(exact: Model, x: Value, found: Magnitude) -> Bool {
+  :finite(mantissa, exponent) = found else return false
+  scaled = exact.mul(exact.abs(x), model.dyadic(Integer.from_int(mantissa), exponent))
+  exact.compare(scaled, model.integer(1)) >= 0
+}
+
+fn bound_bits(graph: Graph, id: Id) -> Int {
+  bound(graph, id).bit_length() else panic("it's finite")
+}
+
+test "no value but zero is inside its bound" (seed: u64) {
+  sample = samples.generate(seed)
+  var graph = Graph.new()
+  ids = sample.build(edit graph)
+  last = ids.size - 1
+  for at, id in ids {
+    difference = sample.model.sub(sample.values[at], sample.values[last])
+    for (node, value) in [(id, sample.values[at]), (graph.sub(id, ids[last]), difference)] {
+      if sample.model.sign(value) == 0 { continue }
+      expect is_separated(sample.model, value, bound(graph, node))
+    }
+  }
+}
+
+// Random values are far from their bounds. The next tests use values that nearly meet them.
+
+test "the bound is right and nearly exact for the best fractions for √2" {
+  var graph = Graph.new(), exact = Model.new(), p = 1, q = 1
+  root = exact.sqrt(model.integer(2)) else panic("it's positive")
+  for _ in 0..48 {
+    (p, q) = (p + 2 * q, p + q)
+    ratio = exact.div(model.integer(p), model.integer(q)) else panic("q is positive")
+    error = exact.sub(root, ratio)
+    node = graph.sub(graph.sqrt(graph.integer(2)), graph.div(graph.integer(p), graph.integer(q)))
+    expect is_separated(exact, error, bound(graph, node))
+    expect not is_separated(exact, error, bound(graph, node).mul_up(magnitude.round_up(1, -1)))
+  }
+}
+
+// Lattice reduction found these weights. They make a + b√2 + (c + d√2)t about 2^-173.
+test "the bound is right and nearly exact with two roots" {
+  (is_nested, weights) = each(
+    (false, [-107588072528028976, 109344687560948463, -152912930687694477, 88918232106478102]),
+    (true, [-219592560396170783, -22932625498359993, 134989185475149975, 19241885229649209]),
+  )
+
+  // t is √3 or √(1 + √2).
+  var graph = Graph.new(), exact = Model.new()
+  s = graph.sqrt(graph.integer(2))
+  t = graph.sqrt(if is_nested { graph.add(graph.integer(1), s) } else { graph.integer(3) })
+  exact_s = exact.sqrt(model.integer(2)) else panic("it's positive")
+  radicand = if is_nested { exact.add(model.integer(1), exact_s) } else { model.integer(3) }
+  exact_t = exact.sqrt(radicand) else panic("it's positive")
+
+  terms = [graph.integer(1), s, t, graph.mul(s, t)]
+  exact_terms = [model.integer(1), exact_s, exact_t, exact.mul(exact_s, exact_t)]
+  var node = graph.integer(0), value = model.integer(0)
+  for at, weight in weights {
+    node = graph.add(node, graph.mul(graph.integer(weight), terms[at]))
+    value = exact.add(value, exact.mul(model.integer(weight), exact_terms[at]))
+  }
+
+  expect is_separated(exact, value, bound(graph, node))
+  expect 173 < bound_bits(graph, node) <= 180
+}
+
+test "merging a long product loses none of its denominator" {
+  var graph = Graph.new(), exact = Model.new()
+  var node = graph.integer(1), value = model.integer(1)
+  for n in 0..3 * max_factors {
+    divisor = (1 << 40) + 2 * n + 1
+    node = graph.div(node, graph.integer(divisor))
+    value = exact.div(value, model.integer(divisor)) else panic("it's positive")
+  }
+
+  expect is_separated(exact, value, bound(graph, node))
+  expect bound_bits(graph, node) == 40 * 3 * max_factors + 1
+}
+
+test "a power too large to count keeps its size, until the bound is huge" {
+  var graph = Graph.new()
+  var node = graph.div(graph.integer(1), graph.integer(2))
+  for squarings in 1..=70 {
+    node = graph.mul(node, node)
+    if squarings < 60 { expect bound_bits(graph, node) == (1 << squarings) + 1 }
+  }
+
+  expect bound(graph, node) == :huge
+}
+
+test "shared denominators aren't multiplied together" {
+  var graph = Graph.new()
+  var a = graph.sqrt(graph.integer(2)), b = graph.integer(1)
+  for _ in 0..100 { (a, b) = (b, graph.div(graph.add(a, b), graph.integer(2))) }
+  difference = graph.sub(a, b)
+  expect bound_bits(graph, difference) < 210
+}
