@@ -1,0 +1,58 @@
+import ./magnitude
+import ./model { Model, Value }
+import ./samples
+
+fn holds(exact: Model, found: Ball, x: Value) -> Bool {
+  error = exact.abs(exact.sub(x, model.dyadic(found.center, -found.scale)))
+  match found.radius {
+    :zero => exact.sign(error) == 0
+    :finite(mantissa, exponent) =>
+      exact.compare(error, model.dyadic(big.Integer.from_int(mantissa), exponent)) <= 0
+    :huge => true
+  }
+}
+
+test "an estimate holds the exact value, whatever is in the cache" (
+  seed: u64,
+  first: u8,
+  second: u8,
+) {
+  sample = samples.generate(seed)
+  var graph = Graph.new()
+  ids = sample.build(edit graph)
+  var evaluator = Evaluator { max_bits: 400, cache_bits: each(0, 5000, default_cache_bits) }
+  for at, id in ids {
+    bits = if (seed >> (at % 64)) % 2 == 0 { first } else { second }
+    found = evaluator.estimate(graph, id, bits)
+    expect found.bits >= bits and holds(sample.model, found.ball, sample.values[at])
+  }
+}
+
+test "more bits give a smaller ball" {
+  var graph = Graph.new(), evaluator = Evaluator.new(5000)
+  x = graph.div(
+    graph.integer(1),
+    graph.sqrt(graph.add(graph.integer(1), graph.sqrt(graph.integer(2)))),
+  )
+  for bits in [64, 500, 5000] {
+    expect evaluator.estimate(graph, x, bits).ball.radius.is_below(magnitude.round_up(8, -bits))
+  }
+
+  expect evaluator.estimate(graph, x, 64).bits == 5000
+}
+
+test "a value that's too large for the limit is unknown, and doesn't fill memory" {
+  var graph = Graph.new(), evaluator = Evaluator.new(1000)
+  var x = graph.integer(3)
+  for _ in 0..100 { x = graph.mul(x, x) }
+  expect evaluator.estimate(graph, x, 1000).ball == ball.unknown()
+}
+
+test "the cache doesn't grow with the length of an expression" {
+  var graph = Graph.new(), evaluator = Evaluator { max_bits: 1000, cache_bits: 100_000 }
+  root = graph.sqrt(graph.integer(2))
+  var x = root
+  for _ in 0..1000 { x = graph.add(x, root) }
+  _ = evaluator.estimate(graph, x, 1000)
+  expect evaluator.cache.size <= 55
+}
