@@ -46,6 +46,9 @@ pub fn Graph.size(self) -> Size { @nodes.size }
 
 pub fn Graph.op(self, id: Id) -> Op { @nodes[id].op }
 
+// Returns 32 bits of a hash of the node's whole expression.
+pub fn Graph.tag(self, id: Id) -> u32 { tag_of(@nodes[id].hash) }
+
 // Returns the length of the longest path from this node to a constant.
 pub fn Graph.depth(self, id: Id) -> u32 { @nodes[id].depth }
 

@@ -1,0 +1,53 @@
+// Decides a node's sign, by evaluating it at rising precision.
+
+import ./ball { Ball }
+import ./evaluator { Evaluator }
+import ./graph { Graph, Id }
+import ./magnitude { Magnitude }
+import ./separation
+
+const first_bits = 128
+
+pub type Sign = negative | zero | positive | undecided
+
+pub fn sign(edit evaluator: Evaluator, graph: Graph, id: Id) -> Sign {
+  var bits = min(first_bits, evaluator.max_bits), bound: Magnitude? = none
+  loop {
+    estimate = evaluator.estimate(graph, id, bits)
+    found = estimate.ball
+    if found.excludes_zero() {
+      return if found.center.negative { :negative } else { :positive }
+    }
+
+    // The bound takes a walk of the whole expression, so it waits until the value looks like zero.
+    is_last = estimate.bits >= evaluator.max_bits
+    if bound is none and (is_last or found.max_abs().is_below(magnitude.round_up(1, -32))) {
+      bound = separation.bound(graph, id)
+    }
+
+    if bound is some(known) and proves_zero(found, known) { return :zero }
+    if is_last { return :undecided }
+    missing_bits = found.max_abs().mul_up(bound else :huge).bit_length()
+    bits = next_bits(estimate.bits, missing_bits, evaluator.max_bits)
+  }
+}
+
+// Any value but zero is at least 1 / bound in size.
+fn proves_zero(found: Ball, bound: Magnitude) -> Bool {
+  found.max_abs().mul_up(bound).is_below(magnitude.one)
+}
+
+// Doubles the precision, so that a value that isn't zero is found cheaply. Once a proof of zero is
+// within reach, it goes straight there, with a margin that lets similar questions use the cache.
+pub fn next_bits(bits: Size, missing_bits: Int?, max_bits: Size) -> Size {
+  require 0 < bits < max_bits
+
+  wanted = if missing_bits is some(missing) and 0 <= missing <= 15 * bits {
+    needed = bits + missing
+    (needed + needed / 16 + 1).round_up(64)
+  } else {
+    2 * bits
+  }
+
+  min(wanted, max_bits)
+}
