@@ -23,6 +23,20 @@ pub type Order = less | equal | greater | undecided
 // Its cases are `negative`, `zero`, `positive` and `undecided`.
 pub type Sign = decision.Sign
 
+// Why a quotient or a root was refused. `undecided` means that the precision limit was reached
+// before the sign of the divisor, or of the number under the root, was known.
+pub type Problem = division_by_zero | negative_root | undecided
+
+Problem is Shown {
+  fn text(self) -> Text {
+    match self {
+      :division_by_zero => "division by zero"
+      :negative_root => "square root of a negative number"
+      :undecided => "a sign couldn't be decided within the precision limit (max_bits)"
+    }
+  }
+}
+
 // Refers to a real number in a Pool. It has no `==`, since only `Pool.compare` can tell whether two
 // numbers are equal. Passing it to a pool that doesn't have it is a panic.
 pub type Number { id: Id, tag: u32 }
@@ -53,6 +67,30 @@ pub fn Pool.sub(edit self, a: Number, b: Number) -> Number { @number(@graph.sub(
 pub fn Pool.mul(edit self, a: Number, b: Number) -> Number { @number(@graph.mul(@id(a), @id(b))) }
 
 pub fn Pool.neg(edit self, x: Number) -> Number { @mul(x, @integer(-1)) }
+
+// Decides the divisor's sign first, so every Number has a value.
+pub fn Pool.div(edit self, a: Number, divisor: Number) -> Number fails Problem {
+  dividend = @id(a)
+  match @sign(divisor) {
+    :negative | :positive => @number(@graph.div(dividend, divisor.id))
+    :zero => fail :division_by_zero
+    :undecided => fail :undecided
+  }
+}
+
+pub fn Pool.fraction(edit self, numerator: Int, denominator: Int) -> Number fails Problem {
+  @div(@integer(numerator), @integer(denominator))
+}
+
+// Returns the root that isn't negative. Like `div`, it decides a sign first.
+pub fn Pool.sqrt(edit self, x: Number) -> Number fails Problem {
+  match @sign(x) {
+    :positive => @number(@graph.sqrt(x.id))
+    :zero => @integer(0)
+    :negative => fail :negative_root
+    :undecided => fail :undecided
+  }
+}
 
 // Returns the exact sign of x, or `:undecided`. It edits the pool only to remember its work.
 pub fn Pool.sign(edit self, x: Number) -> Sign { decision.sign(edit @evaluator, @graph, @id(x)) }

@@ -1,10 +1,176 @@
 import sim
 import tasks
+import ./core/samples { Sample }
 
 fn Pool.power(edit self, x: Number, n: Int) -> Number {
   var product = @integer(1)
   for _ in 0..n { product = @mul(product, x) }
   product
+}
+
+fn Pool.root(edit self, n: Int) -> Number { @sqrt(@integer(n)) }
+
+// Returns a + b√n.
+fn Pool.surd(edit self, a: Int, b: Int, n: Int) -> Number {
+  @add(@integer(a), @mul(@integer(b), @root(n)))
+}
+
+fn Pool.two_to_minus(edit self, n: Size) -> Number {
+  @div(@integer(1), @big_integer(big.Integer.from_int(1).shl(n)))
+}
+
+// Returns √2 + √3 - √(5 + 2√6), which is zero.
+fn Pool.disguised_zero(edit self) -> Number {
+  @sub(@add(@root(2), @root(3)), @sqrt(@surd(5, 2, 6)))
+}
+
+// Returns the number for each step, up to the first that's refused as undecided.
+fn Pool.build(edit self, sample: Sample) -> List<Number> {
+  var numbers = List<Number>()
+  for step in sample.steps {
+    number = match step {
+      :integer(n) => @big_integer(n)
+      :add(a, b) => @add(numbers[a], numbers[b])
+      :sub(a, b) => @sub(numbers[a], numbers[b])
+      :mul(a, b) => @mul(numbers[a], numbers[b])
+      :div(a, b) => @div(numbers[a], numbers[b])
+      :sqrt(a) => @sqrt(numbers[a])
+    } catch :undecided {
+      break
+    }
+
+    numbers.push(number)
+  }
+
+  numbers
+}
+
+fn order_of(sign: Int) -> Order {
+  if sign < 0 { :less } else if sign == 0 { :equal } else { :greater }
+}
+
+test "every comparison agrees with the exact model" (seed: u64) {
+  sample = samples.generate(seed)
+  var pool = Pool.new()
+  numbers = pool.build(sample)
+  expect numbers.size == sample.steps.size
+  for a, x in numbers {
+    for b in max(a - 4, 0)..=a {
+      expected = sample.model.compare(sample.values[a], sample.values[b])
+      expect pool.compare(x, numbers[b]) == order_of(expected)
+      expect pool.compare(numbers[b], x) == order_of(-expected)
+    }
+  }
+}
+
+test "under a low limit, an answer is right or undecided" (seed: u64, limit: u8) {
+  sample = samples.generate(seed)
+  var pool = Pool.new(Int(limit) + 1)
+  numbers = pool.build(sample)
+  for a, x in numbers {
+    for b in max(a - 4, 0)..a {
+      expected = order_of(sample.model.compare(sample.values[a], sample.values[b]))
+      found = pool.compare(x, numbers[b])
+      expect found == expected or found == :undecided
+    }
+  }
+}
+
+test "a division or a root is refused exactly when it has no value" (seed: u64) {
+  sample = samples.generate(seed)
+  var pool = Pool.new()
+  numbers = pool.build(sample)
+  for a, x in numbers {
+    for b in max(a - 3, 0)..a {
+      sign = sample.model.compare(sample.values[a], sample.values[b])
+      difference = pool.sub(x, numbers[b])
+      if sign == 0 {
+        expect pool.div(x, difference) fails :division_by_zero
+      } else {
+        expect pool.div(x, difference) succeeds
+      }
+
+      if sign < 0 {
+        expect pool.sqrt(difference) fails :negative_root
+      } else {
+        expect pool.sqrt(difference) succeeds
+      }
+    }
+  }
+}
+
+test "nested roots are equal to their plain forms" {
+  var pool = Pool.new()
+  expect pool.sign(pool.disguised_zero()) == :zero
+  expect pool.compare(pool.sqrt(pool.surd(3, -2, 2)), pool.surd(-1, 1, 2)) == :equal
+
+  // Shanks: √5 + √(22 + 2√5) = √(11 + 2√29) + √(16 - 2√29 + 2√(55 - 10√29))
+  left = pool.add(pool.root(5), pool.sqrt(pool.surd(22, 2, 5)))
+  inner = pool.mul(pool.integer(2), pool.sqrt(pool.surd(55, -10, 29)))
+  right =
+    pool.add(pool.sqrt(pool.surd(11, 2, 29)), pool.sqrt(pool.add(pool.surd(16, -2, 29), inner)))
+  expect pool.compare(left, right) == :equal
+}
+
+test "a tiny number beside a disguised zero keeps its sign" {
+  var pool = Pool.new()
+  tiny = pool.two_to_minus(each(53, 127, 128, 129, 1074, 20_000))
+  expect pool.sign(pool.add(pool.disguised_zero(), tiny)) == :positive
+  expect pool.sign(pool.sub(pool.disguised_zero(), tiny)) == :negative
+}
+
+test "a number that's as small as its bound allows isn't called zero, at any limit" {
+  // (√2 - 1)^100 is p - q√2, which is about 2^-127.
+  var p = big.Integer.from_int(1), q = big.Integer.from_int(0)
+  for _ in 0..100 { (p, q) = (p.add(q.mul_int(2)), p.add(q)) }
+  for limit in 2..300 {
+    var pool = Pool.new(limit)
+    order = pool.compare(pool.big_integer(p), pool.mul(pool.big_integer(q), pool.root(2)))
+    expect order == :greater or (order == :undecided and limit < 260)
+  }
+}
+
+test "a zero is reported as a divisor, however it's disguised" {
+  var pool = Pool.new()
+  zero = pool.disguised_zero()
+  divisor =
+    each(pool.integer(0), zero, pool.neg(zero), pool.mul(zero, zero), pool.div(zero, pool.root(7)))
+
+  expect pool.div(each(pool.integer(1), pool.integer(0), divisor), divisor) fails :division_by_zero
+  expect pool.div(pool.integer(1), pool.sqrt(divisor)) fails :division_by_zero
+  expect pool.fraction(1, 0) fails :division_by_zero
+}
+
+test "a tiny divisor isn't zero, and a tiny negative number has no root" {
+  var pool = Pool.new()
+  tiny = pool.add(pool.disguised_zero(), pool.two_to_minus(3000))
+  inverse = pool.big_integer(big.Integer.from_int(1).shl(3000))
+  expect pool.compare(pool.div(pool.integer(1), tiny), inverse) == :equal
+  expect pool.compare(pool.sqrt(tiny), pool.two_to_minus(1500)) == :equal
+  expect pool.sqrt(pool.neg(tiny)) fails :negative_root
+}
+
+test "at the limit nothing is guessed, and a higher limit decides" {
+  var pool = Pool.new(500)
+  n = pool.big_integer(big.Integer.from_int(1).shl(400).add_int(1))
+  root = pool.sqrt(n)
+  zero = pool.sub(pool.div(n, root), root)
+  near = pool.add(zero, pool.two_to_minus(499))
+  for x in [zero, near] {
+    expect pool.sign(x) == :undecided and pool.compare(x, pool.integer(0)) == :undecided
+    expect pool.div(pool.integer(1), x) fails :undecided
+    expect pool.sqrt(x) fails :undecided
+  }
+
+  pool.set_max_bits(2000)
+  expect pool.max_bits() == 2000 and pool.sign(near) == :positive and pool.sign(zero) == :zero
+}
+
+test "a number too large or too small for the limit is undecided" {
+  var pool = Pool.new(4096)
+  var x = each(pool.surd(1, 1, 2), pool.surd(-1, 1, 2))
+  for _ in 0..100 { x = pool.mul(x, x) }
+  expect pool.compare(pool.add(x, x), pool.mul(x, pool.integer(2))) == :undecided
 }
 
 test "whole numbers compare as Ints do" (a: Int, b: Int) {
