@@ -97,6 +97,11 @@ pub fn Pool.sign(edit self, x: Number) -> Sign { decision.sign(edit @evaluator, 
 
 // Returns `:less` if a < b, and so on, or `:undecided`.
 pub fn Pool.compare(edit self, a: Number, b: Number) -> Order {
+  // Most pairs are far apart, and don't need a node for their difference.
+  (left, right) = (@graph.interval(@id(a)), @graph.interval(@id(b)))
+  if left.is_below(right) { return :less }
+  if right.is_below(left) { return :greater }
+
   match @sign(@sub(a, b)) {
     :negative => :less
     :zero => :equal

@@ -195,3 +195,10 @@ test "a number from another pool is caught" {
   stranger = each(other.integer(2), other.add(other.integer(2), other.integer(3)))
   expect tasks.isolated(() => pool.id(stranger)) fails tasks.StopReport { .. }
 }
+
+test "comparing numbers that are far apart adds nothing to the pool" {
+  var pool = Pool.new()
+  (a, b) = (pool.root(2), pool.root(3))
+  size = pool.size()
+  expect pool.compare(a, b) == :less and pool.compare(b, a) == :greater and pool.size() == size
+}

@@ -11,6 +11,9 @@ const first_bits = 128
 pub type Sign = negative | zero | positive | undecided
 
 pub fn sign(edit evaluator: Evaluator, graph: Graph, id: Id) -> Sign {
+  if graph.interval(id).is_positive() { return :positive }
+  if graph.interval(id).is_negative() { return :negative }
+
   var bits = min(first_bits, evaluator.max_bits), bound: Magnitude? = none
   loop {
     estimate = evaluator.estimate(graph, id, bits)

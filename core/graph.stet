@@ -5,6 +5,7 @@
 
 import big
 import ./fraction { Fraction, Numerator }
+import ./interval { Interval }
 
 // A node's position in its graph. Its operands always come before it.
 pub type Id = u32
@@ -28,7 +29,7 @@ pub fn Op.operands(self) -> (Id, Id)? {
 }
 
 // The hash depends on the whole expression, and not on the positions of its parts.
-type Node { op: Op, hash: u64, depth: u32 }
+type Node { op: Op, hash: u64, depth: u32, interval: Interval }
 
 // An entry of the hash table. The tag is part of the node's hash, or 0 if the slot is empty.
 type Slot { tag: u32 = 0, id: Id = 0 }
@@ -45,6 +46,8 @@ pub fn Graph.new() -> Graph { Graph {} }
 pub fn Graph.size(self) -> Size { @nodes.size }
 
 pub fn Graph.op(self, id: Id) -> Op { @nodes[id].op }
+
+pub fn Graph.interval(self, id: Id) -> Interval { @nodes[id].interval }
 
 // Returns 32 bits of a hash of the node's whole expression.
 pub fn Graph.tag(self, id: Id) -> u32 { tag_of(@nodes[id].hash) }
@@ -127,10 +130,23 @@ fn Graph.intern(edit self, op: Op) -> Id {
 
   id = Id(@nodes.size)
   depth = if op.operands() is some((a, b)) { max(@depth(a), @depth(b)) + 1 } else { 0 }
-  @nodes.push(Node { op, hash, depth })
+  @nodes.push(Node { op, hash, depth, interval: @interval_of(op) })
   @slots[at] = Slot { tag, id }
   if 2 * @nodes.size > @slots.size { @slots = doubled(@slots) }
   id
+}
+
+fn Graph.interval_of(self, op: Op) -> Interval {
+  match op {
+    :fraction(x) => interval.around(F64(x.numerator)).div(interval.around(F64(x.denominator)))
+    :large(position) =>
+      @large_integers[position].to_float().map(x => interval.around(x)) else interval.whole_line
+    :add(a, b) => @interval(a).add(@interval(b))
+    :sub(a, b) => @interval(a).sub(@interval(b))
+    :mul(a, b) => @interval(a).mul(@interval(b))
+    :div(a, b) => @interval(a).div(@interval(b))
+    :sqrt(a) => @interval(a).sqrt()
+  }
 }
 
 fn doubled(slots: [Slot]) -> List<Slot> {
