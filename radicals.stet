@@ -93,7 +93,11 @@ pub fn Pool.sqrt(edit self, x: Number) -> Number fails Problem {
 }
 
 // Returns the exact sign of x, or `:undecided`. It edits the pool only to remember its work.
-pub fn Pool.sign(edit self, x: Number) -> Sign { decision.sign(edit @evaluator, @graph, @id(x)) }
+pub fn Pool.sign(edit self, x: Number) -> Sign {
+  sign = decision.sign(edit @evaluator, @graph, @id(x))
+  if sign is :zero { @graph.mark_zero(x.id) }
+  sign
+}
 
 // Returns `:less` if a < b, and so on, or `:undecided`.
 pub fn Pool.compare(edit self, a: Number, b: Number) -> Order {

@@ -202,3 +202,20 @@ test "comparing numbers that are far apart adds nothing to the pool" {
   size = pool.size()
   expect pool.compare(a, b) == :less and pool.compare(b, a) == :greater and pool.size() == size
 }
+
+test "a zero that has been proved stays known, and costs nothing in later questions" {
+  var pool = Pool.new(2000)
+  var total = pool.integer(0), zeros = List<Number>()
+  for n in 2..40 {
+    // √(n² + 2 + 2n√2) is n + √2.
+    zeros.push(pool.sub(pool.sqrt(pool.surd(n * n + 2, 2 * n, 2)), pool.surd(n, 1, 2)))
+    total = pool.add(total, zeros[zeros.size - 1])
+  }
+
+  expect pool.sign(total) == :undecided
+  for zero in zeros { expect pool.sign(zero) == :zero }
+  expect pool.sign(total) == :zero
+
+  pool.set_max_bits(1)
+  expect pool.sign(zeros[0]) == :zero
+}

@@ -11,6 +11,7 @@ const first_bits = 128
 pub type Sign = negative | zero | positive | undecided
 
 pub fn sign(edit evaluator: Evaluator, graph: Graph, id: Id) -> Sign {
+  if graph.is_whole(id, 0) { return :zero }
   if graph.interval(id).is_positive() { return :positive }
   if graph.interval(id).is_negative() { return :negative }
 

@@ -29,7 +29,7 @@ pub fn Op.operands(self) -> (Id, Id)? {
 }
 
 // The hash depends on the whole expression, and not on the positions of its parts.
-type Node { op: Op, hash: u64, depth: u32, interval: Interval }
+type Node { op: Op, hash: u64, depth: u32, interval: Interval, is_zero: Bool = false }
 
 // An entry of the hash table. The tag is part of the node's hash, or 0 if the slot is empty.
 type Slot { tag: u32 = 0, id: Id = 0 }
@@ -45,7 +45,13 @@ pub fn Graph.new() -> Graph { Graph {} }
 
 pub fn Graph.size(self) -> Size { @nodes.size }
 
-pub fn Graph.op(self, id: Id) -> Op { @nodes[id].op }
+pub fn Graph.op(self, id: Id) -> Op {
+  if @nodes[id].is_zero { :fraction(fraction.whole(0)) } else { @nodes[id].op }
+}
+
+// From now on the node acts as the constant 0, so its roots no longer count in other bounds. It
+// keeps its own op, so that building it again finds it.
+pub fn Graph.mark_zero(edit self, id: Id) { @nodes[id].is_zero = true }
 
 pub fn Graph.interval(self, id: Id) -> Interval { @nodes[id].interval }
 
@@ -115,7 +121,7 @@ pub fn Graph.sqrt(edit self, a: Id) -> Id {
   @intern(:sqrt(a))
 }
 
-fn Graph.is_whole(self, id: Id, n: Int) -> Bool { @op(id) is :fraction(x) and x.is_whole(n) }
+pub fn Graph.is_whole(self, id: Id, n: Int) -> Bool { @op(id) is :fraction(x) and x.is_whole(n) }
 
 // Returns the node for `op`, and adds one if there's none yet.
 fn Graph.intern(edit self, op: Op) -> Id {
