@@ -114,6 +114,12 @@ pub fn Pool.compare(edit self, a: Number, b: Number) -> Order {
   }
 }
 
+// Returns x as a float, for drawing or printing. It's within one unit in the last place, and is
+// infinite beyond a float's range. Returns none if the precision limit is too low for that.
+pub fn Pool.to_float(edit self, x: Number) -> F64? {
+  decision.to_float(edit @evaluator, @graph, @id(x))
+}
+
 fn Pool.number(self, id: Id) -> Number { Number { id, tag: @graph.tag(id) } }
 
 // Without this test, a number from another pool would silently stand for some other value.

@@ -1,5 +1,6 @@
 import sim
 import tasks
+import ./core/model
 import ./core/samples { Sample }
 
 fn Pool.power(edit self, x: Number, n: Int) -> Number {
@@ -218,4 +219,25 @@ test "a zero that has been proved stays known, and costs nothing in later questi
 
   pool.set_max_bits(1)
   expect pool.sign(zeros[0]) == :zero
+}
+
+test "the exact value lies between a float's two neighbors" (seed: u64) {
+  sample = samples.generate(seed)
+  var pool = Pool.new()
+  for at, number in pool.build(sample) {
+    x = try pool.to_float(number)
+    expect sample.model.compare(model.float(x.nextafter(-F64.infinity())), sample.values[at]) < 0
+    expect sample.model.compare(model.float(x.nextafter(F64.infinity())), sample.values[at]) > 0
+  }
+}
+
+test "floats at the edges" {
+  var pool = Pool.new()
+  zero = pool.disguised_zero()
+  expect pool.to_float(zero) == 0.0 and pool.to_float(pool.root(2)) == F64(2).sqrt()
+  expect pool.to_float(pool.add(zero, pool.two_to_minus(1074))) == 5e-324
+  expect pool.to_float(pool.power(pool.integer(-10), 401)) == -F64.infinity()
+
+  pool.set_max_bits(32)
+  expect pool.to_float(pool.root(2)) is none
 }

@@ -33,6 +33,16 @@ pub fn Ball.excludes_zero(self) -> Bool { @radius.is_below(@center_below()) }
 // Returns how many bits the center has before the point.
 pub fn Ball.whole_bits(self) -> Int { max(@center.magnitude.bit_length() - @scale, 0) }
 
+// Returns a float that's within a unit in its last place of every number in the ball, or none if
+// the ball is too wide for that. It's infinite if the center is beyond a float's range.
+pub fn Ball.to_float(self) -> F64? {
+  // No float but zero is this small, so even a value of zero needs only so many bits.
+  if @max_abs().is_below(last_place(1075)) { return 0.0 }
+  if not @radius.mul_up(magnitude.round_up(1, 60)).is_below(@center_below()) { return none }
+  nearest = @center.divide_to_float(big.Integer.from_int(1).shl(@scale))
+  nearest else (F64(@center.sign()) * F64.infinity())
+}
+
 // Returns this ball with at most `bits` places.
 pub fn Ball.shortened(self, bits: Size) -> Ball {
   if @scale <= bits { return self }

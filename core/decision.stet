@@ -55,3 +55,14 @@ pub fn next_bits(bits: Size, missing_bits: Int?, max_bits: Size) -> Size {
 
   min(wanted, max_bits)
 }
+
+// Returns a float next to the node's value, or none if the precision limit is too low to find one.
+pub fn to_float(edit evaluator: Evaluator, graph: Graph, id: Id) -> F64? {
+  var bits = min(first_bits, evaluator.max_bits)
+  loop {
+    estimate = evaluator.estimate(graph, id, bits)
+    if estimate.ball.to_float() is some(x) { return x }
+    if estimate.bits >= evaluator.max_bits { return none }
+    bits = next_bits(estimate.bits, none, evaluator.max_bits)
+  }
+}

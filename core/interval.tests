@@ -1,23 +1,17 @@
-import big { Integer }
 import ./graph { Graph }
 import ./model { Model, Value }
 import ./samples
 
-fn value_of(x: F64) -> Value {
-  (fraction, exponent) = x.frexp()
-  model.dyadic(Integer.from_float(fraction.ldexp(53)) else panic("it's finite"), exponent - 53)
-}
-
 fn holds(exact: Model, found: Interval, x: Value) -> Bool {
   if found == whole_line { return true }
-  exact.compare(value_of(found.low), x) <= 0 and exact.compare(x, value_of(found.high)) <= 0
+  exact.compare(model.float(found.low), x) <= 0 and exact.compare(x, model.float(found.high)) <= 0
 }
 
 fn check_ends(a: Interval, b: Interval) {
   var exact = Model.new()
-  for x in [a.low, a.high].map(end => value_of(end)) {
+  for x in [a.low, a.high].map(end => model.float(end)) {
     if exact.sqrt(x) is some(root) { expect holds(exact, a.sqrt(), root) }
-    for y in [b.low, b.high].map(end => value_of(end)) {
+    for y in [b.low, b.high].map(end => model.float(end)) {
       expect holds(exact, a.add(b), exact.add(x, y))
       expect holds(exact, a.sub(b), exact.sub(x, y))
       expect holds(exact, a.mul(b), exact.mul(x, y))

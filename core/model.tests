@@ -64,6 +64,11 @@ pub fn dyadic(n: Integer, exponent: Int) -> Value {
   Value { top: :whole(n.shl(max(exponent, 0))), bottom: :whole(bottom) }
 }
 
+pub fn float(x: F64) -> Value {
+  (fraction, exponent) = x.frexp()
+  dyadic(Integer.from_float(fraction.ldexp(53)) else panic("it isn't finite"), exponent - 53)
+}
+
 // Returns -1, 0 or 1.
 pub fn Model.sign(self, x: Value) -> Int { @surd_sign(x.top) * @surd_sign(x.bottom) }
 
