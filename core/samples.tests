@@ -22,7 +22,7 @@ pub data Sample { model: Model, steps: List<Step>, values: List<Value> }
 
 pub fn generate(seed: u64) -> Sample {
   var rng = random.new(seed), sample = Sample { model: Model.new(), steps: [], values: [] }
-  var results = [sample.integer(rng.below(7) + 2), sample.integer(rng.below(13) - 6)].map(n => n)
+  var results: List<Int> = [sample.integer(rng.below(7) + 2), sample.integer(rng.below(13) - 6)]
   for _ in 0..7 {
     x = results[results.size - 1 - rng.below(min(results.size, 3))]
     y = results[rng.below(results.size)]
