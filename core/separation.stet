@@ -8,7 +8,7 @@
 // each of its conjugates. Only an atom that isn't zero gets a negative power. So the value is U /
 // L, for algebraic integers whose conjugates are at most u and l, the products of the heights.
 //
-// With k roots, the field's degree is at most D = 2^k. If U isn't zero, the product of its
+// Say that the degree of the field is at most D. If U isn't zero, the product of its
 // conjugates is a whole number other than zero, so |U| >= 1 / u^(D - 1), and
 //
 //     |value| >= 1 / (u^(D - 1) · l)
@@ -16,6 +16,7 @@
 // The paper multiplies denominators at each sum. Factors let a sum use their least common multiple
 // instead, which matters in geometry, where a point's coordinates share their denominators.
 
+import ./degree
 import ./graph { Graph, Id }
 import ./magnitude { Magnitude }
 import ./schedule
@@ -50,9 +51,9 @@ pub fn bound(graph: Graph, root: Id) -> Magnitude {
   product = product_of(products, root)
   numerator = atoms.height(product, 1)
 
-  // Each root takes u^(D - 1) to u^(2D - 1).
+  // Each doubling takes u^(D - 1) to u^(2D - 1).
   var conjugates = magnitude.one
-  for _ in 0..plan.order.count(id => graph.op(id) is :sqrt(_)) {
+  for _ in 0..degree.doublings(graph, plan.order) {
     conjugates = conjugates.mul_up(conjugates).mul_up(numerator)
   }
 
