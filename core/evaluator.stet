@@ -2,6 +2,7 @@
 
 import big
 import ./ball { Ball }
+import ./fraction { Fraction }
 import ./graph { Graph, Id, Op }
 import ./schedule
 
@@ -52,21 +53,30 @@ fn Evaluator.cached(self, id: Id) -> read Estimate {
 
 fn Evaluator.evaluate(self, graph: Graph, op: Op, bits: Size) -> Ball {
   match op {
-    :fraction(x) => if x.denominator == 1 {
-      word(x.numerator)
-    } else {
-      word(x.numerator).div(word(x.denominator), bits)
-    }
+    :fraction(x) => over(word(x.numerator), x.denominator, bits)
     :large(position) => ball.exact(graph.large_integer(position))
     :add(a, b) => @with_operands(a, b, bits, (x, y) => x.add(y))
     :sub(a, b) => @with_operands(a, b, bits, (x, y) => x.sub(y))
-    :mul(a, b) => @with_operands(a, b, bits, (x, y) => x.mul(y, bits))
+    :mul(a, b) => match (graph.op(a), graph.op(b)) {
+      (:fraction(x), _) => times_fraction(@cached(b).ball, x, bits)
+      (_, :fraction(x)) => times_fraction(@cached(a).ball, x, bits)
+      else => @with_operands(a, b, bits, (x, y) => x.mul(y, bits))
+    }
     :div(a, b) => @with_operands(a, b, bits, (x, y) => x.div(y, bits))
     :sqrt(a) => @cached(a).ball.shortened(bits).sqrt(bits)
   }
 }
 
 fn word(n: Int) -> Ball { ball.exact(big.Integer.from_int(n)) }
+
+fn over(take x: Ball, denominator: Int, bits: Size) -> Ball {
+  if denominator == 1 { x } else { x.div(word(denominator), bits) }
+}
+
+// This takes linear time, where multiplying by the fraction's endless digits wouldn't.
+fn times_fraction(x: Ball, factor: Fraction, bits: Size) -> Ball {
+  over(x.mul(word(factor.numerator), bits), factor.denominator, bits)
+}
 
 // Lends `apply` both operands with at most `bits` places, and copies them only if one has more.
 fn Evaluator.with_operands(self, a: Id, b: Id, bits: Size, apply: fn(Ball, Ball) -> Ball) -> Ball {
