@@ -70,6 +70,11 @@ pub fn Pool.neg(edit self, x: Number) -> Number { @mul(x, @integer(-1)) }
 
 // Decides the divisor's sign first, so every Number has a value.
 pub fn Pool.div(edit self, a: Number, divisor: Number) -> Number fails Problem {
+  claim if succeeds { Pool.sign(x: divisor) returned :negative | :positive }
+  claim (fails :division_by_zero) == (Pool.sign(x: divisor) returned :zero)
+  claim (fails :undecided) == (Pool.sign(x: divisor) returned :undecided)
+  claim never fails :negative_root
+
   dividend = @id(a)
   match @sign(divisor) {
     :negative | :positive => @number(@graph.div(dividend, divisor.id))
@@ -84,6 +89,11 @@ pub fn Pool.fraction(edit self, numerator: Int, denominator: Int) -> Number fail
 
 // Returns the root that isn't negative. Like `div`, it decides a sign first.
 pub fn Pool.sqrt(edit self, x: Number) -> Number fails Problem {
+  claim if succeeds { Pool.sign(x: x) returned :zero | :positive }
+  claim (fails :negative_root) == (Pool.sign(x: x) returned :negative)
+  claim (fails :undecided) == (Pool.sign(x: x) returned :undecided)
+  claim never fails :division_by_zero
+
   match @sign(x) {
     :positive => @number(@graph.sqrt(x.id))
     :zero => @integer(0)
@@ -94,6 +104,9 @@ pub fn Pool.sqrt(edit self, x: Number) -> Number fails Problem {
 
 // Returns the exact sign of x, or `:undecided`. It edits the pool only to remember its work.
 pub fn Pool.sign(edit self, x: Number) -> Sign {
+  claim last decision.sign(id: x.id) returned answer and result == answer
+  claim before Graph.mark_zero(_, marked) { decision.sign(id: marked) returned :zero }
+
   sign = decision.sign(edit @evaluator, @graph, @id(x))
   if sign is :zero { @graph.mark_zero(x.id) }
   sign
@@ -101,6 +114,12 @@ pub fn Pool.sign(edit self, x: Number) -> Sign {
 
 // Returns `:less` if a < b, and so on, or `:undecided`.
 pub fn Pool.compare(edit self, a: Number, b: Number) -> Order {
+  claim (result == :equal) == (Pool.sign returned :zero)
+  claim (result == :undecided) == (Pool.sign returned :undecided)
+  claim before Pool.sign(_, asked) {
+    last Pool.sub(a: a, b: b) returned difference and asked == difference
+  }
+
   // Most pairs are far apart, and don't need a node for their difference.
   (left, right) = (@graph.interval(@id(a)), @graph.interval(@id(b)))
   if left.is_below(right) { return :less }

@@ -11,12 +11,46 @@ const first_bits = 128
 pub type Sign = negative | zero | positive | undecided
 
 pub fn sign(edit evaluator: Evaluator, graph: Graph, id: Id) -> Sign {
+  claim evaluator.max_bits == old evaluator.max_bits
+  claim before Evaluator.estimate(bits: asked) { asked <= old evaluator.max_bits }
+
+  // Zero takes this node's own estimate, inside this node's own bound.
+  claim if result == :zero and not graph.is_whole(id, 0) {
+    last Evaluator.estimate(root: id) returned estimate
+      and last separation.bound(root: id) returned bound
+      and proves_zero(estimate.ball, bound)
+  }
+
+  // Any other sign takes an interval or a ball that's wholly on that side of zero.
+  claim if result == :positive and not graph.interval(id).is_positive() {
+    last Evaluator.estimate(root: id) returned estimate
+      and estimate.ball.excludes_zero()
+      and not estimate.ball.center.negative
+  }
+
+  claim if result == :negative and not graph.interval(id).is_negative() {
+    last Evaluator.estimate(root: id) returned estimate
+      and estimate.ball.excludes_zero()
+      and estimate.ball.center.negative
+  }
+
+  // It gives up only at the limit, and only if the last estimate settles nothing.
+  claim if result == :undecided {
+    last Evaluator.estimate(root: id) returned estimate
+      and last separation.bound(root: id) returned bound
+      and estimate.bits >= evaluator.max_bits
+      and not estimate.ball.excludes_zero()
+      and not proves_zero(estimate.ball, bound)
+  }
+
   if graph.is_whole(id, 0) { return :zero }
   if graph.interval(id).is_positive() { return :positive }
   if graph.interval(id).is_negative() { return :negative }
 
   var bits = min(first_bits, evaluator.max_bits), bound: Magnitude? = none
   loop {
+    invariant if bound is some(known) { last separation.bound(root: id) returned r and r == known }
+
     estimate = evaluator.estimate(graph, id, bits)
     found = estimate.ball
     if found.excludes_zero() {
@@ -43,8 +77,9 @@ fn proves_zero(found: Ball, bound: Magnitude) -> Bool {
 
 // Doubles the precision, so that a value that isn't zero is found cheaply. Once a proof of zero is
 // within reach, it goes straight there, with a margin that lets similar questions use the cache.
-pub fn next_bits(bits: Size, missing_bits: Int?, max_bits: Size) -> Size {
+fn next_bits(bits: Size, missing_bits: Int?, max_bits: Size) -> Size {
   require 0 < bits < max_bits
+  claim bits < result <= max_bits
 
   wanted = if missing_bits is some(missing) and 0 <= missing <= 15 * bits {
     needed = bits + missing
