@@ -72,7 +72,18 @@ pub fn sign(edit evaluator: Evaluator, graph: Graph, id: Id) -> Sign {
 
 // Any value but zero is at least 1 / bound in size.
 fn proves_zero(found: Ball, bound: Magnitude) -> Bool {
+  claim if result { is_product_below_one(found.max_abs(), bound) }
+
   found.max_abs().mul_up(bound).is_below(magnitude.one)
+}
+
+// The exact test, with no rounding. The product of two mantissas is from 2^60 up to 2^62.
+spec fn is_product_below_one(a: Magnitude, b: Magnitude) -> Bool {
+  match (a, b) {
+    (:zero, _) | (_, :zero) => true
+    (:finite(m1, e1), :finite(m2, e2)) => e1 + e2 <= -62 or (e1 + e2 == -61 and m1 * m2 < 1 << 61)
+    else => false
+  }
 }
 
 // Doubles the precision, so that a value that isn't zero is found cheaply. Once a proof of zero is
