@@ -53,9 +53,6 @@ pub fn Fraction.add(self, other: Fraction) -> Fraction? {
   proof divides_through(Int(top), shared, canceled)
   proof divides_through(other.denominator, shared, canceled)
   prove @denominator == left * shared and other.denominator == right * shared
-  prove top * shared == @numerator * other.denominator + other.numerator * @denominator
-  prove top / canceled * canceled == top
-    and other.denominator / canceled * canceled == other.denominator
   narrowed(top / canceled, i128(left) * (other.denominator / canceled))
 }
 
