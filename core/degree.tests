@@ -46,6 +46,7 @@ test "related roots count once" {
 test "roots are still counted when the bits run out" {
   primes = List.filled_by(500, n => n).filter(n => n > 1 and every d in 2..n { n % d != 0 })
   expect primes.size > 64 and doublings_of(primes.map(prime => (prime, 1))) == primes.size
+  expect doublings_of(primes.map(prime => (1, prime))) == primes.size
 }
 
 test "a nested root always counts" {
