@@ -241,3 +241,10 @@ test "floats at the edges" {
   pool.set_max_bits(32)
   expect pool.to_float(pool.root(2)) is none
 }
+
+test "a zero that has been proved has a float, even under a low limit" {
+  var pool = Pool.new(100)
+  zero = pool.disguised_zero()
+  expect pool.to_float(zero) is none
+  expect pool.sign(zero) == :zero and pool.to_float(zero) == 0.0
+}

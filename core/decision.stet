@@ -104,6 +104,8 @@ fn next_bits(bits: Size, missing_bits: Int?, max_bits: Size) -> Size {
 
 // Returns a float next to the node's value, or none if the precision limit is too low to find one.
 pub fn to_float(edit evaluator: Evaluator, graph: Graph, id: Id) -> F64? {
+  if graph.is_whole(id, 0) { return 0.0 }
+
   var bits = min(first_bits, evaluator.max_bits)
   loop {
     estimate = evaluator.estimate(graph, id, bits)
