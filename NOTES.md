@@ -13,3 +13,12 @@
 4. If the limit is high enough, I get an answer: equal numbers are found equal.
 5. Dividing by zero is reported, however the zero was disguised, and so is the root of a negative number. Neither ever gives me a number.
 6. A part that I use many times is stored once and counted once, so sharing never blows up.
+
+## Other rules
+- The precision limit applies on both sides of the point. If floats don't settle a question, and it involves a value of more than about 2^max_bits, it's undecided.
+- The limit bounds the size of each value, and not the time, which also grows with the number of parts.
+- A pool remembers the zeros that it has proved. So a question that was undecided may be decided later at the same limit, but a decided answer never changes.
+- The root of a number that's exactly zero is 0, however the zero was disguised. Zero divided by zero is a division by zero.
+- A refused division or root leaves the pool and its numbers usable.
+- Numbers have no `==`, since it would compare how they were built and not their values.
+- `to_float` gives an infinity for a value beyond a float's range.

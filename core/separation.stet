@@ -5,10 +5,10 @@
 //
 // Each value is written as ± a product of powers of *atoms*. An atom is an algebraic integer in the
 // field that the expression's roots generate, and its *height* is at least the absolute value of
-// each of its conjugates. Only an atom that isn't zero gets a negative power. So the value is U /
-// L, for algebraic integers whose conjugates are at most u and l, the products of the heights.
+// each of its conjugates. Only an atom that isn't zero gets a negative power. So the value is U/L,
+// for algebraic integers whose conjugates are at most u and l, the products of the heights.
 //
-// Say that the degree of the field is at most D. If U isn't zero, the product of its
+// Say that the field's degree is at most D (degree.stet). If U isn't zero, the product of its
 // conjugates is a whole number other than zero, so |U| >= 1 / u^(D - 1), and
 //
 //     |value| >= 1 / (u^(D - 1) · l)
