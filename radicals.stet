@@ -60,16 +60,33 @@ pub fn Pool.integer(edit self, n: Int) -> Number { @number(@graph.integer(n)) }
 
 pub fn Pool.big_integer(edit self, n: big.Integer) -> Number { @number(@graph.big_integer(n)) }
 
-pub fn Pool.add(edit self, a: Number, b: Number) -> Number { @number(@graph.add(@id(a), @id(b))) }
+pub fn Pool.add(edit self, a: Number, b: Number) -> Number {
+  claim (old self).has(a) and (old self).has(b)
 
-pub fn Pool.sub(edit self, a: Number, b: Number) -> Number { @number(@graph.sub(@id(a), @id(b))) }
+  @number(@graph.add(@id(a), @id(b)))
+}
 
-pub fn Pool.mul(edit self, a: Number, b: Number) -> Number { @number(@graph.mul(@id(a), @id(b))) }
+pub fn Pool.sub(edit self, a: Number, b: Number) -> Number {
+  claim (old self).has(a) and (old self).has(b)
 
-pub fn Pool.neg(edit self, x: Number) -> Number { @mul(x, @integer(-1)) }
+  @number(@graph.sub(@id(a), @id(b)))
+}
+
+pub fn Pool.mul(edit self, a: Number, b: Number) -> Number {
+  claim (old self).has(a) and (old self).has(b)
+
+  @number(@graph.mul(@id(a), @id(b)))
+}
+
+pub fn Pool.neg(edit self, x: Number) -> Number {
+  claim (old self).has(x)
+
+  @number(@graph.mul(@id(x), @graph.integer(-1)))
+}
 
 // Decides the divisor's sign first, so every Number has a value.
 pub fn Pool.div(edit self, a: Number, divisor: Number) -> Number fails Problem {
+  claim (old self).has(a) and (old self).has(divisor)
   claim if succeeds { Pool.sign(x: divisor) returned :negative | :positive }
   claim (fails :division_by_zero) == (Pool.sign(x: divisor) returned :zero)
   claim (fails :undecided) == (Pool.sign(x: divisor) returned :undecided)
@@ -89,6 +106,7 @@ pub fn Pool.fraction(edit self, numerator: Int, denominator: Int) -> Number fail
 
 // Returns the root that isn't negative. Like `div`, it decides a sign first.
 pub fn Pool.sqrt(edit self, x: Number) -> Number fails Problem {
+  claim (old self).has(x)
   claim if succeeds { Pool.sign(x: x) returned :zero | :positive }
   claim (fails :negative_root) == (Pool.sign(x: x) returned :negative)
   claim (fails :undecided) == (Pool.sign(x: x) returned :undecided)
@@ -104,6 +122,7 @@ pub fn Pool.sqrt(edit self, x: Number) -> Number fails Problem {
 
 // Returns the exact sign of x, or `:undecided`. It edits the pool only to remember its work.
 pub fn Pool.sign(edit self, x: Number) -> Sign {
+  claim (old self).has(x)
   claim last decision.sign(id: x.id) returned answer and result == answer
   claim before Graph.mark_zero(_, marked) { decision.sign(id: marked) returned :zero }
 
@@ -114,6 +133,7 @@ pub fn Pool.sign(edit self, x: Number) -> Sign {
 
 // Returns `:less` if a < b, and so on, or `:undecided`.
 pub fn Pool.compare(edit self, a: Number, b: Number) -> Order {
+  claim (old self).has(a) and (old self).has(b)
   claim (result == :equal) == (Pool.sign returned :zero)
   claim (result == :undecided) == (Pool.sign returned :undecided)
   claim before Pool.sign(_, asked) {
@@ -136,10 +156,15 @@ pub fn Pool.compare(edit self, a: Number, b: Number) -> Order {
 // Returns x as a float, for drawing or printing. It's within one unit in the last place, and is
 // infinite beyond a float's range. Returns none if the precision limit is too low for that.
 pub fn Pool.to_float(edit self, x: Number) -> F64? {
+  claim (old self).has(x)
+
   decision.to_float(edit @evaluator, @graph, @id(x))
 }
 
 fn Pool.number(self, id: Id) -> Number { Number { id, tag: @graph.tag(id) } }
+
+// A call that claims this of an argument never returns or fails when it's given a stranger.
+spec fn Pool.has(self, x: Number) -> Bool { x.id < @graph.size() and @graph.tag(x.id) == x.tag }
 
 // Without this test, a number from another pool would silently stand for some other value.
 fn Pool.id(self, x: Number) -> Id {

@@ -197,6 +197,37 @@ test "a number from another pool is caught" {
   expect tasks.isolated(() => pool.id(stranger)) fails tasks.StopReport { .. }
 }
 
+type Call = add | sub | mul | div | compare | neg | sqrt | sign | to_float
+
+// A call that takes one number is given `a`.
+fn make_call(take pool: Pool, call: Call, a: Number, b: Number) {
+  match call {
+    :add => _ = pool.add(a, b)
+    :sub => _ = pool.sub(a, b)
+    :mul => _ = pool.mul(a, b)
+    :div => _ = pool.div(a, b)
+    :compare => _ = pool.compare(a, b)
+    :neg => _ = pool.neg(a)
+    :sqrt => _ = pool.sqrt(a)
+    :sign => _ = pool.sign(a)
+    :to_float => _ = pool.to_float(a)
+  } catch _ {}
+}
+
+test "every call catches a number from another pool, in either place" {
+  sim.allow_panics(1)
+  var pool = Pool.new(), other = Pool.new()
+  own = [pool.integer(5), pool.root(7), pool.integer(0)]
+
+  // Its position is in use here, so without the check the call would go on with 5.
+  stranger = other.integer(2)
+  (call, mine) = (each(Call.all), each(own))
+  is_second = call is :add | :sub | :mul | :div | :compare and each(false, true)
+  (a, b) = if is_second { (mine, stranger) } else { (stranger, mine) }
+  expect tasks.isolated(() => make_call(pool, call, mine, mine)) succeeds
+  expect tasks.isolated(() => make_call(pool, call, a, b)) fails tasks.StopReport { .. }
+}
+
 test "comparing numbers that are far apart adds nothing to the pool" {
   var pool = Pool.new()
   (a, b) = (pool.root(2), pool.root(3))
