@@ -32,6 +32,11 @@ test "results are enclosed where floats overflow and underflow" {
   for b in edges { check_ends(between(a, a), between(b, b)) }
 }
 
+test "an interval is only a few units wide, unless a float overflows" (x: F64) {
+  if not (x.abs() < 1e308) { return }
+  expect around(x).high - around(x).low <= 4.0 * (x.abs() * F64.epsilon() + tiny)
+}
+
 test "nothing is known after an overflow, or a division by what may be zero" {
   zero = Interval { low: 0.0, high: 0.0 }
   expect whole_line.mul(zero) == whole_line and whole_line.sub(whole_line) == whole_line
