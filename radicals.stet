@@ -62,18 +62,21 @@ pub fn Pool.big_integer(edit self, n: big.Integer) -> Number { @number(@graph.bi
 
 pub fn Pool.add(edit self, a: Number, b: Number) -> Number {
   claim (old self).has(a) and (old self).has(b)
+  claim last Graph.add(a: a.id, b: b.id) returned sum and result.id == sum
 
   @number(@graph.add(@id(a), @id(b)))
 }
 
 pub fn Pool.sub(edit self, a: Number, b: Number) -> Number {
   claim (old self).has(a) and (old self).has(b)
+  claim last Graph.sub(a: a.id, b: b.id) returned difference and result.id == difference
 
   @number(@graph.sub(@id(a), @id(b)))
 }
 
 pub fn Pool.mul(edit self, a: Number, b: Number) -> Number {
   claim (old self).has(a) and (old self).has(b)
+  claim last Graph.mul(a: a.id, b: b.id) returned product and result.id == product
 
   @number(@graph.mul(@id(a), @id(b)))
 }
@@ -88,6 +91,10 @@ pub fn Pool.neg(edit self, x: Number) -> Number {
 pub fn Pool.div(edit self, a: Number, divisor: Number) -> Number fails Problem {
   claim (old self).has(a) and (old self).has(divisor)
   claim if succeeds { Pool.sign(x: divisor) returned :negative | :positive }
+  claim if succeeds {
+    last Graph.div(a: a.id, divisor: divisor.id) returned quotient and result.id == quotient
+  }
+
   claim (fails :division_by_zero) == (Pool.sign(x: divisor) returned :zero)
   claim (fails :undecided) == (Pool.sign(x: divisor) returned :undecided)
   claim never fails :negative_root
@@ -138,6 +145,18 @@ pub fn Pool.compare(edit self, a: Number, b: Number) -> Order {
   claim (result == :undecided) == (Pool.sign returned :undecided)
   claim before Pool.sign(_, asked) {
     last Pool.sub(a: a, b: b) returned difference and asked == difference
+  }
+
+  // The order follows the sign of a - b, or else holds of all the numbers in the two intervals.
+  claim if Pool.sign called {
+    (result == :less) == (Pool.sign returned :negative)
+      and (result == :greater) == (Pool.sign returned :positive)
+  } else {
+    every x: F64, y: F64 {
+      if (old @graph).interval(a.id).holds(x) and (old @graph).interval(b.id).holds(y) {
+        (result == :less and x < y) or (result == :greater and x > y)
+      }
+    }
   }
 
   // Most pairs are far apart, and don't need a node for their difference.
