@@ -1,5 +1,6 @@
 import sim
 import tasks
+import ./core/close_calls
 import ./core/model
 import ./core/samples { Sample }
 
@@ -129,6 +130,31 @@ test "a number that's as small as its bound allows isn't called zero, at any lim
     order = pool.compare(pool.big_integer(p), pool.mul(pool.big_integer(q), pool.root(2)))
     expect order == :greater or (order == :undecided and limit < 260)
   }
+}
+
+test "a close call with many roots isn't called zero, at any limit" {
+  sample = each(close_calls.all).sample(each(false, true))
+  last = sample.steps.size - 1
+  expected: Sign = if sample.model.sign(sample.values[last]) > 0 { :positive } else { :negative }
+  var pool = Pool.new()
+  x = pool.build(sample)[last]
+  for limit in 64..=1600 by 64 {
+    pool.set_max_bits(limit)
+    sign = pool.sign(x)
+    expect sign == expected or (sign == :undecided and limit < 1400)
+  }
+}
+
+test "a close call with up to twelve nested roots isn't called equal" {
+  // (n^D + 1)^(1/D) is above n by about 1 / (D · n^(D - 1)), where D is 2^roots.
+  roots = each(1..=12)
+  var pool = Pool.new()
+  n = pool.integer(1001)
+  var x = n
+  for _ in 0..roots { x = pool.mul(x, x) }
+  x = pool.add(x, pool.integer(1))
+  for _ in 0..roots { x = pool.sqrt(x) }
+  expect pool.compare(x, n) == :greater and pool.compare(n, x) == :less
 }
 
 test "a zero is reported as a divisor, however it's disguised" {

@@ -20,8 +20,10 @@ pub type Step =
 // Each step has a value, so none divides by zero or takes the root of a negative number.
 pub data Sample { model: Model, steps: List<Step>, values: List<Value> }
 
+pub fn Sample.new() -> Sample { Sample { model: Model.new(), steps: [], values: [] } }
+
 pub fn generate(seed: u64) -> Sample {
-  var rng = random.new(seed), sample = Sample { model: Model.new(), steps: [], values: [] }
+  var rng = random.new(seed), sample = Sample.new()
   var results: List<Int> = [sample.integer(rng.below(7) + 2), sample.integer(rng.below(13) - 6)]
   for _ in 0..7 {
     x = results[results.size - 1 - rng.below(min(results.size, 3))]
@@ -39,12 +41,12 @@ fn Sample.random_step(edit self, edit rng: random.Rng, x: Int, y: Int) -> Int? {
     2 => @push(:sub(x, y))
     3 => @push(:mul(x, y))
     4 | 5 => @push(:div(x, y))
-    6..=8 => @push(:sqrt(x))
+    6..=8 => @root(x)
 
     // These give x or |x| in disguise.
     9 => @push(:sub(try @push(:add(x, y)), y))
     10 => @push(:div(try @push(:mul(x, y)), y))
-    11 => @push(:sqrt(try @push(:mul(x, x))))
+    11 => @root(try @push(:mul(x, x)))
 
     // This gives a number that's very close to x.
     else => {
@@ -54,8 +56,22 @@ fn Sample.random_step(edit self, edit rng: random.Rng, x: Int, y: Int) -> Int? {
   }
 }
 
-fn Sample.integer(edit self, n: Int) -> Int {
-  @push(:integer(Integer.from_int(n))) else panic("an integer has a value")
+fn Sample.root(edit self, x: Int) -> Int? {
+  if @model.root_count() < max_roots { @push(:sqrt(x)) } else { none }
+}
+
+pub fn Sample.integer(edit self, n: Int) -> Int { @must(:integer(Integer.from_int(n))) }
+
+// Adds a step that's known to have a value, and returns its position.
+pub fn Sample.must(edit self, step: Step) -> Int { @push(step) else panic("it has no value") }
+
+// Adds √n, which is the value of the step `known`, and so costs the model no further root.
+pub fn Sample.root_equal_to(edit self, known: Int, n: Int) -> Int {
+  value = @values[known]
+  expect @model.sign(value) > 0 and @model.compare(@model.mul(value, value), model.integer(n)) == 0
+  @steps.push(:sqrt(@integer(n)))
+  @values.push(value)
+  @steps.size - 1
 }
 
 fn Sample.push(edit self, step: Step) -> Int? {
@@ -65,11 +81,7 @@ fn Sample.push(edit self, step: Step) -> Int? {
     :sub(a, b) => @model.sub(@values[a], @values[b])
     :mul(a, b) => @model.mul(@values[a], @values[b])
     :div(a, b) => try @model.div(@values[a], @values[b])
-    :sqrt(a) => if @model.root_count() < max_roots {
-      try @model.sqrt(@values[a])
-    } else {
-      return none
-    }
+    :sqrt(a) => try @model.sqrt(@values[a])
   }
 
   @steps.push(step)

@@ -1,4 +1,5 @@
 import big { Integer }
+import ./close_calls
 import ./model { Model, Value }
 import ./samples
 
@@ -67,6 +68,49 @@ test "the bound is right and nearly exact with two roots" {
 
   expect is_separated(exact, value, bound(graph, node))
   expect 173 < bound_bits(graph, node) <= 180
+}
+
+test "the bound is right with three to six roots, where half of its bits wouldn't be" {
+  sample = each(close_calls.all).sample(each(false, true))
+  var graph = Graph.new()
+  last = sample.steps.size - 1
+  ids = sample.build(edit graph)
+  found = bound(graph, ids[last])
+  expect is_separated(sample.model, sample.values[last], found)
+  expect not is_separated(sample.model, sample.values[last], found.sqrt_up())
+}
+
+// Returns (n^D + 1)^(1/D) - n, where D is 2^roots. By Bernoulli's inequality, it's positive and at
+// most 1 / (D · n^(D - 1)).
+fn Graph.root_of_power(edit self, n: Int, roots: Int) -> Id {
+  var node = @integer(n)
+  for _ in 0..roots { node = @mul(node, node) }
+  node = @add(node, @integer(1))
+  for _ in 0..roots { node = @sqrt(node) }
+  @sub(node, @integer(n))
+}
+
+test "the bound is large enough and nearly exact with any number of nested roots" {
+  for roots in 1..=50 {
+    var graph = Graph.new()
+    node = graph.root_of_power((1 << 40) + 1, roots)
+    others = (1 << roots) - 1
+    expect 40 * others + roots < bound_bits(graph, node) <= 42 * others
+  }
+}
+
+test "each independent root doubles the bound's bits, however many there are" {
+  primes = List.filled_by(230, n => n).filter(n => n > 1 and every d in 2..n { n % d != 0 })
+  var graph = Graph.new(), height = 0.0
+  var total = graph.integer(0)
+  for at, prime in primes {
+    total = graph.add(total, graph.sqrt(graph.integer(prime)))
+    height += F64(prime).sqrt()
+    expected = height.log2() * F64((2 << at) - 1)
+    expect expected <= F64(bound_bits(graph, total)) <= expected * 1.000001 + 1.0
+  }
+
+  expect primes.size == 50
 }
 
 test "merging a long product loses none of its denominator" {
