@@ -18,6 +18,10 @@ pub fn Model.root_count(self) -> Int { @radicands.size }
 
 fn small(n: Int) -> Surd { :whole(Integer.from_int(n)) }
 
+fn surd(level: Int, a: Surd, b: Surd) -> Surd {
+  if b == small(0) { a } else { :root(level, a, b) }
+}
+
 fn level_of(x: Surd) -> Int {
   if x is :root(level, _, _) { level } else { -1 }
 }
@@ -31,7 +35,7 @@ fn sum(x: Surd, y: Surd) -> Surd {
   level = max(level_of(x), level_of(y))
   (a, b) = parts(x, level)
   (c, d) = parts(y, level)
-  :root(level, sum(a, c), sum(b, d))
+  surd(level, sum(a, c), sum(b, d))
 }
 
 fn Model.product(self, x: Surd, y: Surd) -> Surd {
@@ -41,7 +45,7 @@ fn Model.product(self, x: Surd, y: Surd) -> Surd {
   (a, b) = parts(x, level)
   (c, d) = parts(y, level)
   plain = sum(@product(a, c), @product(@product(b, d), @radicands[level]))
-  :root(level, plain, sum(@product(a, d), @product(b, c)))
+  surd(level, plain, sum(@product(a, d), @product(b, c)))
 }
 
 fn Model.surd_sign(self, x: Surd) -> Int {

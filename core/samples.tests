@@ -5,8 +5,9 @@ import random
 import ./graph { Graph, Id }
 import ./model { Model, Value }
 
-// The model's time grows exponentially with the number of roots.
-const max_roots = 3
+// The model's time grows exponentially with the number of roots, and fastest with those of long
+// expressions. So a sample that starts with several roots gets only one more.
+const usual_roots = 3
 
 // The operands are the positions of earlier steps.
 pub type Step =
@@ -18,13 +19,32 @@ pub type Step =
   | sqrt(Int)
 
 // Each step has a value, so none divides by zero or takes the root of a negative number.
-pub data Sample { model: Model, steps: List<Step>, values: List<Value> }
+pub data Sample {
+  model: Model,
+  steps: List<Step>,
+  values: List<Value>,
+  max_roots: Int = usual_roots,
+}
 
 pub fn Sample.new() -> Sample { Sample { model: Model.new(), steps: [], values: [] } }
 
 pub fn generate(seed: u64) -> Sample {
   var rng = random.new(seed), sample = Sample.new()
   var results: List<Int> = [sample.integer(rng.below(7) + 2), sample.integer(rng.below(13) - 6)]
+
+  // Half of the samples start with three to five roots, which may be nested or related.
+  if rng.below(2) == 0 {
+    var total = results[0]
+    for _ in 0..3 + rng.below(3) {
+      whole = sample.integer(rng.below(14) + 2)
+      radicand = if rng.below(3) == 0 { sample.must(:add(whole, total)) } else { whole }
+      total = sample.must(:add(total, sample.must(:sqrt(radicand))))
+      results.push(total)
+    }
+
+    sample.max_roots = sample.model.root_count() + 1
+  }
+
   for _ in 0..7 {
     x = results[results.size - 1 - rng.below(min(results.size, 3))]
     y = results[rng.below(results.size)]
@@ -57,7 +77,7 @@ fn Sample.random_step(edit self, edit rng: random.Rng, x: Int, y: Int) -> Int? {
 }
 
 fn Sample.root(edit self, x: Int) -> Int? {
-  if @model.root_count() < max_roots { @push(:sqrt(x)) } else { none }
+  if @model.root_count() < @max_roots { @push(:sqrt(x)) } else { none }
 }
 
 pub fn Sample.integer(edit self, n: Int) -> Int { @must(:integer(Integer.from_int(n))) }

@@ -6,6 +6,9 @@ import ./samples
 // Says whether |x| · bound >= 1, as it must be for any x but zero.
 fn is_separated(exact: Model, x: Value, found: Magnitude) -> Bool {
   :finite(mantissa, exponent) = found else return false
+
+  // A bound can have a million bits, which is slow in the model, and a smaller one usually does.
+  if exponent > 2000 and is_separated(exact, x, :finite(mantissa, 2000)) { return true }
   scaled = exact.mul(exact.abs(x), model.dyadic(Integer.from_int(mantissa), exponent))
   exact.compare(scaled, model.integer(1)) >= 0
 }
