@@ -1,0 +1,201 @@
+// Exact fractions of any size, for claims to speak of. Nothing here is ever run.
+//
+// The prover has no real numbers, so a claim that a bound holds is made of every fraction.
+
+import big
+
+// It needn't be in lowest terms, so compare two with `is_same`.
+pub spec data Ratio { top: Int, bottom: Int } where bottom > 0
+
+pub spec fn whole(n: Int) -> Ratio { Ratio { top: n, bottom: 1 } }
+
+// Returns n · 2^exponent.
+pub spec fn dyadic(n: Int, exponent: Int) -> Ratio {
+  opaque
+
+  claim (result.top > 0) == (n > 0) and (result.top < 0) == (n < 0)
+
+  if exponent >= 0 { whole(n * (1 << exponent)) } else { Ratio { top: n, bottom: 1 << -exponent } }
+}
+
+pub spec fn Ratio.plus(self, other: Ratio) -> Ratio {
+  opaque
+
+  claim if @top >= 0 and other.top >= 0 { result.top >= 0 }
+
+  Ratio { top: @top * other.bottom + other.top * @bottom, bottom: @bottom * other.bottom }
+}
+
+pub spec fn Ratio.minus(self, other: Ratio) -> Ratio {
+  opaque
+  Ratio { top: @top * other.bottom - other.top * @bottom, bottom: @bottom * other.bottom }
+}
+
+pub spec fn Ratio.times(self, other: Ratio) -> Ratio {
+  opaque
+
+  claim if @top >= 0 and other.top >= 0 { result.top >= 0 }
+  claim (result.top == 0) == (@top == 0 or other.top == 0)
+
+  Ratio { top: @top * other.top, bottom: @bottom * other.bottom }
+}
+
+// A quotient by zero has no meaning, so each claim about one rules that out.
+pub spec fn Ratio.over(self, divisor: Ratio) -> Ratio {
+  opaque
+  if divisor.top == 0 { return divisor }
+  top = @top * divisor.bottom
+  Ratio { top: if divisor.top > 0 { top } else { -top }, bottom: @bottom * size(divisor.top) }
+}
+
+pub spec fn Ratio.power(self, n: Int) -> Ratio {
+  opaque
+  Ratio { top: @top.power(n), bottom: @bottom.power(n) }
+}
+
+spec fn size(n: Int) -> Int { max(n, -n) }
+
+// Says that |self| <= |other|.
+pub spec fn Ratio.is_within(self, other: Ratio) -> Bool {
+  opaque
+  size(@top) * other.bottom <= size(other.top) * @bottom
+}
+
+pub spec fn Ratio.is_same(self, other: Ratio) -> Bool {
+  opaque
+  @top * other.bottom == other.top * @bottom
+}
+
+// The laws of sizes. The prover applies those with an `about` by itself.
+
+pub proof fn within_is_transitive(a: Ratio, b: Ratio, c: Ratio) {
+  about a.is_within(b), b.is_within(c)
+  claim if a.is_within(b) and b.is_within(c) { a.is_within(c) }
+}
+
+pub proof fn same_is_within(a: Ratio, b: Ratio) {
+  about a.is_same(b)
+  claim if a.is_same(b) { a.is_within(b) and b.is_within(a) }
+}
+
+pub proof fn zero_is_least(a: Ratio, b: Ratio) {
+  about a.is_within(b)
+  claim if a.top == 0 or a == b { a.is_within(b) }
+  claim if b.top == 0 and a.is_within(b) { a.top == 0 }
+}
+
+pub proof fn adding_zero(a: Ratio, b: Ratio) {
+  claim if b.top == 0 { a.plus(b).is_same(a) and a.minus(b).is_same(a) }
+  claim a.plus(b) == b.plus(a)
+  claim if a.top == 0 { a.plus(b).is_same(b) }
+}
+
+pub proof fn sum_is_within(x: Ratio, y: Ratio, a: Ratio, b: Ratio) {
+  require x.is_within(a), y.is_within(b), a.top >= 0, b.top >= 0
+  claim x.plus(y).is_within(a.plus(b))
+
+  sums_keep_order(x, y, a, b)
+  sums_keep_order(x.negated(), y.negated(), a, b)
+}
+
+// If |x| >= a and |y| <= b <= a, then |x + y| >= a - b.
+pub proof fn sum_is_beyond(x: Ratio, y: Ratio, a: Ratio, b: Ratio) {
+  require a.is_within(x), y.is_within(b), b.is_within(a), a.top >= 0, b.top >= 0
+  claim a.minus(b).is_within(x.plus(y)) and a.minus(b).is_within(x.minus(y))
+
+  larger = Ratio { top: size(x.top), bottom: x.bottom }
+  sums_keep_order(a, b.negated(), larger, y)
+  sums_keep_order(a, b.negated(), larger, y.negated())
+}
+
+pub proof fn product_is_within(x: Ratio, y: Ratio, a: Ratio, b: Ratio) {
+  require x.is_within(a), y.is_within(b)
+  claim x.times(y).is_within(a.times(b))
+
+  product_grows(
+    size(x.top) * a.bottom,
+    size(y.top) * b.bottom,
+    size(a.top) * x.bottom,
+    size(b.top) * y.bottom,
+  )
+  prove size(x.top * y.top) == size(x.top) * size(y.top)
+  prove size(a.top * b.top) == size(a.top) * size(b.top)
+}
+
+spec fn Ratio.negated(self) -> Ratio { Ratio { top: -@top, bottom: @bottom } }
+spec fn Ratio.is_at_most(self, other: Ratio) -> Bool { @top * other.bottom <= other.top * @bottom }
+
+proof fn sums_keep_order(x: Ratio, y: Ratio, a: Ratio, b: Ratio) {
+  require x.is_at_most(a), y.is_at_most(b)
+  claim x.plus(y).is_at_most(a.plus(b))
+}
+
+pub proof fn quotient_is_within(x: Ratio, y: Ratio, limit: Ratio) {
+  require y.top != 0
+  claim x.over(y).is_within(limit) == x.is_within(limit.times(y))
+}
+
+pub proof fn powers_multiply(x: Ratio, m: Int, n: Int) {
+  require m >= 0, n >= 0
+  claim x.power(m).times(x.power(n)) == x.power(m + n)
+  claim x.power(0) == whole(1) and x.power(1) == x
+
+  power_of_sum(x.top, m, n)
+  power_of_sum(x.bottom, m, n)
+}
+
+// The laws of n · 2^exponent.
+
+// `big` states its claims with a power of its own.
+pub proof fn big_power_is_shift(n: Int) {
+  require n >= 0
+  claim big.power(2, n) == 1 << n
+}
+
+pub proof fn dyadic_shift(n: Int, exponent: Int, places: Int) {
+  require places >= 0
+  claim dyadic(n * (1 << places), exponent - places).is_same(dyadic(n, exponent))
+
+  if exponent >= places {
+    shift_of_sum(places, exponent - places)
+  } else if exponent >= 0 {
+    shift_of_sum(exponent, places - exponent)
+  } else {
+    shift_of_sum(places, -exponent)
+  }
+}
+
+// Lines up two numbers at the lower exponent.
+pub proof fn dyadic_order(m: Int, e: Int, n: Int, f: Int) {
+  require m >= 0, n >= 0
+  claim dyadic(m, e).is_within(dyadic(n, f))
+    == if e >= f { m * (1 << (e - f)) <= n } else { m <= n * (1 << (f - e)) }
+
+  if e >= f {
+    dyadic_shift(m, e, e - f)
+    same_exponent_order(m * (1 << (e - f)), n, f)
+  } else {
+    dyadic_shift(n, f, f - e)
+    same_exponent_order(m, n * (1 << (f - e)), e)
+  }
+}
+
+proof fn same_exponent_order(m: Int, n: Int, exponent: Int) {
+  require m >= 0, n >= 0
+  claim dyadic(m, exponent).is_within(dyadic(n, exponent)) == (m <= n)
+}
+
+pub proof fn dyadic_sum(m: Int, n: Int, exponent: Int) {
+  claim dyadic(m, exponent).plus(dyadic(n, exponent)).is_same(dyadic(m + n, exponent))
+  claim dyadic(m, exponent).minus(dyadic(n, exponent)).is_same(dyadic(m - n, exponent))
+}
+
+pub proof fn dyadic_product(m: Int, e: Int, n: Int, f: Int) {
+  claim dyadic(m, e).times(dyadic(n, f)).is_same(dyadic(m * n, e + f))
+
+  if (e >= 0) == (f >= 0) {
+    shift_of_sum(size(e), size(f))
+  } else {
+    shift_of_sum(min(size(e), size(f)), size(e + f))
+  }
+}
