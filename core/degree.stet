@@ -19,8 +19,13 @@ type Relations {
 
 // Returns a k such that the roots among these nodes generate a field of degree at most 2^k.
 pub fn doublings(graph: Graph, ids: [Id]) -> Int {
+  // A root is left out only if it's of a fraction that was found to be related to the others.
+  claim result == ids.count(id => graph.op(id) is :sqrt(_)) - related_count()
+
   var relations = Relations {}, count = 0
-  for id in ids {
+  for at, id in ids {
+    invariant count == ids[..at].count(seen => graph.op(seen) is :sqrt(_)) - related_count()
+
     :sqrt(radicand) = graph.op(id) else continue
     if graph.op(radicand) is :fraction(x) and not relations.add(x) { continue }
     count += 1
@@ -28,6 +33,8 @@ pub fn doublings(graph: Graph, ids: [Id]) -> Int {
 
   count
 }
+
+spec fn related_count() -> Int { Relations.add.calls.count(call => call.result == false) }
 
 // Returns false only if x is a square times a product of the fractions that were added before.
 fn Relations.add(edit self, x: Fraction) -> Bool {

@@ -19,6 +19,7 @@
 import ./degree
 import ./graph { Graph, Id }
 import ./magnitude { Magnitude }
+import ./ratio { Ratio }
 import ./schedule
 
 // A product past either size is merged into two atoms. That loosens the bound, but keeps the time
@@ -37,6 +38,12 @@ type Atoms { heights: List<Magnitude> = [], of_word: Map<Int, Size> = Map() }
 
 // Returns a bound B such that the node's value is either zero, or at least 1 / B in size.
 pub fn bound(graph: Graph, root: Id) -> Magnitude {
+  // Every doubling that's counted among this node's parts goes into its bound.
+  claim last schedule.of(root: root) returned parts
+    and last degree.doublings(ids: parts.order) returned doublings
+    and last from_heights(doublings: doublings) returned found
+    and result == found
+
   plan = schedule.of(graph, root, _ => false)
   var atoms = Atoms {}, products = Map<Id, Product>()
   for position, id in plan.order {
@@ -49,15 +56,43 @@ pub fn bound(graph: Graph, root: Id) -> Magnitude {
   }
 
   product = product_of(products, root)
-  numerator = atoms.height(product, 1)
+  doublings = degree.doublings(graph, plan.order)
+  from_heights(atoms.height(product, 1), atoms.height(product, -1), doublings)
+}
+
+// Returns at least u^(D - 1) · l, where D is 2^doublings.
+fn from_heights(numerator: Magnitude, denominator: Magnitude, doublings: Size) -> Magnitude {
+  claim every u: Ratio, l: Ratio {
+    if numerator.is_upper_bound(u) and denominator.is_upper_bound(l) {
+      result.is_upper_bound(u.power((1 << doublings) - 1).times(l))
+    }
+  }
+
+  prove every u: Ratio { magnitude.one.is_upper_bound(u.power(0)) } by {
+    ratio.powers_multiply(u, 0, 0)
+    magnitude.one_is_one()
+  }
 
   // Each doubling takes u^(D - 1) to u^(2D - 1).
   var conjugates = magnitude.one
-  for _ in 0..degree.doublings(graph, plan.order) {
+  for done in 0..doublings {
+    invariant every u: Ratio {
+      if numerator.is_upper_bound(u) { conjugates.is_upper_bound(u.power((1 << done) - 1)) }
+    }
+
+    spec others = (1 << done) - 1
+    prove every u: Ratio {
+      u.power(others).times(u.power(others)).times(u) == u.power((1 << (done + 1)) - 1)
+    } by {
+      ratio.powers_multiply(u, others, others)
+      ratio.powers_multiply(u, 2 * others, 1)
+      shift_of_sum(done, 1)
+    }
+
     conjugates = conjugates.mul_up(conjugates).mul_up(numerator)
   }
 
-  conjugates.mul_up(atoms.height(product, -1))
+  conjugates.mul_up(denominator)
 }
 
 fn product_of(products: Map<Id, Product>, id: Id) -> read Product {
