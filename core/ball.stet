@@ -5,30 +5,72 @@
 
 import big
 import ./magnitude { Magnitude }
+import ./ratio { Ratio, dyadic }
+
+part proofs/ball
 
 // The numbers within `radius` of center / 2^scale. A short number, such as 3 or 1/2, keeps a short
 // center at any precision, so multiplying or dividing by it takes only linear time.
 pub data Ball { center: big.Integer, scale: Size, radius: Magnitude }
 
-pub fn exact(take n: big.Integer) -> Ball { Ball { center: n, scale: 0, radius: :zero } }
+pub spec fn Ball.middle(self) -> Ratio { dyadic(@center.value(), -@scale) }
+
+pub spec fn Ball.holds(self, x: Ratio) -> Bool { @radius.is_upper_bound(x.minus(@middle())) }
+
+pub fn exact(take n: big.Integer) -> Ball {
+  claim result.holds(ratio.whole((old n).value()))
+
+  Ball { center: n, scale: 0, radius: :zero }
+}
 
 fn around_zero(radius: Magnitude) -> Ball {
   Ball { center: big.Integer.from_int(0), scale: 0, radius }
 }
 
 // Returns the ball that holds every number.
-pub fn unknown() -> Ball { around_zero(:huge) }
+pub fn unknown() -> Ball {
+  claim every x: Ratio { result.holds(x) }
+
+  around_zero(:huge)
+}
 
 fn last_place(scale: Size) -> Magnitude { magnitude.round_up(1, -scale) }
 
-fn Ball.center_above(self) -> Magnitude { magnitude.above(@center.magnitude, @scale) }
-fn Ball.center_below(self) -> Magnitude { magnitude.below(@center.magnitude, @scale) }
+fn Ball.center_above(self) -> Magnitude {
+  claim result.is_upper_bound(@middle()) by { ratio.dyadic_size(@center.value(), -@scale) }
+
+  magnitude.above(@center.magnitude, @scale)
+}
+
+fn Ball.center_below(self) -> Magnitude {
+  claim result.is_lower_bound(@middle()) by { ratio.dyadic_size(@center.value(), -@scale) }
+
+  magnitude.below(@center.magnitude, @scale)
+}
 
 // No number in the ball is farther from zero than this.
-pub fn Ball.max_abs(self) -> Magnitude { @center_above().add_up(@radius) }
+pub fn Ball.max_abs(self) -> Magnitude {
+  claim every x: Ratio {
+    if @holds(x) { result.is_upper_bound(x) }
+  } by {
+    ratio.distance_basics(x, @middle())
+  }
+
+  @center_above().add_up(@radius)
+}
 
 // Returns true only if all the numbers in the ball have the center's sign.
-pub fn Ball.excludes_zero(self) -> Bool { @radius.is_below(@center_below()) }
+pub fn Ball.excludes_zero(self) -> Bool {
+  claim every x: Ratio {
+    if result and @holds(x) {
+      if @center.negative { x.top < 0 } else { x.top > 0 }
+    }
+  } by {
+    ratio.near_keeps_sign(x, @middle())
+  }
+
+  @radius.is_below(@center_below())
+}
 
 // Returns how many bits the center has before the point.
 pub fn Ball.whole_bits(self) -> Int { max(@center.magnitude.bit_length() - @scale, 0) }
@@ -45,12 +87,42 @@ pub fn Ball.to_float(self) -> F64? {
 
 // Returns this ball with at most `bits` places.
 pub fn Ball.shortened(self, bits: Size) -> Ball {
+  claim every x: Ratio {
+    if @holds(x) { result.holds(x) }
+  } by {
+    ratio.distances_add(x, @middle(), result.middle())
+  }
+
   if @scale <= bits { return self }
-  Ball { center: @center.shr(@scale - bits), scale: bits, radius: @radius.add_up(last_place(bits)) }
+  center = @center.shr(@scale - bits)
+  proof cut_is_within_last_place(@center.value(), @scale, center.value(), bits)
+  Ball { center, scale: bits, radius: @radius.add_up(last_place(bits)) }
 }
 
-pub fn Ball.add(self, other: Ball) -> Ball { @aligned(other, (a, b) => a.add(b)) }
-pub fn Ball.sub(self, other: Ball) -> Ball { @aligned(other, (a, b) => a.sub(b)) }
+pub fn Ball.add(self, other: Ball) -> Ball {
+  claim every x: Ratio, y: Ratio {
+    if @holds(x) and other.holds(y) { result.holds(x.plus(y)) }
+  } by {
+    ratio.same_distance(x.plus(y), @middle().plus(other.middle()), result.middle())
+    ratio.distance_of_sums(x, y, @middle(), other.middle())
+  }
+
+  proof centers_line_up(self, other)
+  @aligned(other, (a, b) => a.add(b))
+}
+
+pub fn Ball.sub(self, other: Ball) -> Ball {
+  claim every x: Ratio, y: Ratio {
+    if @holds(x) and other.holds(y) { result.holds(x.minus(y)) }
+  } by {
+    ratio.same_distance(x.minus(y), @middle().minus(other.middle()), result.middle())
+    ratio.distance_of_sums(x, y, @middle(), other.middle())
+    ratio.distance_basics(other.middle(), y)
+  }
+
+  proof centers_line_up(self, other)
+  @aligned(other, (a, b) => a.sub(b))
+}
 
 // Lines up the two points, and adds or subtracts the centers.
 fn Ball.aligned(self, other: Ball, combine: fn(big.Integer, big.Integer) -> big.Integer) -> Ball {
@@ -67,9 +139,21 @@ fn Ball.aligned(self, other: Ball, combine: fn(big.Integer, big.Integer) -> big.
 
 // If x is within r of a, and y is within s of b, then |xy - ab| <= |a|s + (|b| + s)r.
 pub fn Ball.mul(self, other: Ball, bits: Size) -> Ball {
+  claim every x: Ratio, y: Ratio {
+    if @holds(x) and other.holds(y) { result.holds(x.times(y)) }
+  }
+
   radius = @center_above().mul_up(other.radius).add_up(other.max_abs().mul_up(@radius))
   if radius is :huge { return unknown() }
   product = Ball { center: @center.mul(other.center), scale: @scale + other.scale, radius }
+  proof ratio.dyadic_product(@center.value(), -@scale, other.center.value(), -other.scale)
+  prove every x: Ratio, y: Ratio {
+    if @holds(x) and other.holds(y) { product.holds(x.times(y)) }
+  } by {
+    product_error(x, y, @middle(), other.middle())
+    ratio.same_distance(x.times(y), @middle().times(other.middle()), product.middle())
+  }
+
   if product.scale <= bits { product } else { product.shortened(bits) }
 }
 

@@ -1,43 +1,45 @@
 // Each operation is tried on the ends and centers of its balls, in exact fractions. Over a ball,
 // these operations take their extreme values at the ends.
 
-data Ratio { top: big.Integer, bottom: big.Integer }  // The bottom is positive.
+data Rational { top: big.Integer, bottom: big.Integer }  // The bottom is positive.
 
-fn dyadic(n: big.Integer, exponent: Int) -> Ratio {
-  Ratio { top: n.shl(max(exponent, 0)), bottom: big.Integer.from_int(1).shl(max(-exponent, 0)) }
+fn scaled(n: big.Integer, exponent: Int) -> Rational {
+  Rational { top: n.shl(max(exponent, 0)), bottom: big.Integer.from_int(1).shl(max(-exponent, 0)) }
 }
 
-fn Ratio.plus(self, o: Ratio) -> Ratio {
-  Ratio { top: @top.mul(o.bottom).add(o.top.mul(@bottom)), bottom: @bottom.mul(o.bottom) }
+fn Rational.plus(self, o: Rational) -> Rational {
+  Rational { top: @top.mul(o.bottom).add(o.top.mul(@bottom)), bottom: @bottom.mul(o.bottom) }
 }
 
-fn Ratio.minus(self, o: Ratio) -> Ratio { @plus(Ratio { top: o.top.neg(), bottom: o.bottom }) }
-
-fn Ratio.times(self, o: Ratio) -> Ratio {
-  Ratio { top: @top.mul(o.top), bottom: @bottom.mul(o.bottom) }
+fn Rational.minus(self, o: Rational) -> Rational {
+  @plus(Rational { top: o.top.neg(), bottom: o.bottom })
 }
 
-fn Ratio.at_most(self, o: Ratio) -> Bool { @minus(o).top.sign() <= 0 }
-
-fn Ratio.over(self, o: Ratio) -> Ratio {
-  @times(Ratio { top: o.bottom.mul_int(o.top.sign()), bottom: o.top.abs() })
+fn Rational.times(self, o: Rational) -> Rational {
+  Rational { top: @top.mul(o.top), bottom: @bottom.mul(o.bottom) }
 }
 
-fn ratio_of(m: Magnitude) -> Ratio {
+fn Rational.at_most(self, o: Rational) -> Bool { @minus(o).top.sign() <= 0 }
+
+fn Rational.over(self, o: Rational) -> Rational {
+  @times(Rational { top: o.bottom.mul_int(o.top.sign()), bottom: o.top.abs() })
+}
+
+fn ratio_of(m: Magnitude) -> Rational {
   match m {
-    :zero => dyadic(big.Integer.from_int(0), 0)
-    :finite(mantissa, exponent) => dyadic(big.Integer.from_int(mantissa), exponent)
+    :zero => scaled(big.Integer.from_int(0), 0)
+    :finite(mantissa, exponent) => scaled(big.Integer.from_int(mantissa), exponent)
     :huge => panic("huge has no value")
   }
 }
 
 // Returns the low end, the center and the high end.
-fn points(ball: Ball) -> List<Ratio> {
-  center = dyadic(ball.center, -ball.scale)
+fn points(ball: Ball) -> List<Rational> {
+  center = scaled(ball.center, -ball.scale)
   [center.minus(ratio_of(ball.radius)), center, center.plus(ratio_of(ball.radius))]
 }
 
-fn holds(ball: Ball, x: Ratio) -> Bool {
+fn holds(ball: Ball, x: Rational) -> Bool {
   ball.radius is :huge or (points(ball)[0].at_most(x) and x.at_most(points(ball)[2]))
 }
 
@@ -85,7 +87,7 @@ test "a ball's sign and size are true of all that it holds" (a: Sample) {
   ball = a.ball()
   for x in points(ball) {
     expect not ball.excludes_zero() or (x.top.sign() == ball.center.sign() and not x.top.is_zero())
-    expect Ratio { ..x, top: x.top.abs() }.at_most(ratio_of(ball.max_abs()))
+    expect Rational { ..x, top: x.top.abs() }.at_most(ratio_of(ball.max_abs()))
   }
 }
 

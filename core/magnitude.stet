@@ -140,6 +140,13 @@ pub fn Magnitude.is_below(self, other: Magnitude) -> Bool {
 pub fn Magnitude.add_up(self, other: Magnitude) -> Magnitude {
   claim if self is :huge or other is :huge { result is :huge }
   claim result.is_upper_bound(@value().plus(other.value()))
+  claim every x: Ratio, y: Ratio {
+    if @is_upper_bound(x) and other.is_upper_bound(y) { result.is_upper_bound(x.plus(y)) }
+  } by {
+    if x.is_within(@value()) and y.is_within(other.value()) {
+      ratio.sum_is_within(x, y, @value(), other.value())
+    }
+  }
 
   proof ratio.adding_zero(@value(), other.value())
   :finite(m1, e1) = self else return if self is :zero { other } else { :huge }

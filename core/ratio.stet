@@ -144,7 +144,80 @@ pub proof fn powers_multiply(x: Ratio, m: Int, n: Int) {
   power_of_sum(x.bottom, m, n)
 }
 
+// The laws of distances.
+
+pub proof fn distance_basics(x: Ratio, y: Ratio) {
+  claim (x.minus(y).top == 0) == x.is_same(y)
+  claim x.minus(y).is_within(y.minus(x))
+  claim x.is_same(y.plus(x.minus(y)))
+  claim if y.top == 0 { x.minus(y).is_same(x) }
+}
+
+// A number that's closer to c than zero is has the sign of c.
+pub proof fn near_keeps_sign(x: Ratio, c: Ratio) {
+  claim c.is_within(x.minus(c)) or (c.top > 0 and x.top > 0) or (c.top < 0 and x.top < 0)
+}
+
+pub proof fn same_distance(x: Ratio, a: Ratio, b: Ratio) {
+  require a.is_same(b)
+  claim x.minus(a).is_same(x.minus(b)) and a.minus(x).is_same(b.minus(x))
+}
+
+pub proof fn distances_add(x: Ratio, y: Ratio, z: Ratio) {
+  claim x.minus(z).is_same(x.minus(y).plus(y.minus(z)))
+}
+
+pub proof fn distance_of_sums(x: Ratio, y: Ratio, a: Ratio, b: Ratio) {
+  claim x.plus(y).minus(a.plus(b)).is_same(x.minus(a).plus(y.minus(b)))
+  claim x.minus(y).minus(a.minus(b)).is_same(x.minus(a).plus(b.minus(y)))
+}
+
+pub proof fn distance_of_products(x: Ratio, y: Ratio, factor: Ratio) {
+  claim factor.times(x).minus(factor.times(y)).is_same(factor.times(x.minus(y)))
+  claim factor.times(x) == x.times(factor) and factor.times(y) == y.times(factor)
+}
+
 // The laws of n · 2^exponent.
+
+pub proof fn dyadic_size(n: Int, exponent: Int) {
+  claim dyadic(n, exponent).is_within(dyadic(max(n, -n), exponent))
+  claim dyadic(max(n, -n), exponent).is_within(dyadic(n, exponent))
+}
+
+// Lines up two numbers at an exponent that's above neither of theirs.
+pub proof fn dyadic_aligned(m: Int, e: Int, n: Int, f: Int, low: Int) {
+  require low <= e, low <= f
+
+  spec left = m * (1 << (e - low))
+  spec right = n * (1 << (f - low))
+  claim dyadic(m, e).plus(dyadic(n, f)).is_same(dyadic(left + right, low))
+  claim dyadic(m, e).minus(dyadic(n, f)).is_same(dyadic(left - right, low))
+
+  dyadic_shift(m, e, e - low)
+  dyadic_shift(n, f, f - low)
+  same_sums(dyadic(left, low), dyadic(right, low), dyadic(m, e), dyadic(n, f))
+  dyadic_sum(left, right, low)
+  same_is_transitive(
+    dyadic(m, e).plus(dyadic(n, f)),
+    dyadic(left, low).plus(dyadic(right, low)),
+    dyadic(left + right, low),
+  )
+  same_is_transitive(
+    dyadic(m, e).minus(dyadic(n, f)),
+    dyadic(left, low).minus(dyadic(right, low)),
+    dyadic(left - right, low),
+  )
+}
+
+pub proof fn same_sums(x: Ratio, y: Ratio, a: Ratio, b: Ratio) {
+  require x.is_same(a), y.is_same(b)
+  claim a.plus(b).is_same(x.plus(y)) and a.minus(b).is_same(x.minus(y))
+}
+
+proof fn same_is_transitive(a: Ratio, b: Ratio, c: Ratio) {
+  require a.is_same(b), b.is_same(c)
+  claim a.is_same(c)
+}
 
 // `big` states its claims with a power of its own.
 pub proof fn big_power_is_shift(n: Int) {
