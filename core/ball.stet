@@ -17,6 +17,20 @@ pub spec fn Ball.middle(self) -> Ratio { dyadic(@center.value(), -@scale) }
 
 pub spec fn Ball.holds(self, x: Ratio) -> Bool { @radius.is_upper_bound(x.minus(@middle())) }
 
+// `big` has proofs of its arithmetic, but only tests of these two, so the claims that need them
+// suppose this.
+pub spec fn is_big_right() -> Bool {
+  every n: big.Nat {
+    root = n.sqrt().value()
+    root * root <= n.value() < (root + 1) * (root + 1)
+      and if n.trailing_zeros() is some(zeros) {
+        zeros >= 0 and n.value() % (1 << zeros) == 0
+      } else {
+        n.is_zero()
+      }
+  }
+}
+
 pub fn exact(take n: big.Integer) -> Ball {
   claim result.holds(ratio.whole((old n).value()))
 
@@ -157,17 +171,20 @@ pub fn Ball.mul(self, other: Ball, bits: Size) -> Ball {
   if product.scale <= bits { product } else { product.shortened(bits) }
 }
 
-// If x is within r of a, and y is within s of b, then |x/y - a/b| <= (r + |a/b|s) / (|b| - s).
 pub fn Ball.div(self, divisor: Ball, bits: Size) -> Ball {
   require @scale <= bits
+  claim every x: Ratio, y: Ratio {
+    if is_big_right() and @holds(x) and divisor.holds(y) and y.top != 0 { result.holds(x.over(y)) }
+  }
 
-  ratio = @center_above().div_up(divisor.center_below())
-  least_divisor = divisor.center_below().sub_down(divisor.radius)
-  radius = @radius.add_up(ratio.mul_up(divisor.radius)).div_up(least_divisor)
+  radius = @quotient_radius(divisor)
   if radius is :huge { return unknown() }
 
   dividend = @center.shl(bits - @scale + divisor.scale)
   division = dividend.div_rem_truncated(divisor.center) else panic("the divisor excludes zero")
+  spec quotient = division.quotient.value()
+  proof remainder_is_within_last_place(self, divisor, quotient, division.remainder.value(), bits)
+  proof center_can_move(radius, @middle().over(divisor.middle()), dyadic(quotient, -bits), bits)
   if division.remainder.is_zero() {
     return without_trailing_zeros(division.quotient, bits, radius)
   }
@@ -175,9 +192,39 @@ pub fn Ball.div(self, divisor: Ball, bits: Size) -> Ball {
   Ball { center: division.quotient, scale: bits, radius: radius.add_up(last_place(bits)) }
 }
 
+// If x is within r of a, and y is within s of b, then |x/y - a/b| <= (r + |a/b|s) / (|b| - s).
+fn Ball.quotient_radius(self, divisor: Ball) -> Magnitude {
+  claim result is :huge or divisor.middle().top != 0
+  claim every x: Ratio, y: Ratio {
+    if @holds(x) and divisor.holds(y) and y.top != 0 {
+      result.is_upper_bound(x.over(y).minus(@middle().over(divisor.middle())))
+    }
+  } by {
+    if result is not :huge and divisor.holds(y) and y.top != 0 {
+      divisor_is_beyond(divisor, y)
+      quotient_error(x, y, @middle(), divisor.middle())
+    }
+  }
+
+  largest_ratio = @center_above().div_up(divisor.center_below())
+  least_divisor = divisor.center_below().sub_down(divisor.radius)
+  @radius.add_up(largest_ratio.mul_up(divisor.radius)).div_up(least_divisor)
+}
+
 fn without_trailing_zeros(center: big.Integer, scale: Size, radius: Magnitude) -> Ball {
+  claim every x: Ratio {
+    if is_big_right() and radius.is_upper_bound(x.minus(dyadic(center.value(), -scale))) {
+      result.holds(x)
+    }
+  } by {
+    if is_big_right() {
+      ratio.same_distance(x, result.middle(), dyadic(center.value(), -scale))
+    }
+  }
+
   zeros = center.magnitude.trailing_zeros() else return around_zero(radius)
   dropped = min(zeros, scale)
+  proof if is_big_right() { zeros_can_go(center, scale, zeros, dropped) }
   Ball { center: center.shr(dropped), scale: scale - dropped, radius }
 }
 

@@ -108,3 +108,15 @@ test "only a few bits are lost" {
 test "a fraction that ends stays short and exact" {
   expect whole(-6).div(whole(8), 1000) == Ball { ..whole(-3), scale: 2 }
 }
+
+// These are what `is_big_right` supposes.
+test "big's roots and counts of trailing zeros are right" (limbs: List<u64>, shift: u8) {
+  n = big.Nat.from_limbs(limbs).shl(shift)
+  one = big.Nat.from_u64(1)
+  for square in [n, n.mul(n), n.mul(n).checked_sub(one) else n] {
+    root = square.sqrt()
+    expect root.pow(2).compare(square) <= 0 and root.add(one).pow(2).compare(square) > 0
+  }
+
+  expect if n.trailing_zeros() is some(zeros) { n.shr(zeros).shl(zeros) == n } else { n.is_zero() }
+}

@@ -204,6 +204,17 @@ pub fn Magnitude.div_up(self, divisor: Magnitude) -> Magnitude {
       and divisor is :finite(_, _)
       and @value().is_within(result.value().times(divisor.value())))
 
+  claim every x: Ratio, y: Ratio {
+    if @is_upper_bound(x) and divisor.is_lower_bound(y) and y.top != 0 {
+      result.is_upper_bound(x.over(y))
+    }
+  } by {
+    if divisor.is_lower_bound(y) and y.top != 0 {
+      ratio.product_is_within(result.value(), divisor.value(), result.value(), y)
+      ratio.quotient_is_within(x, y, result.value())
+    }
+  }
+
   :finite(m2, e2) = divisor else return :huge
   :finite(m1, e1) = self else return self
   (quotient, exponent) = ((m1 << mantissa_bits).ceil_div(m2), e1 - e2 - mantissa_bits)

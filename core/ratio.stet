@@ -133,6 +133,7 @@ proof fn sums_keep_order(x: Ratio, y: Ratio, a: Ratio, b: Ratio) {
 pub proof fn quotient_is_within(x: Ratio, y: Ratio, limit: Ratio) {
   require y.top != 0
   claim x.over(y).is_within(limit) == x.is_within(limit.times(y))
+  claim x.over(y).times(y).is_same(x) and (x.over(y).top == 0) == (x.top == 0)
 }
 
 pub proof fn powers_multiply(x: Ratio, m: Int, n: Int) {
@@ -175,6 +176,12 @@ pub proof fn distance_of_sums(x: Ratio, y: Ratio, a: Ratio, b: Ratio) {
 pub proof fn distance_of_products(x: Ratio, y: Ratio, factor: Ratio) {
   claim factor.times(x).minus(factor.times(y)).is_same(factor.times(x.minus(y)))
   claim factor.times(x) == x.times(factor) and factor.times(y) == y.times(factor)
+}
+
+pub proof fn distance_of_quotient(x: Ratio, y: Ratio, z: Ratio) {
+  require y.top != 0
+  claim x.over(y).minus(z).is_same(x.minus(z.times(y)).over(y))
+  claim x.over(y).times(y).is_same(x)
 }
 
 // The laws of n · 2^exponent.

@@ -41,3 +41,114 @@ proof fn product_error(x: Ratio, y: Ratio, a: Ratio, b: Ratio) {
   )
   ratio.adding_zero(a.times(y.minus(b)), y.times(x.minus(a)))
 }
+
+// x/y - a/b = ((x - a) + (a/b)(b - y)) / y
+proof fn quotient_error(x: Ratio, y: Ratio, a: Ratio, b: Ratio) {
+  spec center = a.over(b)
+
+  require y.top != 0, b.top != 0
+
+  claim x.over(y).minus(center).is_within(x.minus(a).plus(center.times(b.minus(y))).over(y))
+
+  spec error = x.minus(a).plus(center.times(b.minus(y)))
+  ratio.distance_of_quotient(x, y, center)
+  ratio.distance_of_quotient(a, b, center)
+  ratio.distances_add(x, a, center.times(y))
+  ratio.same_distance(center.times(y), center.times(b), a)
+  ratio.distance_of_products(b, y, center)
+  ratio.same_sums(
+    x.minus(a),
+    center.times(b).minus(center.times(y)),
+    x.minus(a),
+    a.minus(center.times(y)),
+  )
+  ratio.same_sums(
+    x.minus(a),
+    center.times(b).minus(center.times(y)),
+    x.minus(a),
+    center.times(b.minus(y)),
+  )
+  ratio.quotient_is_within(x.minus(center.times(y)), y, error.over(y))
+  ratio.quotient_is_within(error, y, error.over(y))
+}
+
+proof fn remainder_is_within_last_place(
+  a: Ball,
+  b: Ball,
+  quotient: Int,
+  remainder: Int,
+  bits: Int,
+) {
+  spec divisor = b.center.value()
+  spec exact_quotient = a.middle().over(b.middle())
+
+  require a.scale <= bits, max(remainder, -remainder) < max(divisor, -divisor)
+  require quotient * divisor + remainder
+    == a.center.value() * big.power(2, bits - a.scale + b.scale)
+
+  claim exact_quotient.minus(dyadic(quotient, -bits)).is_within(dyadic(1, -bits))
+  claim if remainder == 0 { exact_quotient.is_same(dyadic(quotient, -bits)) }
+
+  spec low = -bits - b.scale
+  spec rounded = dyadic(quotient, -bits)
+  spec left_over = a.middle().minus(rounded.times(b.middle()))
+  ratio.big_power_is_shift(bits - a.scale + b.scale)
+  ratio.dyadic_product(quotient, -bits, divisor, -b.scale)
+  ratio.same_distance(a.middle(), rounded.times(b.middle()), dyadic(quotient * divisor, low))
+  ratio.dyadic_aligned(a.center.value(), -a.scale, quotient * divisor, low, low)
+  prove left_over.is_within(dyadic(remainder, low))
+
+  ratio.dyadic_size(remainder, low)
+  ratio.dyadic_size(divisor, low)
+  ratio.dyadic_order(max(remainder, -remainder), low, max(divisor, -divisor), low)
+  ratio.dyadic_product(1, -bits, divisor, -b.scale)
+  ratio.quotient_is_within(left_over, b.middle(), dyadic(1, -bits))
+  ratio.distance_of_quotient(a.middle(), b.middle(), rounded)
+  ratio.distance_basics(exact_quotient, rounded)
+}
+
+proof fn zeros_can_go(center: big.Integer, scale: Size, zeros: Int, dropped: Size) {
+  require dropped <= zeros, center.magnitude.value() % (1 << zeros) == 0
+  claim dyadic(center.shr(dropped).value(), dropped - scale).is_same(dyadic(center.value(), -scale))
+
+  spec odd = center.magnitude.value() / (1 << zeros)
+  spec kept = (if center.negative { -odd } else { odd }) * (1 << (zeros - dropped))
+  ratio.big_power_is_shift(dropped)
+  shift_of_sum(zeros - dropped, dropped)
+  prove center.value() == kept * (1 << dropped)
+  prove center.shr(dropped).value() == kept
+  ratio.dyadic_shift(kept, dropped - scale, dropped)
+}
+
+proof fn divisor_is_beyond(divisor: Ball, y: Ratio) {
+  spec least = divisor.center_below().sub_down(divisor.radius)
+
+  require divisor.holds(y)
+
+  claim least.is_lower_bound(y) and divisor.radius.is_upper_bound(divisor.middle().minus(y))
+
+  ratio.distance_basics(y, divisor.middle())
+  ratio.distance_basics(divisor.middle(), y)
+  if least is not :zero {
+    ratio.sum_is_beyond(
+      divisor.middle(),
+      y.minus(divisor.middle()),
+      divisor.center_below().value(),
+      divisor.radius.value(),
+    )
+  }
+}
+
+// Rounding a center by up to a last place adds that much to the radius.
+proof fn center_can_move(radius: Magnitude, center: Ratio, rounded: Ratio, bits: Size) {
+  require center.minus(rounded).is_within(dyadic(1, -bits))
+  claim every x: Ratio {
+    if radius.is_upper_bound(x.minus(center)) {
+      (if center.is_same(rounded) { radius.is_upper_bound(x.minus(rounded)) })
+        and radius.add_up(last_place(bits)).is_upper_bound(x.minus(rounded))
+    }
+  } by {
+    ratio.distances_add(x, center, rounded)
+    if center.is_same(rounded) { ratio.same_distance(x, center, rounded) }
+  }
+}
