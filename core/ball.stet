@@ -17,6 +17,16 @@ pub spec fn Ball.middle(self) -> Ratio { dyadic(@center.value(), -@scale) }
 
 pub spec fn Ball.holds(self, x: Ratio) -> Bool { @radius.is_upper_bound(x.minus(@middle())) }
 
+// Says that it holds √x. That needn't be a fraction, so x is compared with the ends' squares.
+pub spec fn Ball.holds_root_of(self, x: Ratio) -> Bool {
+  @radius is :huge
+    or is_root_between(x, @middle().minus(@radius.value()), @middle().plus(@radius.value()))
+}
+
+spec fn is_root_between(x: Ratio, low: Ratio, high: Ratio) -> Bool {
+  (low.top <= 0 or low.times(low).is_within(x)) and high.top >= 0 and x.is_within(high.times(high))
+}
+
 // `big` has proofs of its arithmetic, but only tests of these two, so the claims that need them
 // suppose this.
 pub spec fn is_big_right() -> Bool {
@@ -232,9 +242,35 @@ fn without_trailing_zeros(center: big.Integer, scale: Size, radius: Magnitude) -
 // If x >= 0 is within r of a > 0, then |√x - √a| = |x - a| / (√x + √a) <= r / √a.
 pub fn Ball.sqrt(self, bits: Size) -> Ball {
   require @scale <= bits
+  claim every x: Ratio {
+    if is_big_right() and @holds(x) { result.holds_root_of(x) }
+  } by {
+    ratio.adding_zero(result.middle(), result.radius.value())
+    if result.middle().top == 0 { ends_around_zero(result.middle(), result.radius.value()) }
+  }
 
   if @center.negative or not @excludes_zero() { return around_zero(@max_abs().sqrt_up()) }
   root = @center.magnitude.shl(2 * bits - @scale).sqrt()
-  radius = @radius.div_up(magnitude.below(root, bits)).add_up(last_place(bits))
+  error = @radius.div_up(magnitude.below(root, bits))
+  radius = error.add_up(last_place(bits))
+  spec rounded = dyadic(root.value(), -bits)
+  prove every x: Ratio {
+    if is_big_right() and @holds(x) and radius is not :huge {
+      is_root_between(x, rounded.minus(radius.value()), rounded.plus(radius.value()))
+    }
+  } by {
+    if is_big_right() and @holds(x) and radius is not :huge {
+      root_is_within_last_place(self, root.value(), bits)
+      ratio.product_is_within(
+        error.value(),
+        magnitude.below(root, bits).value(),
+        error.value(),
+        rounded,
+      )
+      ratio.sum_is_within(error.value(), dyadic(1, -bits), error.value(), last_place(bits).value())
+      root_error(x, @middle(), rounded, dyadic(1, -bits), error.value(), radius.value())
+    }
+  }
+
   Ball { center: root.to_integer(), scale: bits, radius }
 }

@@ -90,6 +90,17 @@ pub proof fn adding_zero(a: Ratio, b: Ratio) {
   claim if a.top == 0 { a.plus(b).is_same(b) }
 }
 
+pub proof fn sum_basics(a: Ratio, b: Ratio, c: Ratio) {
+  claim if a.top >= 0 and b.top >= 0 { a.is_within(a.plus(b)) }
+  claim a.plus(b).plus(c).is_same(a.plus(c.plus(b)))
+  claim a.plus(b).times(c).is_same(a.times(c).plus(b.times(c)))
+}
+
+pub proof fn difference_basics(a: Ratio, b: Ratio, c: Ratio) {
+  claim if b.top >= 0 and a.minus(b).top > 0 { b.is_within(a) and a.minus(b).is_within(a) }
+  claim a.minus(b).times(c).is_same(a.times(c).minus(b.times(c)))
+}
+
 pub proof fn sum_is_within(x: Ratio, y: Ratio, a: Ratio, b: Ratio) {
   require x.is_within(a), y.is_within(b), a.top >= 0, b.top >= 0
   claim x.plus(y).is_within(a.plus(b))

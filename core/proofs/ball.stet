@@ -152,3 +152,65 @@ proof fn center_can_move(radius: Magnitude, center: Ratio, rounded: Ratio, bits:
     if center.is_same(rounded) { ratio.same_distance(x, center, rounded) }
   }
 }
+
+proof fn ends_around_zero(zero: Ratio, radius: Ratio) {
+  require zero.top == 0, radius.top >= 0
+
+  spec high = zero.plus(radius)
+  claim zero.minus(radius).top <= 0 and radius.times(radius).is_within(high.times(high))
+
+  ratio.adding_zero(zero, radius)
+  ratio.product_is_within(radius, radius, high, high)
+}
+
+proof fn root_is_within_last_place(a: Ball, root: Int, bits: Int) {
+  spec square = a.center.value() * big.power(2, 2 * bits - a.scale)
+  spec low = dyadic(root, -bits)
+  spec high = low.plus(dyadic(1, -bits))
+
+  require a.scale <= bits, root >= 0, root * root <= square < (root + 1) * (root + 1)
+
+  claim low.times(low).is_within(a.middle()) and a.middle().is_within(high.times(high))
+
+  spec next = dyadic(root + 1, -bits)
+  ratio.big_power_is_shift(2 * bits - a.scale)
+  ratio.dyadic_product(root, -bits, root, -bits)
+  ratio.dyadic_order(root * root, -2 * bits, a.center.value(), -a.scale)
+  ratio.dyadic_order(a.center.value(), -a.scale, (root + 1) * (root + 1), -2 * bits)
+  ratio.dyadic_product(root + 1, -bits, root + 1, -bits)
+  ratio.dyadic_sum(root, 1, -bits)
+  ratio.product_is_within(next, next, high, high)
+}
+
+// If √a is from t to t + u, and x is within et of a, then √x is within e + u of t.
+proof fn root_error(x: Ratio, a: Ratio, t: Ratio, u: Ratio, e: Ratio, radius: Ratio) {
+  spec next = t.plus(u)
+
+  require t.top >= 0, u.top >= 0, e.top >= 0, radius.top >= 0
+  require t.times(t).is_within(a), a.is_within(next.times(next))
+  require x.minus(a).is_within(e.times(t)), e.plus(u).is_within(radius)
+
+  claim is_root_between(x, t.minus(radius), t.plus(radius))
+
+  // x <= (t + u)² + e(t + u) <= (t + u + e)²
+  spec high = t.plus(radius)
+  ratio.distance_basics(x, a)
+  ratio.sum_basics(t, u, e)
+  ratio.sum_basics(next, e, next)
+  ratio.product_is_within(e, t, e, next)
+  ratio.sum_is_within(a, x.minus(a), next.times(next), e.times(next))
+  ratio.sum_is_within(t, e.plus(u), t, radius)
+  ratio.product_is_within(next.plus(e), next, high, high)
+
+  // x >= t² - et >= (t - e)²
+  spec low = t.minus(radius)
+  ratio.sum_basics(e, u, t)
+  ratio.difference_basics(t, radius, t)
+  if low.top > 0 {
+    ratio.difference_basics(t, e, t)
+    ratio.product_is_within(e, t, t, t)
+    ratio.sum_is_beyond(a, x.minus(a), t.times(t), e.times(t))
+    ratio.sum_is_beyond(t, e, t, radius)
+    ratio.product_is_within(low, low, t.minus(e), t)
+  }
+}
