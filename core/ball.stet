@@ -30,6 +30,7 @@ spec fn is_root_between(x: Ratio, low: Ratio, high: Ratio) -> Bool {
 // `big` has proofs of its arithmetic, but only tests of these two, so the claims that need them
 // suppose this.
 pub spec fn is_big_right() -> Bool {
+  opaque
   every n: big.Nat {
     root = n.sqrt().value()
     root * root <= n.value() < (root + 1) * (root + 1)

@@ -1,9 +1,10 @@
 // Decides a node's sign, by evaluating it at rising precision.
 
 import ./ball { Ball }
-import ./evaluator { Evaluator }
+import ./evaluator { Evaluator, are_values }
 import ./graph { Graph, Id }
 import ./magnitude { Magnitude }
+import ./ratio { Ratio }
 import ./separation
 
 const first_bits = 128
@@ -34,6 +35,19 @@ pub fn sign(edit evaluator: Evaluator, graph: Graph, id: Id) -> Sign {
       and estimate.ball.center.negative
   }
 
+  // Unless the interval settled it, the answer is true of the node's value.
+  claim every values: List<Ratio> {
+    if are_values(graph, values) and (old evaluator).holds(values) {
+      evaluator.holds(values) and match result {
+        :positive => graph.interval(id).is_positive() or values[id].top > 0
+        :negative => graph.interval(id).is_negative() or values[id].top < 0
+        :zero => values[id].top == 0
+          or (last separation.bound(root: id) returned bound and is_inside(values[id], bound))
+        :undecided => true
+      }
+    }
+  }
+
   // It gives up only at the limit, and only if the last estimate settles nothing.
   claim if result == :undecided {
     last Evaluator.estimate(root: id) returned estimate
@@ -50,6 +64,9 @@ pub fn sign(edit evaluator: Evaluator, graph: Graph, id: Id) -> Sign {
   var bits = min(first_bits, evaluator.max_bits), bound: Magnitude? = none
   loop {
     invariant if bound is some(known) { last separation.bound(root: id) returned r and r == known }
+    invariant every values: List<Ratio> {
+      if are_values(graph, values) and (old evaluator).holds(values) { evaluator.holds(values) }
+    }
 
     estimate = evaluator.estimate(graph, id, bits)
     found = estimate.ball
@@ -73,8 +90,19 @@ pub fn sign(edit evaluator: Evaluator, graph: Graph, id: Id) -> Sign {
 // Any value but zero is at least 1 / bound in size.
 fn proves_zero(found: Ball, bound: Magnitude) -> Bool {
   claim if result { is_product_below_one(found.max_abs(), bound) }
+  claim every x: Ratio {
+    if result and found.holds(x) { is_inside(x, bound) }
+  } by {
+    magnitude.one_is_one()
+    prove bound.is_upper_bound(bound.value())
+  }
 
   found.max_abs().mul_up(bound).is_below(magnitude.one)
+}
+
+// Says that x is zero, or less than 1 / bound in size.
+spec fn is_inside(x: Ratio, bound: Magnitude) -> Bool {
+  x.top == 0 or (bound is not :huge and not ratio.whole(1).is_within(x.times(bound.value())))
 }
 
 // The exact test, with no rounding. The product of two mantissas is from 2^60 up to 2^62.
@@ -104,10 +132,18 @@ fn next_bits(bits: Size, missing_bits: Int?, max_bits: Size) -> Size {
 
 // Returns a float next to the node's value, or none if the precision limit is too low to find one.
 pub fn to_float(edit evaluator: Evaluator, graph: Graph, id: Id) -> F64? {
+  claim every values: List<Ratio> {
+    if are_values(graph, values) and (old evaluator).holds(values) { evaluator.holds(values) }
+  }
+
   if graph.is_whole(id, 0) { return 0.0 }
 
   var bits = min(first_bits, evaluator.max_bits)
   loop {
+    invariant every values: List<Ratio> {
+      if are_values(graph, values) and (old evaluator).holds(values) { evaluator.holds(values) }
+    }
+
     estimate = evaluator.estimate(graph, id, bits)
     if estimate.ball.to_float() is some(x) { return x }
     if estimate.bits >= evaluator.max_bits { return none }

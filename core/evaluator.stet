@@ -4,6 +4,7 @@ import big
 import ./ball { Ball }
 import ./fraction { Fraction }
 import ./graph { Graph, Id, Op }
+import ./ratio { Ratio }
 import ./schedule
 
 // Each time that this much has been added to the cache (32 MB), the results that the evaluation in
@@ -26,12 +27,51 @@ pub type Evaluator {
 
 pub fn Evaluator.new(max_bits: Size) -> Evaluator { Evaluator { max_bits } }
 
+// Says that `values` has a value for each node, which is what its op gives for its operands'
+// values.
+pub spec fn are_values(graph: Graph, values: [Ratio]) -> Bool {
+  ball.is_big_right() and values.size == graph.size() and every id: Id {
+    if id < values.size { is_result(graph, graph.op(id), values, values[id]) }
+  }
+}
+
+// A root needn't be a fraction, so a fraction stands in for it, which no ball can tell from it.
+// There's always one, since balls have a limited number of places.
+spec fn is_result(graph: Graph, op: Op, values: [Ratio], x: Ratio) -> Bool {
+  if op.operands() is some((a, b)) and max(a, b) >= values.size { return false }
+  match op {
+    :fraction(constant) => x == constant.value()
+    :large(position) => graph.large_value(position) is some(n) and x == ratio.whole(n)
+    :add(a, b) => x == values[a].plus(values[b])
+    :sub(a, b) => x == values[a].minus(values[b])
+    :mul(a, b) => x == values[a].times(values[b])
+    :div(a, b) => values[b].top != 0 and x == values[a].over(values[b])
+    :sqrt(a) => every found: Ball {
+      if found.holds_root_of(values[a]) { found.holds(x) }
+    }
+  }
+}
+
+// Says that each ball in the cache holds its node's value.
+pub spec fn Evaluator.holds(self, values: [Ratio]) -> Bool {
+  every id, known in @cache { id < values.size and known.ball.holds(values[id]) }
+}
+
 // Returns an estimate that was worked out with at least `bits` places.
 pub fn Evaluator.estimate(edit self, graph: Graph, root: Id, bits: Size) -> Estimate {
   require bits <= @max_bits
+  claim every values: List<Ratio> {
+    if are_values(graph, values) and (old self).holds(values) {
+      @holds(values) and root < values.size and result.ball.holds(values[root])
+    }
+  }
 
   plan = schedule.of(graph, root, id => @cache.get(id) is some(known) and known.bits >= bits)
   for position, id in plan.order {
+    invariant every values: List<Ratio> {
+      if are_values(graph, values) and (old self).holds(values) { @holds(values) }
+    }
+
     var found = @evaluate(graph, graph.op(id), bits)
     if found.whole_bits() > @max_bits { found = ball.unknown() }
 
@@ -52,6 +92,21 @@ fn Evaluator.cached(self, id: Id) -> read Estimate {
 }
 
 fn Evaluator.evaluate(self, graph: Graph, op: Op, bits: Size) -> Ball {
+  claim every values: List<Ratio>, x: Ratio {
+    if are_values(graph, values) and @holds(values) and is_result(graph, op, values, x) {
+      result.holds(x)
+    }
+  } by {
+    if are_values(graph, values) and @holds(values) and is_result(graph, op, values, x) {
+      if op.operands() is some((a, b)) {
+        prove is_result(graph, graph.op(a), values, values[a])
+        prove is_result(graph, graph.op(b), values, values[b])
+      }
+
+      cases op
+    }
+  }
+
   match op {
     :fraction(x) => over(word(x.numerator), x.denominator, bits)
     :large(position) => ball.exact(graph.large_integer(position))
@@ -70,11 +125,33 @@ fn Evaluator.evaluate(self, graph: Graph, op: Op, bits: Size) -> Ball {
 fn word(n: Int) -> Ball { ball.exact(big.Integer.from_int(n)) }
 
 fn over(take x: Ball, denominator: Int, bits: Size) -> Ball {
+  claim every value: Ratio {
+    if ball.is_big_right() and (old x).holds(value) and denominator > 0 {
+      result.holds(Ratio { top: value.top, bottom: value.bottom * denominator })
+    }
+  } by {
+    if denominator > 0 {
+      prove value.over(ratio.whole(denominator))
+        == Ratio { top: value.top, bottom: value.bottom * denominator }
+    }
+  }
+
   if denominator == 1 { x } else { x.div(word(denominator), bits) }
 }
 
 // This takes linear time, where multiplying by the fraction's endless digits wouldn't.
 fn times_fraction(x: Ball, factor: Fraction, bits: Size) -> Ball {
+  claim every value: Ratio {
+    if ball.is_big_right() and x.holds(value) {
+      result.holds(value.times(factor.value())) and result.holds(factor.value().times(value))
+    }
+  } by {
+    spec scaled = value.times(ratio.whole(factor.numerator))
+    prove value.times(factor.value())
+      == Ratio { top: scaled.top, bottom: scaled.bottom * factor.denominator }
+    prove value.times(factor.value()) == factor.value().times(value)
+  }
+
   over(x.mul(word(factor.numerator), bits), factor.denominator, bits)
 }
 

@@ -1,10 +1,14 @@
 // Fractions whose parts fit in a machine word. An operation whose result doesn't fit returns none.
 
+import ./ratio { Ratio }
+
 pub type Numerator = Int where it > Int.min_value()
 type Denominator = Int where it > 0
 
 // It's in lowest terms, so that equal fractions are stored once.
 pub type Fraction { pub readonly numerator: Numerator, pub readonly denominator: Denominator }
+
+pub spec fn Fraction.value(self) -> Ratio { Ratio { top: @numerator, bottom: @denominator } }
 
 spec fn Fraction.equals(self, top: Int, bottom: Int) -> Bool {
   @numerator * bottom == top * @denominator

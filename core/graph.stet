@@ -63,6 +63,10 @@ pub fn Graph.depth(self, id: Id) -> u32 { @nodes[id].depth }
 
 pub fn Graph.large_integer(self, position: u32) -> read big.Integer { @large_integers[position] }
 
+pub spec fn Graph.large_value(self, position: u32) -> Int? {
+  if position < @large_integers.size { @large_integers[position].value() } else { none }
+}
+
 pub fn Graph.integer(edit self, n: Int) -> Id {
   small = Numerator.of(n) else return @big_integer(big.Integer.from_int(n))
   @intern(:fraction(fraction.whole(small)))
