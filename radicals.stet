@@ -115,6 +115,11 @@ pub fn Pool.fraction(edit self, numerator: Int, denominator: Int) -> Number fail
 pub fn Pool.sqrt(edit self, x: Number) -> Number fails Problem {
   claim (old self).has(x)
   claim if succeeds { Pool.sign(x: x) returned :zero | :positive }
+  claim if succeeds {
+    (last Graph.sqrt(a: x.id) returned root and result.id == root)
+      or (Pool.sign returned :zero and last Graph.integer(n: 0) returned zero and result.id == zero)
+  }
+
   claim (fails :negative_root) == (Pool.sign(x: x) returned :negative)
   claim (fails :undecided) == (Pool.sign(x: x) returned :undecided)
   claim never fails :division_by_zero

@@ -6,6 +6,9 @@
 import big
 import ./fraction { Fraction, Numerator }
 import ./interval { Interval }
+import ./ratio { Ratio }
+
+part proofs/graph
 
 // A node's position in its graph. Its operands always come before it.
 pub type Id = u32
@@ -82,8 +85,29 @@ pub fn Graph.big_integer(edit self, n: big.Integer) -> Id {
   @intern(:large(position))
 }
 
+// Each operation below claims that it either stores what it was asked for, or uses an identity that
+// holds whatever the values of the nodes are, apart from the constants.
+spec fn Graph.is_stored_as(self, id: Id, op: Op) -> Bool {
+  id < @nodes.size and @nodes[id].op == op
+}
+
+spec fn Graph.has_constants(self, values: [Ratio]) -> Bool {
+  values.size == @nodes.size and every id, node in @nodes {
+    (not node.is_zero or values[id].top == 0)
+      and if node.op is :fraction(x) { values[id].is_same(x.value()) }
+  }
+}
+
 pub fn Graph.add(edit self, a: Id, b: Id) -> Id {
+  claim every values: List<Ratio> {
+    @is_stored_as(result, :add(min(a, b), max(a, b)))
+      or if @has_constants(values) { values[result].is_same(values[a].plus(values[b])) }
+  } by {
+    identities_hold(self, values, a, b, result)
+  }
+
   if @op(a) is :fraction(x) and @op(b) is :fraction(y) and x.add(y) is some(sum) {
+    prove sum.value().is_same(x.value().plus(y.value()))
     return @intern(:fraction(sum))
   }
 
@@ -93,7 +117,15 @@ pub fn Graph.add(edit self, a: Id, b: Id) -> Id {
 }
 
 pub fn Graph.sub(edit self, a: Id, b: Id) -> Id {
+  claim every values: List<Ratio> {
+    @is_stored_as(result, :sub(a, b))
+      or if @has_constants(values) { values[result].is_same(values[a].minus(values[b])) }
+  } by {
+    identities_hold(self, values, a, b, result)
+  }
+
   if @op(a) is :fraction(x) and @op(b) is :fraction(y) and x.add(y.neg()) is some(difference) {
+    prove difference.value().is_same(x.value().minus(y.value()))
     return @intern(:fraction(difference))
   }
 
@@ -103,7 +135,16 @@ pub fn Graph.sub(edit self, a: Id, b: Id) -> Id {
 }
 
 pub fn Graph.mul(edit self, a: Id, b: Id) -> Id {
+  claim every values: List<Ratio> {
+    @is_stored_as(result, :mul(min(a, b), max(a, b)))
+      or (a == b and @is_stored_as(a, :sqrt(result)))
+      or if @has_constants(values) { values[result].is_same(values[a].times(values[b])) }
+  } by {
+    identities_hold(self, values, a, b, result)
+  }
+
   if @op(a) is :fraction(x) and @op(b) is :fraction(y) and x.mul(y) is some(product) {
+    prove product.value().is_same(x.value().times(y.value()))
     return @intern(:fraction(product))
   }
 
@@ -114,6 +155,15 @@ pub fn Graph.mul(edit self, a: Id, b: Id) -> Id {
 }
 
 pub fn Graph.div(edit self, a: Id, divisor: Id) -> Id {
+  claim @is_stored_as(result, :div(a, divisor))
+    or ((old self).op(divisor) is :fraction(x)
+      and last Graph.mul(a: a, b: factor) returned product
+      and result == product
+      and @is_stored_as(factor, :fraction(x.inverse())))
+    or every values: List<Ratio> {
+      if @has_constants(values) { values[result].times(values[divisor]).is_same(values[a]) }
+    }
+
   if @op(divisor) is :fraction(x) { return @mul(a, @intern(:fraction(x.inverse()))) }
   if a == divisor { return @integer(1) }
   if @is_whole(a, 0) { return a }
@@ -121,6 +171,15 @@ pub fn Graph.div(edit self, a: Id, divisor: Id) -> Id {
 }
 
 pub fn Graph.sqrt(edit self, a: Id) -> Id {
+  claim every values: List<Ratio> {
+    @is_stored_as(result, :sqrt(a))
+      or if @has_constants(values) {
+        values[result].top >= 0 and values[result].times(values[result]).is_same(values[a])
+      }
+  } by {
+    identities_hold(self, values, a, a, result)
+  }
+
   if @op(a) is :fraction(x) and x.sqrt() is some(root) { return @intern(:fraction(root)) }
   @intern(:sqrt(a))
 }
@@ -129,6 +188,15 @@ pub fn Graph.is_whole(self, id: Id, n: Int) -> Bool { @op(id) is :fraction(x) an
 
 // Returns the node for `op`, and adds one if there's none yet.
 fn Graph.intern(edit self, op: Op) -> Id {
+  claim @is_stored_as(result, op)
+  claim @nodes.size >= (old @nodes).size
+    and every id, node in old @nodes { identical(@nodes[id], node) }
+  claim if @nodes.size > (old @nodes).size {
+    result == (old @nodes).size
+      and @nodes.size == result + 1
+      and identical(@interval(result), (old self).interval_of(op))
+  }
+
   hash = @hash_of(op)
   tag = tag_of(hash)
   var at = home(tag, @slots.size)
@@ -147,6 +215,20 @@ fn Graph.intern(edit self, op: Op) -> Id {
 }
 
 fn Graph.interval_of(self, op: Op) -> Interval {
+  claim if op.operands() is some((a, b)) {
+    every x: F64, y: F64 {
+      if @interval(a).holds(x) and @interval(b).holds(y) {
+        match op {
+          :add(_, _) => result.surrounds(x + y)
+          :sub(_, _) => result.surrounds(x - y)
+          :mul(_, _) => result.surrounds(x * y)
+          :div(_, _) => result.surrounds(x / y)
+          else => x < 0.0 or result.surrounds(x.sqrt())
+        }
+      }
+    }
+  }
+
   match op {
     :fraction(x) => interval.around(F64(x.numerator)).div(interval.around(F64(x.denominator)))
     :large(position) =>
