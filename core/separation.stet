@@ -38,13 +38,20 @@ type Atoms { heights: List<Magnitude> = [], of_word: Map<Int, Size> = Map() }
 
 // Returns a bound B such that the node's value is either zero, or at least 1 / B in size.
 pub fn bound(graph: Graph, root: Id) -> Magnitude {
-  // Every doubling that's counted among this node's parts goes into its bound.
+  // It's made from this node's two heights, and every doubling that's counted among its parts.
   claim last schedule.of(root: root) returned parts
+    and last heights(root: root) returned (u, l)
     and last degree.doublings(ids: parts.order) returned doublings
-    and last from_heights(doublings: doublings) returned found
+    and last from_heights(numerator: u, denominator: l, doublings: doublings) returned found
     and result == found
 
   plan = schedule.of(graph, root, _ => false)
+  (numerator, denominator) = heights(graph, root, plan)
+  from_heights(numerator, denominator, degree.doublings(graph, plan.order))
+}
+
+// Returns u and l.
+fn heights(graph: Graph, root: Id, plan: schedule.Schedule) -> (Magnitude, Magnitude) {
   var atoms = Atoms {}, products = Map<Id, Product>()
   for position, id in plan.order {
     product = atoms.product_for(graph, id, products)
@@ -56,8 +63,7 @@ pub fn bound(graph: Graph, root: Id) -> Magnitude {
   }
 
   product = product_of(products, root)
-  doublings = degree.doublings(graph, plan.order)
-  from_heights(atoms.height(product, 1), atoms.height(product, -1), doublings)
+  (atoms.height(product, 1), atoms.height(product, -1))
 }
 
 // Returns at least u^(D - 1) · l, where D is 2^doublings.

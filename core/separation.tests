@@ -1,4 +1,5 @@
 import big { Integer }
+import random
 import ./close_calls
 import ./model { Model, Value }
 import ./samples
@@ -146,4 +147,72 @@ test "shared denominators aren't multiplied together" {
   for _ in 0..100 { (a, b) = (b, graph.div(graph.add(a, b), graph.integer(2))) }
   difference = graph.sub(a, b)
   expect bound_bits(graph, difference) < 210
+}
+
+// If every root comes out exactly, then U and L are whole numbers, so the heights are at least the
+// value's numerator and denominator. That's close enough to check each rule of the factored form,
+// which can't tell such a root from any other.
+
+// A node, and its value in lowest terms.
+data Known { id: Id, top: Integer, bottom: Integer }
+
+fn known(id: Id, top: Integer, bottom: Integer) -> Known {
+  common = top.magnitude.gcd(bottom.magnitude).to_integer().mul_int(bottom.sign())
+  parts = [top, bottom].map(n => n.div_rem_floor(common) else panic("the bottom isn't zero"))
+  Known { id, top: parts[0].quotient, bottom: parts[1].quotient }
+}
+
+fn Graph.constant(edit self, n: Integer) -> Known { known(@big_integer(n), n, Integer.from_int(1)) }
+
+fn Graph.product(edit self, x: Known, y: Known) -> Known {
+  known(@mul(x.id, y.id), x.top.mul(y.top), x.bottom.mul(y.bottom))
+}
+
+fn Graph.quotient(edit self, x: Known, y: Known) -> Known {
+  known(@div(x.id, y.id), x.top.mul(y.bottom), x.bottom.mul(y.top))
+}
+
+fn Graph.exact_root(edit self, x: Known) -> Known {
+  (top, bottom) = (x.top.magnitude.sqrt().to_integer(), x.bottom.magnitude.sqrt().to_integer())
+  expect top.mul(top) == x.top and bottom.mul(bottom) == x.bottom
+  known(@sqrt(x.id), top, bottom)
+}
+
+// Neither x nor y is zero.
+fn Graph.random_step(edit self, edit rng: random.Rng, x: Known, y: Known) -> Known {
+  (left, right, bottom) = (x.top.mul(y.bottom), y.top.mul(x.bottom), x.bottom.mul(y.bottom))
+  match rng.below(9) {
+    0 | 1 => known(@add(x.id, y.id), left.add(right), bottom)
+    2 => known(@sub(x.id, y.id), left.sub(right), bottom)
+    3 => @product(x, y)
+    4 | 5 => @quotient(x, y)
+
+    // If x is p/q, then these are the roots of x², of p² and of 1/q². The last two have odd powers.
+    6 => @exact_root(@product(x, x))
+    7 => @exact_root(@product(x, @constant(x.top.mul(x.bottom))))
+    else => @exact_root(@quotient(x, @constant(x.top.mul(x.bottom))))
+  }
+}
+
+fn is_at_least(height: Magnitude, n: Integer) -> Bool {
+  :finite(mantissa, exponent) = height else return false
+  Model.new().compare(model.dyadic(Integer.from_int(mantissa), exponent), model.dyadic(n.abs(), 0))
+    >= 0
+}
+
+test "the heights are at least a fraction's own numerator and denominator" (seed: u64) {
+  var rng = random.new(seed), graph = Graph.new(), found = List<Known>()
+  for _ in 0..3 {
+    odd = Integer.from_int(1).shl(rng.below(90) + 1).add_int(2 * rng.below(9) + 1)
+    found.push(graph.constant(odd.shl(rng.below(3) * rng.below(20))))
+  }
+
+  for _ in 0..12 {
+    (x, y) = (found[found.size - 1 - rng.below(3)], found[rng.below(found.size)])
+    next = graph.random_step(edit rng, x, y)
+    if next.top.is_zero() { continue }
+    (numerator, denominator) = heights(graph, next.id, schedule.of(graph, next.id, _ => false))
+    expect is_at_least(numerator, next.top) and is_at_least(denominator, next.bottom)
+    found.push(next)
+  }
 }
