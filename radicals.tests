@@ -261,6 +261,12 @@ test "comparing numbers that are far apart adds nothing to the pool" {
   expect pool.compare(a, b) == :less and pool.compare(b, a) == :greater and pool.size() == size
 }
 
+test "what floats can settle is decided at any limit" {
+  var pool = Pool.new(1)
+  x = pool.surd(-1000, 707, 2)
+  expect pool.sign(x) == :negative and pool.sign(pool.neg(x)) == :positive
+}
+
 test "a zero that has been proved stays known, and costs nothing in later questions" {
   var pool = Pool.new(2000)
   var total = pool.integer(0), zeros = List<Number>()
@@ -278,13 +284,30 @@ test "a zero that has been proved stays known, and costs nothing in later questi
   expect pool.sign(zeros[0]) == :zero
 }
 
+fn is_next_to(sample: Sample, at: Int, x: F64) -> Bool {
+  sample.model.compare(model.float(x.nextafter(-F64.infinity())), sample.values[at]) < 0
+    and sample.model.compare(model.float(x.nextafter(F64.infinity())), sample.values[at]) > 0
+}
+
 test "the exact value lies between a float's two neighbors" (seed: u64) {
   sample = samples.generate(seed)
   var pool = Pool.new()
   for at, number in pool.build(sample) {
-    x = try pool.to_float(number)
-    expect sample.model.compare(model.float(x.nextafter(-F64.infinity())), sample.values[at]) < 0
-    expect sample.model.compare(model.float(x.nextafter(F64.infinity())), sample.values[at]) > 0
+    x = pool.to_float(number) else panic("the default limit is high enough")
+    expect is_next_to(sample, at, x)
+  }
+}
+
+test "under a low limit, a float is that close or is withheld" (seed: u64) {
+  sample = samples.generate(seed)
+  var pool = Pool.new()
+  numbers = pool.build(sample)
+  for limit in 44..=68 by 3 {
+    pool.set_max_bits(limit)
+    for at, number in numbers {
+      x = pool.to_float(number) else continue
+      expect is_next_to(sample, at, x)
+    }
   }
 }
 

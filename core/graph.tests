@@ -29,6 +29,24 @@ test "nodes whose tags collide stay apart" {
   }
 }
 
+// A number from another pool is caught by its tag, so tags have to be as good as random.
+test "similar expressions have different tags" {
+  var graph = Graph.new()
+  roots = List.filled_by(50, n => graph.root_of(4 * n + 2))
+  for a in roots {
+    for b in roots {
+      _ = [graph.add(a, b), graph.sub(a, b), graph.mul(a, b), graph.div(a, b)]
+    }
+  }
+
+  for n in 0..100 {
+    _ = graph.div(graph.integer(n - 50), graph.integer(101))
+    _ = graph.big_integer(big.Integer.from_int(n - 50).shl(64))
+  }
+
+  expect Set.of(List.filled_by(graph.size(), id => graph.tag(Id(id)))).size == graph.size()
+}
+
 test "an integer has one node, however it's given" {
   var graph = Graph.new()
   n = each(0, -5, Int.max_value(), Int.min_value())

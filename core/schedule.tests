@@ -1,3 +1,18 @@
+import ./samples
+
+test "each part of a random expression comes once, after its operands" (seed: u64) {
+  var graph = Graph.new()
+  for root in samples.generate(seed).build(edit graph) {
+    plan = of(graph, root, _ => false)
+    expect Set.of(plan.order).size == plan.order.size and plan.order.last() == root
+    for position, id in plan.order {
+      expect id == root or plan.is_read_after(id, position)
+      (a, b) = graph.op(id).operands() else continue
+      expect plan.order[..position].has(a) and plan.order[..position].has(b)
+    }
+  }
+}
+
 test "a shared part is visited once, before its uses" {
   var graph = Graph.new()
   two = graph.integer(2)
@@ -23,8 +38,12 @@ test "a deep expression that doubles at each level takes one step for each node"
 test "the terms of a long sum don't all wait at once" {
   var graph = Graph.new()
   terms = List.filled_by(100, n => graph.sqrt(graph.integer(4 * n + 2)))
+  is_total_first = each(false, true)
   var total = terms[0]
-  for term in terms[1..] { total = graph.add(term, total) }
+  for term in terms[1..] {
+    total = if is_total_first { graph.sub(total, term) } else { graph.add(term, total) }
+  }
+
   plan = of(graph, total, _ => false)
   for position in 0..plan.order.size {
     expect plan.order[..position].count(id => plan.is_read_after(id, position)) <= 3
