@@ -62,13 +62,13 @@ pub fn unknown() -> Ball {
 fn last_place(scale: Size) -> Magnitude { magnitude.round_up(1, -scale) }
 
 fn Ball.center_above(self) -> Magnitude {
-  claim result.is_upper_bound(@middle()) by { ratio.dyadic_size(@center.value(), -@scale) }
+  claim result.is_upper_bound(@middle())
 
   magnitude.above(@center.magnitude, @scale)
 }
 
 fn Ball.center_below(self) -> Magnitude {
-  claim result.is_lower_bound(@middle()) by { ratio.dyadic_size(@center.value(), -@scale) }
+  claim result.is_lower_bound(@middle())
 
   magnitude.below(@center.magnitude, @scale)
 }
@@ -245,9 +245,6 @@ pub fn Ball.sqrt(self, bits: Size) -> Ball {
   require @scale <= bits
   claim every x: Ratio {
     if is_big_right() and @holds(x) { result.holds_root_of(x) }
-  } by {
-    ratio.adding_zero(result.middle(), result.radius.value())
-    if result.middle().top == 0 { ends_around_zero(result.middle(), result.radius.value()) }
   }
 
   if @center.negative or not @excludes_zero() { return around_zero(@max_abs().sqrt_up()) }

@@ -92,9 +92,6 @@ fn proves_zero(found: Ball, bound: Magnitude) -> Bool {
   claim if result { is_product_below_one(found.max_abs(), bound) }
   claim every x: Ratio {
     if result and found.holds(x) { is_inside(x, bound) }
-  } by {
-    magnitude.one_is_one()
-    prove bound.is_upper_bound(bound.value())
   }
 
   found.max_abs().mul_up(bound).is_below(magnitude.one)
@@ -140,10 +137,6 @@ pub fn to_float(edit evaluator: Evaluator, graph: Graph, id: Id) -> F64? {
 
   var bits = min(first_bits, evaluator.max_bits)
   loop {
-    invariant every values: List<Ratio> {
-      if are_values(graph, values) and (old evaluator).holds(values) { evaluator.holds(values) }
-    }
-
     estimate = evaluator.estimate(graph, id, bits)
     if estimate.ball.to_float() is some(x) { return x }
     if estimate.bits >= evaluator.max_bits { return none }

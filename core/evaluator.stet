@@ -96,15 +96,6 @@ fn Evaluator.evaluate(self, graph: Graph, op: Op, bits: Size) -> Ball {
     if are_values(graph, values) and @holds(values) and is_result(graph, op, values, x) {
       result.holds(x)
     }
-  } by {
-    if are_values(graph, values) and @holds(values) and is_result(graph, op, values, x) {
-      if op.operands() is some((a, b)) {
-        prove is_result(graph, graph.op(a), values, values[a])
-        prove is_result(graph, graph.op(b), values, values[b])
-      }
-
-      cases op
-    }
   }
 
   match op {

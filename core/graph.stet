@@ -144,7 +144,6 @@ pub fn Graph.mul(edit self, a: Id, b: Id) -> Id {
   }
 
   if @op(a) is :fraction(x) and @op(b) is :fraction(y) and x.mul(y) is some(product) {
-    prove product.value().is_same(x.value().times(y.value()))
     return @intern(:fraction(product))
   }
 

@@ -141,6 +141,7 @@ pub fn Interval.div(self, divisor: Interval) -> Interval {
     if @holds(x) and divisor.holds(y) { result.surrounds(x / y) }
   } by {
     if (divisor.low > 0.0 or divisor.high < 0.0) and @holds(x) and divisor.holds(y) {
+      // x/y is between the quotients of x's two ends, and each of those is between two corners.
       quotient_is_between(@low, x, @high, y)
       inverse_is_between(divisor.low, y, divisor.high, @low)
       inverse_is_between(divisor.low, y, divisor.high, @high)

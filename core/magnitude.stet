@@ -92,12 +92,6 @@ fn leading_bits(n: big.Nat) -> (WideMantissa, Int) {
   proof ratio.big_power_is_shift(dropped + 62)
   proof big.power_of_two_is_monotonic(n.bit_length(), dropped + 62)
   (word, bit) = (dropped / 64, dropped % 64)
-  proof big.value_upper_bound(n.limbs)
-  proof big.limb_place_value(n.limbs.size)
-  proof if word >= n.limbs.size and dropped > 0 {
-    big.power_of_two_is_monotonic(64 * n.limbs.size, n.bit_length() - 1)
-  }
-
   low = n.limbs.get(word) else return (0, 0)
   high = if bit > 0 and word + 1 < n.limbs.size { n.limbs[word + 1] <<% (64 - bit) } else { 0 }
   proof top_limbs_hold_the_rest(n, dropped)
@@ -148,7 +142,6 @@ pub fn Magnitude.add_up(self, other: Magnitude) -> Magnitude {
     }
   }
 
-  proof ratio.adding_zero(@value(), other.value())
   :finite(m1, e1) = self else return if self is :zero { other } else { :huge }
   :finite(m2, e2) = other else return if other is :zero { self } else { :huge }
   if e1 >= e2 {
@@ -165,7 +158,6 @@ pub fn Magnitude.sub_down(self, other: Magnitude) -> Magnitude {
   claim result is :zero
     or (other.is_below(self) and result.is_lower_bound(@value().minus(other.value())))
 
-  proof ratio.adding_zero(@value(), other.value())
   :finite(m1, e1) = self else return :zero
   if not other.is_below(self) { return :zero }
   :finite(m2, e2) = other else return self
@@ -260,11 +252,6 @@ pub fn Magnitude.sqrt_up(self) -> Magnitude {
 pub fn Magnitude.pow_up(self, power: Size) -> Magnitude {
   claim every x: Ratio {
     if @is_upper_bound(x) { result.is_upper_bound(x.power(power)) }
-  }
-
-  prove every x: Ratio { x.power(1) == x and one.is_upper_bound(x.power(0)) } by {
-    ratio.powers_multiply(x, 0, 0)
-    one_is_one()
   }
 
   if power == 1 { return self }

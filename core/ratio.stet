@@ -84,12 +84,6 @@ pub proof fn zero_is_least(a: Ratio, b: Ratio) {
   claim if b.top == 0 and a.is_within(b) { a.top == 0 }
 }
 
-pub proof fn adding_zero(a: Ratio, b: Ratio) {
-  claim if b.top == 0 { a.plus(b).is_same(a) and a.minus(b).is_same(a) }
-  claim a.plus(b) == b.plus(a)
-  claim if a.top == 0 { a.plus(b).is_same(b) }
-}
-
 pub proof fn sum_basics(a: Ratio, b: Ratio, c: Ratio) {
   claim if a.top >= 0 and b.top >= 0 { a.is_within(a.plus(b)) }
   claim a.plus(b).plus(c).is_same(a.plus(c.plus(b)))
@@ -220,11 +214,6 @@ pub proof fn dyadic_aligned(m: Int, e: Int, n: Int, f: Int, low: Int) {
     dyadic(left, low).plus(dyadic(right, low)),
     dyadic(left + right, low),
   )
-  same_is_transitive(
-    dyadic(m, e).minus(dyadic(n, f)),
-    dyadic(left, low).minus(dyadic(right, low)),
-    dyadic(left - right, low),
-  )
 }
 
 pub proof fn same_sums(x: Ratio, y: Ratio, a: Ratio, b: Ratio) {
@@ -247,13 +236,7 @@ pub proof fn dyadic_shift(n: Int, exponent: Int, places: Int) {
   require places >= 0
   claim dyadic(n * (1 << places), exponent - places).is_same(dyadic(n, exponent))
 
-  if exponent >= places {
-    shift_of_sum(places, exponent - places)
-  } else if exponent >= 0 {
-    shift_of_sum(exponent, places - exponent)
-  } else {
-    shift_of_sum(places, -exponent)
-  }
+  if exponent < 0 { shift_of_sum(places, -exponent) }
 }
 
 // Lines up two numbers at the lower exponent.

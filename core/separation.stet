@@ -74,11 +74,6 @@ fn from_heights(numerator: Magnitude, denominator: Magnitude, doublings: Size) -
     }
   }
 
-  prove every u: Ratio { magnitude.one.is_upper_bound(u.power(0)) } by {
-    ratio.powers_multiply(u, 0, 0)
-    magnitude.one_is_one()
-  }
-
   // Each doubling takes u^(D - 1) to u^(2D - 1).
   var conjugates = magnitude.one
   for done in 0..doublings {
@@ -92,7 +87,6 @@ fn from_heights(numerator: Magnitude, denominator: Magnitude, doublings: Size) -
     } by {
       ratio.powers_multiply(u, others, others)
       ratio.powers_multiply(u, 2 * others, 1)
-      shift_of_sum(done, 1)
     }
 
     conjugates = conjugates.mul_up(conjugates).mul_up(numerator)

@@ -22,7 +22,6 @@ proof fn centers_line_up(a: Ball, b: Ball) {
   claim a.middle().minus(b.middle()).is_same(dyadic(left - right, -scale))
 
   ratio.big_power_is_shift(scale - a.scale)
-  ratio.big_power_is_shift(scale - b.scale)
   ratio.dyadic_aligned(a.center.value(), -a.scale, b.center.value(), -b.scale, -scale)
 }
 
@@ -31,15 +30,12 @@ proof fn product_error(x: Ratio, y: Ratio, a: Ratio, b: Ratio) {
   claim x.times(y).minus(a.times(b)).is_within(a.times(y.minus(b)).plus(y.times(x.minus(a))))
 
   ratio.distances_add(x.times(y), a.times(y), a.times(b))
-  ratio.distance_of_products(x, a, y)
-  ratio.distance_of_products(y, b, a)
   ratio.same_sums(
     x.times(y).minus(a.times(y)),
     a.times(y).minus(a.times(b)),
     y.times(x.minus(a)),
     a.times(y.minus(b)),
   )
-  ratio.adding_zero(a.times(y.minus(b)), y.times(x.minus(a)))
 }
 
 // x/y - a/b = ((x - a) + (a/b)(b - y)) / y
@@ -52,7 +48,6 @@ proof fn quotient_error(x: Ratio, y: Ratio, a: Ratio, b: Ratio) {
 
   spec error = x.minus(a).plus(center.times(b.minus(y)))
   ratio.distance_of_quotient(x, y, center)
-  ratio.distance_of_quotient(a, b, center)
   ratio.distances_add(x, a, center.times(y))
   ratio.same_distance(center.times(y), center.times(b), a)
   ratio.distance_of_products(b, y, center)
@@ -114,9 +109,6 @@ proof fn zeros_can_go(center: big.Integer, scale: Size, zeros: Int, dropped: Siz
   spec odd = center.magnitude.value() / (1 << zeros)
   spec kept = (if center.negative { -odd } else { odd }) * (1 << (zeros - dropped))
   ratio.big_power_is_shift(dropped)
-  shift_of_sum(zeros - dropped, dropped)
-  prove center.value() == kept * (1 << dropped)
-  prove center.shr(dropped).value() == kept
   ratio.dyadic_shift(kept, dropped - scale, dropped)
 }
 
@@ -151,16 +143,6 @@ proof fn center_can_move(radius: Magnitude, center: Ratio, rounded: Ratio, bits:
     ratio.distances_add(x, center, rounded)
     if center.is_same(rounded) { ratio.same_distance(x, center, rounded) }
   }
-}
-
-proof fn ends_around_zero(zero: Ratio, radius: Ratio) {
-  require zero.top == 0, radius.top >= 0
-
-  spec high = zero.plus(radius)
-  claim zero.minus(radius).top <= 0 and radius.times(radius).is_within(high.times(high))
-
-  ratio.adding_zero(zero, radius)
-  ratio.product_is_within(radius, radius, high, high)
 }
 
 proof fn root_is_within_last_place(a: Ball, root: Int, bits: Int) {
@@ -208,7 +190,6 @@ proof fn root_error(x: Ratio, a: Ratio, t: Ratio, u: Ratio, e: Ratio, radius: Ra
   ratio.difference_basics(t, radius, t)
   if low.top > 0 {
     ratio.difference_basics(t, e, t)
-    ratio.product_is_within(e, t, t, t)
     ratio.sum_is_beyond(a, x.minus(a), t.times(t), e.times(t))
     ratio.sum_is_beyond(t, e, t, radius)
     ratio.product_is_within(low, low, t.minus(e), t)

@@ -32,7 +32,6 @@ proof fn identities_hold(graph: Graph, values: [Ratio], a: Id, b: Id, c: Id) {
       and graph.op(a) is :fraction(p)
       and graph.op(b) is :fraction(q)
       and graph.nodes[c].op is :fraction(r) {
-    prove values[a].is_same(p.value()) and values[b].is_same(q.value())
     same_results(values[a], values[b], values[c], p.value(), q.value(), r.value())
   }
 }
@@ -54,9 +53,6 @@ proof fn same_results(x: Ratio, y: Ratio, z: Ratio, p: Ratio, q: Ratio, r: Ratio
   claim if r.times(r).is_same(p) { z.times(z).is_same(x) } by {
     same_through(z.times(z), r.times(r), p, x)
   }
-
-  ratio.same_sums(x, y, p, q)
-  prove p.times(q).is_same(x.times(y)) and z.times(z).is_same(r.times(r)) and p.is_same(x)
 }
 
 proof fn same_through(a: Ratio, b: Ratio, c: Ratio, d: Ratio) {

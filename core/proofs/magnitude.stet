@@ -2,12 +2,6 @@
 
 part of magnitude
 
-pub proof fn one_is_one() {
-  claim one.value().is_same(ratio.whole(1))
-
-  ratio.dyadic_shift(1, 0, 30)
-}
-
 // Mantissas are within a factor of two of each other, so the exponents are compared first.
 proof fn order_is_by_exponent(m1: Mantissa, e1: Int, m2: Mantissa, e2: Int) {
   claim dyadic(m1, e1).is_within(dyadic(m2, e2)) == (e1 < e2 or (e1 == e2 and m1 <= m2))
@@ -34,9 +28,7 @@ proof fn aligned_difference(m1: Mantissa, e1: Exponent, m2: Mantissa, e2: Expone
   claim difference.is_within(dyadic(m1, e1).minus(dyadic(m2, e2)))
 
   shifted = shift_up(m2, e1 - e2)
-  prove shifted <= m1
   ratio.dyadic_order(m2, e2, shifted, e1)
-  ratio.dyadic_order(shifted, e1, m1, e1)
   ratio.sum_is_beyond(dyadic(m1, e1), dyadic(m2, e2), dyadic(m1, e1), dyadic(shifted, e1))
   ratio.dyadic_sum(m1, shifted, e1)
 }
@@ -60,7 +52,6 @@ proof fn top_limbs_hold_the_rest(n: big.Nat, dropped: Int) {
   prove top * (1 << dropped) <= n.value() < (top + 1) * (1 << dropped)
   prove top < 1 << 62
   prove rest < 1 << 128
-  if word + 1 < n.limbs.size { big.value_split_at_limb(n.limbs, word + 1) }
 }
 
 proof fn limbs_join(low: u64, high: u64, bit: Int) {
@@ -69,12 +60,4 @@ proof fn limbs_join(low: u64, high: u64, bit: Int) {
   require 0 <= bit < 64, top < 1 << 62
 
   claim top == if bit > 0 { (high <<% (64 - bit)) | (low >> bit) } else { low }
-
-  if bit > 0 {
-    shift_of_sum(64 - bit, bit)
-    prove top == high * (1 << (64 - bit)) + (low >> bit)
-    prove high * (1 << (64 - bit)) < 1 << 62
-    prove high <<% (64 - bit) == high * (1 << (64 - bit))
-    prove (high <<% (64 - bit)) | (low >> bit) == (high <<% (64 - bit)) + (low >> bit) by bits
-  }
 }
