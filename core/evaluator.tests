@@ -56,3 +56,24 @@ test "the cache doesn't grow with the length of an expression" {
   _ = evaluator.estimate(graph, x, 1000)
   expect evaluator.cache.size <= 55
 }
+
+// Asks for an estimate, and returns how many nodes had to be evaluated for it.
+fn Evaluator.work_for(edit self, graph: Graph, root: Id, bits: Size) -> Int {
+  plan = schedule.of(graph, root, id => @cache.get(id) is some(known) and known.bits >= bits)
+  _ = @estimate(graph, root, bits)
+  plan.order.size
+}
+
+test "two long sums that grow by turns don't push each other out of the cache" {
+  var graph = Graph.new(), evaluator = Evaluator { max_bits: 128, cache_bits: 100_000 }
+  roots = [2, 3].map(n => graph.sqrt(graph.integer(n)))
+  var sums = copy roots, work = 0
+  for _ in 0..300 {
+    for at, root in roots {
+      sums[at] = graph.add(sums[at], root)
+      work += evaluator.work_for(graph, sums[at], 128)
+    }
+  }
+
+  expect work <= 2 * graph.size()
+}
