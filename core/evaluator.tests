@@ -1,3 +1,4 @@
+import random
 import ./magnitude
 import ./model { Model, Value }
 import ./samples
@@ -76,4 +77,39 @@ test "two long sums that grow by turns don't push each other out of the cache" {
   }
 
   expect work <= 2 * graph.size()
+}
+
+// Returns the questions that a program would ask as it extends a few constructions by turns. Each
+// has a few numbers that are made from each other, like coordinates, and only one is asked about.
+fn constructions(edit graph: Graph, edit rng: random.Rng, steps: Int) -> List<Id> {
+  var states = List<List<Id>>(), questions = List<Id>()
+  for _ in 0..2 + rng.below(4) {
+    states.push(
+      List.filled_by(1 + rng.below(3), _ => graph.sqrt(graph.integer(graph.size() * 4 + 2)))
+    )
+  }
+
+  for step in 0..steps {
+    edit state = states[step % states.size]
+    mean = graph.div(graph.add(state[0], state[state.size - 1]), graph.integer(2))
+    _ = state.remove(0)
+    state.push(mean)
+    if rng.below(3) > 0 { questions.push(mean) }
+  }
+
+  questions
+}
+
+test "a full cache doesn't make a program redo its constructions" (seed: u64) {
+  var rng = random.new(seed), graph = Graph.new()
+  var evaluator = Evaluator { max_bits: 256, cache_bits: 1_000_000 }, work = 0
+  questions = constructions(edit graph, edit rng, 5000)
+
+  // Partway through, all of them have to be worked out again with more bits, and so flood the
+  // cache.
+  rise = rng.below(questions.size)
+  for at, question in questions {
+    work += evaluator.work_for(graph, question, if at < rise { 128 } else { 256 })
+    expect work <= 3 * graph.size()
+  }
 }
