@@ -7,8 +7,8 @@ import ./graph { Graph, Id, Op }
 import ./ratio { Ratio }
 import ./schedule
 
-// Each time that this much has been added to the cache (32 MB), the results that the evaluation in
-// hand doesn't need are dropped. Otherwise memory would grow as nodes times precision.
+// The cache is trimmed when it passes this size (32 MB), apart from what the evaluation in hand
+// still needs. Otherwise memory would grow as nodes times precision.
 const default_cache_bits = 1 << 28
 
 // About what an entry costs apart from its digits.
@@ -17,12 +17,31 @@ const entry_bits = 1024
 // A ball that holds a node's value, and the precision that it was worked out at.
 pub data Estimate { ball: Ball, bits: Size }
 
+type Entry {
+  ball: Ball,
+  bits: Size,
+  question: Int,  // Which call of `estimate` made it.
+  lead: Int,      // How many steps before its end that call last read it.
+}
+
+fn Entry.size_in_bits(self) -> Int { entry_bits + @ball.center.magnitude.bit_length() }
+
+// A program builds on what it asked about lately, and on the parts just below that. So the entries
+// to keep are those with a small age times lead, and this is about its logarithm. By age alone, one
+// long evaluation would push out every other construction, which would then do the same in turn.
+fn Entry.staleness(self, latest_question: Int) -> Int {
+  u64(latest_question - @question).bit_width() + u64(@lead).bit_width()
+}
+
+const max_staleness = 128
+
 // An evaluator has to be used with one graph, since its cache goes by position.
 pub type Evaluator {
   pub readonly max_bits: Size,  // The most bits that a value may have on either side of the point.
-  cache: Map<Id, Estimate> = Map(),
+  cache: Map<Id, Entry> = Map(),
   cache_bits: Size = default_cache_bits,
-  added_bits: Int = 0,
+  used_bits: Int = 0,
+  latest_question: Int = 0,
 }
 
 pub fn Evaluator.new(max_bits: Size) -> Evaluator { Evaluator { max_bits } }
@@ -66,6 +85,7 @@ pub fn Evaluator.estimate(edit self, graph: Graph, root: Id, bits: Size) -> Esti
     }
   }
 
+  @latest_question += 1
   plan = schedule.of(graph, root, id => @cache.get(id) is some(known) and known.bits >= bits)
   for position, id in plan.order {
     invariant every values: List<Ratio> {
@@ -75,19 +95,34 @@ pub fn Evaluator.estimate(edit self, graph: Graph, root: Id, bits: Size) -> Esti
     var found = @evaluate(graph, graph.op(id), bits)
     if found.whole_bits() > @max_bits { found = ball.unknown() }
 
-    if @added_bits > @cache_bits {
-      @cache.retain((kept, _) => plan.is_read_after(kept, position))
-      @added_bits = 0
-    }
-
-    @added_bits += entry_bits + found.center.magnitude.bit_length()
-    @cache[id] = Estimate { ball: found, bits }
+    if @used_bits > @cache_bits { @trim(plan, position) }
+    entry = Entry { ball: found, bits, question: @latest_question, lead: plan.lead(id) }
+    @used_bits += entry.size_in_bits()
+    @cache[id] = entry
   }
 
-  @cached(root)
+  known = @cached(root)
+  Estimate { ball: known.ball, bits: known.bits }
 }
 
-fn Evaluator.cached(self, id: Id) -> read Estimate {
+// Keeps the least stale entries that fit in half of the cache, and those that the plan still needs.
+fn Evaluator.trim(edit self, plan: schedule.Schedule, position: Size) {
+  var sizes = [0; max_staleness + 1]
+  now = @latest_question
+  for _, entry in @cache { sizes[entry.staleness(now)] += entry.size_in_bits() }
+
+  var cutoff = 0
+  @used_bits = 0
+  for size in sizes {
+    if @used_bits + size > @cache_bits / 2 { break }
+    @used_bits += size
+    cutoff += 1
+  }
+
+  @cache.retain((id, entry) => entry.staleness(now) < cutoff or plan.is_read_after(id, position))
+}
+
+fn Evaluator.cached(self, id: Id) -> read Entry {
   @cache.get(id) else panic("a result is kept until its last use")
 }
 

@@ -45,3 +45,9 @@ pub fn of(graph: Graph, root: Id, is_ready: fn(Id) -> Bool) -> Schedule {
 pub fn Schedule.is_read_after(self, id: Id, position: Size) -> Bool {
   @last_use.get(id) is some(last) and last > position
 }
+
+// Returns how many steps are left after the last one that reads this node, or 0 for the root.
+pub fn Schedule.lead(self, id: Id) -> Int {
+  if @order.last() == id { return 0 }
+  @order.size - 1 - (@last_use.get(id) else panic("the node is in the schedule"))
+}

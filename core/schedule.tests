@@ -24,6 +24,7 @@ test "a shared part is visited once, before its uses" {
   expect plan.order == [two, root, sum, product]
   expect plan.is_read_after(two, 1) and not plan.is_read_after(two, 2)
   expect plan.is_read_after(root, 2) and not plan.is_read_after(root, 3)
+  expect plan.order.map(id => plan.lead(id)) == [1, 0, 0, 0]
   expect of(graph, product, id => id == root).order == [two, sum, product]
   expect of(graph, product, _ => true).order == []
 }
