@@ -113,3 +113,13 @@ test "a full cache doesn't make a program redo its constructions" (seed: u64) {
     expect work <= 3 * graph.size()
   }
 }
+
+test "powers of a rough estimate of 1 stay short, however high the limit is" {
+  var graph = Graph.new(), evaluator = Evaluator.new(1 << 20)
+  roots = [2, 7, 14].map(n => graph.sqrt(graph.integer(n)))
+  zero = graph.sub(graph.mul(roots[0], roots[1]), roots[2])
+  large = graph.big_integer(big.Integer.from_int(1).shl(200))
+  var one = graph.add(graph.mul(zero, large), graph.integer(1))
+  for _ in 0..10 { one = graph.mul(one, one) }
+  expect evaluator.estimate(graph, one, 128).ball.whole_bits() <= 128
+}
