@@ -123,3 +123,34 @@ test "powers of a rough estimate of 1 stay short, however high the limit is" {
   for _ in 0..10 { one = graph.mul(one, one) }
   expect evaluator.estimate(graph, one, 128).ball.whole_bits() <= 128
 }
+
+test "an estimate's length follows its value and its precision, and not the limit" (
+  seed: u64,
+  bits: u8,
+) {
+  var rng = random.new(seed), graph = Graph.new(), evaluator = Evaluator.new(1 << 14)
+
+  // Each of these is 1, with an error that has been magnified by up to 2^400.
+  var ones = List<Id>()
+  for _ in 0..3 {
+    radicand = graph.integer(4 * rng.below(1000) + 2)
+    root = graph.sqrt(radicand)
+    zero = graph.sub(graph.div(radicand, root), root)
+    large = graph.big_integer(big.Integer.from_int(1).shl(rng.below(400)))
+    ones.push(graph.add(graph.mul(zero, large), graph.integer(1)))
+  }
+
+  for _ in 0..40 {
+    (x, y) = (ones[ones.size - 1], ones[ones.size - 1 - rng.below(3)])
+    one = match rng.below(8) {
+      0 => graph.sub(graph.add(x, x), y)
+      1 => graph.div(x, y)
+      2 => graph.sqrt(x)
+      else => graph.mul(x, y)
+    }
+
+    // A radius has 31 bits, so a ball that holds 1 and not 0 may have a center of about 2^31.
+    expect evaluator.estimate(graph, one, bits).ball.whole_bits() <= max(bits, 32)
+    ones.push(one)
+  }
+}
