@@ -124,6 +124,17 @@ pub fn Ball.shortened(self, bits: Size) -> Ball {
   Ball { center, scale: bits, radius: @radius.add_up(last_place(bits)) }
 }
 
+// Returns a ball that holds this one and has no digits. It's up to twice as wide if this holds 0.
+pub fn Ball.centered_on_zero(self) -> Ball {
+  claim every x: Ratio {
+    if @holds(x) { result.holds(x) }
+  } by {
+    ratio.distance_basics(x, result.middle())
+  }
+
+  around_zero(@max_abs())
+}
+
 pub fn Ball.add(self, other: Ball) -> Ball {
   claim every x: Ratio, y: Ratio {
     if @holds(x) and other.holds(y) { result.holds(x.plus(y)) }

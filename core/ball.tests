@@ -52,7 +52,7 @@ fn Sample.ball(self) -> Ball {
 
 test "sums, differences and products are enclosed" (a: Sample, b: Sample, bits: u8) {
   for x in points(a.ball()) {
-    expect holds(a.ball().shortened(bits), x)
+    expect holds(a.ball().shortened(bits), x) and holds(a.ball().centered_on_zero(), x)
     for y in points(b.ball()) {
       expect holds(a.ball().add(b.ball()), x.plus(y))
       expect holds(a.ball().sub(b.ball()), x.minus(y))

@@ -95,6 +95,9 @@ pub fn Evaluator.estimate(edit self, graph: Graph, root: Id, bits: Size) -> Esti
     var found = @evaluate(graph, graph.op(id), bits)
     if found.whole_bits() > @max_bits { found = ball.unknown() }
 
+    // Such a center may be all rounding error, which products would grow up to the limit.
+    if found.whole_bits() > bits and not found.excludes_zero() { found = found.centered_on_zero() }
+
     if @used_bits > @cache_bits { @trim(plan, position) }
     entry = Entry { ball: found, bits, question: @latest_question, lead: plan.lead(id) }
     @used_bits += entry.size_in_bits()
