@@ -284,6 +284,16 @@ test "a zero that has been proved stays known, and costs nothing in later questi
   expect pool.sign(zeros[0]) == :zero
 }
 
+test "two numbers that were found equal stay equal once one is found to be zero" {
+  var pool = Pool.new()
+  (zero, large) = (pool.disguised_zero(), pool.big_integer(big.Integer.from_int(1).shl(400)))
+  (a, b) = (pool.div(zero, large), pool.mul(zero, pool.root(7)))
+  pool.set_max_bits(300)
+  expect pool.sign(zero) == :zero and pool.compare(a, b) == :equal
+  expect pool.sign(b) == :zero
+  expect pool.compare(a, b) == :equal
+}
+
 fn is_next_to(sample: Sample, at: Int, x: F64) -> Bool {
   sample.model.compare(model.float(x.nextafter(-F64.infinity())), sample.values[at]) < 0
     and sample.model.compare(model.float(x.nextafter(F64.infinity())), sample.values[at]) > 0
