@@ -1,3 +1,4 @@
+import random
 import sim
 import tasks
 import ./core/close_calls
@@ -292,6 +293,27 @@ test "two numbers that were found equal stay equal once one is found to be zero"
   expect pool.sign(zero) == :zero and pool.compare(a, b) == :equal
   expect pool.sign(b) == :zero
   expect pool.compare(a, b) == :equal
+}
+
+test "an answer survives other questions, and equal survives a lower limit too" (seed: u64) {
+  var rng = random.new(seed), pool = Pool.new()
+  built = pool.build(samples.generate(seed))
+  var numbers = copy built.last_items(3)
+  for _ in 0..5 {
+    (x, y) = (built[rng.below(built.size)], built[rng.below(built.size)])
+    numbers.push(pool.sub(pool.sub(pool.add(x, y), y), x))
+  }
+
+  pairs = List.filled_by(20, _ => (numbers[rng.below(8)], numbers[rng.below(8)]))
+  answers = pairs.map(((a, b)) => pool.compare(a, b))
+  for _ in 0..3 { _ = pool.sign(numbers[rng.below(8)]) }
+  for at, (a, b) in pairs { expect pool.compare(a, b) == answers[at] }
+
+  pool.set_max_bits(1)
+  for at, (a, b) in pairs {
+    again = pool.compare(a, b)
+    expect again == answers[at] or (again == :undecided and answers[at] != :equal)
+  }
 }
 
 fn is_next_to(sample: Sample, at: Int, x: F64) -> Bool {
