@@ -17,7 +17,8 @@
 ## Other rules
 - The precision limit applies on both sides of the point. If floats don't settle a question, and it involves a value of more than about 2^max_bits, it's undecided.
 - The limit bounds the size of each value, and not the time, which also grows with the number of parts.
-- A pool remembers the zeros that it has proved. So a question that was undecided may be decided later at the same limit, but a decided answer never changes.
+- A pool remembers the zeros that it has proved. So a question that was undecided may be decided later at the same limit, and one that was answered zero or equal keeps that answer at any limit.
+- Other answers are worked out again each time. They're never contradicted, but may become undecided, as under a lower limit.
 - The root of a number that's exactly zero is 0, however the zero was disguised. Zero divided by zero is a division by zero.
 - A refused division or root leaves the pool and its numbers usable.
 - Numbers have no `==`, since it would compare how they were built and not their values.

@@ -130,8 +130,10 @@ pub fn Graph.sub(edit self, a: Id, b: Id) -> Id {
   }
 
   if a == b { return @integer(0) }
-  if @is_whole(b, 0) { return a }
-  @intern(:sub(a, b))
+  if not @is_whole(b, 0) { return @intern(:sub(a, b)) }
+
+  // a - b may have been found to be zero before b was, and then it has to stay so.
+  if @find(:sub(a, b)) is some(known) and @nodes[known].is_zero { known } else { a }
 }
 
 pub fn Graph.mul(edit self, a: Id, b: Id) -> Id {
@@ -198,12 +200,8 @@ fn Graph.intern(edit self, op: Op) -> Id {
 
   hash = @hash_of(op)
   tag = tag_of(hash)
-  var at = home(tag, @slots.size)
-  while @slots[at].tag != 0 {
-    slot = @slots[at]
-    if slot.tag == tag and @nodes[slot.id].op == op { return slot.id }
-    at = (at + 1) & (@slots.size - 1)
-  }
+  at = @slot_for(op, tag)
+  if @slots[at].tag != 0 { return @slots[at].id }
 
   id = Id(@nodes.size)
   depth = if op.operands() is some((a, b)) { max(@depth(a), @depth(b)) + 1 } else { 0 }
@@ -211,6 +209,26 @@ fn Graph.intern(edit self, op: Op) -> Id {
   @slots[at] = Slot { tag, id }
   if 2 * @nodes.size > @slots.size { @slots = doubled(@slots) }
   id
+}
+
+fn Graph.find(self, op: Op) -> Id? {
+  slot = @slots[@slot_for(op, tag_of(@hash_of(op)))]
+  if slot.tag != 0 { slot.id } else { none }
+}
+
+// Returns the position of the slot that has `op`, or else of the empty one where it belongs.
+fn Graph.slot_for(self, op: Op, tag: u32) -> Int {
+  claim 0 <= result < @slots.size
+  claim @slots[result].tag == 0 or @is_stored_as(@slots[result].id, op)
+
+  var at = home(tag, @slots.size)
+  while @slots[at].tag != 0 {
+    slot = @slots[at]
+    if slot.tag == tag and @nodes[slot.id].op == op { break }
+    at = (at + 1) & (@slots.size - 1)
+  }
+
+  at
 }
 
 fn Graph.interval_of(self, op: Op) -> Interval {
