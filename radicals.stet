@@ -11,6 +11,9 @@ import ./core/decision
 import ./core/evaluator { Evaluator }
 import ./core/graph { Graph, Id }
 
+// A number that's marked as zero is equal to 0 from then on, so only a proof of that may mark one.
+claim never uses Graph.mark_zero except [Pool.sign]
+
 // A precision limit: the most bits that an evaluation keeps on either side of the point. At the
 // upper end, one value takes 128 GB.
 pub type Bits = Int where 1 <= it <= 1 << 40

@@ -54,7 +54,14 @@ pub fn Graph.op(self, id: Id) -> Op {
 
 // From now on the node acts as the constant 0, so its roots no longer count in other bounds. It
 // keeps its own op, so that building it again finds it.
-pub fn Graph.mark_zero(edit self, id: Id) { @nodes[id].is_zero = true }
+pub fn Graph.mark_zero(edit self, id: Id) {
+  claim @is_whole(id, 0)
+  claim every other: Id {
+    if other < @size() and other != id { @op(other) == (old self).op(other) }
+  }
+
+  @nodes[id].is_zero = true
+}
 
 pub fn Graph.interval(self, id: Id) -> Interval { @nodes[id].interval }
 
