@@ -59,9 +59,17 @@ pub fn Pool.set_max_bits(edit self, max_bits: Bits) { @evaluator = Evaluator.new
 // Returns how many distinct parts the pool holds.
 pub fn Pool.size(self) -> Size { @graph.size() }
 
-pub fn Pool.integer(edit self, n: Int) -> Number { @number(@graph.integer(n)) }
+pub fn Pool.integer(edit self, n: Int) -> Number {
+  claim @graph.is_integer(result.id, n)
 
-pub fn Pool.big_integer(edit self, n: big.Integer) -> Number { @number(@graph.big_integer(n)) }
+  @number(@graph.integer(n))
+}
+
+pub fn Pool.big_integer(edit self, n: big.Integer) -> Number {
+  claim @graph.is_integer(result.id, n.value())
+
+  @number(@graph.big_integer(n))
+}
 
 pub fn Pool.add(edit self, a: Number, b: Number) -> Number {
   claim (old self).has(a) and (old self).has(b)
@@ -86,6 +94,9 @@ pub fn Pool.mul(edit self, a: Number, b: Number) -> Number {
 
 pub fn Pool.neg(edit self, x: Number) -> Number {
   claim (old self).has(x)
+  claim last Graph.integer(n: -1) returned minus_one
+    and last Graph.mul(a: x.id, b: minus_one) returned product
+    and result.id == product
 
   @number(@graph.mul(@id(x), @graph.integer(-1)))
 }
@@ -111,6 +122,16 @@ pub fn Pool.div(edit self, a: Number, divisor: Number) -> Number fails Problem {
 }
 
 pub fn Pool.fraction(edit self, numerator: Int, denominator: Int) -> Number fails Problem {
+  claim before Pool.div(_, top, bottom) {
+    Pool.integer(n: numerator) returned top and Pool.integer(n: denominator) returned bottom
+  }
+
+  claim if succeeds {
+    last Pool.div returned quotient and result == quotient
+  } else {
+    Pool.div failed _
+  }
+
   @div(@integer(numerator), @integer(denominator))
 }
 

@@ -43,6 +43,9 @@ pub type Graph {
   large_integers: List<big.Integer> = [],
   large_positions: Map<big.Integer, u32> = Map(),
 }
+  claim every n, position in @large_positions {
+    position < @large_integers.size and @large_integers[position] == n
+  }
 
 pub fn Graph.new() -> Graph { Graph {} }
 
@@ -77,12 +80,24 @@ pub spec fn Graph.large_value(self, position: u32) -> Int? {
   if position < @large_integers.size { @large_integers[position].value() } else { none }
 }
 
+pub spec fn Graph.is_integer(self, id: Id, n: Int) -> Bool {
+  id < @nodes.size and match @nodes[id].op {
+    :fraction(x) => x.is_whole(n)
+    :large(position) => @large_value(position) == n
+    else => false
+  }
+}
+
 pub fn Graph.integer(edit self, n: Int) -> Id {
+  claim @is_integer(result, n)
+
   small = Numerator.of(n) else return @big_integer(big.Integer.from_int(n))
   @intern(:fraction(fraction.whole(small)))
 }
 
 pub fn Graph.big_integer(edit self, n: big.Integer) -> Id {
+  claim @is_integer(result, n.value())
+
   if n.to_int() is some(word) and Numerator.of(word) is some(small) {
     return @intern(:fraction(fraction.whole(small)))
   }
