@@ -48,13 +48,19 @@ pub type Number { id: Id, tag: u32 }
 pub type Pool { graph: Graph, evaluator: Evaluator }
 
 pub fn Pool.new(max_bits: Bits = default_max_bits) -> Pool {
+  claim result.evaluator.max_bits == max_bits
+
   Pool { graph: Graph.new(), evaluator: Evaluator.new(max_bits) }
 }
 
 pub fn Pool.max_bits(self) -> Int { @evaluator.max_bits }
 
 // Changes the precision limit, as when you want to retry what was undecided. Numbers stay valid.
-pub fn Pool.set_max_bits(edit self, max_bits: Bits) { @evaluator = Evaluator.new(max_bits) }
+pub fn Pool.set_max_bits(edit self, max_bits: Bits) {
+  claim @evaluator.max_bits == max_bits and identical(@graph, old @graph)
+
+  @evaluator = Evaluator.new(max_bits)
+}
 
 // Returns how many distinct parts the pool holds.
 pub fn Pool.size(self) -> Size { @graph.size() }

@@ -21,10 +21,12 @@ type Relations {
 pub fn doublings(graph: Graph, ids: [Id]) -> Int {
   // A root is left out only if it's of a fraction that was found to be related to the others.
   claim result == ids.count(id => graph.op(id) is :sqrt(_)) - related_count()
+  claim result >= ids.count(id => is_nested_root(graph, id))
 
   var relations = Relations {}, count = 0
   for at, id in ids {
     invariant count == ids[..at].count(seen => graph.op(seen) is :sqrt(_)) - related_count()
+    invariant count >= ids[..at].count(seen => is_nested_root(graph, seen))
 
     :sqrt(radicand) = graph.op(id) else continue
     if graph.op(radicand) is :fraction(x) and not relations.add(x) { continue }
@@ -32,6 +34,10 @@ pub fn doublings(graph: Graph, ids: [Id]) -> Int {
   }
 
   count
+}
+
+spec fn is_nested_root(graph: Graph, id: Id) -> Bool {
+  graph.op(id) is :sqrt(radicand) and graph.op(radicand) is not :fraction(_)
 }
 
 spec fn related_count() -> Int { Relations.add.calls.count(call => call.result == false) }

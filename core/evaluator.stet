@@ -76,6 +76,10 @@ pub spec fn Evaluator.holds(self, values: [Ratio]) -> Bool {
   every id, known in @cache { id < values.size and known.ball.holds(values[id]) }
 }
 
+spec fn Evaluator.has_precision(self, id: Id, bits: Size) -> Bool {
+  @cache.get(id) is some(known) and known.bits == bits
+}
+
 // Returns an estimate that was worked out with at least `bits` places.
 pub fn Evaluator.estimate(edit self, graph: Graph, root: Id, bits: Size) -> Estimate {
   require bits <= @max_bits
@@ -85,6 +89,13 @@ pub fn Evaluator.estimate(edit self, graph: Graph, root: Id, bits: Size) -> Esti
     }
   }
 
+  // An estimate's `bits` say whether the limit was reached, so they have to be the ones it had.
+  claim before Evaluator.evaluate(bits: used) { used == bits }
+  claim result.bits == bits or (old self).has_precision(root, result.bits)
+  claim every id, known in @cache {
+    known.bits == bits or (old self).has_precision(id, known.bits)
+  }
+
   @latest_question += 1
   plan = schedule.of(graph, root, id => @cache.get(id) is some(known) and known.bits >= bits)
   for position, id in plan.order {
@@ -92,11 +103,21 @@ pub fn Evaluator.estimate(edit self, graph: Graph, root: Id, bits: Size) -> Esti
       if are_values(graph, values) and (old self).holds(values) { @holds(values) }
     }
 
+    invariant every seen, known in @cache {
+      known.bits == bits or (old self).has_precision(seen, known.bits)
+    }
+
     var found = @evaluate(graph, graph.op(id), bits)
     if found.whole_bits() > @max_bits { found = ball.unknown() }
 
     // Such a center may be all rounding error, which products would grow up to the limit.
     if found.whole_bits() > bits and not found.excludes_zero() { found = found.centered_on_zero() }
+
+    prove every values: List<Ratio> {
+      if are_values(graph, values) and (old self).holds(values) {
+        id < values.size and found.holds(values[id])
+      }
+    }
 
     if @used_bits > @cache_bits { @trim(plan, position) }
     entry = Entry { ball: found, bits, question: @latest_question, lead: plan.lead(id) }
