@@ -43,9 +43,35 @@ pub type Graph {
   large_integers: List<big.Integer> = [],
   large_positions: Map<big.Integer, u32> = Map(),
 }
+  claim every id, node in @nodes { is_enclosed(@nodes, id, node) }
   claim every n, position in @large_positions {
     position < @large_integers.size and @large_integers[position] == n
   }
+
+// Says that a node's operands come before it, and that its interval holds what theirs can give.
+spec fn is_enclosed(nodes: [Node], id: Int, node: Node) -> Bool {
+  if node.op.operands() is some((a, b)) {
+    max(a, b) < id < nodes.size
+      and encloses(node.interval, node.op, nodes[a].interval, nodes[b].interval)
+  } else {
+    true
+  }
+}
+
+spec fn encloses(found: Interval, op: Op, left: Interval, right: Interval) -> Bool {
+  opaque
+  every x: F64, y: F64 {
+    if left.holds(x) and right.holds(y) {
+      match op {
+        :add(_, _) => found.surrounds(x + y)
+        :sub(_, _) => found.surrounds(x - y)
+        :mul(_, _) => found.surrounds(x * y)
+        :div(_, _) => found.surrounds(x / y)
+        else => x < 0.0 or found.surrounds(x.sqrt())
+      }
+    }
+  }
+}
 
 pub fn Graph.new() -> Graph { Graph {} }
 
@@ -254,19 +280,7 @@ fn Graph.slot_for(self, op: Op, tag: u32) -> Int {
 }
 
 fn Graph.interval_of(self, op: Op) -> Interval {
-  claim if op.operands() is some((a, b)) {
-    every x: F64, y: F64 {
-      if @interval(a).holds(x) and @interval(b).holds(y) {
-        match op {
-          :add(_, _) => result.surrounds(x + y)
-          :sub(_, _) => result.surrounds(x - y)
-          :mul(_, _) => result.surrounds(x * y)
-          :div(_, _) => result.surrounds(x / y)
-          else => x < 0.0 or result.surrounds(x.sqrt())
-        }
-      }
-    }
-  }
+  claim if op.operands() is some((a, b)) { encloses(result, op, @interval(a), @interval(b)) }
 
   match op {
     :fraction(x) => interval.around(F64(x.numerator)).div(interval.around(F64(x.denominator)))
