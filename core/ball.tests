@@ -110,8 +110,7 @@ test "a fraction that ends stays short and exact" {
 }
 
 // These are what `is_big_right` supposes.
-test "big's roots and counts of trailing zeros are right" (limbs: List<u64>, shift: u8) {
-  n = big.Nat.from_limbs(limbs).shl(shift)
+fn check_big(n: big.Nat) {
   one = big.Nat.from_u64(1)
   for square in [n, n.mul(n), n.mul(n).checked_sub(one) else n] {
     root = square.sqrt()
@@ -119,4 +118,12 @@ test "big's roots and counts of trailing zeros are right" (limbs: List<u64>, shi
   }
 
   expect if n.trailing_zeros() is some(zeros) { n.shr(zeros).shl(zeros) == n } else { n.is_zero() }
+}
+
+test "big's roots and counts of trailing zeros are right" (limbs: List<u64>, shift: u8) {
+  check_big(big.Nat.from_limbs(limbs).shl(shift))
+}
+
+test "big's roots are right for numbers as long as the default limit makes them" {
+  check_big(big.Nat.from_u64(3).pow(each(5_000, 50_000, 661_000)).shl(1001))
 }
