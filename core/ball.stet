@@ -128,8 +128,6 @@ pub fn Ball.shortened(self, bits: Size) -> Ball {
 pub fn Ball.centered_on_zero(self) -> Ball {
   claim every x: Ratio {
     if @holds(x) { result.holds(x) }
-  } by {
-    ratio.distance_basics(x, result.middle())
   }
 
   around_zero(@max_abs())

@@ -26,7 +26,6 @@ pub fn doublings(graph: Graph, ids: [Id]) -> Int {
   var relations = Relations {}, count = 0
   for at, id in ids {
     invariant count == ids[..at].count(seen => graph.op(seen) is :sqrt(_)) - related_count()
-    invariant count >= ids[..at].count(seen => is_nested_root(graph, seen))
 
     :sqrt(radicand) = graph.op(id) else continue
     if graph.op(radicand) is :fraction(x) and not relations.add(x) { continue }

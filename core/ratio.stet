@@ -235,8 +235,6 @@ pub proof fn big_power_is_shift(n: Int) {
 pub proof fn dyadic_shift(n: Int, exponent: Int, places: Int) {
   require places >= 0
   claim dyadic(n * (1 << places), exponent - places).is_same(dyadic(n, exponent))
-
-  if exponent < 0 { shift_of_sum(places, -exponent) }
 }
 
 // Lines up two numbers at the lower exponent.
