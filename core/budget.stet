@@ -1,0 +1,87 @@
+// The limits on simplifying, and arithmetic on integers that keeps to them.
+//
+// Work is counted in *terms*. One operation on short integers is one term, and one on long integers
+// counts as several, by the memory and the time that it takes.
+
+import big { Integer }
+
+// Each part adds this to the balance, so that a construction of simple values can be of any length.
+const terms_per_part = 2048
+
+// The balance starts at this many terms for each bit of the limit, and never saves up more.
+const terms_per_bit = 8
+
+// Simplifying would need too long an integer, or too many terms.
+pub data TooLarge {}
+
+pub type Budget { max_bits: Size, balance: Int }
+
+// A word is always allowed, since the graph works out such fractions at any limit.
+pub fn Budget.new(max_bits: Size) -> Budget {
+  Budget { max_bits: max(max_bits, 64), balance: terms_per_bit * max_bits }
+}
+
+// Arithmetic recurses once for each root of a value, and that has to fit on the stack.
+pub fn Budget.max_roots(self) -> Size { 16 * @max_bits.isqrt() }
+
+pub fn Budget.start_part(edit self) {
+  @balance = min(@balance, terms_per_bit * @max_bits) + terms_per_part
+}
+
+pub fn Budget.spend(edit self, terms: Int) {
+  @balance -= terms
+  if @balance < 0 { fail TooLarge {} }
+}
+
+// Fails unless a part's value may hold this integer, and returns how many terms it counts as.
+pub fn Budget.keep(edit self, n: Integer) -> Int {
+  if n.magnitude.bit_length() > @max_bits { fail TooLarge {} }
+  @spend(terms_in(n))
+  terms_in(n)
+}
+
+pub fn Budget.add(edit self, a: Integer, b: Integer) -> Integer {
+  @spend(max(terms_in(a), terms_in(b)))
+  a.add(b)
+}
+
+// The product of two integers that could be kept is allowed, since it may yet cancel.
+pub fn Budget.mul(edit self, a: Integer, b: Integer) -> Integer {
+  if a.magnitude.bit_length() + b.magnitude.bit_length() > 2 * @max_bits { fail TooLarge {} }
+  @spend(product_terms(words(a), words(b)))
+  a.mul(b)
+}
+
+pub fn Budget.div_exactly(edit self, n: Integer, divisor: Integer) -> Integer {
+  division = n.div_rem_truncated(divisor) else panic("the divisor isn't zero")
+  if not division.remainder.is_zero() { panic("the divisor is a factor") }
+  @spend(2 * product_terms(words(division.quotient), words(divisor)))
+  division.quotient
+}
+
+// The time is quadratic in the words that aren't shared, so it's only known afterward.
+pub fn Budget.gcd(edit self, a: Integer, b: Integer) -> Integer {
+  common = a.magnitude.gcd(b.magnitude).to_integer()
+  shorter = min(words(a), words(b))
+  removed = max(shorter - words(common), 0)
+  @spend(2 * product_terms(words(a), words(b)) + removed * (4 + shorter / 128))
+  common
+}
+
+// Returns none unless n is a square.
+pub fn Budget.sqrt(edit self, n: Integer) -> Integer? {
+  if n.negative { return none }
+  @spend(2 * product_terms(words(n), words(n)))
+  root = n.magnitude.sqrt().to_integer()
+  if root.mul(root) == n { root } else { none }
+}
+
+// Returns how many terms it takes to hold n, or to pass over it once.
+pub fn terms_in(n: Integer) -> Int { 1 + words(n) / 8 }
+
+fn words(n: Integer) -> Size { n.magnitude.limbs.size }
+
+// Past a few hundred words, `big` multiplies in about linear time.
+fn product_terms(a: Size, b: Size) -> Int {
+  1 + (a + b) / 8 + max(a, b) * min(min(a, b), 256) / 128
+}

@@ -1,0 +1,35 @@
+fn two_to(n: Size) -> Integer { Integer.from_int(1).shl(n) }
+
+test "an integer is kept up to the limit, and a product may be twice as long" {
+  var budget = Budget.new(1000)
+  expect budget.keep(two_to(999).neg()) succeeds
+  expect budget.keep(two_to(1000)) fails TooLarge {}
+  expect budget.mul(two_to(999), two_to(999)) == two_to(1998)
+  expect budget.mul(two_to(999), two_to(1000)) fails TooLarge {}
+}
+
+test "a word is allowed at any limit" {
+  var budget = Budget.new(1)
+  expect budget.keep(Integer.from_int(Int.min_value())) succeeds
+}
+
+test "cheap parts never run out, and don't save up for a costly one" {
+  var budget = Budget.new(1000)
+  cost = each(0, terms_per_part)
+  for _ in 0..100 {
+    budget.start_part()
+    budget.spend(cost)
+  }
+
+  budget.start_part()
+  expect budget.spend(8000 + terms_per_part) succeeds
+  expect budget.spend(1) fails TooLarge {}
+}
+
+test "only a square has a root" (n: i32) {
+  var budget = Budget.new(1000)
+  root = Integer.from_int(n).abs().add_int(1).shl(100)
+  square = root.mul(root)
+  expect budget.sqrt(square) == root
+  expect budget.sqrt(each(square.neg(), square.add_int(1), square.sub_int(1))) is none
+}

@@ -1,0 +1,132 @@
+// Sums of terms, each of which is an integer times a product of distinct roots.
+//
+// A root is the square root of its *radicand*, a form that only has earlier roots. If no root
+// follows from the others, each value has just one form, so zero and the integers show at a glance.
+
+import big { Integer }
+import ./budget { Budget }
+
+// A position in the list of radicands. A later root has a higher one.
+pub type Root = Size
+
+// It's below every root, and stands for having none.
+pub const no_root: Root = 0
+
+// `pair(root, a, b)` is a + b · root. Its parts only have earlier roots, and b isn't zero.
+pub type Form = whole(Integer) | pair(Root, Frozen<Form>, Frozen<Form>)
+
+pub fn small(n: Int) -> Form { :whole(Integer.from_int(n)) }
+
+pub fn of_root(root: Root) -> Form { pair(root, small(0), small(1)) }
+
+fn pair(root: Root, take a: Form, take b: Form) -> Form {
+  if b.is_zero() { a } else { :pair(root, Frozen.of(a), Frozen.of(b)) }
+}
+
+pub fn Form.is_zero(self) -> Bool { self is :whole(n) and n.is_zero() }
+
+pub fn Form.last_root(self) -> Root {
+  if self is :pair(root, _, _) { root } else { no_root }
+}
+
+// Returns a and b such that this is a + b · root.
+pub fn Form.parts(self, root: Root) -> (Form, Form) {
+  if self is :pair(own, a, b) and own == root { (a.value, b.value) } else { (self, small(0)) }
+}
+
+// allow(may-not-terminate): each call has an earlier last root.
+pub fn Form.add(self, other: Form, edit budget: Budget) -> Form {
+  if @is_zero() { return other }
+  if other.is_zero() { return self }
+  if self is :whole(m) and other is :whole(n) { return :whole(budget.add(m, n)) }
+
+  budget.spend(1)
+  root = max(@last_root(), other.last_root())
+  (a, b) = @parts(root)
+  (c, d) = other.parts(root)
+  pair(root, a.add(c, edit budget), b.add(d, edit budget))
+}
+
+pub fn Form.scaled(self, factor: Integer, edit budget: Budget) -> Form {
+  if @is_zero() or factor.to_int() == 1 { return self }
+  match self {
+    :whole(n) => :whole(budget.mul(n, factor))
+    :pair(root, a, b) => {
+      budget.spend(1)
+      pair(root, a.scaled(factor, edit budget), b.scaled(factor, edit budget))
+    }
+  }
+}
+
+pub fn Form.neg(self, edit budget: Budget) -> Form { @scaled(Integer.from_int(-1), edit budget) }
+
+// (a + b√r)(c + d√r) is ac + bdr + (ad + bc)√r.
+// allow(may-not-terminate): each call has an earlier last root.
+pub fn Form.mul(self, other: Form, radicands: [Form], edit budget: Budget) -> Form {
+  if @is_zero() or other.is_zero() { return small(0) }
+  if self is :whole(n) { return other.scaled(n, edit budget) }
+  if other is :whole(n) { return @scaled(n, edit budget) }
+
+  budget.spend(1)
+  root = max(@last_root(), other.last_root())
+  (a, b) = @parts(root)
+  (c, d) = other.parts(root)
+  ac = a.mul(c, radicands, edit budget)
+  bdr = b.mul(d, radicands, edit budget).mul(radicands[root], radicands, edit budget)
+  ad = a.mul(d, radicands, edit budget)
+  bc = b.mul(c, radicands, edit budget)
+  pair(root, ac.add(bdr, edit budget), ad.add(bc, edit budget))
+}
+
+// Returns a form whose product with this one lacks its last root.
+pub fn Form.conjugate(self, edit budget: Budget) -> Form {
+  :pair(root, a, b) = self else return small(1)
+  if a.is_zero() { of_root(root) } else { pair(root, a.value, b.neg(edit budget)) }
+}
+
+// Returns a² - b²r, for a + b√r.
+pub fn Form.norm(self, radicands: [Form], edit budget: Budget) -> Form {
+  :pair(root, a, b) = self else panic("it has a root")
+  bbr = b.mul(b.value, radicands, edit budget).mul(radicands[root], radicands, edit budget)
+  a.mul(a.value, radicands, edit budget).add(bbr.neg(edit budget), edit budget)
+}
+
+// Returns -1, 0 or 1. It's exact, but each root can triple the time.
+// allow(may-not-terminate): each call has an earlier last root.
+pub fn Form.sign(self, radicands: [Form], edit budget: Budget) -> Int {
+  budget.spend(1)
+  match self {
+    :whole(n) => n.sign()
+    :pair(_, a, b) => {
+      (first, second) = (a.sign(radicands, edit budget), b.sign(radicands, edit budget))
+      if first * second >= 0 { return (first + second).sign() }
+      first * @norm(radicands, edit budget).sign(radicands, edit budget)
+    }
+  }
+}
+
+// Returns the greatest common divisor of n and all the coefficients.
+pub fn Form.common_factor(self, n: Integer, edit budget: Budget) -> Integer {
+  if @is_zero() or n.to_int() == 1 { return copy n }
+  match self {
+    :whole(m) => budget.gcd(m, n)
+    :pair(_, a, b) => a.common_factor(b.common_factor(n, edit budget), edit budget)
+  }
+}
+
+pub fn Form.div_exactly(self, divisor: Integer, edit budget: Budget) -> Form {
+  if @is_zero() or divisor.to_int() == 1 { return self }
+  match self {
+    :whole(n) => :whole(budget.div_exactly(n, divisor))
+    :pair(root, a, b) =>
+      pair(root, a.div_exactly(divisor, edit budget), b.div_exactly(divisor, edit budget))
+  }
+}
+
+// Fails unless a part's value may hold each coefficient, and returns how many terms they count as.
+pub fn Form.keep(self, edit budget: Budget) -> Int {
+  match self {
+    :whole(n) => budget.keep(n)
+    :pair(_, a, b) => a.keep(edit budget) + b.keep(edit budget)
+  }
+}
