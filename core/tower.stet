@@ -1,0 +1,154 @@
+// Fields that are built up a root at a time, in which no root follows from those before it.
+//
+// The fields make a tree. Each is named by its last root, and `no_root` names the fractions. A surd
+// belongs to the field of its last root, so it's never slowed by roots that only other numbers use.
+//
+// To take the root of x in a field, say that x is a + b·g, where g is its last root. Its *norm* is
+// a² - b²g², and its *peers* are the field's roots whose radicands also end with g.
+//
+// - If the norm is n², then (x + n)² is x · 2(a + n). That leaves the root of 2(a + n), without g.
+// - If that holds only after x is multiplied by some peers' radicands, those peers are divided out.
+// - Otherwise the root is new.
+//
+// The last step is right by induction on the field's roots. Say that h comes after g, and makes x a
+// square. Then x or xh² was a square before h. In the second case h² can't end with a root after g,
+// since xh² would then have h²'s norm, up to a square, and h wouldn't have been found new. So x is
+// a square of g's field times radicands that end with g or earlier, and only peers affect its norm.
+//
+// Which peers to use is the same question one level down. The roots of their norms, which may be
+// imaginary, make a *side field*. There the root of x's norm is either new, or is a multiple of
+// some of them. Integers have no norm, and squares.stet finds their peers.
+
+import big { Integer }
+import ./budget { Budget, TooLarge }
+import ./form { Form, Root, no_root }
+import ./squares { Known }
+import ./surd { Surd }
+
+// What showed that a root was new. The root of a norm ends with the side field's last root.
+type Evidence = base | integer(Frozen<Known>) | norm_root(Surd)
+
+type Field { parent: Root, root_count: Size, evidence: Evidence }
+
+pub type Tower {
+  pub readonly radicands: List<Form> = [form.small(0)],
+  fields: List<Field> = [Field { parent: no_root, root_count: 0, evidence: :base }],
+  found: Map<(Root, Form), Surd> = Map(),  // The root of a form in a field.
+}
+
+pub fn Tower.new() -> Tower { Tower {} }
+
+// Returns the field that this root was added to.
+pub fn Tower.parent(self, root: Root) -> Root { @fields[root].parent }
+
+// Returns the root that isn't negative. It's in `field`, which has to hold x, or in a child of it.
+pub fn Tower.sqrt(edit self, field: Root, x: Surd, edit budget: Budget) -> Surd {
+  var root = @either_root(field, x, edit budget)
+  if root.top.sign(@radicands, edit budget) < 0 { root = root.neg(edit budget) }
+  if root.mul(root, @radicands, edit budget) != x { panic("a root's square is its radicand") }
+  root
+}
+
+// Returns a root of either sign.
+// allow(may-not-terminate): each round of the recursion has an earlier last root.
+fn Tower.either_root(edit self, field: Root, x: Surd, edit budget: Budget) -> Surd {
+  if x.top.is_zero() { return x }
+
+  // √(a²t / c²d) is a√(td) / cd.
+  (a, _) = squares.split(x.top.common_factor(Integer.from_int(0), edit budget), edit budget)
+  (c, d) = squares.split(x.bottom, edit budget)
+  radicand = x.top.div_exactly(budget.mul(a, a), edit budget).scaled(d, edit budget)
+  outside = surd.over(:whole(a), budget.mul(c, d), edit budget)
+  if radicand == form.small(1) { return outside }
+
+  key = (field, radicand)
+  if @found.get(key) is some(known) { return known.mul(outside, @radicands, edit budget) }
+
+  root = match radicand {
+    :whole(n) => @integer_root(field, n, edit budget)
+    :pair(_, _, _) => @nested_root(field, radicand, edit budget)
+  }
+
+  @found[key] = root
+  root.mul(outside, @radicands, edit budget)
+}
+
+fn Tower.integer_root(edit self, field: Root, n: Integer, edit budget: Budget) -> Surd {
+  var peers = List<Root>(), known = List<Frozen<Known>>()
+  for root in @roots_after(no_root, field, edit budget) {
+    :integer(row) = @fields[root].evidence else continue
+    peers.push(root)
+    known.push(row)
+  }
+
+  match squares.relate(n, known, edit budget) {
+    :unrelated(row) => @extend(field, :whole(n), :integer(Frozen.of(row)), budget)
+    :related(positions, root) => {
+      var top: Form = :whole(root), bottom = Integer.from_int(1)
+      for at in positions {
+        top = top.mul(form.of_root(peers[at]), @radicands, edit budget)
+        bottom = budget.mul(bottom, known[at].n)
+      }
+
+      surd.over(top, bottom.abs(), edit budget)
+    }
+  }
+}
+
+fn Tower.nested_root(edit self, field: Root, x: Form, edit budget: Budget) -> Surd {
+  last = x.last_root()
+  peers =
+    @roots_after(last, field, edit budget).filter(root => @radicands[root].last_root() == last)
+  side = if peers.last() is some(peer) { @norm_root(peer).last_root() } else { @parent(last) }
+  var n = @either_root(side, surd.whole(x.norm(@radicands, edit budget)), edit budget)
+  if n.last_root() > side { return @extend(field, x, :norm_root(n), budget) }
+
+  var product = x, divisor = surd.whole(form.small(1))
+  for peer in reverse peers {
+    if n.last_root() != @norm_root(peer).last_root() { continue }
+    n = n.mul(@norm_root(peer), @radicands, edit budget)
+    product = product.mul(@radicands[peer], @radicands, edit budget)
+    divisor = divisor.mul(surd.of_root(peer), @radicands, edit budget)
+  }
+
+  root = if product.last_root() == last {
+    half = surd.whole(product.parts(last).0).add(n, edit budget)
+    lower = @either_root(field, half.add(half, edit budget), edit budget)
+    surd.whole(product).add(n, edit budget).div(lower, @radicands, edit budget)
+  } else {
+    @either_root(field, surd.whole(product), edit budget)
+  }
+
+  root.div(divisor, @radicands, edit budget)
+}
+
+fn Tower.norm_root(self, root: Root) -> read Surd {
+  :norm_root(n) = @fields[root].evidence else panic("its radicand has a root")
+  n
+}
+
+fn Tower.extend(
+  edit self,
+  parent: Root,
+  take radicand: Form,
+  take evidence: Evidence,
+  budget: Budget,
+) -> Surd {
+  root_count = @fields[parent].root_count + 1
+  if root_count > budget.max_roots() { fail TooLarge {} }
+  @fields.push(Field { parent, root_count, evidence })
+  @radicands.push(radicand)
+  surd.of_root(@radicands.size - 1)
+}
+
+// Returns the roots that `field` has and its ancestor doesn't, from the earliest.
+fn Tower.roots_after(self, ancestor: Root, field: Root, edit budget: Budget) -> List<Root> {
+  var roots = List<Root>(), root = field
+  while root > ancestor {
+    roots.push(root)
+    root = @parent(root)
+  }
+
+  budget.spend(roots.size / 8)
+  roots.reversed()
+}
