@@ -49,6 +49,50 @@ pub fn Tower.sqrt(edit self, field: Root, x: Surd, edit budget: Budget) -> Surd 
   root
 }
 
+// Returns x and y in one field. The one with fewer roots is rewritten, or y if they have as many.
+pub fn Tower.join(edit self, x: Surd, y: Surd, edit budget: Budget) -> (Surd, Surd) {
+  if @fields[x.last_root()].root_count >= @fields[y.last_root()].root_count {
+    (x, @moved(y, x.last_root(), edit budget))
+  } else {
+    (@moved(x, y.last_root(), edit budget), y)
+  }
+}
+
+// Rewrites x in `target`, to which it adds any roots that are missing.
+fn Tower.moved(edit self, x: Surd, target: Root, edit budget: Budget) -> Surd {
+  shared = @common_ancestor(x.last_root(), target, edit budget)
+  if shared == x.last_root() { return x }
+
+  var field = target, images = Map<Root, Surd>()
+  for root in @roots_after(shared, x.last_root(), edit budget) {
+    image = @sqrt(field, @substituted(@radicands[root], images, edit budget), edit budget)
+    field = max(field, image.last_root())
+    images[root] = image
+  }
+
+  top = @substituted(x.top, images, edit budget)
+  top.div(surd.whole(:whole(x.bottom)), @radicands, edit budget)
+}
+
+// A root with no image stays, and so do those before it.
+fn Tower.substituted(self, x: Form, images: Map<Root, Surd>, edit budget: Budget) -> Surd {
+  :pair(root, a, b) = x else return surd.whole(x)
+  image = images.get(root) else return surd.whole(x)
+  term = @substituted(b.value, images, edit budget).mul(image, @radicands, edit budget)
+  @substituted(a.value, images, edit budget).add(term, edit budget)
+}
+
+fn Tower.common_ancestor(self, a: Root, b: Root, edit budget: Budget) -> Root {
+  var low = min(a, b), high = max(a, b), steps = 0
+  while low != high and low != no_root {
+    (low, high) = (min(low, @parent(high)), max(low, @parent(high)))
+    steps += 1
+  }
+
+  budget.spend(steps / 8)
+  low
+}
+
 // Returns a root of either sign.
 // allow(may-not-terminate): each round of the recursion has an earlier last root.
 fn Tower.either_root(edit self, field: Root, x: Surd, edit budget: Budget) -> Surd {

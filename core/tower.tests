@@ -92,3 +92,21 @@ test "roots nest as deep as the limit allows, and no deeper" {
   expect builder.root_count() == 512
   expect builder.sqrt(builder.linear(2, 1, x)) fails TooLarge {}
 }
+
+test "numbers whose roots were taken in different orders are joined in one field" (
+  radicands: [[u8; 4]; 3],
+  picks: [u8; 4],
+) {
+  var builder = Builder {}, results = List<Surd>()
+  for first in [[2, 3], [6, 35, 2]] {
+    builder.field = no_root
+    for n in first { _ = builder.sqrt(integer(n)) }
+    var roots: List<Surd> = [builder.sqrt(integer(2)), builder.sqrt(integer(3))]
+    for choice in radicands { roots.push(builder.sqrt(builder.mixture(roots, choice))) }
+    results.push(builder.mixture(roots, picks))
+  }
+
+  at = each(0, 1)
+  (x, y) = builder.tower.join(results[at], results[1 - at], edit builder.budget)
+  expect x == y and results.has(x)
+}
