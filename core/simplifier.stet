@@ -1,0 +1,122 @@
+// Works out the surd of an expression's value, and builds it again as a simpler expression.
+
+import big
+import ./budget { Budget, TooLarge }
+import ./form { Form, Root, no_root }
+import ./graph { Graph, Id, Op }
+import ./schedule
+import ./surd { Surd }
+import ./tower { Tower }
+
+// A simplifier has to be used with one graph, since it remembers nodes by position.
+pub type Simplifier {
+  pub readonly max_bits: Size,
+  tower: Tower = Tower.new(),
+  cache: Map<Id, Surd> = Map(),
+  too_large: Set<Id> = Set(),
+  root_nodes: Map<Root, Id> = Map(),
+}
+
+pub fn Simplifier.new(max_bits: Size) -> Simplifier { Simplifier { max_bits } }
+
+// Returns a node with the same value, or none if that's too large to simplify.
+pub fn Simplifier.simplify(edit self, edit graph: Graph, id: Id) -> Id? {
+  value = try @value(graph, id)
+  @build_roots(edit graph, value.last_root())
+  graph.div(@build(edit graph, value.top), graph.big_integer(value.bottom))
+}
+
+// Returns none if the node is too large to simplify.
+pub fn Simplifier.value(edit self, graph: Graph, root: Id) -> Surd? {
+  plan = schedule.of(graph, root, id => @cache.has(id) or @is_too_large(graph, id))
+  @spread_too_large(graph, plan.order)
+  if @is_too_large(graph, root) { return none }
+
+  var budget = Budget.new(@max_bits)
+  for id in plan.order {
+    @work_out(graph, id, edit budget) catch TooLarge {} {
+      @too_large.add(id)
+      @spread_too_large(graph, plan.order)
+      return none
+    }
+  }
+
+  @cached(root)
+}
+
+// A node may have been proved zero since it was found too large.
+fn Simplifier.is_too_large(self, graph: Graph, id: Id) -> Bool {
+  @too_large.has(id) and not graph.is_whole(id, 0)
+}
+
+// Marks what's built on a part that's too large, so that later questions don't walk down to it.
+fn Simplifier.spread_too_large(edit self, graph: Graph, ids: [Id]) {
+  if @too_large.is_empty() { return }
+  for id in ids {
+    (a, b) = graph.op(id).operands() else continue
+    if @is_too_large(graph, a) or @is_too_large(graph, b) { @too_large.add(id) }
+  }
+}
+
+fn Simplifier.work_out(edit self, graph: Graph, id: Id, edit budget: Budget) {
+  budget.start_part()
+  value = @result_of(graph, graph.op(id), edit budget)
+  _ = value.keep(edit budget)
+  @cache[id] = value
+}
+
+fn Simplifier.cached(self, id: Id) -> read Surd {
+  @cache.get(id) else panic("a result is kept until its last use")
+}
+
+fn Simplifier.result_of(edit self, graph: Graph, op: Op, edit budget: Budget) -> Surd {
+  match op {
+    :fraction(x) =>
+      surd.over(form.small(x.numerator), big.Integer.from_int(x.denominator), edit budget)
+    :large(position) => surd.whole(:whole(graph.large_integer(position)))
+    :add(a, b) => {
+      (x, y) = @operands(a, b, edit budget)
+      x.add(y, edit budget)
+    }
+    :sub(a, b) => {
+      (x, y) = @operands(a, b, edit budget)
+      x.add(y.neg(edit budget), edit budget)
+    }
+    :mul(a, b) => {
+      (x, y) = @operands(a, b, edit budget)
+      x.mul(y, @tower.radicands, edit budget)
+    }
+    :div(a, b) => {
+      (x, y) = @operands(a, b, edit budget)
+      x.div(y, @tower.radicands, edit budget)
+    }
+    :sqrt(a) => @tower.sqrt(@cached(a).last_root(), @cached(a), edit budget)
+  }
+}
+
+fn Simplifier.operands(edit self, a: Id, b: Id, edit budget: Budget) -> (Surd, Surd) {
+  @tower.join(@cached(a), @cached(b), edit budget)
+}
+
+// Gives each of the field's roots a node, from the earliest, since they can nest very deeply.
+fn Simplifier.build_roots(edit self, edit graph: Graph, field: Root) {
+  var missing = List<Root>(), root = field
+  while root != no_root and not @root_nodes.has(root) {
+    missing.push(root)
+    root = @tower.parent(root)
+  }
+
+  for next in reverse missing {
+    @root_nodes[next] = graph.sqrt(@build(edit graph, @tower.radicands[next]))
+  }
+}
+
+fn Simplifier.build(self, edit graph: Graph, x: Form) -> Id {
+  match x {
+    :whole(n) => graph.big_integer(n)
+    :pair(root, a, b) => {
+      node = @root_nodes.get(root) else panic("a field's roots are built first")
+      graph.add(@build(edit graph, a.value), graph.mul(@build(edit graph, b.value), node))
+    }
+  }
+}

@@ -1,0 +1,84 @@
+import ./model { Model, Value }
+import ./samples { Sample }
+
+// Adds a node's expression to the sample, and returns its last step.
+fn add_steps(edit sample: Sample, graph: Graph, root: Id) -> Int {
+  var steps = Map<Id, Int>()
+  for id in schedule.of(graph, root, _ => false).order {
+    (a, b) =
+      graph.op(id).operands().map(((a, b)) => (step_of(steps, a), step_of(steps, b))) else (0, 0)
+    steps[id] = sample.must(match graph.op(id) {
+      :fraction(x) => :div(sample.integer(x.numerator), sample.integer(x.denominator))
+      :large(position) => :integer(graph.large_integer(position))
+      :add(_, _) => :add(a, b)
+      :sub(_, _) => :sub(a, b)
+      :mul(_, _) => :mul(a, b)
+      :div(_, _) => :div(a, b)
+      :sqrt(_) => :sqrt(a)
+    })
+  }
+
+  step_of(steps, root)
+}
+
+fn step_of(steps: Map<Id, Int>, id: Id) -> Int { steps.get(id) else panic("it comes earlier") }
+
+fn Simplifier.must(edit self, edit graph: Graph, id: Id) -> Id {
+  @simplify(edit graph, id) else panic("it's small enough")
+}
+
+fn roots_in(graph: Graph, id: Id) -> List<Id> {
+  schedule.of(graph, id, _ => false).order.filter(part => graph.op(part) is :sqrt(_))
+}
+
+test "a difference simplifies to 0 exactly when the model says that it's zero" (seed: u64) {
+  sample = samples.generate(seed)
+  var graph = Graph.new(), simplifier = Simplifier.new(1 << 20)
+  ids = sample.build(edit graph)
+  for a, x in ids {
+    for b in max(a - 4, 0)..a {
+      simple = simplifier.must(edit graph, graph.sub(x, ids[b]))
+      expect graph.is_whole(simple, 0)
+        == (sample.model.compare(sample.values[a], sample.values[b]) == 0)
+    }
+  }
+}
+
+test "a simplified number has the same value in the model" (seed: u64) {
+  var sample = samples.generate(seed), graph = Graph.new(), simplifier = Simplifier.new(1 << 20)
+  ids = sample.build(edit graph)
+
+  // The model takes the simplified number's roots as new ones, and can only afford a few.
+  at = ids.find_last_where(id => roots_in(graph, id).size <= 3) else panic("the first has none")
+  node = simplifier.must(edit graph, ids[at])
+  simple = add_steps(edit sample, graph, node)
+  expect sample.model.compare(sample.values[at], sample.values[simple]) == 0
+}
+
+test "a root that follows from the roots before it is gone" {
+  var graph = Graph.new(), simplifier = Simplifier.new(1 << 20)
+  (two, three) = (graph.sqrt(graph.integer(2)), graph.sqrt(graph.integer(3)))
+  eight = graph.sqrt(graph.integer(8))
+  first = simplifier.must(edit graph, graph.add(two, eight))
+  expect roots_in(graph, first) == [two]
+
+  plain = graph.add(two, three)
+  nested = graph.sqrt(graph.add(graph.integer(5), graph.sqrt(graph.integer(24))))
+  second = simplifier.must(edit graph, graph.add(plain, nested))
+  expect roots_in(graph, second).sorted() == [two, three]
+}
+
+test "what's built on a part that's too large fails at once, unless that part is proved zero" {
+  var graph = Graph.new(), simplifier = Simplifier.new(100)
+  large = graph.big_integer(big.Integer.from_int(1).shl(100))
+  root = graph.sqrt(graph.integer(2))
+  zero = graph.sub(graph.sub(graph.add(large, root), root), large)
+  expect simplifier.value(graph, zero) is none
+
+  size = simplifier.cache.size
+  sum = graph.add(zero, graph.sqrt(graph.integer(3)))
+  expect simplifier.value(graph, sum) is none and simplifier.cache.size == size
+
+  graph.mark_zero(zero)
+  expect simplifier.must(edit graph, zero) == graph.integer(0)
+}
