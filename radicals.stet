@@ -10,6 +10,7 @@ import big
 import ./core/decision
 import ./core/evaluator { Evaluator }
 import ./core/graph { Graph, Id }
+import ./core/simplifier { Simplifier }
 
 // A number that's marked as zero is equal to 0 from then on, so only a proof of that may mark one.
 claim never uses Graph.mark_zero except [Pool.sign]
@@ -26,8 +27,12 @@ pub type Order = less | equal | greater | undecided
 // Its cases are `negative`, `zero`, `positive` and `undecided`.
 pub type Sign = decision.Sign
 
-// Why a quotient or a root was refused. `undecided` means that the precision limit was reached
-// before the sign of the divisor, or of the number under the root, was known.
+// `fraction(numerator, denominator)` is in lowest terms, and its denominator is positive.
+// `undecided` means that the number is too large to simplify, and says nothing about its value.
+pub type Rationality = fraction(big.Integer, big.Integer) | irrational | undecided
+
+// Why a call was refused. `undecided` means that the precision limit was reached before the sign of
+// the divisor, or of the number under the root, was known, or before a number was simplified.
 pub type Problem = division_by_zero | negative_root | undecided
 
 Problem is Shown {
@@ -45,12 +50,16 @@ Problem is Shown {
 pub type Number { id: Id, tag: u32 }
 
 // Holds numbers and the parts that they share. It only grows, so use one for each construction.
-pub type Pool { graph: Graph, evaluator: Evaluator }
+pub type Pool { graph: Graph, evaluator: Evaluator, simplifier: Simplifier }
 
 pub fn Pool.new(max_bits: Bits = default_max_bits) -> Pool {
-  claim result.evaluator.max_bits == max_bits
+  claim result.evaluator.max_bits == max_bits and result.simplifier.max_bits == max_bits
 
-  Pool { graph: Graph.new(), evaluator: Evaluator.new(max_bits) }
+  Pool {
+    graph: Graph.new(),
+    evaluator: Evaluator.new(max_bits),
+    simplifier: Simplifier.new(max_bits),
+  }
 }
 
 pub fn Pool.max_bits(self) -> Int { @evaluator.max_bits }
@@ -58,8 +67,10 @@ pub fn Pool.max_bits(self) -> Int { @evaluator.max_bits }
 // Changes the precision limit, as when you want to retry what was undecided. Numbers stay valid.
 pub fn Pool.set_max_bits(edit self, max_bits: Bits) {
   claim @evaluator.max_bits == max_bits and identical(@graph, old @graph)
+  claim @simplifier.max_bits == max_bits
 
   @evaluator = Evaluator.new(max_bits)
+  @simplifier = Simplifier.new(max_bits)
 }
 
 // Returns how many distinct parts the pool holds.
@@ -213,6 +224,23 @@ pub fn Pool.to_float(edit self, x: Number) -> F64? {
   claim (old self).has(x)
 
   decision.to_float(edit @evaluator, @graph, @id(x))
+}
+
+// Returns a number with the same value, in which no root follows from the others. If the value is a
+// fraction, it's that plain fraction. Fails with `:undecided` if x is too large to simplify.
+pub fn Pool.simplify(edit self, x: Number) -> Number fails Problem {
+  claim (old self).has(x)
+
+  simple = @simplifier.simplify(edit @graph, @id(x)) else fail :undecided
+  @number(simple)
+}
+
+// Returns x's exact numerator and denominator, or `:irrational` if it has none, or `:undecided`.
+pub fn Pool.to_fraction(edit self, x: Number) -> Rationality {
+  claim (old self).has(x)
+
+  value = @simplifier.value(@graph, @id(x)) else return :undecided
+  if value.top is :whole(numerator) { :fraction(numerator, value.bottom) } else { :irrational }
 }
 
 fn Pool.number(self, id: Id) -> Number { Number { id, tag: @graph.tag(id) } }

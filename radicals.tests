@@ -224,7 +224,7 @@ test "a number from another pool is caught" {
   expect tasks.isolated(() => pool.id(stranger)) fails tasks.StopReport { .. }
 }
 
-type Call = add | sub | mul | div | compare | neg | sqrt | sign | to_float
+type Call = add | sub | mul | div | compare | neg | sqrt | sign | to_float | simplify | to_fraction
 
 // A call that takes one number is given `a`.
 fn make_call(take pool: Pool, call: Call, a: Number, b: Number) {
@@ -238,6 +238,8 @@ fn make_call(take pool: Pool, call: Call, a: Number, b: Number) {
     :sqrt => _ = pool.sqrt(a)
     :sign => _ = pool.sign(a)
     :to_float => _ = pool.to_float(a)
+    :simplify => _ = pool.simplify(a)
+    :to_fraction => _ = pool.to_fraction(a)
   } catch _ {}
 }
 
@@ -359,4 +361,79 @@ test "a zero that has been proved has a float, even under a low limit" {
   zero = pool.disguised_zero()
   expect pool.to_float(zero) is none
   expect pool.sign(zero) == :zero and pool.to_float(zero) == 0.0
+}
+
+fn plain(numerator: Int, denominator: Int) -> Rationality {
+  :fraction(big.Integer.from_int(numerator), big.Integer.from_int(denominator))
+}
+
+fn Pool.squared(edit self, x: Number, times: Int) -> Number {
+  var power = x
+  for _ in 0..times { power = @mul(power, power) }
+  power
+}
+
+test "a disguised fraction is found, and a near miss is irrational" {
+  var pool = Pool.new()
+  nested = pool.sqrt(pool.add(pool.integer(5), pool.root(24)))
+  zero = pool.sub(pool.sub(nested, pool.root(2)), pool.root(3))
+  expect pool.to_fraction(zero) == plain(0, 1) and pool.simplify(zero) == pool.integer(0)
+
+  root = pool.sqrt(pool.sub(pool.integer(3), pool.root(8)))
+  half = pool.div(pool.sub(root, pool.root(2)), pool.integer(2))
+  expect pool.to_fraction(half) == plain(-1, 2) and pool.simplify(half) == pool.fraction(-1, 2)
+  expect pool.to_fraction(pool.add(root, pool.root(2))) == :irrational
+
+  n = big.Integer.from_int(10).pow(20)
+  near = pool.sub(pool.sqrt(pool.big_integer(n.mul(n).add_int(1))), pool.big_integer(n))
+  expect pool.to_fraction(near) == :irrational
+}
+
+test "a fraction of any size comes back in lowest terms" (a: Int, b: Int, shift: u8) {
+  var pool = Pool.new()
+  (top, bottom) = (big.Integer.from_int(a).shl(shift), big.Integer.from_int(b).pow(3))
+  if b == 0 { return }
+
+  disguised = pool.add(pool.big_integer(top), pool.disguised_zero())
+  x = pool.div(disguised, pool.big_integer(bottom))
+  :fraction(p, q) = pool.to_fraction(x) else panic("it's a fraction")
+  expect p.mul(bottom) == q.mul(top) and q.sign() == 1
+  expect p.magnitude.gcd(q.magnitude).to_u64() == 1
+  expect pool.simplify(x) == pool.div(pool.big_integer(p), pool.big_integer(q))
+}
+
+test "a fraction is the model's value, and a simplified number is as close as floats can tell" (
+  seed: u64,
+) {
+  sample = samples.generate(seed)
+  var pool = Pool.new()
+  for at, x in pool.build(sample) {
+    if pool.to_fraction(x) is :fraction(p, q) {
+      scaled = sample.model.mul(sample.values[at], model.dyadic(q, 0))
+      expect sample.model.compare(scaled, model.dyadic(p, 0)) == 0
+    }
+
+    expect pool.to_float(pool.simplify(x)) is some(float) and is_next_to(sample, at, float)
+  }
+}
+
+test "any fraction is found, whatever was added and taken away" (seed: u64, n: i32) {
+  var rng = random.new(seed), pool = Pool.new()
+  built = pool.build(samples.generate(seed))
+  (x, y) = (built[built.size - 1], built[rng.below(built.size)])
+  sum = pool.add(pool.mul(pool.add(x, y), pool.sub(x, y)), pool.fraction(n, 1))
+  simple = pool.simplify(pool.sub(pool.mul(x, x), pool.mul(pool.simplify(y), y)))
+  expect pool.to_fraction(pool.sub(sum, simple)) == plain(n, 1)
+}
+
+test "an integer beyond the limit is undecided, until the limit is raised" {
+  var pool = Pool.new(each(1000, 5208))
+  sum = pool.add(pool.squared(pool.surd(1, 1, 2), 12), pool.squared(pool.surd(1, -1, 2), 12))
+  expect pool.simplify(sum) fails :undecided
+  expect pool.to_fraction(sum) == :undecided
+  expect pool.to_fraction(pool.disguised_zero()) == plain(0, 1)
+
+  pool.set_max_bits(each(5209, 1 << 20))
+  :fraction(p, q) = pool.to_fraction(sum) else panic("it's an integer")
+  expect p.magnitude.bit_length() == 5209 and q.to_int() == 1
 }

@@ -1,4 +1,3 @@
-import ./model { Model, Value }
 import ./samples { Sample }
 
 // Adds a node's expression to the sample, and returns its last step.
