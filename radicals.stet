@@ -50,15 +50,18 @@ Problem is Shown {
 pub type Number { id: Id, tag: u32 }
 
 // Holds numbers and the parts that they share. It only grows, so use one for each construction.
-pub type Pool { graph: Graph, evaluator: Evaluator, simplifier: Simplifier }
+pub type Pool { graph: Graph, evaluator: Evaluator, simplifier: Simplifier, is_simplifying: Bool }
 
-pub fn Pool.new(max_bits: Bits = default_max_bits) -> Pool {
+// A simplifying pool simplifies a number by itself, when a short estimate can't answer a question.
+pub fn Pool.new(max_bits: Bits = default_max_bits, simplifying: Bool = false) -> Pool {
   claim result.evaluator.max_bits == max_bits and result.simplifier.max_bits == max_bits
+  claim result.is_simplifying == simplifying
 
   Pool {
     graph: Graph.new(),
     evaluator: Evaluator.new(max_bits),
     simplifier: Simplifier.new(max_bits),
+    is_simplifying: simplifying,
   }
 }
 
@@ -67,7 +70,7 @@ pub fn Pool.max_bits(self) -> Int { @evaluator.max_bits }
 // Changes the precision limit, as when you want to retry what was undecided. Numbers stay valid.
 pub fn Pool.set_max_bits(edit self, max_bits: Bits) {
   claim @evaluator.max_bits == max_bits and identical(@graph, old @graph)
-  claim @simplifier.max_bits == max_bits
+  claim @simplifier.max_bits == max_bits and @is_simplifying == old @is_simplifying
 
   @evaluator = Evaluator.new(max_bits)
   @simplifier = Simplifier.new(max_bits)
@@ -176,10 +179,22 @@ pub fn Pool.sqrt(edit self, x: Number) -> Number fails Problem {
 // Returns the exact sign of x, or `:undecided`. It edits the pool only to remember its work.
 pub fn Pool.sign(edit self, x: Number) -> Sign {
   claim (old self).has(x)
-  claim last decision.sign(id: x.id) returned answer and result == answer
-  claim before Graph.mark_zero(_, marked) { decision.sign(id: marked) returned :zero }
+  claim if not old @is_simplifying { Simplifier.simplify never called }
+  claim last decision.sign(id: asked) returned answer
+    and result == answer
+    and (asked == x.id
+      or (result != :undecided and Simplifier.simplify(id: x.id) returned some(asked)))
+  claim before Graph.mark_zero(_, marked) { marked == x.id and last decision.sign returned :zero }
 
-  sign = decision.sign(edit @evaluator, @graph, @id(x))
+  id = @id(x)
+  var sign: Sign = :undecided
+  if @is_simplifying
+      and not decision.has_quick_sign(edit @evaluator, @graph, id)
+      and @simplifier.simplify(edit @graph, id) is some(simple) {
+    sign = decision.sign(edit @evaluator, @graph, simple)
+  }
+
+  if sign is :undecided { sign = decision.sign(edit @evaluator, @graph, id) }
   if sign is :zero { @graph.mark_zero(x.id) }
   sign
 }
@@ -223,7 +238,15 @@ pub fn Pool.compare(edit self, a: Number, b: Number) -> Order {
 pub fn Pool.to_float(edit self, x: Number) -> F64? {
   claim (old self).has(x)
 
-  decision.to_float(edit @evaluator, @graph, @id(x))
+  id = @id(x)
+  if @is_simplifying
+      and not decision.has_quick_float(edit @evaluator, @graph, id)
+      and @simplifier.simplify(edit @graph, id) is some(simple)
+      and decision.to_float(edit @evaluator, @graph, simple) is some(float) {
+    return float
+  }
+
+  decision.to_float(edit @evaluator, @graph, id)
 }
 
 // Returns a number with the same value, in which no root follows from the others. If the value is a

@@ -54,7 +54,7 @@ fn order_of(sign: Int) -> Order {
 
 test "every comparison agrees with the exact model" (seed: u64) {
   sample = samples.generate(seed)
-  var pool = Pool.new()
+  var pool = Pool.new(simplifying: each(false, true))
   numbers = pool.build(sample)
   expect numbers.size == sample.steps.size
   for a, x in numbers {
@@ -68,7 +68,7 @@ test "every comparison agrees with the exact model" (seed: u64) {
 
 test "under a low limit, an answer is right or undecided" (seed: u64, limit: u8) {
   sample = samples.generate(seed)
-  var pool = Pool.new(Int(limit) + 1)
+  var pool = Pool.new(Int(limit) + 1, each(false, true))
   numbers = pool.build(sample)
   for a, x in numbers {
     for b in max(a - 4, 0)..a {
@@ -81,7 +81,7 @@ test "under a low limit, an answer is right or undecided" (seed: u64, limit: u8)
 
 test "a division or a root is refused exactly when it has no value" (seed: u64) {
   sample = samples.generate(seed)
-  var pool = Pool.new()
+  var pool = Pool.new(simplifying: each(false, true))
   numbers = pool.build(sample)
   for a, x in numbers {
     for b in max(a - 3, 0)..a {
@@ -298,7 +298,7 @@ test "two numbers that were found equal stay equal once one is found to be zero"
 }
 
 test "an answer survives other questions, and equal survives a lower limit too" (seed: u64) {
-  var rng = random.new(seed), pool = Pool.new()
+  var rng = random.new(seed), pool = Pool.new(simplifying: each(false, true))
   built = pool.build(samples.generate(seed))
   var numbers = copy built.last_items(3)
   for _ in 0..5 {
@@ -325,7 +325,7 @@ fn is_next_to(sample: Sample, at: Int, x: F64) -> Bool {
 
 test "the exact value lies between a float's two neighbors" (seed: u64) {
   sample = samples.generate(seed)
-  var pool = Pool.new()
+  var pool = Pool.new(simplifying: each(false, true))
   for at, number in pool.build(sample) {
     x = pool.to_float(number) else panic("the default limit is high enough")
     expect is_next_to(sample, at, x)
@@ -334,7 +334,7 @@ test "the exact value lies between a float's two neighbors" (seed: u64) {
 
 test "under a low limit, a float is that close or is withheld" (seed: u64) {
   sample = samples.generate(seed)
-  var pool = Pool.new()
+  var pool = Pool.new(simplifying: each(false, true))
   numbers = pool.build(sample)
   for limit in 44..=68 by 3 {
     pool.set_max_bits(limit)
@@ -436,4 +436,60 @@ test "an integer beyond the limit is undecided, until the limit is raised" {
   pool.set_max_bits(each(5209, 1 << 20))
   :fraction(p, q) = pool.to_fraction(sum) else panic("it's an integer")
   expect p.magnitude.bit_length() == 5209 and q.to_int() == 1
+}
+
+// Returns 0, as the difference of two sums of 40 roots.
+fn Pool.deep_zero(edit self) -> Number {
+  var total = @integer(0)
+  for k in 1..=40 { total = @add(total, @root(k * k + 1)) }
+  for k in 1..=40 { total = @sub(total, @div(@root(4 * k * k + 4), @integer(2))) }
+  total
+}
+
+type Question = sign | compare | div | sqrt | to_float
+
+fn finds_zero(edit pool: Pool, question: Question, x: Number) -> Bool {
+  match question {
+    :sign => pool.sign(x) == :zero
+    :compare => pool.compare(pool.add(x, pool.root(3)), pool.root(3)) == :equal
+    :div => {
+      _ = pool.div(pool.integer(1), x) catch problem { return problem == :division_by_zero }
+      false
+    }
+    :sqrt => (pool.sqrt(x) catch _ { return false }) == pool.integer(0)
+    :to_float => pool.to_float(x) == 0.0
+  }
+}
+
+test "only a simplifying pool settles a deep zero by itself, even after its limit is changed" {
+  simplifying = each(false, true)
+  var pool = if simplifying { Pool.new(simplifying: true) } else { Pool.new() }
+  pool.set_max_bits(1000)
+  expect finds_zero(edit pool, each(Question.all), pool.deep_zero()) == simplifying
+}
+
+test "a simplifying pool decides all that an ordinary one does, and the same way" (
+  seed: u64,
+  limit: u8,
+) {
+  sample = samples.generate(seed)
+  var ordinary = Pool.new(4 * Int(limit) + 1), pool = Pool.new(4 * Int(limit) + 1, true)
+  (xs, ys) = (ordinary.build(sample), pool.build(sample))
+  expect ys.size >= xs.size
+  for a in 1..xs.size {
+    expected = ordinary.compare(xs[a], xs[a - 1])
+    expect pool.compare(ys[a], ys[a - 1]) == expected or expected == :undecided
+  }
+}
+
+test "a number that's too large to simplify is handled as in an ordinary pool" {
+  var pool = Pool.new(4000, simplifying: true)
+  small = pool.div(pool.root(2), pool.integer(1_000_000_000_000_000))
+  x = pool.squared(pool.add(pool.integer(1), small), 40)
+  expect pool.simplify(x) fails :undecided
+
+  // These are too close for a short estimate.
+  tiny = pool.sub(pool.add(x, pool.two_to_minus(900)), x)
+  expect pool.sign(tiny) == :positive and pool.to_float(tiny) == F64(1).ldexp(-900)
+  expect pool.compare(pool.add(x, x), pool.mul(x, pool.integer(2))) == :undecided
 }

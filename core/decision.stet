@@ -9,6 +9,9 @@ import ./separation
 
 const first_bits = 128
 
+// An estimate this short costs less than simplifying, and settles most questions but equalities.
+const quick_bits = 512
+
 pub type Sign = negative | zero | positive | undecided
 
 pub fn sign(edit evaluator: Evaluator, graph: Graph, id: Id) -> Sign {
@@ -142,4 +145,16 @@ pub fn to_float(edit evaluator: Evaluator, graph: Graph, id: Id) -> F64? {
     if estimate.bits >= evaluator.max_bits { return none }
     bits = next_bits(estimate.bits, none, evaluator.max_bits)
   }
+}
+
+// Returns true if `sign` will answer at once.
+pub fn has_quick_sign(edit evaluator: Evaluator, graph: Graph, id: Id) -> Bool {
+  interval = graph.interval(id)
+  if graph.is_whole(id, 0) or interval.is_positive() or interval.is_negative() { return true }
+  evaluator.estimate(graph, id, min(quick_bits, evaluator.max_bits)).ball.excludes_zero()
+}
+
+// Returns true if `to_float` will answer at once.
+pub fn has_quick_float(edit evaluator: Evaluator, graph: Graph, id: Id) -> Bool {
+  evaluator.estimate(graph, id, min(quick_bits, evaluator.max_bits)).ball.to_float() is not none
 }
