@@ -6,6 +6,7 @@ import ./fraction { Fraction }
 import ./graph { Graph, Id, Op }
 import ./ratio { Ratio }
 import ./schedule
+import ./staleness
 
 // The cache is trimmed when it passes this size (32 MB), apart from what the evaluation in hand
 // still needs. Otherwise memory would grow as nodes times precision.
@@ -26,14 +27,9 @@ type Entry {
 
 fn Entry.size_in_bits(self) -> Int { entry_bits + @ball.center.magnitude.bit_length() }
 
-// A program builds on what it asked about lately, and on the parts just below that. So the entries
-// to keep are those with a small age times lead, and this is about its logarithm. By age alone, one
-// long evaluation would push out every other construction, which would then do the same in turn.
 fn Entry.staleness(self, latest_question: Int) -> Int {
-  u64(latest_question - @question).bit_width() + u64(@lead).bit_width()
+  staleness.of(latest_question - @question, @lead)
 }
-
-const max_staleness = 128
 
 // An evaluator has to be used with one graph, since its cache goes by position.
 pub type Evaluator {
@@ -131,18 +127,12 @@ pub fn Evaluator.estimate(edit self, graph: Graph, root: Id, bits: Size) -> Esti
 
 // Keeps the least stale entries that fit in half of the cache, and those that the plan still needs.
 fn Evaluator.trim(edit self, plan: schedule.Schedule, position: Size) {
-  var sizes = [0; max_staleness + 1]
+  var sizes = [0; staleness.highest + 1]
   now = @latest_question
   for _, entry in @cache { sizes[entry.staleness(now)] += entry.size_in_bits() }
 
-  var cutoff = 0
-  @used_bits = 0
-  for size in sizes {
-    if @used_bits + size > @cache_bits / 2 { break }
-    @used_bits += size
-    cutoff += 1
-  }
-
+  (cutoff, kept_bits) = staleness.cutoff(sizes, @cache_bits / 2)
+  @used_bits = kept_bits
   @cache.retain((id, entry) => entry.staleness(now) < cutoff or plan.is_read_after(id, position))
 }
 
