@@ -4,15 +4,37 @@ import big
 import ./budget { Budget, TooLarge }
 import ./form { Form, Root, no_root }
 import ./graph { Graph, Id, Op }
-import ./schedule
+import ./schedule { Schedule }
+import ./staleness
 import ./surd { Surd }
 import ./tower { Tower }
+
+// The cache is trimmed when it passes this size (about 100 MB), apart from what the question in
+// hand still needs.
+const default_cache_terms = 1 << 20
+
+// About what an entry costs apart from its value.
+const entry_terms = 2
+
+type Entry {
+  value: Surd,
+  terms: Int,
+  question: Int,  // The latest call of `value` that read it.
+  lead: Int,      // How many steps before its end that call last read it.
+}
+
+fn Entry.staleness(self, latest_question: Int) -> Int {
+  staleness.of(latest_question - @question, @lead)
+}
 
 // A simplifier has to be used with one graph, since it remembers nodes by position.
 pub type Simplifier {
   pub readonly max_bits: Size,
   tower: Tower = Tower.new(),
-  cache: Map<Id, Surd> = Map(),
+  cache: Map<Id, Entry> = Map(),
+  cache_terms: Size = default_cache_terms,
+  used_terms: Int = 0,
+  latest_question: Int = 0,
   too_large: Set<Id> = Set(),
   root_nodes: Map<Root, Id> = Map(),
 }
@@ -33,8 +55,9 @@ pub fn Simplifier.value(edit self, graph: Graph, root: Id) -> Surd? {
   if @is_too_large(graph, root) { return none }
 
   var budget = Budget.new(@max_bits)
-  for id in plan.order {
-    @work_out(graph, id, edit budget) catch TooLarge {} {
+  @latest_question += 1
+  for position, id in plan.order {
+    @work_out(graph, plan, position, edit budget) catch TooLarge {} {
       @too_large.add(id)
       @spread_too_large(graph, plan.order)
       return none
@@ -58,15 +81,48 @@ fn Simplifier.spread_too_large(edit self, graph: Graph, ids: [Id]) {
   }
 }
 
-fn Simplifier.work_out(edit self, graph: Graph, id: Id, edit budget: Budget) {
+fn Simplifier.work_out(
+  edit self,
+  graph: Graph,
+  plan: Schedule,
+  position: Size,
+  edit budget: Budget,
+) {
+  id = plan.order[position]
   budget.start_part()
   value = @result_of(graph, graph.op(id), edit budget)
-  _ = value.keep(edit budget)
-  @cache[id] = value
+  terms = entry_terms + value.keep(edit budget)
+  if graph.op(id).operands() is some((a, b)) {
+    for operand in [a, b] { @refresh(operand, plan) }
+  }
+
+  if @used_terms > @cache_terms { @trim(plan, position) }
+  @used_terms += terms
+  @cache[id] = Entry { value, terms, question: @latest_question, lead: plan.lead(id) }
+}
+
+// A part that each question uses has to stay, however long ago it was worked out.
+fn Simplifier.refresh(edit self, id: Id, plan: Schedule) {
+  edit entry = @cache.get(id) else panic("it was just read")
+  if entry.question == @latest_question { return }
+  entry.question = @latest_question
+  entry.lead = plan.lead(id)
+}
+
+// Keeps the least stale entries that fit in half of the cache, and those that the plan still needs.
+fn Simplifier.trim(edit self, plan: Schedule, position: Size) {
+  var sizes = [0; staleness.highest + 1]
+  now = @latest_question
+  for _, entry in @cache { sizes[entry.staleness(now)] += entry.terms }
+
+  (cutoff, kept_terms) = staleness.cutoff(sizes, @cache_terms / 2)
+  @used_terms = kept_terms
+  @cache.retain((id, entry) => entry.staleness(now) < cutoff or plan.is_read_after(id, position))
 }
 
 fn Simplifier.cached(self, id: Id) -> read Surd {
-  @cache.get(id) else panic("a result is kept until its last use")
+  entry = @cache.get(id) else panic("a result is kept until its last use")
+  entry.value
 }
 
 fn Simplifier.result_of(edit self, graph: Graph, op: Op, edit budget: Budget) -> Surd {

@@ -81,3 +81,34 @@ test "what's built on a part that's too large fails at once, unless that part is
   graph.mark_zero(zero)
   expect simplifier.must(edit graph, zero) == graph.integer(0)
 }
+
+test "a tiny cache gives the same results" (seed: u64) {
+  var graph = Graph.new(), roomy = Simplifier.new(1 << 20)
+  var tiny = Simplifier { max_bits: 1 << 20, cache_terms: each(0, 40) }
+  for id in samples.generate(seed).build(edit graph) {
+    expect tiny.must(edit graph, id) == roomy.must(edit graph, id)
+  }
+}
+
+// Returns (x² + xy) / (x + y), which is x.
+fn disguised(edit graph: Graph, x: Id, y: Id) -> Id {
+  graph.div(graph.add(graph.mul(x, x), graph.mul(x, y)), graph.add(x, y))
+}
+
+test "constructions that take turns in a full cache don't redo their steps, or a part they share" {
+  var graph = Graph.new(), simplifier = Simplifier { max_bits: 1 << 20, cache_terms: 2000 }
+  var shared = graph.sqrt(graph.integer(2))
+  for _ in 0..500 { shared = disguised(edit graph, shared, graph.integer(1)) }
+  expect simplifier.value(graph, shared) is not none
+
+  var ends = [3, 5, 7].map(n => graph.sqrt(graph.integer(n)))
+  for _ in 0..300 {
+    for edit end in ends {
+      end = disguised(edit graph, end, shared)
+      asked = graph.mul(end, end)
+      expect schedule.of(graph, asked, id => simplifier.cache.has(id)).order.size <= 8
+      expect simplifier.value(graph, asked) is some(value) and value.last_root() == no_root
+      expect simplifier.cache.size < 600
+    }
+  }
+}
