@@ -1,0 +1,118 @@
+// Large questions about simplifying. Each returns true if its answers are the known ones.
+
+import big { Integer }
+import radicals { Number, Pool }
+import ../demo/plane
+import ./constructions { linear, root }
+
+fn is_whole(edit pool: Pool, x: Number, n: Int) -> Bool {
+  pool.to_fraction(x) == :fraction(Integer.from_int(n), Integer.from_int(1))
+}
+
+// Steps around a polygon again and again, and asks each time whether it's back at the start.
+fn laps(edit pool: Pool, sides: Int, steps: Int) -> Bool {
+  side = constructions.squared_side(edit pool, sides)
+  var at = plane.point(edit pool, 1, 0)
+  for step in 1..=steps {
+    at = constructions.walk(edit pool, at, side, 1)
+    order = pool.compare(at.x, pool.integer(1))
+    if order != (if step % sides == 0 { :equal } else { :less }) { return false }
+  }
+
+  true
+}
+
+fn fixed_point(edit pool: Pool) -> Bool {
+  var x = root(edit pool, 2)
+  for _ in 0..10_000 {
+    x = pool.div(pool.add(pool.mul(x, x), x), pool.add(x, pool.integer(1)))
+  }
+
+  is_whole(edit pool, pool.mul(x, x), 2)
+}
+
+fn long_sum(edit pool: Pool) -> Bool {
+  var total = pool.integer(0)
+  for _ in 0..1_000_000 { total = pool.add(total, root(edit pool, 2)) }
+  is_whole(edit pool, pool.div(total, root(edit pool, 2)), 1_000_000)
+}
+
+fn long_perimeters(edit pool: Pool) -> Bool {
+  (up, down) = constructions.perimeters(edit pool, 1000)
+  pool.compare(up, down) == :equal and pool.to_fraction(up) == :irrational
+}
+
+// It has as many roots as the default limit allows, and the last root's norms go through them all.
+fn deep_roots(edit pool: Pool) -> Bool {
+  var x = pool.integer(0)
+  for _ in 0..16_383 { x = pool.sqrt(linear(edit pool, 2, 1, x)) }
+  pool.to_fraction(pool.simplify(pool.sqrt(linear(edit pool, 1, 1, x)))) == :irrational
+}
+
+// Returns the product of a + b√p over the first 30 primes, which has 2^30 terms.
+fn product(edit pool: Pool, a: Int, b: Int) -> Number {
+  var x = pool.integer(1)
+  for n in 2..=113 {
+    if any divisor in 2..n { n % divisor == 0 } { continue }
+    x = pool.mul(x, linear(edit pool, a, b, root(edit pool, n)))
+  }
+
+  x
+}
+
+fn is_refused(edit pool: Pool, x: Number) -> Bool {
+  _ = pool.simplify(x) catch problem { return problem == :undecided }
+  false
+}
+
+fn no_small_form(edit pool: Pool) -> Bool {
+  one = pool.integer(1)
+  var x = pool.add(one, pool.div(root(edit pool, 2), pool.integer(1_000_000_000_000_000)))
+  for _ in 0..40 { x = pool.mul(x, x) }
+  many = product(edit pool, 1, 1)
+  is_refused(edit pool, x)
+    and pool.compare(x, one) == :greater
+    and pool.compare(x, pool.integer(2)) == :less
+    and pool.to_fraction(many) is :irrational | :undecided
+    and pool.compare(many, one) == :greater
+    and is_whole(edit pool, pool.mul(root(edit pool, 2), root(edit pool, 8)), 4)
+}
+
+// Its integers grow by a few bits at each step, so no one step is costly.
+fn slow_growth(edit pool: Pool) -> Bool {
+  var x = pool.integer(1)
+  for _ in 0..500_000 {
+    x = pool.add(pool.mul(x, pool.fraction(3, 5)), root(edit pool, 2))
+  }
+
+  pool.to_fraction(x) == :undecided
+}
+
+fn timed(title: Str, simplifying: Bool, ask: fn(edit Pool) -> Bool fails radicals.Problem) -> Bool {
+  var pool = Pool.new(simplifying: simplifying)
+  start = Clock.monotonic()
+  is_right = ask(edit pool)
+  time = "{(Clock.monotonic() - start).micros().with_commas()} us"
+  verdict = if is_right { "right" } else { "WRONG" }
+  Console.print("{title.pad_end(34)}{verdict.pad_end(10)}{time.pad_start(14)}")
+  is_right
+}
+
+// Prints each verdict with its time, and returns true if all are right.
+pub fn answers_all() -> Bool {
+  results = [
+    timed("a 17-gon, step by step", true, (edit pool) => laps(edit pool, 17, 17)),
+    timed("10,000 steps round an octagon", true, (edit pool) => laps(edit pool, 8, 10_000)),
+    timed("10,000 disguises of a root", false, fixed_point),
+    timed("simplify a sum 1,000,000 deep", false, long_sum),
+    timed("two perimeters of 1,000 sides", true, long_perimeters),
+    timed("16,384 nested roots", false, deep_roots),
+    timed("numbers with no small form", true, no_small_form),
+    timed("give up on 2^30 terms", false, (edit pool) => {
+      pool.to_fraction(product(edit pool, 3, 2)) == :undecided
+    }),
+    timed("give up on slow growth", false, slow_growth),
+  ]
+
+  not results.has(false)
+}
