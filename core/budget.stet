@@ -41,18 +41,26 @@ pub fn Budget.keep(edit self, n: Integer) -> Int {
 }
 
 pub fn Budget.add(edit self, a: Integer, b: Integer) -> Integer {
+  claim if succeeds { result.value() == a.value() + b.value() }
+
   @spend(max(terms_in(a), terms_in(b)))
   a.add(b)
 }
 
 // The product of two integers that could be kept is allowed, since it may yet cancel.
 pub fn Budget.mul(edit self, a: Integer, b: Integer) -> Integer {
+  claim if succeeds { result.value() == a.value() * b.value() }
+
   if a.magnitude.bit_length() + b.magnitude.bit_length() > 2 * @max_bits { fail TooLarge {} }
   @spend(product_terms(words(a), words(b)))
   a.mul(b)
 }
 
 pub fn Budget.div_exactly(edit self, n: Integer, divisor: Integer) -> Integer {
+  claim if succeeds {
+    divisor.value() != 0 and result.value() * divisor.value() == n.value()
+  }
+
   division = n.div_rem_truncated(divisor) else panic("the divisor isn't zero")
   if not division.remainder.is_zero() { panic("the divisor is a factor") }
   @spend(2 * product_terms(words(division.quotient), words(divisor)))

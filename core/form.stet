@@ -15,11 +15,32 @@ pub const no_root: Root = 0
 // `pair(root, a, b)` is a + b · root. Its parts only have earlier roots, and b isn't zero.
 pub type Form = whole(Integer) | pair(Root, Frozen<Form>, Frozen<Form>)
 
+// The prover has no real numbers, so in claims any integers may stand for the roots. The arithmetic
+// uses only the laws that they share with real numbers, and never that a root is irrational.
+pub spec fn Form.at(self, roots: [Int]) -> Int {
+  match self {
+    :whole(n) => n.value()
+    :pair(root, a, b) => a.at(roots) + b.at(roots) * root_at(root, roots)
+  }
+}
+
+pub spec fn root_at(root: Int, roots: [Int]) -> Int { roots.get(root) else 1 }
+
+pub spec fn are_roots(radicands: [Form], roots: [Int]) -> Bool {
+  (every root in roots { root > 0 }) and every root, radicand in radicands {
+    root_at(root, roots) * root_at(root, roots) == radicand.at(roots)
+  }
+}
+
 pub fn small(n: Int) -> Form { :whole(Integer.from_int(n)) }
 
 pub fn of_root(root: Root) -> Form { pair(root, small(0), small(1)) }
 
 fn pair(root: Root, take a: Form, take b: Form) -> Form {
+  claim every roots: List<Int> {
+    result.at(roots) == (old a).at(roots) + (old b).at(roots) * root_at(root, roots)
+  }
+
   if b.is_zero() { a } else { :pair(root, Frozen.of(a), Frozen.of(b)) }
 }
 
@@ -31,11 +52,23 @@ pub fn Form.last_root(self) -> Root {
 
 // Returns a and b such that this is a + b · root.
 pub fn Form.parts(self, root: Root) -> (Form, Form) {
-  if self is :pair(own, a, b) and own == root { (a.value, b.value) } else { (self, small(0)) }
+  claim every roots: List<Int> {
+    @at(roots) == result.0.at(roots) + result.1.at(roots) * root_at(root, roots)
+  }
+
+  if self is :pair(own, a, b) and own == root {
+    (copy a.value, copy b.value)
+  } else {
+    (copy self, small(0))
+  }
 }
 
 // allow(may-not-terminate): each call has an earlier last root.
 pub fn Form.add(self, other: Form, edit budget: Budget) -> Form {
+  claim every roots: List<Int> {
+    if succeeds { result.at(roots) == @at(roots) + other.at(roots) }
+  }
+
   if @is_zero() { return other }
   if other.is_zero() { return self }
   if self is :whole(m) and other is :whole(n) { return :whole(budget.add(m, n)) }
@@ -48,6 +81,10 @@ pub fn Form.add(self, other: Form, edit budget: Budget) -> Form {
 }
 
 pub fn Form.scaled(self, factor: Integer, edit budget: Budget) -> Form {
+  claim every roots: List<Int> {
+    if succeeds { result.at(roots) == @at(roots) * factor.value() }
+  }
+
   if @is_zero() or factor.to_int() == 1 { return self }
   match self {
     :whole(n) => :whole(budget.mul(n, factor))
@@ -58,11 +95,21 @@ pub fn Form.scaled(self, factor: Integer, edit budget: Budget) -> Form {
   }
 }
 
-pub fn Form.neg(self, edit budget: Budget) -> Form { @scaled(Integer.from_int(-1), edit budget) }
+pub fn Form.neg(self, edit budget: Budget) -> Form {
+  claim every roots: List<Int> {
+    if succeeds { result.at(roots) == -@at(roots) }
+  }
+
+  @scaled(Integer.from_int(-1), edit budget)
+}
 
 // (a + b√r)(c + d√r) is ac + bdr + (ad + bc)√r.
 // allow(may-not-terminate): each call has an earlier last root.
 pub fn Form.mul(self, other: Form, radicands: [Form], edit budget: Budget) -> Form {
+  claim every roots: List<Int> {
+    if succeeds and are_roots(radicands, roots) { result.at(roots) == @at(roots) * other.at(roots) }
+  }
+
   if @is_zero() or other.is_zero() { return small(0) }
   if self is :whole(n) { return other.scaled(n, edit budget) }
   if other is :whole(n) { return @scaled(n, edit budget) }
@@ -94,6 +141,10 @@ pub fn Form.norm(self, radicands: [Form], edit budget: Budget) -> Form {
 // Returns -1, 0 or 1. It's exact, but each root can triple the time.
 // allow(may-not-terminate): each call has an earlier last root.
 pub fn Form.sign(self, radicands: [Form], edit budget: Budget) -> Int {
+  claim every roots: List<Int> {
+    if succeeds and are_roots(radicands, roots) { result == @at(roots).sign() }
+  }
+
   budget.spend(1)
   match self {
     :whole(n) => n.sign()
@@ -115,6 +166,10 @@ pub fn Form.common_factor(self, n: Integer, edit budget: Budget) -> Integer {
 }
 
 pub fn Form.div_exactly(self, divisor: Integer, edit budget: Budget) -> Form {
+  claim every roots: List<Int> {
+    if succeeds { result.at(roots) * divisor.value() == @at(roots) }
+  }
+
   if @is_zero() or divisor.to_int() == 1 { return self }
   match self {
     :whole(n) => :whole(budget.div_exactly(n, divisor))

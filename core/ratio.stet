@@ -221,7 +221,12 @@ pub proof fn same_sums(x: Ratio, y: Ratio, a: Ratio, b: Ratio) {
   claim a.plus(b).is_same(x.plus(y)) and a.minus(b).is_same(x.minus(y))
 }
 
-proof fn same_is_transitive(a: Ratio, b: Ratio, c: Ratio) {
+pub proof fn same_products(x: Ratio, y: Ratio, a: Ratio, b: Ratio) {
+  require x.is_same(a), y.is_same(b)
+  claim x.times(y).is_same(a.times(b))
+}
+
+pub proof fn same_is_transitive(a: Ratio, b: Ratio, c: Ratio) {
   require a.is_same(b), b.is_same(c)
   claim a.is_same(c)
 }

@@ -31,7 +31,7 @@ type Evidence = base | integer(Frozen<Known>) | norm_root(Surd)
 type Field { parent: Root, root_count: Size, evidence: Evidence }
 
 pub type Tower {
-  pub readonly radicands: List<Form> = [form.small(0)],
+  pub readonly radicands: List<Form> = [form.small(1)],
   fields: List<Field> = [Field { parent: no_root, root_count: 0, evidence: :base }],
   found: Map<(Root, Form), Surd> = Map(),  // The root of a form in a field.
 }
