@@ -32,6 +32,13 @@ pub spec fn are_roots(radicands: [Form], roots: [Int]) -> Bool {
   }
 }
 
+pub proof fn earlier_roots_hold(earlier: [Form], radicands: [Form], roots: [Int]) {
+  about are_roots(earlier, roots), are_roots(radicands, roots)
+  claim if earlier.is_prefix_of(radicands) and are_roots(radicands, roots) {
+    are_roots(earlier, roots)
+  }
+}
+
 pub fn small(n: Int) -> Form { :whole(Integer.from_int(n)) }
 
 pub fn of_root(root: Root) -> Form { pair(root, small(0), small(1)) }

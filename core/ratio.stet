@@ -66,6 +66,10 @@ pub spec fn Ratio.is_same(self, other: Ratio) -> Bool {
   @top * other.bottom == other.top * @bottom
 }
 
+pub spec fn Ratio.is_root_of(self, square: Ratio) -> Bool {
+  @top >= 0 and @times(self).is_same(square)
+}
+
 // The laws of sizes. The prover applies those with an `about` by itself.
 
 pub proof fn within_is_transitive(a: Ratio, b: Ratio, c: Ratio) {

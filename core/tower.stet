@@ -21,9 +21,12 @@
 
 import big { Integer }
 import ./budget { Budget, TooLarge }
-import ./form { Form, Root, no_root }
+import ./form { Form, Root, are_roots, no_root, root_at }
+import ./ratio { Ratio }
 import ./squares { Known }
 import ./surd { Surd }
+
+part proofs/tower
 
 // What showed that a root was new. The root of a norm ends with the side field's last root.
 type Evidence = base | integer(Frozen<Known>) | norm_root(Surd)
@@ -43,6 +46,11 @@ pub fn Tower.parent(self, root: Root) -> Root { @fields[root].parent }
 
 // Returns the root that isn't negative. It's in `field`, which has to hold x, or in a child of it.
 pub fn Tower.sqrt(edit self, field: Root, x: Surd, edit budget: Budget) -> Surd {
+  claim (old @radicands).is_prefix_of(@radicands)
+  claim every roots: List<Int> {
+    if succeeds and are_roots(@radicands, roots) { result.at(roots).is_root_of(x.at(roots)) }
+  }
+
   var root = @either_root(field, x, edit budget)
   if root.top.sign(@radicands, edit budget) < 0 { root = root.neg(edit budget) }
   if root.mul(root, @radicands, edit budget) != x { panic("a root's square is its radicand") }
@@ -51,6 +59,13 @@ pub fn Tower.sqrt(edit self, field: Root, x: Surd, edit budget: Budget) -> Surd 
 
 // Returns x and y in one field. The one with fewer roots is rewritten, or y if they have as many.
 pub fn Tower.join(edit self, x: Surd, y: Surd, edit budget: Budget) -> (Surd, Surd) {
+  claim (old @radicands).is_prefix_of(@radicands)
+  claim every roots: List<Int> {
+    if succeeds and are_roots(@radicands, roots) {
+      result.0.at(roots).is_same(x.at(roots)) and result.1.at(roots).is_same(y.at(roots))
+    }
+  }
+
   if @fields[x.last_root()].root_count >= @fields[y.last_root()].root_count {
     (x, @moved(y, x.last_root(), edit budget))
   } else {
@@ -60,12 +75,29 @@ pub fn Tower.join(edit self, x: Surd, y: Surd, edit budget: Budget) -> (Surd, Su
 
 // Rewrites x in `target`, to which it adds any roots that are missing.
 fn Tower.moved(edit self, x: Surd, target: Root, edit budget: Budget) -> Surd {
+  claim (old @radicands).is_prefix_of(@radicands)
+  claim every roots: List<Int> {
+    if succeeds and are_roots(@radicands, roots) { result.at(roots).is_same(x.at(roots)) }
+  }
+
   shared = @common_ancestor(x.last_root(), target, edit budget)
   if shared == x.last_root() { return x }
 
   var field = target, images = Map<Root, Surd>()
   for root in @roots_after(shared, x.last_root(), edit budget) {
-    image = @sqrt(field, @substituted(@radicands[root], images, edit budget), edit budget)
+    invariant (old @radicands).is_prefix_of(@radicands)
+    invariant every roots: List<Int> {
+      if are_roots(@radicands, roots) { are_images(images, roots) }
+    }
+
+    square = @substituted(@radicands[root], images, edit budget)
+    image = @sqrt(field, square, edit budget)
+    prove every roots: List<Int> {
+      if are_roots(@radicands, roots) { is_integer(image.at(roots), root_at(root, roots)) }
+    } by {
+      only_one_root(image.at(roots), square.at(roots), root_at(root, roots))
+    }
+
     field = max(field, image.last_root())
     images[root] = image
   }
@@ -74,8 +106,18 @@ fn Tower.moved(edit self, x: Surd, target: Root, edit budget: Budget) -> Surd {
   top.div(surd.whole(:whole(x.bottom)), @radicands, edit budget)
 }
 
+spec fn are_images(images: Map<Root, Surd>, roots: [Int]) -> Bool {
+  every root, image in images { is_integer(image.at(roots), root_at(root, roots)) }
+}
+
 // A root with no image stays, and so do those before it.
 fn Tower.substituted(self, x: Form, images: Map<Root, Surd>, edit budget: Budget) -> Surd {
+  claim every roots: List<Int> {
+    if succeeds and are_roots(@radicands, roots) and are_images(images, roots) {
+      is_integer(result.at(roots), x.at(roots))
+    }
+  }
+
   :pair(root, a, b) = x else return surd.whole(x)
   image = images.get(root) else return surd.whole(x)
   term = @substituted(b.value, images, edit budget).mul(image, @radicands, edit budget)
@@ -96,6 +138,8 @@ fn Tower.common_ancestor(self, a: Root, b: Root, edit budget: Budget) -> Root {
 // Returns a root of either sign.
 // allow(may-not-terminate): each round of the recursion has an earlier last root.
 fn Tower.either_root(edit self, field: Root, x: Surd, edit budget: Budget) -> Surd {
+  claim (old @radicands).is_prefix_of(@radicands)
+
   if x.top.is_zero() { return x }
 
   // √(a²t / c²d) is a√(td) / cd.
@@ -118,6 +162,8 @@ fn Tower.either_root(edit self, field: Root, x: Surd, edit budget: Budget) -> Su
 }
 
 fn Tower.integer_root(edit self, field: Root, n: Integer, edit budget: Budget) -> Surd {
+  claim (old @radicands).is_prefix_of(@radicands)
+
   var peers = List<Root>(), known = List<Frozen<Known>>()
   for root in @roots_after(no_root, field, edit budget) {
     :integer(row) = @fields[root].evidence else continue
@@ -140,6 +186,8 @@ fn Tower.integer_root(edit self, field: Root, n: Integer, edit budget: Budget) -
 }
 
 fn Tower.nested_root(edit self, field: Root, x: Form, edit budget: Budget) -> Surd {
+  claim (old @radicands).is_prefix_of(@radicands)
+
   last = x.last_root()
   peers =
     @roots_after(last, field, edit budget).filter(root => @radicands[root].last_root() == last)
