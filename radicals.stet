@@ -10,7 +10,8 @@ import big
 import ./core/decision
 import ./core/evaluator { Evaluator }
 import ./core/graph { Graph, Id }
-import ./core/simplifier { Simplifier }
+import ./core/ratio { Ratio }
+import ./core/simplifier { Simplifier, are_exact }
 
 // A number that's marked as zero is equal to 0 from then on, so only a proof of that may mark one.
 claim never uses Graph.mark_zero except [Pool.sign]
@@ -237,6 +238,7 @@ pub fn Pool.compare(edit self, a: Number, b: Number) -> Order {
 // infinite beyond a float's range. Returns none if the precision limit is too low for that.
 pub fn Pool.to_float(edit self, x: Number) -> F64? {
   claim (old self).has(x)
+  claim if not old @is_simplifying { Simplifier.simplify never called }
 
   id = @id(x)
   if @is_simplifying
@@ -253,6 +255,8 @@ pub fn Pool.to_float(edit self, x: Number) -> F64? {
 // fraction, it's that plain fraction. Fails with `:undecided` if x is too large to simplify.
 pub fn Pool.simplify(edit self, x: Number) -> Number fails Problem {
   claim (old self).has(x)
+  claim last Simplifier.simplify(id: x.id) returned found
+    and if succeeds { found == result.id } else { found is none and fails :undecided }
 
   simple = @simplifier.simplify(edit @graph, @id(x)) else fail :undecided
   @number(simple)
@@ -261,6 +265,21 @@ pub fn Pool.simplify(edit self, x: Number) -> Number fails Problem {
 // Returns x's exact numerator and denominator, or `:irrational` if it has none, or `:undecided`.
 pub fn Pool.to_fraction(edit self, x: Number) -> Rationality {
   claim (old self).has(x)
+  claim last Simplifier.value(root: x.id) returned found and match result {
+    :fraction(_, _) => found is not none
+    :irrational => found is some(surd) and surd.top is :pair(_, _, _)
+    :undecided => found is none
+  }
+
+  claim every values: List<Ratio>, roots: List<Int> {
+    if are_exact(@graph, values)
+        and @simplifier.has_roots(roots)
+        and (old @simplifier).holds(values, roots)
+        and result is :fraction(top, bottom) {
+      bottom.value() > 0
+        and values[x.id].is_same(Ratio { top: top.value(), bottom: bottom.value() })
+    }
+  }
 
   value = @simplifier.value(@graph, @id(x)) else return :undecided
   if value.top is :whole(numerator) { :fraction(numerator, value.bottom) } else { :irrational }

@@ -67,6 +67,7 @@ pub spec fn Ratio.is_same(self, other: Ratio) -> Bool {
 }
 
 pub spec fn Ratio.is_root_of(self, square: Ratio) -> Bool {
+  opaque
   @top >= 0 and @times(self).is_same(square)
 }
 

@@ -2,12 +2,15 @@
 
 import big
 import ./budget { Budget, TooLarge }
-import ./form { Form, Root, no_root }
+import ./form { Form, Root, are_roots, no_root }
 import ./graph { Graph, Id, Op }
+import ./ratio { Ratio }
 import ./schedule { Schedule }
 import ./staleness
 import ./surd { Surd }
 import ./tower { Tower }
+
+part proofs/simplifier
 
 // The cache is trimmed when it passes this size (about 100 MB), apart from what the question in
 // hand still needs.
@@ -41,6 +44,36 @@ pub type Simplifier {
 
 pub fn Simplifier.new(max_bits: Size) -> Simplifier { Simplifier { max_bits } }
 
+// Says that `values` has a value for each node, which is what its op gives for its operands'
+// values.
+pub spec fn are_exact(graph: Graph, values: [Ratio]) -> Bool {
+  values.size == graph.size() and every id: Id {
+    if id < values.size { is_result(graph, graph.op(id), values, values[id]) }
+  }
+}
+
+spec fn is_result(graph: Graph, op: Op, values: [Ratio], x: Ratio) -> Bool {
+  if op.operands() is some((a, b)) and max(a, b) >= values.size { return false }
+  match op {
+    :fraction(constant) => x == constant.value()
+    :large(position) => graph.large_value(position) is some(n) and x == ratio.whole(n)
+    :add(a, b) => x == values[a].plus(values[b])
+    :sub(a, b) => x == values[a].minus(values[b])
+    :mul(a, b) => x == values[a].times(values[b])
+    :div(a, b) => values[b].top != 0 and x == values[a].over(values[b])
+    :sqrt(a) => x.is_root_of(values[a])
+  }
+}
+
+// Says that each surd in the cache has its node's value.
+pub spec fn Simplifier.holds(self, values: [Ratio], roots: [Int]) -> Bool {
+  every id, entry in @cache {
+    id < values.size and agrees(entry.value.at(roots), values[id])
+  }
+}
+
+pub spec fn Simplifier.has_roots(self, roots: [Int]) -> Bool { are_roots(@tower.radicands, roots) }
+
 // Returns a node with the same value, or none if that's too large to simplify.
 pub fn Simplifier.simplify(edit self, edit graph: Graph, id: Id) -> Id? {
   value = try @value(graph, id)
@@ -50,6 +83,15 @@ pub fn Simplifier.simplify(edit self, edit graph: Graph, id: Id) -> Id? {
 
 // Returns none if the node is too large to simplify.
 pub fn Simplifier.value(edit self, graph: Graph, root: Id) -> Surd? {
+  claim every values: List<Ratio>, roots: List<Int> {
+    if are_exact(graph, values) and @has_roots(roots) and (old self).holds(values, roots) {
+      @holds(values, roots)
+        and if result is some(found) {
+          root < values.size and found.at(roots).is_same(values[root])
+        }
+    }
+  }
+
   plan = schedule.of(graph, root, id => @cache.has(id) or @is_too_large(graph, id))
   @spread_too_large(graph, plan.order)
   if @is_too_large(graph, root) { return none }
@@ -57,6 +99,12 @@ pub fn Simplifier.value(edit self, graph: Graph, root: Id) -> Surd? {
   var budget = Budget.new(@max_bits)
   @latest_question += 1
   for position, id in plan.order {
+    invariant every values: List<Ratio>, roots: List<Int> {
+      if are_exact(graph, values) and @has_roots(roots) and (old self).holds(values, roots) {
+        @holds(values, roots)
+      }
+    }
+
     @work_out(graph, plan, position, edit budget) catch TooLarge {} {
       @too_large.add(id)
       @spread_too_large(graph, plan.order)
@@ -88,12 +136,20 @@ fn Simplifier.work_out(
   position: Size,
   edit budget: Budget,
 ) {
+  claim (old @tower.radicands).is_prefix_of(@tower.radicands)
+  claim every values: List<Ratio>, roots: List<Int> {
+    if are_exact(graph, values) and @has_roots(roots) and (old self).holds(values, roots) {
+      @holds(values, roots)
+    }
+  }
+
   id = plan.order[position]
   budget.start_part()
   value = @result_of(graph, graph.op(id), edit budget)
   terms = entry_terms + value.keep(edit budget)
   if graph.op(id).operands() is some((a, b)) {
-    for operand in [a, b] { @refresh(operand, plan) }
+    @refresh(a, plan)
+    @refresh(b, plan)
   }
 
   if @used_terms > @cache_terms { @trim(plan, position) }
@@ -103,6 +159,10 @@ fn Simplifier.work_out(
 
 // A part that each question uses has to stay, however long ago it was worked out.
 fn Simplifier.refresh(edit self, id: Id, plan: Schedule) {
+  claim every values: List<Ratio>, roots: List<Int> {
+    if (old self).holds(values, roots) { @holds(values, roots) }
+  }
+
   edit entry = @cache.get(id) else panic("it was just read")
   if entry.question == @latest_question { return }
   entry.question = @latest_question
@@ -111,6 +171,10 @@ fn Simplifier.refresh(edit self, id: Id, plan: Schedule) {
 
 // Keeps the least stale entries that fit in half of the cache, and those that the plan still needs.
 fn Simplifier.trim(edit self, plan: Schedule, position: Size) {
+  claim every values: List<Ratio>, roots: List<Int> {
+    if (old self).holds(values, roots) { @holds(values, roots) }
+  }
+
   var sizes = [0; staleness.highest + 1]
   now = @latest_question
   for _, entry in @cache { sizes[entry.staleness(now)] += entry.terms }
@@ -126,6 +190,16 @@ fn Simplifier.cached(self, id: Id) -> read Surd {
 }
 
 fn Simplifier.result_of(edit self, graph: Graph, op: Op, edit budget: Budget) -> Surd {
+  claim (old @tower.radicands).is_prefix_of(@tower.radicands)
+  claim every values: List<Ratio>, roots: List<Int>, x: Ratio {
+    if succeeds
+        and @has_roots(roots)
+        and @holds(values, roots)
+        and is_result(graph, op, values, x) {
+      agrees(result.at(roots), x)
+    }
+  }
+
   match op {
     :fraction(x) =>
       surd.over(form.small(x.numerator), big.Integer.from_int(x.denominator), edit budget)
@@ -136,7 +210,7 @@ fn Simplifier.result_of(edit self, graph: Graph, op: Op, edit budget: Budget) ->
     }
     :sub(a, b) => {
       (x, y) = @operands(a, b, edit budget)
-      x.add(y.neg(edit budget), edit budget)
+      x.sub(y, edit budget)
     }
     :mul(a, b) => {
       (x, y) = @operands(a, b, edit budget)
@@ -151,6 +225,15 @@ fn Simplifier.result_of(edit self, graph: Graph, op: Op, edit budget: Budget) ->
 }
 
 fn Simplifier.operands(edit self, a: Id, b: Id, edit budget: Budget) -> (Surd, Surd) {
+  claim (old @tower.radicands).is_prefix_of(@tower.radicands)
+  claim every values: List<Ratio>, roots: List<Int> {
+    if succeeds and @has_roots(roots) and @holds(values, roots) {
+      max(a, b) < values.size
+        and agrees(result.0.at(roots), values[a])
+        and agrees(result.1.at(roots), values[b])
+    }
+  }
+
   @tower.join(@cached(a), @cached(b), edit budget)
 }
 

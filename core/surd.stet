@@ -58,6 +58,14 @@ pub fn Surd.add(self, other: Surd, edit budget: Budget) -> Surd {
   canceled(top, budget.mul(left, other.bottom), top.common_factor(shared, edit budget), edit budget)
 }
 
+pub fn Surd.sub(self, other: Surd, edit budget: Budget) -> Surd {
+  claim every roots: List<Int> {
+    if succeeds { result.at(roots).is_same(@at(roots).minus(other.at(roots))) }
+  }
+
+  @add(other.neg(edit budget), edit budget)
+}
+
 pub fn Surd.mul(self, other: Surd, radicands: [Form], edit budget: Budget) -> Surd {
   claim every roots: List<Int> {
     if succeeds and are_roots(radicands, roots) {

@@ -22,7 +22,7 @@ test "the four operations agree with the exact model, in lowest terms" (
   product = x.mul(y, field.radicands, edit budget)
   var results: List<(Surd, Value)> = [
     (x.add(y, edit budget), field.model.add(u, v)),
-    (x.add(y.neg(edit budget), edit budget), field.model.sub(u, v)),
+    (x.sub(y, edit budget), field.model.sub(u, v)),
     (product, field.model.mul(u, v)),
   ]
 

@@ -1,0 +1,79 @@
+// Lemmas for the claims in simplifier.stet.
+
+part of simplifier
+
+// It's `is_same` under a name of this module's, so that the prover applies these lemmas by itself.
+spec fn agrees(x: Ratio, value: Ratio) -> Bool {
+  opaque
+  x.is_same(value)
+}
+
+// In each lemma, z is worked out from x and y, which agree with a and b.
+proof fn copies_agree(x: Ratio, z: Ratio, a: Ratio) {
+  about agrees(x, a), z.is_same(x)
+  claim if agrees(x, a) and z.is_same(x) { agrees(z, a) }
+}
+
+proof fn sums_agree(x: Ratio, y: Ratio, z: Ratio, a: Ratio, b: Ratio) {
+  about agrees(x, a), agrees(y, b), z.is_same(x.plus(y))
+  spec is_given = agrees(x, a) and agrees(y, b) and z.is_same(x.plus(y))
+  claim if is_given { agrees(z, a.plus(b)) }
+
+  if is_given {
+    ratio.same_sums(x, y, a, b)
+    ratio.same_is_transitive(z, x.plus(y), a.plus(b))
+  }
+}
+
+proof fn differences_agree(x: Ratio, y: Ratio, z: Ratio, a: Ratio, b: Ratio) {
+  about agrees(x, a), agrees(y, b), z.is_same(x.minus(y))
+  spec is_given = agrees(x, a) and agrees(y, b) and z.is_same(x.minus(y))
+  claim if is_given { agrees(z, a.minus(b)) }
+
+  if is_given {
+    ratio.same_sums(x, y, a, b)
+    ratio.same_is_transitive(z, x.minus(y), a.minus(b))
+  }
+}
+
+proof fn products_agree(x: Ratio, y: Ratio, z: Ratio, a: Ratio, b: Ratio) {
+  about agrees(x, a), agrees(y, b), z.is_same(x.times(y))
+  spec is_given = agrees(x, a) and agrees(y, b) and z.is_same(x.times(y))
+  claim if is_given { agrees(z, a.times(b)) }
+
+  if is_given {
+    ratio.same_products(x, y, a, b)
+    ratio.same_is_transitive(z, x.times(y), a.times(b))
+  }
+}
+
+proof fn quotients_agree(x: Ratio, y: Ratio, z: Ratio, a: Ratio, b: Ratio) {
+  about agrees(x, a), agrees(y, b), z.times(y).is_same(x)
+  spec is_given = agrees(x, a) and agrees(y, b) and z.times(y).is_same(x) and b.top != 0
+  claim if is_given { agrees(z, a.over(b)) }
+
+  if is_given {
+    ratio.same_products(z, y, z, b)
+    ratio.same_is_transitive(z.times(b), z.times(y), x)
+    ratio.same_is_transitive(z.times(b), x, a)
+  }
+}
+
+proof fn roots_agree(x: Ratio, z: Ratio, a: Ratio, root: Ratio) {
+  about agrees(x, a), z.is_root_of(x), root.is_root_of(a)
+  spec is_given = agrees(x, a) and z.is_root_of(x) and root.is_root_of(a)
+  claim if is_given { agrees(z, root) }
+
+  if is_given {
+    ratio.same_is_transitive(z.times(z), x, a)
+    ratio.same_is_transitive(z.times(z), a, root.times(root))
+    spec (left, right) = (z.top * root.bottom, root.top * z.bottom)
+    prove left * left == right * right
+    squares_differ(left, right)
+  }
+}
+
+proof fn squares_differ(m: Int, n: Int) {
+  require m >= 0, n >= 0
+  claim m == n or m * m != n * n
+}
