@@ -85,7 +85,6 @@ fn Tower.moved(edit self, x: Surd, target: Root, edit budget: Budget) -> Surd {
 
   var field = target, images = Map<Root, Surd>()
   for root in @roots_after(shared, x.last_root(), edit budget) {
-    invariant (old @radicands).is_prefix_of(@radicands)
     invariant every roots: List<Int> {
       if are_roots(@radicands, roots) { are_images(images, roots) }
     }

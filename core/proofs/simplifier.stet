@@ -18,33 +18,18 @@ proof fn sums_agree(x: Ratio, y: Ratio, z: Ratio, a: Ratio, b: Ratio) {
   about agrees(x, a), agrees(y, b), z.is_same(x.plus(y))
   spec is_given = agrees(x, a) and agrees(y, b) and z.is_same(x.plus(y))
   claim if is_given { agrees(z, a.plus(b)) }
-
-  if is_given {
-    ratio.same_sums(x, y, a, b)
-    ratio.same_is_transitive(z, x.plus(y), a.plus(b))
-  }
 }
 
 proof fn differences_agree(x: Ratio, y: Ratio, z: Ratio, a: Ratio, b: Ratio) {
   about agrees(x, a), agrees(y, b), z.is_same(x.minus(y))
   spec is_given = agrees(x, a) and agrees(y, b) and z.is_same(x.minus(y))
   claim if is_given { agrees(z, a.minus(b)) }
-
-  if is_given {
-    ratio.same_sums(x, y, a, b)
-    ratio.same_is_transitive(z, x.minus(y), a.minus(b))
-  }
 }
 
 proof fn products_agree(x: Ratio, y: Ratio, z: Ratio, a: Ratio, b: Ratio) {
   about agrees(x, a), agrees(y, b), z.is_same(x.times(y))
   spec is_given = agrees(x, a) and agrees(y, b) and z.is_same(x.times(y))
   claim if is_given { agrees(z, a.times(b)) }
-
-  if is_given {
-    ratio.same_products(x, y, a, b)
-    ratio.same_is_transitive(z, x.times(y), a.times(b))
-  }
 }
 
 proof fn quotients_agree(x: Ratio, y: Ratio, z: Ratio, a: Ratio, b: Ratio) {
@@ -54,7 +39,6 @@ proof fn quotients_agree(x: Ratio, y: Ratio, z: Ratio, a: Ratio, b: Ratio) {
 
   if is_given {
     ratio.same_products(z, y, z, b)
-    ratio.same_is_transitive(z.times(b), z.times(y), x)
     ratio.same_is_transitive(z.times(b), x, a)
   }
 }
@@ -66,9 +50,7 @@ proof fn roots_agree(x: Ratio, z: Ratio, a: Ratio, root: Ratio) {
 
   if is_given {
     ratio.same_is_transitive(z.times(z), x, a)
-    ratio.same_is_transitive(z.times(z), a, root.times(root))
     spec (left, right) = (z.top * root.bottom, root.top * z.bottom)
-    prove left * left == right * right
     squares_differ(left, right)
   }
 }

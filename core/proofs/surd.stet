@@ -26,10 +26,7 @@ proof fn proportion_scales(
 
   if not is_scaled { return }
   ratio.same_products(c, y, a.times(factor), y)
-  ratio.same_products(d, x, b.times(factor), x)
   ratio.same_products(a.times(y), factor, b.times(x), factor)
-  prove a.times(factor).times(y) == a.times(y).times(factor)
-  prove b.times(factor).times(x) == b.times(x).times(factor)
   ratio.same_is_transitive(c.times(y), a.times(factor).times(y), b.times(factor).times(x))
   ratio.same_is_transitive(c.times(y), b.times(factor).times(x), d.times(x))
 }

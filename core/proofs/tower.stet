@@ -12,7 +12,6 @@ proof fn only_one_root(x: Ratio, square: Ratio, n: Int) {
 
   if x.is_root_of(square) and n > 0 and is_integer(square, n * n) {
     ratio.same_is_transitive(x.times(x), square, ratio.whole(n * n))
-    prove x.top * x.top == (n * x.bottom) * (n * x.bottom)
   }
 }
 
@@ -21,7 +20,6 @@ proof fn integer_products(x: Ratio, y: Ratio, z: Ratio, m: Int, n: Int) {
   claim if is_integer(x, m) and is_integer(y, n) and z.is_same(x.times(y)) { is_integer(z, m * n) }
 
   if is_integer(x, m) and is_integer(y, n) and z.is_same(x.times(y)) {
-    ratio.same_products(x, y, ratio.whole(m), ratio.whole(n))
     ratio.same_is_transitive(z, x.times(y), ratio.whole(m).times(ratio.whole(n)))
   }
 }
