@@ -2,6 +2,8 @@
 
 ## Open questions
 - The ticket says that a root is gone if it follows from "the roots before it". We took that to mean the other roots of the same number, so no root in a simplified number follows from the rest. Where several would do, as any two of √2, √3 and √6 would, it isn't promised which stay. The alternative is to use every root that the pool has met, which lets unrelated numbers slow a question down or leave it undecided.
+- The ticket asks for one rule for too many terms. README.md gives it, and also a cap on a value's independent roots, which rises with the limit. We added that so that thousands of roots are undecided and don't overflow the stack. Is that acceptable?
+- The rule for terms counts work, so that giving up always takes seconds. So a long run of steps on large integers can be undecided though each fits the limit, as 100,000 rotations by a 3-4-5 angle are. We took that to be better than a call that takes minutes.
 
 ## Rules that must always hold
 1. When I'm told less or greater, it's true, however close the two numbers are.
@@ -34,3 +36,5 @@
 - Simplifying is undecided if it would need an integer of more than about as many bits as the limit, or too many terms. At the default limit, giving up takes seconds and less than 1 GB, and leaves the pool usable.
 - Simplifying does a shared part once, works at any depth, and doesn't redo the earlier steps of a construction whose values stay simple.
 - A pool is a simplifying one only if it was made so, and changing the limit keeps that. It handles a number that's too large to simplify as an ordinary pool would.
+- A number that was too large to simplify stays so until `set_max_bits` is called, unless its sign is found to be zero. So does what was built on it, even if the large part cancels.
+- Two equal numbers may simplify to different expressions, unless they're fractions.
