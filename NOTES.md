@@ -1,9 +1,7 @@
 # Notes
 
 ## Open questions
-- The ticket says that a root is gone if it follows from "the roots before it". We took that to mean the other roots of the same number, so no root in a simplified number follows from the rest. Where several would do, as any two of √2, √3 and √6 would, it isn't promised which stay. The alternative is to use every root that the pool has met, which lets unrelated numbers slow a question down or leave it undecided.
-- The ticket asks for one rule for too many terms. README.md gives it, and also a cap on a value's independent roots, which rises with the limit. We added that so that thousands of roots are undecided and don't overflow the stack. Is that acceptable?
-- The rule for terms counts work, so that giving up always takes seconds. So a long run of steps on large integers can be undecided though each fits the limit, as 100,000 rotations by a 3-4-5 angle are. We took that to be better than a call that takes minutes.
+- Written out in full, a number with shared parts can be far too long: squaring a sum 100 times would take 2^100 copies of it. So, to keep rule 6, a part that's used more than once and takes more than 60 characters is shown once, under a name, as in `t1*t1 where t1 = …`. That goes for a long integer too. Is 60 the right length for your labels?
 
 ## Rules that must always hold
 1. When I'm told less or greater, it's true, however close the two numbers are.
@@ -11,10 +9,12 @@
 3. If the precision limit is reached, I'm told undecided, and never given a guess.
 4. If the limit is high enough, I get an answer: equal numbers are found equal.
 5. Dividing by zero is reported at the division, however the zero was disguised, and the root of a negative number is refused. Neither ever gives me a number.
-6. A part that I use many times is stored once and counted once, so sharing never blows up.
+6. A part that I use many times is stored once and counted once, so sharing never blows up, even in a number's text.
 7. Simplifying never changes a value, and never guesses: a fraction that I'm given is the number's exact value, and a number that's called irrational is so.
 8. With a high enough limit, every number whose value is a fraction is found to be that fraction.
 9. A simplifying pool never contradicts an ordinary one.
+10. A number's text, read as README.md says, has exactly the number's value.
+11. Showing a number changes no later answer.
 
 ## Other rules
 - The caller sets the precision limit, and the default is 2^20 bits.
@@ -38,3 +38,9 @@
 - A pool is a simplifying one only if it was made so, and changing the limit keeps that. It handles a number that's too large to simplify as an ordinary pool would.
 - A number that was too large to simplify stays so until `set_max_bits` is called, unless its sign is found to be zero. So does what was built on it, even if the large part cancels.
 - Two equal numbers may simplify to different expressions, unless they're fractions.
+- Only a number's own roots count in simplifying it, and not the pool's others. Where several would do, as any two of √2, √3 and √6 would, it isn't promised which stay.
+- The cap on a value's independent roots makes thousands of them undecided, so that they don't overflow the stack.
+- The rule for terms counts work. So a long run of steps on large integers can be undecided though each fits the limit, as 100,000 rotations by a 3-4-5 angle are.
+- Any number can be shown, at any depth and any limit, and showing never simplifies it.
+- Whether brackets are needed goes by the operations, and not by the operands' values. So `√2 - (√3 + 0)` keeps them.
+- A number's text can change once one of its parts is found to be zero, and can depend on the order in which the pool met its parts.
