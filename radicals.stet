@@ -10,6 +10,7 @@ import big
 import ./core/decision
 import ./core/evaluator { Evaluator }
 import ./core/graph { Graph, Id }
+import ./core/notation
 import ./core/ratio { Ratio }
 import ./core/simplifier { Simplifier, are_exact }
 
@@ -283,6 +284,14 @@ pub fn Pool.to_fraction(edit self, x: Number) -> Rationality {
 
   value = @simplifier.value(@graph, @id(x)) else return :undecided
   if value.top is :whole(numerator) { :fraction(numerator, value.bottom) } else { :irrational }
+}
+
+// Returns x as a formula with exactly its value, such as `(1 + √5)/2`. It doesn't simplify x, and
+// the limit makes no difference. README.md gives the notation.
+pub fn Pool.show(self, x: Number) -> Text {
+  claim @has(x)
+
+  notation.show(@graph, @id(x))
 }
 
 fn Pool.number(self, id: Id) -> Number { Number { id, tag: @graph.tag(id) } }

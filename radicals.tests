@@ -224,7 +224,19 @@ test "a number from another pool is caught" {
   expect tasks.isolated(() => pool.id(stranger)) fails tasks.StopReport { .. }
 }
 
-type Call = add | sub | mul | div | compare | neg | sqrt | sign | to_float | simplify | to_fraction
+type Call =
+  | add
+  | sub
+  | mul
+  | div
+  | compare
+  | neg
+  | sqrt
+  | sign
+  | to_float
+  | simplify
+  | to_fraction
+  | show
 
 // A call that takes one number is given `a`.
 fn make_call(take pool: Pool, call: Call, a: Number, b: Number) {
@@ -240,6 +252,7 @@ fn make_call(take pool: Pool, call: Call, a: Number, b: Number) {
     :to_float => _ = pool.to_float(a)
     :simplify => _ = pool.simplify(a)
     :to_fraction => _ = pool.to_fraction(a)
+    :show => _ = pool.show(a)
   } catch _ {}
 }
 
@@ -492,4 +505,98 @@ test "a number that's too large to simplify is handled as in an ordinary pool" {
   tiny = pool.sub(pool.add(x, pool.two_to_minus(900)), x)
   expect pool.sign(tiny) == :positive and pool.to_float(tiny) == F64(1).ldexp(-900)
   expect pool.compare(pool.add(x, x), pool.mul(x, pool.integer(2))) == :undecided
+}
+
+fn Pool.ten_to(edit self, n: Size) -> Number { @big_integer(big.Integer.from_int(10).pow(n)) }
+
+test "an integer shows all its digits, and a fraction has its sign in front" {
+  var pool = Pool.new()
+  expect pool.show(pool.integer(0)) == "0" and pool.show(pool.integer(-7)) == "-7"
+  expect pool.show(pool.fraction(6, -8)) == "-3/4"
+  expect pool.show(pool.ten_to(40)) == "1" + "0".repeat(40)
+  expect pool.show(pool.integer(Int.min_value())) == "-9223372036854775808"
+}
+
+test "a simplified fraction of any size shows as a plain one" {
+  var pool = Pool.new()
+  top = each(big.Integer.from_int(1), big.Integer.from_int(3), big.Integer.from_int(3).pow(200))
+  bottom = big.Integer.from_int(2).pow(each(1, 62, 63, 300))
+  signed = each(top, top.neg())
+  x = pool.div(pool.add(pool.big_integer(signed), pool.disguised_zero()), pool.big_integer(bottom))
+  expect pool.show(pool.simplify(x)) == "{signed}/{bottom}"
+}
+
+test "a root has brackets unless it's of an integer" {
+  var pool = Pool.new()
+  expect pool.show(pool.root(2)) == "√2" and pool.show(pool.neg(pool.root(2))) == "-√2"
+  expect pool.show(pool.sqrt(pool.fraction(2, 3))) == "√(2/3)"
+  expect pool.show(pool.sqrt(pool.root(2))) == "√(√2)"
+  expect pool.show(pool.sqrt(pool.neg(pool.integer(Int.min_value())))) == "√9223372036854775808"
+}
+
+test "brackets are shown only where the value needs them" {
+  var pool = Pool.new()
+  (a, b, c) = (pool.root(2), pool.root(3), pool.root(5))
+  expect pool.show(pool.sub(pool.sub(a, b), c)) == "√2 - √3 - √5"
+  expect pool.show(pool.sub(a, pool.sub(b, c))) == "√2 - (√3 - √5)"
+  expect pool.show(pool.div(a, pool.mul(b, c))) == "√2/(√3*√5)"
+  expect pool.show(pool.mul(a, pool.add(pool.integer(1), b))) == "√2*(1 + √3)"
+
+  expect pool.show(pool.add(a, pool.sub(b, c))) == "√2 + √3 - √5"
+  expect pool.show(pool.mul(a, pool.div(b, c))) == "√2*√3/√5"
+  expect pool.show(pool.div(pool.div(a, b), c)) == "√2/√3/√5"
+  expect pool.show(pool.div(a, pool.div(b, c))) == "√2/(√3/√5)"
+}
+
+test "a fraction comes first, unless it only divides" {
+  var pool = Pool.new()
+  expect pool.show(pool.div(pool.add(pool.integer(1), pool.root(5)), pool.integer(2)))
+    == "(1 + √5)/2"
+  expect pool.show(pool.add(pool.root(2), pool.integer(-3))) == "-3 + √2"
+  expect pool.show(pool.mul(pool.root(2), pool.fraction(2, 3))) == "2/3*√2"
+  expect pool.show(pool.div(pool.root(2), pool.integer(-3))) == "-√2/3"
+}
+
+test "a minus sign moves to the front of its term, and two of them cancel" {
+  var pool = Pool.new()
+  (a, b, c) = (pool.root(2), pool.root(3), pool.root(5))
+  expect pool.show(pool.add(a, pool.neg(b))) == "√2 - √3"
+  expect pool.show(pool.sub(a, pool.integer(-3))) == "√2 + 3"
+  expect pool.show(pool.add(a, pool.mul(b, pool.integer(-3)))) == "√2 - 3*√3"
+  expect pool.show(pool.div(a, pool.neg(b))) == "-√2/√3"
+  expect pool.show(pool.neg(pool.neg(a))) == "√2"
+  expect pool.show(pool.add(a, pool.sub(pool.neg(b), c))) == "√2 - √3 - √5"
+  expect pool.show(pool.add(a, pool.neg(pool.add(b, c)))) == "√2 - (√3 + √5)"
+  expect pool.show(pool.sub(a, pool.neg(pool.add(b, c)))) == "√2 + √3 + √5"
+}
+
+test "showing doesn't simplify, in either kind of pool" {
+  var pool = Pool.new(simplifying: each(false, true))
+  nested = pool.sqrt(pool.add(pool.integer(5), pool.root(24)))
+  zero = pool.sub(pool.sub(nested, pool.root(2)), pool.root(3))
+  expect pool.show(zero) == "√(5 + √24) - √2 - √3" and pool.show(pool.simplify(zero)) == "0"
+
+  root = pool.sqrt(pool.sub(pool.integer(3), pool.root(8)))
+  half = pool.div(pool.sub(root, pool.root(2)), pool.integer(2))
+  expect pool.show(pool.simplify(half)) == "-1/2"
+  expect pool.show(half) == "(√(3 - √8) - √2)/2"
+}
+
+test "a part that was found to be zero shows as 0" {
+  var pool = Pool.new()
+  zero = pool.disguised_zero()
+  x = pool.sub(pool.root(7), zero)
+  expect pool.sign(zero) == :zero
+  expect pool.show(zero) == "0" and pool.show(x) == "√7 - 0"
+}
+
+test "showing needs no precision" {
+  var pool = Pool.new()
+  root = pool.sqrt(pool.big_integer(big.Integer.from_int(10).pow(40).add_int(1)))
+  x = pool.sub(root, pool.ten_to(20))
+  pool.set_max_bits(1)
+  expect pool.show(x) == "√10000000000000000000000000000000000000001 - 100000000000000000000"
+
+  pool.set_max_bits(default_max_bits)
+  expect pool.sign(x) == :positive
 }
