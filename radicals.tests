@@ -4,6 +4,7 @@ import tasks
 import ./core/close_calls
 import ./core/model
 import ./core/samples { Sample }
+import ./reader
 
 fn Pool.power(edit self, x: Number, n: Int) -> Number {
   var product = @integer(1)
@@ -599,4 +600,101 @@ test "showing needs no precision" {
 
   pool.set_max_bits(default_max_bits)
   expect pool.sign(x) == :positive
+}
+
+fn Pool.reads_as(edit self, text: Str, x: Number) -> Bool {
+  value = reader.value_of(edit self, text) catch :negative_root { return false }
+  order = @compare(value, x)
+  expect order != :undecided
+  order == :equal
+}
+
+fn Pool.check_text(edit self, x: Number) {
+  text = @show(x)
+  expect @reads_as(text, x)
+  for clash in ["+ -", "- -", "--", "*-", "/-"] { expect not text.contains(clash) }
+}
+
+test "a text has its number's value, before and after zeros are found or it's simplified" (
+  seed: u64,
+) {
+  var pool = Pool.new(simplifying: true)
+  numbers = pool.build(samples.generate(seed))
+  for x in numbers { pool.check_text(x) }
+
+  last = numbers[numbers.size - 1]
+  for x in numbers {
+    difference = pool.sub(x, last)
+    built_on_it = pool.sub(pool.neg(difference), pool.mul(difference, x))
+    _ = pool.sign(difference)
+    pool.check_text(built_on_it)
+    pool.check_text(pool.simplify(x))
+  }
+}
+
+// Its constants are unrelated, so two ways to group it don't have the same value by chance.
+fn Pool.random_tree(edit self, edit rng: random.Rng, leaves: Int) -> Number fails Problem {
+  x = if leaves == 1 {
+    (p, q) = (2 + rng.below(1 << 40), 2 + rng.below(1 << 40))
+    match rng.below(6) {
+      0 => @integer(p)
+      1 => @fraction(1, q)
+      2 => @fraction(p, q)
+      3 => @big_integer(big.Integer.from_int(p).shl(64).add_int(q).mul_int(2 * rng.below(2) - 1))
+      else => @root(p)
+    }
+  } else {
+    left = 1 + rng.below(leaves - 1)
+    (a, b) = (@random_tree(edit rng, left), @random_tree(edit rng, leaves - left))
+    match rng.below(4) {
+      0 => @add(a, b)
+      1 => @sub(a, b)
+      2 => @mul(a, b)
+      else => @div(a, b)
+    }
+  }
+
+  match rng.below(8) {
+    0 | 1 => @neg(x)
+    2 => @neg(@neg(x))
+    3 => @sqrt(if @sign(x) == :negative { @neg(x) } else { x })
+    else => x
+  }
+}
+
+test "a text has its number's value, and loses it without any pair of its brackets" (seed: u64) {
+  var rng = random.new(seed), pool = Pool.new(simplifying: true)
+  for leaves in 1..=6 {
+    x = pool.random_tree(edit rng, leaves)
+    pool.check_text(x)
+
+    text = pool.show(x)
+    var opened = List<Int>()
+    for at, byte in text.bytes {
+      if byte == '(' { opened.push(at) }
+      if byte != ')' { continue }
+      start = opened.pop() else panic("the brackets match")
+      (before, inside, after) = (text[..start], text[start + 1..at], text[at + 1..])
+      if before.ends_with("√") {
+        expect not inside.bytes.all(c => c.is_digit())
+      } else {
+        expect not pool.reads_as("{before}{inside}{after}", x)
+      }
+    }
+  }
+}
+
+test "showing changes no later answer, and the limit changes no text" (seed: u64, limit: u8) {
+  var pool = Pool.new(simplifying: each(false, true))
+  numbers = pool.build(samples.generate(seed))
+  texts = numbers.map(x => pool.show(x))
+  pool.set_max_bits(Int(limit) + 1)
+
+  var unshown = copy pool
+  expect numbers.map(x => pool.show(x)) == texts
+  for x in numbers {
+    _ = pool.show(x)
+    expect pool.sign(x) == unshown.sign(x) and pool.to_float(x) == unshown.to_float(x)
+    expect pool.to_fraction(x) == unshown.to_fraction(x) and pool.size() == unshown.size()
+  }
 }
