@@ -698,3 +698,54 @@ test "showing changes no later answer, and the limit changes no text" (seed: u64
     expect pool.to_fraction(x) == unshown.to_fraction(x) and pool.size() == unshown.size()
   }
 }
+
+test "a shared part is named only if it has more than 60 characters" {
+  var pool = Pool.new()
+  (short, long) = (pool.add(pool.root(2), pool.ten_to(54)), pool.add(pool.root(2), pool.ten_to(55)))
+  (short_text, long_text) = (pool.show(short), pool.show(long))
+  expect short_text.char_count() == 60 and long_text.char_count() == 61
+  expect pool.show(pool.mul(short, short)) == "({short_text})*({short_text})"
+  expect pool.show(pool.mul(long, long)) == "t1*t1 where t1 = {long_text}"
+  expect pool.show(pool.neg(pool.sqrt(long))) == "-√({long_text})"
+}
+
+test "a name has brackets only under a root, and stands for its part's negation too" {
+  var pool = Pool.new()
+  (large, root) = (pool.ten_to(60), pool.root(2))
+  x = each(large, pool.sub(root, pool.neg(large)), pool.div(large, root))
+  definition = "where t1 = {pool.show(x)}"
+  expect pool.show(pool.div(pool.sqrt(x), x)) == "√(t1)/t1 {definition}"
+  expect pool.show(pool.sub(pool.sub(pool.root(3), x), pool.neg(x))) == "√3 - t1 + t1 {definition}"
+}
+
+test "squaring again and again doesn't double the text" {
+  var pool = Pool.new()
+  x = pool.surd(1, 1, 2)
+  (first, second) = (["(1 + √2)"; 8].join("*"), ["t1"; 32].join("*"))
+  expect pool.show(pool.squared(x, 9)) == "t2*t2 where t1 = {first}, t2 = {second}"
+  expect pool.show(pool.squared(x, 1000)).size < 40_000
+}
+
+test "however parts are shared, a text has its number's value and grows only with the pool" (
+  seed: u64,
+) {
+  var rng = random.new(seed), pool = Pool.new(simplifying: true)
+  var numbers: List<Number> = [pool.root(2), pool.surd(-1, 1, 3), pool.neg(pool.ten_to(60))]
+  for _ in 0..100 {
+    // Only sums take two late numbers, which keeps the values small enough to compare.
+    (a, b) = (numbers[numbers.size - 1], numbers[numbers.size - 1 - rng.below(3)])
+    early = numbers[rng.below(3)]
+    numbers.push(match rng.below(7) {
+      0 | 1 => pool.add(a, b)
+      2 => pool.sub(early, a)
+      3 => pool.sub(a, pool.mul(b, early))
+      4 => pool.div(a, early)
+      5 => pool.div(a, pool.integer(-3))
+      else => pool.neg(a)
+    })
+  }
+
+  x = numbers[numbers.size - 1]
+  expect pool.show(x).char_count() <= 150 * pool.size()
+  pool.check_text(x)
+}

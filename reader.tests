@@ -3,11 +3,19 @@
 import big
 import ./radicals { Number, Pool }
 
-type Reader { rest: Str }
+type Reader { rest: Str, named: List<Number> = [] }
 
 // Panics if the text isn't a formula, and fails if it has no value.
 pub fn value_of(edit pool: Pool, text: Str) -> Number fails radicals.Problem {
-  var reader = Reader { rest: text }
+  (formula, definitions) = text.cut_text(" where ")
+  var reader = Reader { rest: definitions else "" }
+  while not reader.rest.is_empty() {
+    expect reader.named.is_empty() or reader.skip(", ")
+    expect reader.skip("t{reader.named.size + 1} = ")
+    reader.named.push(reader.sum(edit pool))
+  }
+
+  reader.rest = formula
   value = reader.sum(edit pool)
   expect reader.rest == ""
   value
@@ -52,6 +60,9 @@ fn Reader.factor(edit self, edit pool: Pool) -> Number fails radicals.Problem {
     inside = @sum(edit pool)
     expect @skip(")")
     inside
+  } else if @skip("t") {
+    number = @digits().to_int() else panic("expected a name")
+    @named[number - 1]
   } else {
     pool.big_integer(big.Integer.parse_decimal(@digits()) else panic("expected a number"))
   }
@@ -72,4 +83,10 @@ test "the reader follows precedence, and groups from the left" {
   (text, n) =
     each(("9 - 3 - 2", 4), ("9 - (3 - 2)", 8), ("12/3*2", 8), ("-2 + 3*4", 10), ("√4*√(7 + 2)", 6))
   expect pool.compare(value_of(edit pool, text), pool.integer(n)) == :equal
+}
+
+test "the reader takes a name as one value" {
+  var pool = Pool.new()
+  value = value_of(edit pool, "t2*t1 - t1 where t1 = 1 + 2, t2 = 9 - t1")
+  expect pool.compare(value, pool.integer(15)) == :equal
 }

@@ -32,6 +32,25 @@ pub fn of(graph: Graph, root: Id) -> (Formula, Term) {
   (formula, term_of(terms, root))
 }
 
+// Returns how many times each part is an operand.
+pub fn Formula.use_counts(self) -> List<Int> {
+  var counts = List.filled(@parts.size, 0)
+  for part in @parts {
+    match part {
+      :integer(_) => {}
+      :sum(Term { position: a, .. }, Term { position: b, .. })
+          | :product(a, b)
+          | :quotient(a, b) => {
+        counts[a] += 1
+        counts[b] += 1
+      }
+      :root(a) => counts[a.position] += 1
+    }
+  }
+
+  counts
+}
+
 fn term_of(terms: Map<Id, Term>, id: Id) -> Term {
   terms.get(id) else panic("a node is scheduled before its uses")
 }
