@@ -88,7 +88,12 @@ fn slow_growth(edit pool: Pool) -> Bool {
   pool.to_fraction(x) == :undecided
 }
 
-fn timed(title: Str, simplifying: Bool, ask: fn(edit Pool) -> Bool fails radicals.Problem) -> Bool {
+// Prints the verdict on a question with its time, and returns true if it was right.
+pub fn timed(
+  title: Str,
+  simplifying: Bool,
+  ask: fn(edit Pool) -> Bool fails radicals.Problem,
+) -> Bool {
   var pool = Pool.new(simplifying: simplifying)
   start = Clock.monotonic()
   is_right = ask(edit pool)
