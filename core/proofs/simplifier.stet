@@ -3,7 +3,7 @@
 part of simplifier
 
 // It's `is_same` under a name of this module's, so that the prover applies these lemmas by itself.
-spec fn agrees(x: Ratio, value: Ratio) -> Bool {
+pub spec fn agrees(x: Ratio, value: Ratio) -> Bool {
   opaque
   x.is_same(value)
 }
@@ -43,7 +43,7 @@ proof fn quotients_agree(x: Ratio, y: Ratio, z: Ratio, a: Ratio, b: Ratio) {
   }
 }
 
-proof fn roots_agree(x: Ratio, z: Ratio, a: Ratio, root: Ratio) {
+pub proof fn roots_agree(x: Ratio, z: Ratio, a: Ratio, root: Ratio) {
   about agrees(x, a), z.is_root_of(x), root.is_root_of(a)
   spec is_given = agrees(x, a) and z.is_root_of(x) and root.is_root_of(a)
   claim if is_given { agrees(z, root) }
