@@ -1,5 +1,83 @@
 # Reviews
 
+## 2027-01-07, second review, at 038aff5
+I found four more bugs, and no wrong answer. The code is the same as in the review below, so its two bugs still stand.
+
+### Bugs
+**1. One comparison can take gigabytes.** This adds the same fractions in two orders, in an ordinary pool at the default limit:
+
+```stet
+var pool = Pool.new()
+var up = pool.integer(0), down = pool.integer(0)
+for k in 1..=n { up = pool.add(up, pool.fraction(1, k)) }
+for k in reverse 1..=n { down = pool.add(down, pool.fraction(1, k)) }
+_ = pool.compare(up, down)
+```
+
+| n | `up` against `down` | `up` against (`up` + 1) - 1 |
+|-:|-|-|
+| 10,000 | equal, 0.6 s, 330 MB | equal, 0.2 s, 47 MB |
+| 30,000 | equal, 6 s, 2.9 GB | equal, 1.4 s, 86 MB |
+| 50,000 | undecided, 14 s, 6.3 GB | equal, 4 s, 97 MB |
+| 100,000 | undecided, 35 s, 12.6 GB | undecided, 12 s, 125 MB |
+
+It should answer, or say undecided, in about the memory of the last column. README.md says that estimates are cached "in about 32 MB", and gives no exception. On a machine with less memory than this, the caller would lose the program, and not be told undecided. A simplifying pool finds 50,000 equal in 150 MB, but it takes 12.6 GB for 100,000 too.
+
+**2. A simplifying pool takes seconds for each close comparison of nested roots, where an ordinary one takes milliseconds.** This cuts Ramanujan's √(1 + 2√(1 + 3√(1 + …))) at each depth, and compares it with its limit of 3:
+
+```stet
+var pool = Pool.new(simplifying: true)
+for depth in 2..=n {
+  var x = pool.integer(1)
+  for k in reverse 2..=depth { x = pool.sqrt(pool.add(pool.integer(1), pool.mul(pool.integer(k), x))) }
+  _ = pool.compare(x, pool.integer(3))  // :less
+}
+```
+
+| n | Ordinary pool | Simplifying pool |
+|-:|-|-|
+| 500 | 0.4 s | 0.2 s |
+| 525 | 0.4 s | 31 s |
+| 550 | 0.5 s | 97 s |
+| 700 | 1 s | stopped after 500 s |
+
+It should take about a second, since nothing here is equal, and the ordinary pool finds every order that quickly. At depth 525, one comparison takes 2.5 s against 2 ms. The first review's bug 1 is like it, but that needs one construction of tens of thousands of steps. Here each number is separate, and has only some hundreds of roots.
+
+**3. Giving up on a large number leaves a small part of it undecided from then on.** Each of these 1,000 numbers is 1:
+
+```stet
+var pool = Pool.new(simplifying: true)
+var s = pool.integer(0), total = pool.integer(0), ones = List<Number>()
+for p in [2, 3, 5, 7, 11, 13, 17] { s = pool.add(s, pool.sqrt(pool.integer(p))) }
+for k in 1..=1000 {
+  t = pool.add(s, pool.integer(k))
+  ones.push(pool.mul(pool.div(pool.integer(1), t), t))
+  total = pool.add(total, ones[k - 1])
+}
+_ = pool.to_fraction(total)      // :undecided, which the rule for terms allows
+_ = pool.to_fraction(ones[379])  // :undecided
+```
+
+The last answer should be 1/1. It is, in under 1 ms, if `total` isn't asked about first, and the other 999 are 1/1 either way. That number is far inside README.md's limits. NOTES.md says that giving up "leaves the pool usable", and that what stays too large is the number and what's built on it, not its parts. Instead `simplify(ones[379])` fails too. With y as the sum of √(k² + 1) for k up to 20, comparing `ones[379]` + y with 1 + y goes from equal to undecided. `set_max_bits` clears it.
+
+**4. As JavaScript or Wasm, nested roots overflow the stack at the default limit.** Take the program in the first review's bug 2, with 2,000 roots in place of 60,000, and stop at its first `to_fraction`. It should give `:irrational`, as it does natively, or else `:undecided`, since README.md says that the cap of 16,384 roots makes the work fit on the stack. Under `stet test --js` and `stet test --wasm`, it panics with `Depth`. 1,000 nested roots are fine there. This matters only if a web page imports the package, which README.md neither promises nor rules out.
+
+### For the owner to decide
+README.md or NOTES.md allows each of these, but they could hurt a user.
+- **An ordinary pool can be undecided on a short construction with no roots at all.** Turn (1, 0) by the angle with cosine (k² - 1)/(k² + 1) and sine 2k/(k² + 1), for each k from 2 to 301. Then x² + y² against 1 is undecided, though `to_fraction` gives 1/1 at once. 250 turns are found equal. README.md warns only of roots, where it says what equality costs.
+- **The order of a sum decides whether it can be simplified.** √1 + √2 + … + √5000 is found irrational in 0.4 s, and the same sum from the other end is undecided. I stopped a comparison of the two, in a simplifying pool, after 60 s.
+- **A failed `simplify` has the wrong message.** It prints "a sign couldn't be decided within the precision limit (max_bits)", though no sign was asked for.
+
+### What I tried
+All of it went through the public calls, from programs and tests that aren't committed. Apart from the bugs above, nothing disagreed or panicked.
+- README.md's three programs, in a new project after `stet add`, and the demo. The three printed what README.md says.
+- 20,000 values around the smallest, smallest normal and largest floats, plain and disguised, against exact fractions in Python: their floats, signs and orders.
+- 1,500 expressions with 60 to 200 different prime denominators, which is past where the bound merges its factors. Each was compared with its exact value and with the nearest simpler fraction, and the roots of the positive ones with close fractions.
+- 56,600 questions on known identities and near misses, in 36 long-lived simplifying pools with limits of 200 to 4,000 bits. Those pools gave up hundreds of times on the way, and were copied in mid-use.
+- The 17-gon and the 257-gon from Gauss's periods, 17,000 compass steps round a 17-gon, a telescoping sum of 9,999 inverses, and tours summed in both directions.
+- Floats of up to 400,000 running totals, backward and shuffled, and of 1,000,000 shares of one total, which overflow the cache.
+- 16,000 nested roots inside tasks, `tasks.isolated` and parallel loops, and sums of 2,000 roots as JavaScript and Wasm.
+
 ## 2027-01-07, at 6363311
 I found two bugs, and no wrong answer.
 
