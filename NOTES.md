@@ -1,7 +1,7 @@
 # Notes
 
 ## Open questions
-- Written out in full, a number with shared parts can be far too long: squaring a sum 100 times would take 2^100 copies of it. So, to keep rule 6, a part that's used more than once and takes more than 60 characters is shown once, under a name, as in `t1*t1 where t1 = …`. That goes for a long integer too. Is 60 the right length for your labels?
+None.
 
 ## Rules that must always hold
 1. When I'm told less or greater, it's true, however close the two numbers are.
@@ -44,3 +44,4 @@
 - Any number can be shown, at any depth and any limit, and showing never simplifies it.
 - Whether brackets are needed goes by the operations, and not by the operands' values. So `√2 - (√3 + 0)` keeps them.
 - A number's text can change once one of its parts is found to be zero, and can depend on the order in which the pool met its parts.
+- To keep rule 6, a part that's used more than once and takes more than 60 characters is shown once, under a name. That goes for a long integer too.
