@@ -452,6 +452,23 @@ test "an integer beyond the limit is undecided, until the limit is raised" {
   expect p.magnitude.bit_length() == 5209 and q.to_int() == 1
 }
 
+test "an undecided simplification, division and root all blame the limit" {
+  var pool = Pool.new(1000)
+  x = pool.squared(pool.surd(1, 1, 2), 12)
+  zero = pool.sub(pool.add(x, x), pool.mul(x, pool.integer(2)))
+  var message = ""
+  match each(0..3) {
+    0 => _ = pool.simplify(x)
+    1 => _ = pool.div(x, zero)
+    else => _ = pool.sqrt(zero)
+  } catch problem {
+    expect problem == :undecided
+    message = "{problem}"
+  }
+
+  expect message == "undecided within the precision limit (max_bits)"
+}
+
 // Returns 0, as the difference of two sums of 40 roots.
 fn Pool.deep_zero(edit self) -> Number {
   var total = @integer(0)
