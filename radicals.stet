@@ -42,7 +42,7 @@ Problem is Shown {
     match self {
       :division_by_zero => "division by zero"
       :negative_root => "square root of a negative number"
-      :undecided => "a sign couldn't be decided within the precision limit (max_bits)"
+      :undecided => "undecided within the precision limit (max_bits)"
     }
   }
 }
