@@ -1,13 +1,17 @@
 // Times the package on large questions. It exits with 1 if any answer isn't the known one.
 
+import ./depth
 import ./questions
 import ./showing
 import ./simplifying
 
 fn main() -> u8 {
-  if questions.answers_all() and simplifying.answers_all() and showing.answers_all() {
-    0
-  } else {
-    1
-  }
+  results = [
+    questions.answers_all(),
+    simplifying.answers_all(),
+    showing.answers_all(),
+    depth.answers_all(),
+  ]
+
+  if results.has(false) { 1 } else { 0 }
 }

@@ -5,7 +5,7 @@ import radicals { Number, Pool }
 import ../demo/plane
 import ./constructions { linear, root }
 
-fn is_whole(edit pool: Pool, x: Number, n: Int) -> Bool {
+pub fn is_whole(edit pool: Pool, x: Number, n: Int) -> Bool {
   pool.to_fraction(x) == :fraction(Integer.from_int(n), Integer.from_int(1))
 }
 
