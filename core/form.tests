@@ -73,3 +73,53 @@ test "a form with as many roots as the default limit allows fits on the stack" {
   radicands = List.filled(budget.max_roots() + 1, small(2))
   expect x.mul(of_root(1), radicands, edit budget).add(x, edit budget).keep(edit budget) succeeds
 }
+
+type Operation = add | neg | mul | sign | common_factor | div_exactly | keep
+
+// The shape's bits say whether each root is added to the form so far, or multiplies it.
+test "at the highest limit, a form of any shape and depth is worked out or refused" {
+  var budget = Budget.new(1 << 40), x = small(2)
+  (shape, depth) = (each(0, 0xff, 0x35), each(1000, 600_000))
+  for root in 1..=depth {
+    x = if (shape >> (root % 8)) % 2 == 0 {
+      pair(root, x, small(2))
+    } else {
+      pair(root, small(2), x)
+    }
+  }
+
+  (radicands, two) = (List.filled(depth + 1, small(2)), Integer.from_int(2))
+  is_right = match each(Operation.all) {
+    :add => x.add(x, edit budget).last_root() == depth
+    :neg => x.neg(edit budget).last_root() == depth
+    :mul => x.mul(of_root(1), radicands, edit budget).last_root() == depth
+    :sign => x.sign(radicands, edit budget) == 1
+    :common_factor => x.common_factor(two, edit budget) == two
+    :div_exactly => x.div_exactly(two, edit budget).last_root() == depth
+    :keep => x.keep(edit budget) > depth
+  } catch _ {
+    depth > 1000
+  }
+
+  expect is_right
+}
+
+test "a short form is worked out or refused, however deep its radicands lead" {
+  var budget = Budget.new(1 << 40)
+  depth = 600_000
+
+  // Each root is of the product of the two before it, or else of 2 plus the one before it.
+  if each(false, true) {
+    radicands = List.filled_by(depth + 1, root => {
+      if root < 3 { small(2) } else { pair(root - 1, small(0), of_root(root - 2)) }
+    })
+
+    _ = radicands[depth].mul(of_root(depth - 1), radicands, edit budget) catch _ { return }
+  } else {
+    radicands = List.filled_by(depth + 1, root => {
+      if root < 2 { small(2) } else { pair(root - 1, small(2), small(1)) }
+    })
+
+    expect (pair(depth, small(2), small(-1)).sign(radicands, edit budget) catch _ { 1 }) == 1
+  }
+}
