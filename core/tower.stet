@@ -33,6 +33,15 @@ type Evidence = base | integer(Frozen<Known>) | norm_root(Surd)
 
 type Field { parent: Root, root_count: Size, evidence: Evidence }
 
+// What's left to do to a surd to get a root. Roots nest too deeply to keep this on the stack.
+type Step =
+  | take_root(Root)                        // In this field.
+  | use_norm_root(Root, Form, List<Root>)  // The field, the form whose norm it was, and its peers.
+  | times(Surd)
+  | over(Surd)
+  | under(Surd)
+  | remember(Root, Form)  // As the root of this form in this field.
+
 pub type Tower {
   pub readonly radicands: List<Form> = [form.small(1)],
   fields: List<Field> = [Field { parent: no_root, root_count: 0, evidence: :base }],
@@ -135,8 +144,37 @@ fn Tower.common_ancestor(self, a: Root, b: Root, edit budget: Budget) -> Root {
 }
 
 // Returns a root of either sign.
-// allow(may-not-terminate): each round of the recursion has an earlier last root.
-fn Tower.either_root(edit self, field: Root, x: Surd, edit budget: Budget) -> Surd {
+// allow(may-not-terminate): each root that a step asks for is of a surd with an earlier last root.
+fn Tower.either_root(edit self, in_field: Root, x: Surd, edit budget: Budget) -> Surd {
+  claim (old @radicands).is_prefix_of(@radicands)
+
+  var value = x, steps: List<Step> = [:take_root(in_field)]
+  while steps.pop() is some(step) {
+    value = match take step {
+      :take_root(field) => @start_root(field, value, edit steps, edit budget)
+      :use_norm_root(field, radicand, peers) =>
+        @nested_root(field, radicand, peers, value, edit steps, edit budget)
+      :times(factor) => value.mul(factor, @radicands, edit budget)
+      :over(divisor) => value.div(divisor, @radicands, edit budget)
+      :under(dividend) => dividend.div(value, @radicands, edit budget)
+      :remember(field, radicand) => {
+        @found[(field, radicand)] = copy value
+        continue
+      }
+    }
+  }
+
+  value
+}
+
+// Returns a surd, and pushes the steps that turn it into a root of x.
+fn Tower.start_root(
+  edit self,
+  field: Root,
+  x: Surd,
+  edit steps: List<Step>,
+  edit budget: Budget,
+) -> Surd {
   claim (old @radicands).is_prefix_of(@radicands)
 
   if x.top.is_zero() { return x }
@@ -148,16 +186,23 @@ fn Tower.either_root(edit self, field: Root, x: Surd, edit budget: Budget) -> Su
   outside = surd.over(:whole(a), budget.mul(c, d), edit budget)
   if radicand == form.small(1) { return outside }
 
-  key = (field, radicand)
-  if @found.get(key) is some(known) { return known.mul(outside, @radicands, edit budget) }
+  steps.push(:times(outside))
+  if @found.get((field, radicand)) is some(known) { return known }
 
-  root = match radicand {
-    :whole(n) => @integer_root(field, n, edit budget)
-    :pair(_, _, _) => @nested_root(field, radicand, edit budget)
-  }
+  steps.push(:remember(field, radicand))
+  if radicand is :whole(n) { return @integer_root(field, n, edit budget) }
 
-  @found[key] = root
-  root.mul(outside, @radicands, edit budget)
+  last = radicand.last_root()
+  peers =
+    @roots_after(last, field, edit budget).filter(root => @radicands[root].last_root() == last)
+  side = @side_field(last, peers)
+  steps.push(:use_norm_root(field, radicand, peers))
+  steps.push(:take_root(side))
+  surd.whole(radicand.norm(@radicands, edit budget))
+}
+
+fn Tower.side_field(self, last: Root, peers: [Root]) -> Root {
+  if peers.last() is some(peer) { @norm_root(peer).last_root() } else { @parent(last) }
 }
 
 fn Tower.integer_root(edit self, field: Root, n: Integer, edit budget: Budget) -> Surd {
@@ -184,15 +229,20 @@ fn Tower.integer_root(edit self, field: Root, n: Integer, edit budget: Budget) -
   }
 }
 
-fn Tower.nested_root(edit self, field: Root, x: Form, edit budget: Budget) -> Surd {
+// Goes on as `start_root` does, now that n is a root of x's norm.
+fn Tower.nested_root(
+  edit self,
+  field: Root,
+  x: Form,
+  peers: [Root],
+  take n: Surd,
+  edit steps: List<Step>,
+  edit budget: Budget,
+) -> Surd {
   claim (old @radicands).is_prefix_of(@radicands)
 
   last = x.last_root()
-  peers =
-    @roots_after(last, field, edit budget).filter(root => @radicands[root].last_root() == last)
-  side = if peers.last() is some(peer) { @norm_root(peer).last_root() } else { @parent(last) }
-  var n = @either_root(side, surd.whole(x.norm(@radicands, edit budget)), edit budget)
-  if n.last_root() > side { return @extend(field, x, :norm_root(n), budget) }
+  if n.last_root() > @side_field(last, peers) { return @extend(field, x, :norm_root(n), budget) }
 
   var product = x, divisor = surd.whole(form.small(1))
   for peer in reverse peers {
@@ -202,15 +252,16 @@ fn Tower.nested_root(edit self, field: Root, x: Form, edit budget: Budget) -> Su
     divisor = divisor.mul(surd.of_root(peer), @radicands, edit budget)
   }
 
-  root = if product.last_root() == last {
+  steps.push(:over(divisor))
+  var square = surd.whole(product)
+  if product.last_root() == last {
+    steps.push(:under(square.add(n, edit budget)))
     half = surd.whole(product.parts(last).0).add(n, edit budget)
-    lower = @either_root(field, half.add(half, edit budget), edit budget)
-    surd.whole(product).add(n, edit budget).div(lower, @radicands, edit budget)
-  } else {
-    @either_root(field, surd.whole(product), edit budget)
+    square = half.add(half, edit budget)
   }
 
-  root.div(divisor, @radicands, edit budget)
+  steps.push(:take_root(field))
+  square
 }
 
 fn Tower.norm_root(self, root: Root) -> read Surd {
