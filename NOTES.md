@@ -1,7 +1,7 @@
 # Notes
 
 ## Open questions
-None.
+- Rule 8 has an exception that no limit lifts: arithmetic that goes through more than 40,000 roots at once, as a sum of that many independent roots does, is undecided, since it wouldn't fit on the stack (rule 12). Nesting alone doesn't count. Lifting it means rewriting core/form.stet and its proofs without recursion. Do you need such numbers?
 
 ## Rules that must always hold
 1. When I'm told less or greater, it's true, however close the two numbers are.
@@ -15,6 +15,7 @@ None.
 9. A simplifying pool never contradicts an ordinary one.
 10. A number's text, read as README.md says, has exactly the number's value.
 11. Showing a number changes no later answer.
+12. Outside a web page, no depth of nesting and no limit overflows the stack.
 
 ## Other rules
 - The caller sets the precision limit, and the default is 2^20 bits.
@@ -39,7 +40,6 @@ None.
 - A number that was too large to simplify stays so until `set_max_bits` is called, unless its sign is found to be zero. So does what was built on it, even if the large part cancels.
 - Two equal numbers may simplify to different expressions, unless they're fractions.
 - Only a number's own roots count in simplifying it, and not the pool's others. Where several would do, as any two of √2, √3 and √6 would, it isn't promised which stay.
-- The cap on a value's independent roots makes thousands of them undecided, so that they don't overflow the stack.
 - The rule for terms counts work. So a long run of steps on large integers can be undecided though each fits the limit, as 100,000 rotations by a 3-4-5 angle are.
 - Any number can be shown, at any depth and any limit, and showing never simplifies it.
 - Whether brackets are needed goes by the operations, and not by the operands' values. So `√2 - (√3 + 0)` keeps them.

@@ -22,12 +22,28 @@ fn retried(edit pool: Pool, depth: Int, limit: radicals.Bits) -> Bool {
     and is_whole(edit pool, pool.mul(root(edit pool, 2), root(edit pool, 8)), 4)
 }
 
+// Unlike a nested root, this value is written with all of its roots.
+fn long_form(edit pool: Pool) -> Bool {
+  pool.set_max_bits(1 << 40)
+  var x = pool.integer(0), total = pool.integer(0)
+  for _ in 0..40_000 {
+    x = pool.sqrt(linear(edit pool, 2, 1, x))
+    total = pool.add(total, x)
+  }
+
+  longer = pool.add(total, pool.sqrt(linear(edit pool, 2, 1, x)))
+  is_whole(edit pool, pool.sub(linear(edit pool, 1, 1, total), total), 1)
+    and pool.sign(pool.simplify(total)) == :positive
+    and pool.to_fraction(longer) == :undecided
+}
+
 // Prints each verdict with its time, and returns true if all are right.
 pub fn answers_all() -> Bool {
   results = [
     timed("16,000 nested roots", false, (edit pool) => retried(edit pool, 16_000, 1 << 20)),
     timed("60,000 nested roots", false, (edit pool) => retried(edit pool, 60_000, 1 << 24)),
     timed("200,000 nested roots", false, (edit pool) => retried(edit pool, 200_000, 1 << 40)),
+    timed("a sum of 40,000 nested roots", false, long_form),
   ]
 
   not results.has(false)

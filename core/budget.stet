@@ -11,22 +11,33 @@ const terms_per_part = 2048
 // The balance starts at this many terms for each bit of the limit, and never saves up more.
 const terms_per_bit = 8
 
-// Simplifying would need too long an integer, or too many terms.
+// Arithmetic recurses once for each root that it goes through, and a level takes about 1 KB of the
+// stack's 64 MB. The stack doesn't grow with the limit, so neither does this.
+const max_levels = 40_000
+
+// Simplifying would need too long an integer, or too many terms or roots.
 pub data TooLarge {}
 
-pub type Budget { max_bits: Size, balance: Int }
+pub type Budget { max_bits: Size, balance: Int, levels: Int = 0 }
 
 // A word is always allowed, since the graph works out such fractions at any limit.
 pub fn Budget.new(max_bits: Size) -> Budget {
   Budget { max_bits: max(max_bits, 64), balance: terms_per_bit * max_bits }
 }
 
-// Arithmetic recurses once for each root of a value, and that has to fit on the stack.
 pub fn Budget.max_roots(self) -> Size { 16 * @max_bits.isqrt() }
 
 pub fn Budget.start_part(edit self) {
   @balance = min(@balance, terms_per_bit * @max_bits) + terms_per_part
 }
+
+// Each recursion on a form calls this before it goes down a level, and `ascend` when it's back.
+pub fn Budget.descend(edit self) {
+  @levels += 1
+  if @levels > max_levels { fail TooLarge {} }
+}
+
+pub fn Budget.ascend(edit self) { @levels -= 1 }
 
 pub fn Budget.spend(edit self, terms: Int) {
   @balance -= terms

@@ -84,7 +84,10 @@ pub fn Form.add(self, other: Form, edit budget: Budget) -> Form {
   root = max(@last_root(), other.last_root())
   (a, b) = @parts(root)
   (c, d) = other.parts(root)
-  pair(root, a.add(c, edit budget), b.add(d, edit budget))
+  budget.descend()
+  sum = pair(root, a.add(c, edit budget), b.add(d, edit budget))
+  budget.ascend()
+  sum
 }
 
 pub fn Form.scaled(self, factor: Integer, edit budget: Budget) -> Form {
@@ -97,7 +100,10 @@ pub fn Form.scaled(self, factor: Integer, edit budget: Budget) -> Form {
     :whole(n) => :whole(budget.mul(n, factor))
     :pair(root, a, b) => {
       budget.spend(1)
-      pair(root, a.scaled(factor, edit budget), b.scaled(factor, edit budget))
+      budget.descend()
+      product = pair(root, a.scaled(factor, edit budget), b.scaled(factor, edit budget))
+      budget.ascend()
+      product
     }
   }
 }
@@ -125,10 +131,12 @@ pub fn Form.mul(self, other: Form, radicands: [Form], edit budget: Budget) -> Fo
   root = max(@last_root(), other.last_root())
   (a, b) = @parts(root)
   (c, d) = other.parts(root)
+  budget.descend()
   ac = a.mul(c, radicands, edit budget)
   bdr = b.mul(d, radicands, edit budget).mul(radicands[root], radicands, edit budget)
   ad = a.mul(d, radicands, edit budget)
   bc = b.mul(c, radicands, edit budget)
+  budget.ascend()
   pair(root, ac.add(bdr, edit budget), ad.add(bc, edit budget))
 }
 
@@ -156,9 +164,16 @@ pub fn Form.sign(self, radicands: [Form], edit budget: Budget) -> Int {
   match self {
     :whole(n) => n.sign()
     :pair(_, a, b) => {
+      budget.descend()
       (first, second) = (a.sign(radicands, edit budget), b.sign(radicands, edit budget))
-      if first * second >= 0 { return (first + second).sign() }
-      first * @norm(radicands, edit budget).sign(radicands, edit budget)
+      sign = if first * second >= 0 {
+        (first + second).sign()
+      } else {
+        first * @norm(radicands, edit budget).sign(radicands, edit budget)
+      }
+
+      budget.ascend()
+      sign
     }
   }
 }
@@ -168,7 +183,12 @@ pub fn Form.common_factor(self, n: Integer, edit budget: Budget) -> Integer {
   if @is_zero() or n.to_int() == 1 { return copy n }
   match self {
     :whole(m) => budget.gcd(m, n)
-    :pair(_, a, b) => a.common_factor(b.common_factor(n, edit budget), edit budget)
+    :pair(_, a, b) => {
+      budget.descend()
+      factor = a.common_factor(b.common_factor(n, edit budget), edit budget)
+      budget.ascend()
+      factor
+    }
   }
 }
 
@@ -180,8 +200,13 @@ pub fn Form.div_exactly(self, divisor: Integer, edit budget: Budget) -> Form {
   if @is_zero() or divisor.to_int() == 1 { return self }
   match self {
     :whole(n) => :whole(budget.div_exactly(n, divisor))
-    :pair(root, a, b) =>
-      pair(root, a.div_exactly(divisor, edit budget), b.div_exactly(divisor, edit budget))
+    :pair(root, a, b) => {
+      budget.descend()
+      quotient =
+        pair(root, a.div_exactly(divisor, edit budget), b.div_exactly(divisor, edit budget))
+      budget.ascend()
+      quotient
+    }
   }
 }
 
@@ -189,6 +214,11 @@ pub fn Form.div_exactly(self, divisor: Integer, edit budget: Budget) -> Form {
 pub fn Form.keep(self, edit budget: Budget) -> Int {
   match self {
     :whole(n) => budget.keep(n)
-    :pair(_, a, b) => a.keep(edit budget) + b.keep(edit budget)
+    :pair(_, a, b) => {
+      budget.descend()
+      size = a.keep(edit budget) + b.keep(edit budget)
+      budget.ascend()
+      size
+    }
   }
 }

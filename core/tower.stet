@@ -128,8 +128,11 @@ fn Tower.substituted(self, x: Form, images: Map<Root, Surd>, edit budget: Budget
 
   :pair(root, a, b) = x else return surd.whole(x)
   image = images.get(root) else return surd.whole(x)
+  budget.descend()
   term = @substituted(b.value, images, edit budget).mul(image, @radicands, edit budget)
-  @substituted(a.value, images, edit budget).add(term, edit budget)
+  rest = @substituted(a.value, images, edit budget)
+  budget.ascend()
+  rest.add(term, edit budget)
 }
 
 fn Tower.common_ancestor(self, a: Root, b: Root, edit budget: Budget) -> Root {

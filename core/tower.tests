@@ -110,3 +110,15 @@ test "numbers whose roots were taken in different orders are joined in one field
   (x, y) = builder.tower.join(results[at], results[1 - at], edit builder.budget)
   expect x == y and results.has(x)
 }
+
+test "a form that's deeper than the stack is refused when it's moved to another field" {
+  var builder = Builder { budget: Budget.new(1 << 40) }
+  var x = form.small(1)
+  var images = Map<Root, Surd>()
+  for root in 1..=200_000 {
+    x = x.add(form.of_root(root), edit builder.budget)
+    images[root] = integer(1)
+  }
+
+  expect builder.tower.substituted(x, images, edit builder.budget) fails TooLarge {}
+}
