@@ -88,6 +88,23 @@ fn slow_growth(edit pool: Pool) -> Bool {
   pool.to_fraction(x) == :undecided
 }
 
+// The total takes more terms than the limit allows, and each of its ones takes few.
+fn disguised_ones(edit pool: Pool) -> Bool {
+  one = pool.integer(1)
+  var s = pool.integer(0), total = pool.integer(0), ones = List<Number>()
+  for p in [2, 3, 5, 7, 11, 13, 17] { s = pool.add(s, root(edit pool, p)) }
+  for k in 1..=1000 {
+    t = linear(edit pool, k, 1, s)
+    ones.push(pool.mul(pool.div(one, t), t))
+    total = pool.add(total, ones[k - 1])
+  }
+
+  (y, _) = constructions.perimeters(edit pool, 20)
+  pool.to_fraction(total) == :undecided
+    and ones.all(x => is_whole(edit pool, x, 1))
+    and pool.compare(pool.add(ones[379], y), pool.add(one, y)) == :equal
+}
+
 // Prints the verdict on a question with its time, and returns true if it was right.
 pub fn timed(
   title: Str,
@@ -117,6 +134,7 @@ pub fn answers_all() -> Bool {
       pool.to_fraction(product(edit pool, 3, 2)) == :undecided
     }),
     timed("give up on slow growth", false, slow_growth),
+    timed("1,000 ones, after their total", true, disguised_ones),
   ]
 
   not results.has(false)
