@@ -525,6 +525,58 @@ test "a number that's too large to simplify is handled as in an ordinary pool" {
   expect pool.compare(pool.add(x, x), pool.mul(x, pool.integer(2))) == :undecided
 }
 
+// Returns numbers that are parts of the last. At a limit of 500 to 2,000 bits, some are cheap, some
+// take most of the terms that are allowed, and some are zeros with too long an integer in them.
+fn Pool.costly_parts(edit self, edit rng: random.Rng) -> List<Number> {
+  var s = @integer(0), cheap_total = @integer(0), costly_total = @integer(0), parts = List<Number>()
+  for p in [2, 3, 5, 7, 11, 13] { s = @add(s, @root(p)) }
+  for k in 1..=2 + rng.below(5) {
+    var cheap = @add(s, @integer(100 * k))
+    for _ in 0..rng.below(5) {
+      cheap = @add(cheap, @integer(1))
+      cheap_total = @add(cheap_total, cheap)
+    }
+
+    var costly = @mul(@div(@integer(1), cheap), cheap)
+    if rng.below(8) == 0 {
+      large = @big_integer(big.Integer.from_int(k).shl(3000))
+      zero = @sub(@mul(@root(2), @root(2 * k * k)), @integer(2 * k))
+      parts.push(zero)
+      costly = @mul(zero, large)
+    }
+
+    costly_total = @add(costly_total, costly)
+    parts.extend([cheap_total, costly, costly_total])
+  }
+
+  parts + [@sub(@sub(cheap_total, costly_total), @sub(@add(cheap_total, s), @add(costly_total, s)))]
+}
+
+// Returns x's sign or its fraction, or none if that's undecided.
+fn Pool.answer(edit self, x: Number, is_sign: Bool) -> Text? {
+  answer = if is_sign { "{@sign(x)}" } else { "{@to_fraction(x)}" }
+  if answer.contains("undecided") { none } else { answer }
+}
+
+test "giving up on a number costs no answer about its parts, in any order" (seed: u64) {
+  var rng = random.new(seed)
+  var pool = Pool.new(500 + rng.below(1500), rng.below(2) == 0)
+  parts = pool.costly_parts(edit rng)
+  var unasked = copy pool
+  if pool.answer(parts[parts.size - 1], rng.below(2) == 0) is not none { return }
+
+  for at in 0..3 * parts.size {
+    x = parts[if at / parts.size == 1 { at % parts.size } else { rng.below(parts.size) }]
+    if x == parts[parts.size - 1] { continue }
+
+    var trial = copy unasked
+    is_sign = rng.below(2) == 0
+    expected = trial.answer(x, is_sign) else continue
+    expect pool.answer(x, is_sign) == expected
+    unasked = trial
+  }
+}
+
 fn Pool.ten_to(edit self, n: Size) -> Number { @big_integer(big.Integer.from_int(10).pow(n)) }
 
 test "an integer shows all its digits, and a fraction has its sign in front" {

@@ -112,3 +112,20 @@ test "constructions that take turns in a full cache don't redo their steps, or a
     }
   }
 }
+
+test "a number that was simplified a step at a time still is, after giving up emptied the cache" {
+  var graph = Graph.new(), simplifier = Simplifier { max_bits: 8000, cache_terms: 0 }
+  var s = graph.integer(0), total = graph.integer(0)
+  for p in [2, 3, 5, 7, 11, 13, 17] { s = graph.add(s, graph.sqrt(graph.integer(p))) }
+  for k in 1..=10 {
+    t = graph.add(s, graph.integer(k))
+    total = graph.add(total, graph.mul(graph.div(graph.integer(1), t), t))
+    expect simplifier.value(graph, total) is not none
+  }
+
+  var large = total, fresh = Simplifier.new(8000)
+  for _ in 0..5000 { large = graph.mul(large, graph.integer(7)) }
+  expect simplifier.value(graph, large) is none and not simplifier.cache.has(total)
+  expect fresh.value(graph, total) is none
+  expect simplifier.must(edit graph, total) == graph.integer(10)
+}
