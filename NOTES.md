@@ -16,6 +16,7 @@
 10. A number's text, read as README.md says, has exactly the number's value.
 11. Showing a number changes no later answer.
 12. Outside a web page, no depth of nesting and no limit overflows the stack.
+13. Giving up on a number never costs me an answer about one of its parts.
 
 ## Other rules
 - The caller sets the precision limit, and the default is 2^20 bits.
@@ -26,7 +27,6 @@
 - The limit bounds the size of each value, and not the time, which also grows with the number of parts.
 - A pool remembers the zeros that it has proved. So a question that was undecided may be decided later at the same limit, and one that was answered zero or equal keeps that answer at any limit.
 - Any other sign or order is worked out again each time. It's never contradicted, but may become undecided, as under a lower limit.
-- A question that was undecided may stay so after one of its parts is proved zero, since its estimate is kept. `set_max_bits` drops the estimates, even if the limit is the same.
 - The root of a number that's exactly zero is 0, however the zero was disguised. Zero divided by zero is a division by zero.
 - A refused division or root leaves the pool and its numbers usable.
 - Numbers have no `==`, since it would compare how they were built and not their values.
@@ -37,7 +37,7 @@
 - Simplifying is undecided if it would need an integer of more than about as many bits as the limit, or too many terms. At the default limit, giving up takes seconds and less than 1 GB, and leaves the pool usable.
 - Simplifying does a shared part once, works at any depth, and doesn't redo the earlier steps of a construction whose values stay simple.
 - A pool is a simplifying one only if it was made so, and changing the limit keeps that. It handles a number that's too large to simplify as an ordinary pool would.
-- A number that was too large to simplify stays so until `set_max_bits` is called, unless its sign is found to be zero. So does what was built on it, even if the large part cancels.
+- A number that was too large to simplify stays so until `set_max_bits` is called, unless its sign, or that of the part that made it too large, is found to be zero. So does what was built on it, even if the large part cancels.
 - Two equal numbers may simplify to different expressions, unless they're fractions.
 - Only a number's own roots count in simplifying it, and not the pool's others. Where several would do, as any two of √2, √3 and √6 would, it isn't promised which stay.
 - The rule for terms counts work. So a long run of steps on large integers can be undecided though each fits the limit, as 100,000 rotations by a 3-4-5 angle are.

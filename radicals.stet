@@ -197,7 +197,12 @@ pub fn Pool.sign(edit self, x: Number) -> Sign {
   }
 
   if sign is :undecided { sign = decision.sign(edit @evaluator, @graph, id) }
-  if sign is :zero { @graph.mark_zero(x.id) }
+  if sign is :zero and not @graph.is_whole(id, 0) {
+    @graph.mark_zero(id)
+    @evaluator.note_zero(id)
+    @simplifier.note_zero(id)
+  }
+
   sign
 }
 

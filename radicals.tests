@@ -577,6 +577,14 @@ test "giving up on a number costs no answer about its parts, in any order" (seed
   }
 }
 
+test "a part that's answered once a zero in it is found still is, after giving up on the whole" {
+  var pool = Pool.new(1000, each(false, true))
+  zero = pool.disguised_zero()
+  part = pool.add(pool.mul(zero, pool.big_integer(big.Integer.from_int(1).shl(3000))), pool.root(2))
+  expect pool.sign(pool.add(part, pool.integer(1))) == :undecided
+  expect pool.sign(zero) == :zero and pool.sign(part) == :positive
+}
+
 fn Pool.ten_to(edit self, n: Size) -> Number { @big_integer(big.Integer.from_int(10).pow(n)) }
 
 test "an integer shows all its digits, and a fraction has its sign in front" {

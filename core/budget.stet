@@ -18,7 +18,10 @@ const max_levels = 40_000
 // Simplifying would need too long an integer, or too many terms or roots.
 pub data TooLarge {}
 
-pub type Budget { max_bits: Size, balance: Int, levels: Int = 0 }
+// The terms ran out at a part that didn't have all of them to itself.
+pub data RanOut {}
+
+pub type Budget { max_bits: Size, balance: Int, was_full: Bool = true, levels: Int = 0 }
 
 // A word is always allowed, since the graph works out such fractions at any limit.
 pub fn Budget.new(max_bits: Size) -> Budget {
@@ -28,6 +31,7 @@ pub fn Budget.new(max_bits: Size) -> Budget {
 pub fn Budget.max_roots(self) -> Size { 16 * @max_bits.isqrt() }
 
 pub fn Budget.start_part(edit self) {
+  @was_full = @balance >= terms_per_bit * @max_bits
   @balance = min(@balance, terms_per_bit * @max_bits) + terms_per_part
 }
 
@@ -41,7 +45,8 @@ pub fn Budget.ascend(edit self) { @levels -= 1 }
 
 pub fn Budget.spend(edit self, terms: Int) {
   @balance -= terms
-  if @balance < 0 { fail TooLarge {} }
+  if @balance >= 0 { return }
+  if @was_full { fail TooLarge {} } else { fail RanOut {} }
 }
 
 // Fails unless a part's value may hold this integer, and returns how many terms it counts as.

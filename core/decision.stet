@@ -84,7 +84,11 @@ pub fn sign(edit evaluator: Evaluator, graph: Graph, id: Id) -> Sign {
     }
 
     if bound is some(known) and proves_zero(found, known) { return :zero }
-    if is_last { return :undecided }
+    if is_last {
+      evaluator.note_undecided(id)
+      return :undecided
+    }
+
     missing_bits = found.max_abs().mul_up(bound else :huge).bit_length()
     bits = next_bits(estimate.bits, missing_bits, evaluator.max_bits)
   }
@@ -142,7 +146,11 @@ pub fn to_float(edit evaluator: Evaluator, graph: Graph, id: Id) -> F64? {
   loop {
     estimate = evaluator.estimate(graph, id, bits)
     if estimate.ball.to_float() is some(x) { return x }
-    if estimate.bits >= evaluator.max_bits { return none }
+    if estimate.bits >= evaluator.max_bits {
+      evaluator.note_undecided(id)
+      return none
+    }
+
     bits = next_bits(estimate.bits, none, evaluator.max_bits)
   }
 }

@@ -38,9 +38,20 @@ pub type Evaluator {
   cache_bits: Size = default_cache_bits,
   used_bits: Int = 0,
   latest_question: Int = 0,
+  last_undecided: Id = 0,
 }
 
 pub fn Evaluator.new(max_bits: Size) -> Evaluator { Evaluator { max_bits } }
+
+pub fn Evaluator.note_undecided(edit self, id: Id) { @last_undecided = max(@last_undecided, id) }
+
+// An estimate at the limit is never redone. So those that an undecided question left are dropped,
+// if knowing this zero could narrow them.
+pub fn Evaluator.note_zero(edit self, zero: Id) {
+  if zero < @last_undecided {
+    self = Evaluator { max_bits: @max_bits, cache_bits: @cache_bits }
+  }
+}
 
 // Says that `values` has a value for each node, which is what its op gives for its operands'
 // values.

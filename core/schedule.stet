@@ -20,12 +20,9 @@ pub fn of(graph: Graph, root: Id, is_ready: fn(Id) -> Bool) -> Schedule {
         last_use[id] = 0
         if is_ready(id) { continue }
         pending.push(:leave(id))
-        (a, b) = graph.op(id).operands() else continue
-
-        // The deeper operand is visited first, so that few results wait in memory for their use.
-        (deep, shallow) = if graph.depth(a) >= graph.depth(b) { (a, b) } else { (b, a) }
-        pending.push(:enter(shallow))
-        pending.push(:enter(deep))
+        (first, second) = operands_in_order(graph, id) else continue
+        pending.push(:enter(second))
+        pending.push(:enter(first))
       }
       :leave(id) => {
         if graph.op(id).operands() is some((a, b)) {
@@ -39,6 +36,12 @@ pub fn of(graph: Graph, root: Id, is_ready: fn(Id) -> Bool) -> Schedule {
   }
 
   Schedule { order, last_use }
+}
+
+// The deeper operand is visited first, so that few results wait in memory for their use.
+pub fn operands_in_order(graph: Graph, id: Id) -> (Id, Id)? {
+  (a, b) = try graph.op(id).operands()
+  if graph.depth(a) >= graph.depth(b) { (a, b) } else { (b, a) }
 }
 
 // Returns true if a node that comes after `position` reads this one.

@@ -1,9 +1,10 @@
 // Works out the surd of an expression's value, and builds it again as a simpler expression.
 
 import big
-import ./budget { Budget, TooLarge }
+import ./budget { Budget, RanOut, TooLarge }
 import ./form { Form, Root, are_roots, no_root }
 import ./graph { Graph, Id, Op }
+import ./ledger { Ledger }
 import ./ratio { Ratio }
 import ./schedule { Schedule }
 import ./staleness
@@ -38,8 +39,19 @@ pub type Simplifier {
   cache_terms: Size = default_cache_terms,
   used_terms: Int = 0,
   latest_question: Int = 0,
+  ledger: Ledger = Ledger.new(),  // It leaves out the questions that were given up on.
   too_large: Set<Id> = Set(),
+  stalled: Set<Id> = Set(),  // These would run out of terms, unless an answer changes that first.
   root_nodes: Map<Root, Id> = Map(),
+}
+
+// The work on one question.
+type Attempt {
+  root: Id,
+  plan: Schedule,
+  reads_leftovers: Bool,  // Whether it uses results that only questions which failed have needed.
+  position: Size = 0,
+  budgets: Map<Id, Budget> = Map(),  // By payer.
 }
 
 pub fn Simplifier.new(max_bits: Size) -> Simplifier { Simplifier { max_bits } }
@@ -92,27 +104,94 @@ pub fn Simplifier.value(edit self, graph: Graph, root: Id) -> Surd? {
     }
   }
 
+  var attempt = try @start(graph, root)
+  if @advance(graph, edit attempt) { @cached(root) } else { none }
+}
+
+// Returns none if the node is known to be too large.
+fn Simplifier.start(edit self, graph: Graph, root: Id) -> Attempt? {
+  if not @stalled.is_empty() and @first_parts(graph, root).any(id => @stalled.has(id)) {
+    @too_large.add(root)
+  }
+
   plan = schedule.of(graph, root, id => @cache.has(id) or @is_too_large(graph, id))
   @spread_too_large(graph, plan.order)
   if @is_too_large(graph, root) { return none }
 
-  var budget = Budget.new(@max_bits)
   @latest_question += 1
-  for position, id in plan.order {
+  reads_leftovers = plan.last_use.any((id, _) => @ledger.payer(id) is none and @cache.has(id))
+  Attempt { root, plan, reads_leftovers }
+}
+
+// Returns false if it gives up.
+fn Simplifier.advance(edit self, graph: Graph, edit attempt: Attempt) -> Bool {
+  claim every values: List<Ratio>, roots: List<Int> {
+    if are_exact(graph, values) and @has_roots(roots) and (old self).holds(values, roots) {
+      @holds(values, roots)
+    }
+  }
+
+  while attempt.plan.order.get(attempt.position) is some(id) {
     invariant every values: List<Ratio>, roots: List<Int> {
       if are_exact(graph, values) and @has_roots(roots) and (old self).holds(values, roots) {
         @holds(values, roots)
       }
     }
 
-    @work_out(graph, plan, position, edit budget) catch TooLarge {} {
-      @too_large.add(id)
-      @spread_too_large(graph, plan.order)
-      return none
+    payer = @ledger.payer(id) else attempt.root
+    edit budget = attempt.budgets.get_or_insert(payer, Budget.new(@max_bits))
+    @work_out(graph, attempt.plan, attempt.position, edit budget) catch problem {
+      match problem {
+        TooLarge(_) => {
+          @too_large.add(id)
+          @spread_too_large(graph, attempt.plan.order)
+        }
+
+        // Cheap parts earn terms for costly ones, so finding them done can be what made this fail.
+        RanOut(_) if attempt.reads_leftovers => {
+          @cache.retain((known, _) => @ledger.payer(known) is not none)
+          attempt = @start(graph, attempt.root) else return false
+          continue
+        }
+        RanOut(_) => {
+          @stall(graph, attempt)
+          @too_large.add(attempt.root)
+        }
+      }
+
+      return false
     }
+
+    attempt.position += 1
   }
 
-  @cached(root)
+  @ledger.record(graph, attempt.root)
+  @stalled = Set()
+  true
+}
+
+// Returns the nodes whose own plans the root's plan begins with.
+fn Simplifier.first_parts(self, graph: Graph, root: Id) -> List<Id> {
+  var parts = List<Id>(), id = root
+  while not @cache.has(id) and not @is_too_large(graph, id) {
+    parts.push(id)
+    (first, _) = schedule.operands_in_order(graph, id) else break
+    id = first
+  }
+
+  parts
+}
+
+// Notes the parts that would run out of terms just as this attempt has, so that they fail at once.
+fn Simplifier.stall(edit self, graph: Graph, attempt: Attempt) {
+  unfinished = Set.of(attempt.plan.order[attempt.position..])
+  @stalled.extend(@first_parts(graph, attempt.root).filter(id => unfinished.has(id)))
+}
+
+// What's built on a node may not be too large, once that's found to be zero.
+pub fn Simplifier.note_zero(edit self, zero: Id) {
+  if @too_large.has(zero) { @too_large.retain(id => id < zero) }
+  @stalled = Set()
 }
 
 // A node may have been proved zero since it was found too large.

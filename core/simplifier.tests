@@ -80,6 +80,9 @@ test "what's built on a part that's too large fails at once, unless that part is
 
   graph.mark_zero(zero)
   expect simplifier.must(edit graph, zero) == graph.integer(0)
+
+  simplifier.note_zero(zero)
+  expect simplifier.must(edit graph, sum) == graph.sqrt(graph.integer(3))
 }
 
 test "a tiny cache gives the same results" (seed: u64) {
@@ -113,16 +116,36 @@ test "constructions that take turns in a full cache don't redo their steps, or a
   }
 }
 
-test "a number that was simplified a step at a time still is, after giving up emptied the cache" {
-  var graph = Graph.new(), simplifier = Simplifier { max_bits: 8000, cache_terms: 0 }
-  var s = graph.integer(0), total = graph.integer(0)
+// Returns the running totals of ten ones, each of which takes a third of the terms for 8,000 bits.
+fn costly_totals(edit graph: Graph) -> List<Id> {
+  var s = graph.integer(0), total = graph.integer(0), totals = List<Id>()
   for p in [2, 3, 5, 7, 11, 13, 17] { s = graph.add(s, graph.sqrt(graph.integer(p))) }
   for k in 1..=10 {
     t = graph.add(s, graph.integer(k))
     total = graph.add(total, graph.mul(graph.div(graph.integer(1), t), t))
-    expect simplifier.value(graph, total) is not none
+    totals.push(total)
   }
 
+  totals
+}
+
+test "a part that would run out of terms in the same way fails at once, until there's progress" {
+  var graph = Graph.new(), simplifier = Simplifier.new(8000)
+  totals = costly_totals(edit graph)
+  expect simplifier.value(graph, totals[9]) is none
+  gap = graph.sub(totals[8], graph.integer(9))
+  expect simplifier.start(graph, gap) is none
+  for at in 0..9 {
+    expect simplifier.must(edit graph, totals[at]) == graph.integer(at + 1)
+  }
+}
+
+test "a number that was simplified a step at a time still is, after giving up emptied the cache" {
+  var graph = Graph.new(), simplifier = Simplifier { max_bits: 8000, cache_terms: 0 }
+  totals = costly_totals(edit graph)
+  for step in totals { expect simplifier.value(graph, step) is not none }
+
+  total = totals[9]
   var large = total, fresh = Simplifier.new(8000)
   for _ in 0..5000 { large = graph.mul(large, graph.integer(7)) }
   expect simplifier.value(graph, large) is none and not simplifier.cache.has(total)
