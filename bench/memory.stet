@@ -1,9 +1,10 @@
 // Questions that could take gigabytes. Each function returns true if its answers are allowed.
 
+import big { Integer }
 import radicals { Number, Pool, Problem }
 import unix
-import ./constructions { root }
-import ./simplifying { timed }
+import ./constructions { linear, root }
+import ./simplifying { is_whole, timed }
 
 // Adds the same terms in both orders, so that each has to wait for its second use.
 pub fn both_orders(
@@ -24,10 +25,58 @@ pub fn harmonic(edit pool: Pool, n: Int, count: Int) -> radicals.Order {
   pool.compare(up, down)
 }
 
-// Returns the most memory that this process has held.
-pub fn peak_megabytes() -> Int {
+fn two_to(edit pool: Pool, n: Size) -> Number { pool.big_integer(Integer.from_int(1).shl(n)) }
+
+fn waiting_float(edit pool: Pool) -> Bool {
+  top = root(edit pool, 2)
+  (up, down) = both_orders(edit pool, 30_000, (edit own, k) => own.div(top, own.integer(k)))
+  float = pool.to_float(pool.mul(pool.sub(up, down), two_to(edit pool, 500_000)))
+  float is none or float == 0.0
+}
+
+// Multiplies x by 1 + √p for each of the first odd primes, which doubles its terms each time.
+fn product(edit pool: Pool, take x: Number, count: Size) -> Number {
+  for p in [3, 5, 7, 11, 13, 17, 19, 23, 29, 31, 37, 41, 43, 47][..count] {
+    x = pool.mul(x, linear(edit pool, 1, 1, root(edit pool, p)))
+  }
+
+  x
+}
+
+fn is_zero_or_undecided(edit pool: Pool, x: Number) -> Bool {
+  pool.to_fraction(x) == :undecided or is_whole(edit pool, x, 0)
+}
+
+fn waiting_forms(edit pool: Pool) -> Bool {
+  x = product(edit pool, pool.integer(1), 8)
+  (up, down) = both_orders(edit pool, 50_000, (edit own, k) => linear(edit own, 0, k, x))
+  is_zero_or_undecided(edit pool, pool.sub(up, down))
+}
+
+// One product copies a long integer into each of 16,384 terms.
+fn one_large_form(edit pool: Pool) -> Bool {
+  two = root(edit pool, 2)
+  x = product(edit pool, two, 14)
+  large = pool.add(two_to(edit pool, 1_000_000), two)
+  pool.to_fraction(pool.mul(x, large)) is :irrational | :undecided
+}
+
+// Each term is 0, and leaves a root with a long radicand behind.
+fn many_roots(edit pool: Pool) -> Bool {
+  large = two_to(edit pool, 20_001)
+  var total = pool.integer(0)
+  for k in 1..=200_000 {
+    x = pool.sqrt(linear(edit pool, k, 1, large))
+    total = pool.add(total, pool.sub(pool.add(x, x), linear(edit pool, 0, 2, x)))
+  }
+
+  is_zero_or_undecided(edit pool, total)
+}
+
+// Returns the most memory that this process has held, less 80 bytes for each of the pool's parts.
+fn peak_megabytes(pool: Pool) -> Int {
   :ok(_, _, bytes) = Process.resource_usage() else panic("a process can read its own usage")
-  bytes / 1_000_000
+  (bytes - 80 * pool.size()) / 1_000_000
 }
 
 // As `timed`, but the question is also wrong if the process has ever held this much memory.
@@ -37,9 +86,14 @@ pub fn capped(
   simplifying: Bool,
   ask: fn(edit Pool) -> Bool fails Problem,
 ) -> Bool {
-  is_right =
-    timed(title, simplifying, (edit pool) => ask(edit pool) and peak_megabytes() < megabytes)
-  if not is_right { Console.print("  the peak so far is {peak_megabytes()} MB") }
+  var peak = 0
+  is_right = timed(title, simplifying, (edit pool) => {
+    is_allowed = ask(edit pool)
+    peak = peak_megabytes(pool)
+    is_allowed and peak < megabytes
+  })
+
+  if not is_right { Console.print("  the peak so far is {peak} MB") }
   is_right
 }
 
@@ -58,6 +112,10 @@ pub fn answers_all() -> Bool {
     capped(1000, "20,000 products in both orders", false, (edit pool) => {
       harmonic(edit pool, 2, 20_000) is :equal | :undecided
     }),
+    capped(1000, "a float of 30,000 shared terms", false, waiting_float),
+    capped(1000, "50,000 forms in both orders", false, waiting_forms),
+    capped(1000, "16,384 copies of a long integer", false, one_large_form),
+    capped(1000, "200,000 long radicands", false, many_roots),
   ]
 
   not results.has(false)
