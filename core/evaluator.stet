@@ -5,7 +5,7 @@ import ./ball { Ball }
 import ./fraction { Fraction }
 import ./graph { Graph, Id, Op }
 import ./ratio { Ratio }
-import ./schedule
+import ./schedule { Schedule }
 import ./staleness
 
 // The cache is trimmed when it passes this size (32 MB), apart from what the evaluation in hand
@@ -114,37 +114,58 @@ pub fn Evaluator.estimate(edit self, graph: Graph, root: Id, bits: Size) -> Esti
       known.bits == bits or (old self).has_precision(seen, known.bits)
     }
 
-    var found = @evaluate(graph, graph.op(id), bits)
-    if found.whole_bits() > @max_bits { found = ball.unknown() }
-
-    // Such a center may be all rounding error, which products would grow up to the limit.
-    if found.whole_bits() > bits and not found.excludes_zero() { found = found.centered_on_zero() }
-
-    prove every values: List<Ratio> {
-      if are_values(graph, values) and (old self).holds(values) {
-        id < values.size and found.holds(values[id])
-      }
+    if @used_bits > @cache_bits {
+      @trim(kept => plan.is_read_after(kept, position - 1) and not graph.is_constant(kept))
     }
 
-    if @used_bits > @cache_bits { @trim(plan, position) }
-    entry = Entry { ball: found, bits, question: @latest_question, lead: plan.lead(id) }
-    @used_bits += entry.size_in_bits()
-    @cache[id] = entry
+    // A constant doesn't wait for its next use, since it's one step to work out again.
+    if graph.op(id).operands() is some((a, b)) {
+      if graph.is_constant(a) and not @cache.has(a) { @work_out(graph, plan, a, bits) }
+      if graph.is_constant(b) and not @cache.has(b) { @work_out(graph, plan, b, bits) }
+    }
+
+    @work_out(graph, plan, id, bits)
   }
 
   known = @cached(root)
   Estimate { ball: known.ball, bits: known.bits }
 }
 
-// Keeps the least stale entries that fit in half of the cache, and those that the plan still needs.
-fn Evaluator.trim(edit self, plan: schedule.Schedule, position: Size) {
+fn Evaluator.work_out(edit self, graph: Graph, plan: Schedule, id: Id, bits: Size) {
+  claim every values: List<Ratio> {
+    if are_values(graph, values) and (old self).holds(values) { @holds(values) }
+  }
+
+  claim every seen, known in @cache {
+    known.bits == bits or (old self).has_precision(seen, known.bits)
+  }
+
+  var found = @evaluate(graph, graph.op(id), bits)
+  if found.whole_bits() > @max_bits { found = ball.unknown() }
+
+  // Such a center may be all rounding error, which products would grow up to the limit.
+  if found.whole_bits() > bits and not found.excludes_zero() { found = found.centered_on_zero() }
+
+  prove every values: List<Ratio> {
+    if are_values(graph, values) and (old self).holds(values) {
+      id < values.size and found.holds(values[id])
+    }
+  }
+
+  entry = Entry { ball: found, bits, question: @latest_question, lead: plan.lead(id) }
+  @used_bits += entry.size_in_bits()
+  @cache[id] = entry
+}
+
+// Keeps the least stale entries that fit in half of the cache, and those that are needed.
+fn Evaluator.trim(edit self, is_needed: fn(Id) -> Bool) {
   var sizes = [0; staleness.highest + 1]
   now = @latest_question
   for _, entry in @cache { sizes[entry.staleness(now)] += entry.size_in_bits() }
 
   (cutoff, kept_bits) = staleness.cutoff(sizes, @cache_bits / 2)
   @used_bits = kept_bits
-  @cache.retain((id, entry) => entry.staleness(now) < cutoff or plan.is_read_after(id, position))
+  @cache.retain((id, entry) => entry.staleness(now) < cutoff or is_needed(id))
 }
 
 fn Evaluator.cached(self, id: Id) -> read Entry {

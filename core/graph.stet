@@ -233,6 +233,8 @@ pub fn Graph.sqrt(edit self, a: Id) -> Id {
   @intern(:sqrt(a))
 }
 
+pub fn Graph.is_constant(self, id: Id) -> Bool { @op(id).operands() is none }
+
 pub fn Graph.is_whole(self, id: Id, n: Int) -> Bool { @op(id) is :fraction(x) and x.is_whole(n) }
 
 // Returns the node for `op`, and adds one if there's none yet.

@@ -45,7 +45,7 @@ pub fn operands_in_order(graph: Graph, id: Id) -> (Id, Id)? {
 }
 
 // Returns true if a node that comes after `position` reads this one.
-pub fn Schedule.is_read_after(self, id: Id, position: Size) -> Bool {
+pub fn Schedule.is_read_after(self, id: Id, position: Int) -> Bool {
   @last_use.get(id) is some(last) and last > position
 }
 
