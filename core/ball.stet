@@ -5,6 +5,7 @@
 
 import big
 import ./magnitude { Magnitude }
+import ./memory
 import ./ratio { Ratio, dyadic }
 
 part proofs/ball
@@ -168,7 +169,11 @@ fn Ball.aligned(self, other: Ball, combine: fn(big.Integer, big.Integer) -> big.
     combine(@center, other.center.shl(@scale - other.scale))
   }
 
-  Ball { center, scale: max(@scale, other.scale), radius: @radius.add_up(other.radius) }
+  Ball {
+    center: memory.fitted(center, @center, other.center),
+    scale: max(@scale, other.scale),
+    radius: @radius.add_up(other.radius),
+  }
 }
 
 // If x is within r of a, and y is within s of b, then |xy - ab| <= |a|s + (|b| + s)r.

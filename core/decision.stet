@@ -4,6 +4,7 @@ import ./ball { Ball }
 import ./evaluator { Evaluator, are_values }
 import ./graph { Graph, Id }
 import ./magnitude { Magnitude }
+import ./memory { OutOfRoom }
 import ./ratio { Ratio }
 import ./separation
 
@@ -51,8 +52,8 @@ pub fn sign(edit evaluator: Evaluator, graph: Graph, id: Id) -> Sign {
     }
   }
 
-  // It gives up only at the limit, and only if the last estimate settles nothing.
-  claim if result == :undecided {
+  // Unless it's out of room, it gives up only at the limit, if the last estimate settles nothing.
+  claim if result == :undecided and not (Evaluator.estimate failed _ or separation.bound failed _) {
     last Evaluator.estimate(root: id) returned estimate
       and last separation.bound(root: id) returned bound
       and estimate.bits >= evaluator.max_bits
@@ -71,7 +72,7 @@ pub fn sign(edit evaluator: Evaluator, graph: Graph, id: Id) -> Sign {
       if are_values(graph, values) and (old evaluator).holds(values) { evaluator.holds(values) }
     }
 
-    estimate = evaluator.estimate(graph, id, bits)
+    estimate = evaluator.estimate(graph, id, bits) catch OutOfRoom {} { return :undecided }
     found = estimate.ball
     if found.excludes_zero() {
       return if found.center.negative { :negative } else { :positive }
@@ -80,7 +81,7 @@ pub fn sign(edit evaluator: Evaluator, graph: Graph, id: Id) -> Sign {
     // The bound takes a walk of the whole expression, so it waits until the value looks like zero.
     is_last = estimate.bits >= evaluator.max_bits
     if bound is none and (is_last or found.max_abs().is_below(magnitude.round_up(1, -32))) {
-      bound = separation.bound(graph, id)
+      bound = separation.bound(graph, id, evaluator.room) catch OutOfRoom {} { return :undecided }
     }
 
     if bound is some(known) and proves_zero(found, known) { return :zero }
@@ -144,7 +145,7 @@ pub fn to_float(edit evaluator: Evaluator, graph: Graph, id: Id) -> F64? {
 
   var bits = min(first_bits, evaluator.max_bits)
   loop {
-    estimate = evaluator.estimate(graph, id, bits)
+    estimate = evaluator.estimate(graph, id, bits) catch OutOfRoom {} { return none }
     if estimate.ball.to_float() is some(x) { return x }
     if estimate.bits >= evaluator.max_bits {
       evaluator.note_undecided(id)
@@ -159,10 +160,16 @@ pub fn to_float(edit evaluator: Evaluator, graph: Graph, id: Id) -> F64? {
 pub fn has_quick_sign(edit evaluator: Evaluator, graph: Graph, id: Id) -> Bool {
   interval = graph.interval(id)
   if graph.is_whole(id, 0) or interval.is_positive() or interval.is_negative() { return true }
-  evaluator.estimate(graph, id, min(quick_bits, evaluator.max_bits)).ball.excludes_zero()
+  quick_estimate(edit evaluator, graph, id) is some(found) and found.excludes_zero()
 }
 
 // Returns true if `to_float` will answer at once.
 pub fn has_quick_float(edit evaluator: Evaluator, graph: Graph, id: Id) -> Bool {
-  evaluator.estimate(graph, id, min(quick_bits, evaluator.max_bits)).ball.to_float() is not none
+  quick_estimate(edit evaluator, graph, id) is some(found) and found.to_float() is not none
+}
+
+fn quick_estimate(edit evaluator: Evaluator, graph: Graph, id: Id) -> Ball? {
+  bits = min(quick_bits, evaluator.max_bits)
+  estimate = evaluator.estimate(graph, id, bits) catch OutOfRoom {} { return none }
+  estimate.ball
 }

@@ -4,6 +4,7 @@ import big
 import ./ball { Ball }
 import ./fraction { Fraction }
 import ./graph { Graph, Id, Op }
+import ./memory { OutOfRoom }
 import ./ratio { Ratio }
 import ./schedule { Schedule }
 import ./staleness
@@ -25,7 +26,7 @@ type Entry {
   lead: Int,      // How many steps before its end that call last read it.
 }
 
-fn Entry.size_in_bits(self) -> Int { entry_bits + @ball.center.magnitude.bit_length() }
+fn Entry.size_in_bits(self) -> Int { entry_bits + 8 * memory.size_of(@ball.center) }
 
 fn Entry.staleness(self, latest_question: Int) -> Int {
   staleness.of(latest_question - @question, @lead)
@@ -34,6 +35,7 @@ fn Entry.staleness(self, latest_question: Int) -> Int {
 // An evaluator has to be used with one graph, since its cache goes by position.
 pub type Evaluator {
   pub readonly max_bits: Size,  // The most bits that a value may have on either side of the point.
+  pub readonly room: Int = memory.room_for(0),
   cache: Map<Id, Entry> = Map(),
   cache_bits: Size = default_cache_bits,
   used_bits: Int = 0,
@@ -41,16 +43,22 @@ pub type Evaluator {
   last_undecided: Id = 0,
 }
 
-pub fn Evaluator.new(max_bits: Size) -> Evaluator { Evaluator { max_bits } }
+pub fn Evaluator.new(max_bits: Size) -> Evaluator {
+  Evaluator { max_bits, room: memory.room_for(max_bits) }
+}
 
 pub fn Evaluator.note_undecided(edit self, id: Id) { @last_undecided = max(@last_undecided, id) }
 
 // An estimate at the limit is never redone. So those that an undecided question left are dropped,
 // if knowing this zero could narrow them.
 pub fn Evaluator.note_zero(edit self, zero: Id) {
-  if zero < @last_undecided {
-    self = Evaluator { max_bits: @max_bits, cache_bits: @cache_bits }
-  }
+  if zero < @last_undecided { @clear() }
+}
+
+fn Evaluator.clear(edit self) {
+  @cache = Map()
+  @used_bits = 0
+  @last_undecided = 0
 }
 
 // Says that `values` has a value for each node, which is what its op gives for its operands'
@@ -87,24 +95,28 @@ spec fn Evaluator.has_precision(self, id: Id, bits: Size) -> Bool {
   @cache.get(id) is some(known) and known.bits == bits
 }
 
-// Returns an estimate that was worked out with at least `bits` places.
+// Returns an estimate that was worked out with at least `bits` places, or fails with OutOfRoom.
 pub fn Evaluator.estimate(edit self, graph: Graph, root: Id, bits: Size) -> Estimate {
   require bits <= @max_bits
   claim every values: List<Ratio> {
     if are_values(graph, values) and (old self).holds(values) {
-      @holds(values) and root < values.size and result.ball.holds(values[root])
+      @holds(values) and if succeeds { root < values.size and result.ball.holds(values[root]) }
     }
   }
 
   // An estimate's `bits` say whether the limit was reached, so they have to be the ones it had.
   claim before Evaluator.evaluate(bits: used) { used == bits }
-  claim result.bits == bits or (old self).has_precision(root, result.bits)
+  claim if succeeds {
+    result.bits == bits or (old self).has_precision(root, result.bits)
+  }
+
   claim every id, known in @cache {
     known.bits == bits or (old self).has_precision(id, known.bits)
   }
 
   @latest_question += 1
-  plan = schedule.of(graph, root, id => @cache.get(id) is some(known) and known.bits >= bits)
+  plan = schedule.in_room(graph, root, @room, id => @is_ready(id, bits)) else fail OutOfRoom {}
+  var waiting_bits = 0
   for position, id in plan.order {
     invariant every values: List<Ratio> {
       if are_values(graph, values) and (old self).holds(values) { @holds(values) }
@@ -115,7 +127,12 @@ pub fn Evaluator.estimate(edit self, graph: Graph, root: Id, bits: Size) -> Esti
     }
 
     if @used_bits > @cache_bits {
-      @trim(kept => plan.is_read_after(kept, position - 1) and not graph.is_constant(kept))
+      waiting_bits =
+        @trim(kept => plan.is_read_after(kept, position - 1) and not graph.is_constant(kept))
+      if (waiting_bits + @cache_bits) / 8 + plan.bytes() > @room {
+        @clear()
+        fail OutOfRoom {}
+      }
     }
 
     // A constant doesn't wait for its next use, since it's one step to work out again.
@@ -127,8 +144,17 @@ pub fn Evaluator.estimate(edit self, graph: Graph, root: Id, bits: Size) -> Esti
     @work_out(graph, plan, id, bits)
   }
 
+  if waiting_bits > @cache_bits / 4 {
+    _ = @trim(kept => kept == root)
+    @cache.shrink_to_fit()
+  }
+
   known = @cached(root)
   Estimate { ball: known.ball, bits: known.bits }
+}
+
+fn Evaluator.is_ready(self, id: Id, bits: Size) -> Bool {
+  @cache.get(id) is some(known) and known.bits >= bits
 }
 
 fn Evaluator.work_out(edit self, graph: Graph, plan: Schedule, id: Id, bits: Size) {
@@ -157,8 +183,9 @@ fn Evaluator.work_out(edit self, graph: Graph, plan: Schedule, id: Id, bits: Siz
   @cache[id] = entry
 }
 
-// Keeps the least stale entries that fit in half of the cache, and those that are needed.
-fn Evaluator.trim(edit self, is_needed: fn(Id) -> Bool) {
+// Keeps the least stale entries that fit in half of the cache, and those that are needed. Returns
+// the size of the ones that only the need kept, with as many entries again for the map to grow by.
+fn Evaluator.trim(edit self, is_needed: fn(Id) -> Bool) -> Int {
   var sizes = [0; staleness.highest + 1]
   now = @latest_question
   for _, entry in @cache { sizes[entry.staleness(now)] += entry.size_in_bits() }
@@ -166,6 +193,13 @@ fn Evaluator.trim(edit self, is_needed: fn(Id) -> Bool) {
   (cutoff, kept_bits) = staleness.cutoff(sizes, @cache_bits / 2)
   @used_bits = kept_bits
   @cache.retain((id, entry) => entry.staleness(now) < cutoff or is_needed(id))
+
+  var waiting_bits = 0
+  for _, entry in @cache {
+    if entry.staleness(now) >= cutoff { waiting_bits += entry.size_in_bits() + entry_bits }
+  }
+
+  waiting_bits
 }
 
 fn Evaluator.cached(self, id: Id) -> read Entry {

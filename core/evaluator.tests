@@ -60,7 +60,7 @@ test "the cache doesn't grow with the length of an expression" {
 
 // Asks for an estimate, and returns how many nodes had to be evaluated for it.
 fn Evaluator.work_for(edit self, graph: Graph, root: Id, bits: Size) -> Int {
-  plan = schedule.of(graph, root, id => @cache.get(id) is some(known) and known.bits >= bits)
+  plan = schedule.of(graph, root, id => @is_ready(id, bits))
   _ = @estimate(graph, root, bits)
   plan.order.size
 }
@@ -153,4 +153,22 @@ test "an estimate's length follows its value and its precision, and not the limi
     expect evaluator.estimate(graph, one, bits).ball.whole_bits() <= max(bits, 32)
     ones.push(one)
   }
+}
+
+test "results that wait need room, unless they're constants, and are gone afterward" {
+  var graph = Graph.new()
+  var evaluator = Evaluator { max_bits: 8000, room: 800_000, cache_bits: 200_000 }
+  n = each(1, 2)
+  top = graph.sqrt(graph.integer(n))
+  terms = List.filled_by(1000, k => graph.div(top, graph.integer(k + 1)))
+  var up = graph.integer(0), down = graph.integer(0)
+  for term in terms { up = graph.add(up, term) }
+  for term in reverse terms { down = graph.add(down, term) }
+  gap = graph.sub(up, down)
+
+  expect evaluator.estimate(graph, gap, 500) succeeds
+  expect evaluator.cache.size < 200
+  expect (evaluator.estimate(graph, gap, 8000) fails OutOfRoom {}) == (n == 2)
+  expect evaluator.cache.size < 200
+  expect evaluator.estimate(graph, up, 8000) succeeds
 }

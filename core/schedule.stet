@@ -3,21 +3,30 @@
 
 import ./graph { Graph, Id }
 
+// About what it takes to list one part.
+const part_bytes = 44
+
 pub data Schedule {
-  order: List<Id>,          // Each node comes once, after its operands.
-  last_use: Map<Id, Size>,  // For each operand, the last position in `order` that reads it.
+  order: List<Id>,         // Each node comes once, after its operands.
+  last_use: Map<Id, u32>,  // For each operand, the last position in `order` that reads it.
 }
 
 type Visit = enter(Id) | leave(Id)
 
 // Schedules `root` and its parts, but doesn't include or look inside a node that `is_ready`.
 pub fn of(graph: Graph, root: Id, is_ready: fn(Id) -> Bool) -> Schedule {
-  var order = List<Id>(), last_use = Map<Id, Size>(), pending: List<Visit> = [:enter(root)]
+  in_room(graph, root, Int.max_value(), is_ready) else panic("no graph is that large")
+}
+
+// As `of`, but returns none if the schedule would take more than `room` bytes.
+pub fn in_room(graph: Graph, root: Id, room: Int, is_ready: fn(Id) -> Bool) -> Schedule? {
+  var order = List<Id>(), last_use = Map<Id, u32>(), pending: List<Visit> = [:enter(root)]
   while pending.pop() is some(visit) {
     match visit {
       :enter(id) => {
         if last_use.has(id) { continue }
         last_use[id] = 0
+        if part_bytes * last_use.size > room { return none }
         if is_ready(id) { continue }
         pending.push(:leave(id))
         (first, second) = operands_in_order(graph, id) else continue
@@ -26,8 +35,8 @@ pub fn of(graph: Graph, root: Id, is_ready: fn(Id) -> Bool) -> Schedule {
       }
       :leave(id) => {
         if graph.op(id).operands() is some((a, b)) {
-          last_use[a] = order.size
-          last_use[b] = order.size
+          last_use[a] = u32(order.size)
+          last_use[b] = u32(order.size)
         }
 
         order.push(id)
@@ -43,6 +52,8 @@ pub fn operands_in_order(graph: Graph, id: Id) -> (Id, Id)? {
   (a, b) = try graph.op(id).operands()
   if graph.depth(a) >= graph.depth(b) { (a, b) } else { (b, a) }
 }
+
+pub fn Schedule.bytes(self) -> Int { part_bytes * @last_use.size }
 
 // Returns true if a node that comes after `position` reads this one.
 pub fn Schedule.is_read_after(self, id: Id, position: Int) -> Bool {

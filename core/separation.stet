@@ -19,6 +19,7 @@
 import ./degree
 import ./graph { Graph, Id }
 import ./magnitude { Magnitude }
+import ./memory { OutOfRoom }
 import ./ratio { Ratio }
 import ./schedule
 
@@ -36,29 +37,40 @@ type Product = List<Factor>
 // `of_word` lets constants with the same odd part share an atom.
 type Atoms { heights: List<Magnitude> = [], of_word: Map<Int, Size> = Map() }
 
-// Returns a bound B such that the node's value is either zero, or at least 1 / B in size.
-pub fn bound(graph: Graph, root: Id) -> Magnitude {
-  // It's made from this node's two heights, and every doubling that's counted among its parts.
-  claim last schedule.of(root: root) returned parts
-    and last heights(root: root) returned (u, l)
-    and last degree.doublings(ids: parts.order) returned doublings
-    and last from_heights(numerator: u, denominator: l, doublings: doublings) returned found
-    and result == found
+// These allow for the spare space in a list or a map that grows by doubling.
+fn Atoms.bytes(self) -> Int { 16 * @heights.size + 48 * @of_word.size }
+fn bytes_in(product: [Factor]) -> Int { 128 + 32 * product.size }
 
-  plan = schedule.of(graph, root, _ => false)
-  (numerator, denominator) = heights(graph, root, plan)
+// Returns a bound B such that the node's value is either zero, or at least 1 / B in size.
+pub fn bound(graph: Graph, root: Id, room: Int) -> Magnitude {
+  // It's made from this node's two heights, and every doubling that's counted among its parts.
+  claim if succeeds {
+    last schedule.in_room(root: root) returned some(parts)
+      and last heights(root: root) returned (u, l)
+      and last degree.doublings(ids: parts.order) returned doublings
+      and last from_heights(numerator: u, denominator: l, doublings: doublings) returned found
+      and result == found
+  }
+
+  plan = schedule.in_room(graph, root, room, _ => false) else fail OutOfRoom {}
+  (numerator, denominator) = heights(graph, root, plan, room - plan.bytes())
   from_heights(numerator, denominator, degree.doublings(graph, plan.order))
 }
 
 // Returns u and l.
-fn heights(graph: Graph, root: Id, plan: schedule.Schedule) -> (Magnitude, Magnitude) {
-  var atoms = Atoms {}, products = Map<Id, Product>()
+fn heights(graph: Graph, root: Id, plan: schedule.Schedule, room: Int) -> (Magnitude, Magnitude) {
+  var atoms = Atoms {}, products = Map<Id, Product>(), waiting_bytes = 0
   for position, id in plan.order {
-    product = atoms.product_for(graph, id, products)
-    products[id] = atoms.limited(product)
+    product = atoms.limited(atoms.product_for(graph, id, products))
+    waiting_bytes += bytes_in(product)
+    if waiting_bytes + atoms.bytes() > room { fail OutOfRoom {} }
+
+    products[id] = product
     (a, b) = graph.op(id).operands() else continue
     for operand in [a, b] {
-      if not plan.is_read_after(operand, position) { _ = products.swap_remove(operand) }
+      if not plan.is_read_after(operand, position) and products.swap_remove(operand) is some(used) {
+        waiting_bytes -= bytes_in(used)
+      }
     }
   }
 

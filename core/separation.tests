@@ -4,6 +4,8 @@ import ./close_calls
 import ./model { Model, Value }
 import ./samples
 
+const ample_room = 1 << 30
+
 // Says whether |x| · bound >= 1, as it must be for any x but zero.
 fn is_separated(exact: Model, x: Value, found: Magnitude) -> Bool {
   :finite(mantissa, exponent) = found else return false
@@ -15,7 +17,7 @@ fn is_separated(exact: Model, x: Value, found: Magnitude) -> Bool {
 }
 
 fn bound_bits(graph: Graph, id: Id) -> Int {
-  bound(graph, id).bit_length() else panic("it's finite")
+  bound(graph, id, ample_room).bit_length() else panic("it's finite")
 }
 
 test "no value but zero is inside its bound" (seed: u64) {
@@ -27,7 +29,7 @@ test "no value but zero is inside its bound" (seed: u64) {
     difference = sample.model.sub(sample.values[at], sample.values[last])
     for (node, value) in [(id, sample.values[at]), (graph.sub(id, ids[last]), difference)] {
       if sample.model.sign(value) == 0 { continue }
-      expect is_separated(sample.model, value, bound(graph, node))
+      expect is_separated(sample.model, value, bound(graph, node, ample_room))
     }
   }
 }
@@ -42,8 +44,12 @@ test "the bound is right and nearly exact for the best fractions for √2" {
     ratio = exact.div(model.integer(p), model.integer(q)) else panic("q is positive")
     error = exact.sub(root, ratio)
     node = graph.sub(graph.sqrt(graph.integer(2)), graph.div(graph.integer(p), graph.integer(q)))
-    expect is_separated(exact, error, bound(graph, node))
-    expect not is_separated(exact, error, bound(graph, node).mul_up(magnitude.round_up(1, -1)))
+    expect is_separated(exact, error, bound(graph, node, ample_room))
+    expect not is_separated(
+      exact,
+      error,
+      bound(graph, node, ample_room).mul_up(magnitude.round_up(1, -1)),
+    )
   }
 }
 
@@ -70,7 +76,7 @@ test "the bound is right and nearly exact with two roots" {
     value = exact.add(value, exact.mul(model.integer(weight), exact_terms[at]))
   }
 
-  expect is_separated(exact, value, bound(graph, node))
+  expect is_separated(exact, value, bound(graph, node, ample_room))
   expect 173 < bound_bits(graph, node) <= 180
 }
 
@@ -79,7 +85,7 @@ test "the bound is right with three to six roots, where half of its bits wouldn'
   var graph = Graph.new()
   last = sample.steps.size - 1
   ids = sample.build(edit graph)
-  found = bound(graph, ids[last])
+  found = bound(graph, ids[last], ample_room)
   expect is_separated(sample.model, sample.values[last], found)
   expect not is_separated(sample.model, sample.values[last], found.sqrt_up())
 }
@@ -126,7 +132,7 @@ test "merging a long product loses none of its denominator" {
     value = exact.div(value, model.integer(divisor)) else panic("it's positive")
   }
 
-  expect is_separated(exact, value, bound(graph, node))
+  expect is_separated(exact, value, bound(graph, node, ample_room))
   expect bound_bits(graph, node) == 40 * 3 * max_factors + 1
 }
 
@@ -138,7 +144,7 @@ test "a power too large to count keeps its size, until the bound is huge" {
     if squarings < 60 { expect bound_bits(graph, node) == (1 << squarings) + 1 }
   }
 
-  expect bound(graph, node) == :huge
+  expect bound(graph, node, ample_room) == :huge
 }
 
 test "shared denominators aren't multiplied together" {
@@ -211,8 +217,21 @@ test "the heights are at least a fraction's own numerator and denominator" (seed
     (x, y) = (found[found.size - 1 - rng.below(3)], found[rng.below(found.size)])
     next = graph.random_step(edit rng, x, y)
     if next.top.is_zero() { continue }
-    (numerator, denominator) = heights(graph, next.id, schedule.of(graph, next.id, _ => false))
+    (numerator, denominator) =
+      heights(graph, next.id, schedule.of(graph, next.id, _ => false), ample_room)
     expect is_at_least(numerator, next.top) and is_at_least(denominator, next.bottom)
     found.push(next)
   }
+}
+
+test "a bound needs room for the parts that wait, and for its list of parts" {
+  var graph = Graph.new()
+  terms = List.filled_by(1000, n => graph.sqrt(graph.integer(4 * n + 2)))
+  var up = graph.integer(0), down = graph.integer(0)
+  for term in terms { up = graph.add(up, term) }
+  for term in reverse terms { down = graph.add(down, term) }
+  gap = graph.sub(up, down)
+  expect bound(graph, gap, 600_000) succeeds and bound(graph, up, 400_000) succeeds
+  expect bound(graph, gap, 400_000) fails OutOfRoom {}
+  expect bound(graph, up, 100_000) fails OutOfRoom {}
 }

@@ -2,7 +2,7 @@
 
 import radicals { Pool }
 import ../bench/constructions { linear, root }
-import ../bench/memory { both_orders, capped, harmonic }
+import ../bench/footprint { both_orders, capped, harmonic }
 import ../bench/simplifying { timed }
 
 // In the separation bound, each term's denominator has 60 factors.

@@ -1,7 +1,7 @@
 // Checks the memory of the benchmark's questions that could take gigabytes.
 
-import ../bench/memory
+import ../bench/footprint
 
 fn main() -> u8 {
-  if memory.answers_all() { 0 } else { 1 }
+  if footprint.answers_all() { 0 } else { 1 }
 }

@@ -34,6 +34,17 @@ fn waiting_float(edit pool: Pool) -> Bool {
   float is none or float == 0.0
 }
 
+// Each term is k, as the difference of two long integers.
+fn canceled_terms(edit pool: Pool) -> Bool {
+  large = two_to(edit pool, 300_000)
+  (up, down) = both_orders(edit pool, 40_000, (edit own, k) => {
+    own.sub(linear(edit own, k, 1, large), large)
+  })
+
+  gap = pool.sub(up, down)
+  pool.to_float(gap) == 0.0 and is_whole(edit pool, gap, 0)
+}
+
 // Multiplies x by 1 + √p for each of the first odd primes, which doubles its terms each time.
 fn product(edit pool: Pool, take x: Number, count: Size) -> Number {
   for p in [3, 5, 7, 11, 13, 17, 19, 23, 29, 31, 37, 41, 43, 47][..count] {
@@ -113,6 +124,7 @@ pub fn answers_all() -> Bool {
       harmonic(edit pool, 2, 20_000) is :equal | :undecided
     }),
     capped(1000, "a float of 30,000 shared terms", false, waiting_float),
+    capped(1000, "40,000 terms that cancel", false, canceled_terms),
     capped(1000, "50,000 forms in both orders", false, waiting_forms),
     capped(1000, "16,384 copies of a long integer", false, one_large_form),
     capped(1000, "200,000 long radicands", false, many_roots),
