@@ -17,6 +17,7 @@
 11. Showing a number changes no later answer.
 12. Outside a web page, no depth of nesting and no limit overflows the stack.
 13. Giving up on a number never costs me an answer about one of its parts.
+14. At the default limit, a question gets its answer or undecided in under 1 GB beyond the pool's own parts.
 
 ## Other rules
 - The caller sets the precision limit, and the default is 2^20 bits.

@@ -4,6 +4,7 @@
 // counts as several, by the memory and the time that it takes.
 
 import big { Integer }
+import ./memory { OutOfRoom }
 
 // Each part adds this to the balance, so that a construction of simple values can be of any length.
 const terms_per_part = 2048
@@ -21,16 +22,27 @@ pub data TooLarge {}
 // The terms ran out at a part that didn't have all of them to itself.
 pub data RanOut {}
 
-pub type Budget { max_bits: Size, balance: Int, was_full: Bool = true, levels: Int = 0 }
+pub type Budget {
+  max_bits: Size,
+  balance: Int,
+  room: Int,              // The bytes that the part in hand may still allocate.
+  was_full: Bool = true,  // Whether that part started with the highest balance.
+  levels: Int = 0,
+}
 
 // A word is always allowed, since the graph works out such fractions at any limit.
 pub fn Budget.new(max_bits: Size) -> Budget {
-  Budget { max_bits: max(max_bits, 64), balance: terms_per_bit * max_bits }
+  Budget {
+    max_bits: max(max_bits, 64),
+    balance: terms_per_bit * max_bits,
+    room: memory.room_for(max_bits),
+  }
 }
 
 pub fn Budget.max_roots(self) -> Size { 16 * @max_bits.isqrt() }
 
-pub fn Budget.start_part(edit self) {
+pub fn Budget.start_part(edit self, room: Int) {
+  @room = room
   @was_full = @balance >= terms_per_bit * @max_bits
   @balance = min(@balance, terms_per_bit * @max_bits) + terms_per_part
 }
@@ -49,18 +61,23 @@ pub fn Budget.spend(edit self, terms: Int) {
   if @was_full { fail TooLarge {} } else { fail RanOut {} }
 }
 
-// Fails unless a part's value may hold this integer, and returns how many terms it counts as.
-pub fn Budget.keep(edit self, n: Integer) -> Int {
+// Nothing is given back until the part is done, since forms share their memory.
+pub fn Budget.allocate(edit self, bytes: Int) {
+  @room -= bytes
+  if @room < 0 { fail OutOfRoom {} }
+}
+
+// Fails unless a part's value may hold this integer.
+pub fn Budget.keep(edit self, n: Integer) {
   if n.magnitude.bit_length() > @max_bits { fail TooLarge {} }
   @spend(terms_in(n))
-  terms_in(n)
 }
 
 pub fn Budget.add(edit self, a: Integer, b: Integer) -> Integer {
   claim if succeeds { result.value() == a.value() + b.value() }
 
   @spend(max(terms_in(a), terms_in(b)))
-  a.add(b)
+  memory.fitted(a.add(b), a, b)
 }
 
 // The product of two integers that could be kept is allowed, since it may yet cancel.

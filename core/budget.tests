@@ -17,11 +17,11 @@ test "cheap parts never run out, and don't save up for a costly one" {
   var budget = Budget.new(1000)
   cost = each(0, terms_per_part)
   for _ in 0..100 {
-    budget.start_part()
+    budget.start_part(1 << 30)
     budget.spend(cost)
   }
 
-  budget.start_part()
+  budget.start_part(1 << 30)
   expect budget.spend(8000 + terms_per_part) succeeds
   expect budget.spend(1) fails TooLarge {}
 }

@@ -5,6 +5,10 @@
 
 import big { Integer }
 import ./budget { Budget }
+import ./memory
+
+// About what a pair takes, apart from its integers' digits.
+const pair_bytes = 120
 
 // A position in the list of radicands. A later root has a higher one.
 pub type Root = Size
@@ -51,6 +55,25 @@ fn pair(root: Root, take a: Form, take b: Form) -> Form {
   if b.is_zero() { a } else { :pair(root, Frozen.of(a), Frozen.of(b)) }
 }
 
+// As `pair`, but counts the memory, which includes any integer that's copied into it.
+fn new_pair(root: Root, take a: Form, take b: Form, edit budget: Budget) -> Form {
+  claim every roots: List<Int> {
+    if succeeds {
+      result.at(roots) == (old a).at(roots) + (old b).at(roots) * root_at(root, roots)
+    }
+  }
+
+  if not b.is_zero() {
+    budget.allocate(pair_bytes + a.digit_bytes() + b.digit_bytes())
+  }
+
+  pair(root, a, b)
+}
+
+fn Form.digit_bytes(self) -> Int {
+  if self is :whole(n) { memory.size_of(n) } else { 0 }
+}
+
 pub fn Form.is_zero(self) -> Bool { self is :whole(n) and n.is_zero() }
 
 pub fn Form.last_root(self) -> Root {
@@ -85,7 +108,7 @@ pub fn Form.add(self, other: Form, edit budget: Budget) -> Form {
   (a, b) = @parts(root)
   (c, d) = other.parts(root)
   budget.descend()
-  sum = pair(root, a.add(c, edit budget), b.add(d, edit budget))
+  sum = new_pair(root, a.add(c, edit budget), b.add(d, edit budget), edit budget)
   budget.ascend()
   sum
 }
@@ -101,7 +124,8 @@ pub fn Form.scaled(self, factor: Integer, edit budget: Budget) -> Form {
     :pair(root, a, b) => {
       budget.spend(1)
       budget.descend()
-      product = pair(root, a.scaled(factor, edit budget), b.scaled(factor, edit budget))
+      product =
+        new_pair(root, a.scaled(factor, edit budget), b.scaled(factor, edit budget), edit budget)
       budget.ascend()
       product
     }
@@ -137,7 +161,7 @@ pub fn Form.mul(self, other: Form, radicands: [Form], edit budget: Budget) -> Fo
   ad = a.mul(d, radicands, edit budget)
   bc = b.mul(c, radicands, edit budget)
   budget.ascend()
-  pair(root, ac.add(bdr, edit budget), ad.add(bc, edit budget))
+  new_pair(root, ac.add(bdr, edit budget), ad.add(bc, edit budget), edit budget)
 }
 
 // Returns a form whose product with this one lacks its last root.
@@ -202,23 +226,35 @@ pub fn Form.div_exactly(self, divisor: Integer, edit budget: Budget) -> Form {
     :whole(n) => :whole(budget.div_exactly(n, divisor))
     :pair(root, a, b) => {
       budget.descend()
-      quotient =
-        pair(root, a.div_exactly(divisor, edit budget), b.div_exactly(divisor, edit budget))
+      quotient = new_pair(
+        root,
+        a.div_exactly(divisor, edit budget),
+        b.div_exactly(divisor, edit budget),
+        edit budget,
+      )
       budget.ascend()
       quotient
     }
   }
 }
 
-// Fails unless a part's value may hold each coefficient, and returns how many terms they count as.
-pub fn Form.keep(self, edit budget: Budget) -> Int {
+// Returns its size, as if it shared nothing.
+pub fn Form.bytes(self, edit budget: Budget) -> Int { @measure(false, edit budget) }
+
+// As `bytes`, but fails unless a part's value may hold each coefficient.
+pub fn Form.keep(self, edit budget: Budget) -> Int { @measure(true, edit budget) }
+
+fn Form.measure(self, is_kept: Bool, edit budget: Budget) -> Int {
   match self {
-    :whole(n) => budget.keep(n)
+    :whole(n) => {
+      if is_kept { budget.keep(n) }
+      memory.size_of(n)
+    }
     :pair(_, a, b) => {
       budget.descend()
-      size = a.keep(edit budget) + b.keep(edit budget)
+      bytes = pair_bytes + a.measure(is_kept, edit budget) + b.measure(is_kept, edit budget)
       budget.ascend()
-      size
+      bytes
     }
   }
 }

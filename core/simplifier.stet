@@ -5,6 +5,7 @@ import ./budget { Budget, RanOut, TooLarge }
 import ./form { Form, Root, are_roots, no_root }
 import ./graph { Graph, Id, Op }
 import ./ledger { Ledger }
+import ./memory { OutOfRoom }
 import ./ratio { Ratio }
 import ./schedule { Schedule }
 import ./staleness
@@ -13,16 +14,18 @@ import ./tower { Tower }
 
 part proofs/simplifier
 
-// The cache is trimmed when it passes this size (about 100 MB), apart from what the question in
-// hand still needs.
-const default_cache_terms = 1 << 20
+// The cache is trimmed when it passes this size, apart from what the question in hand still needs.
+const default_cache_bytes = 100_000_000
 
 // About what an entry costs apart from its value.
-const entry_terms = 2
+const entry_bytes = 256
+
+// The tower can't be trimmed, so it starts afresh once failed questions have added this much to it.
+const max_wasted_bytes = 16_000_000
 
 type Entry {
   value: Surd,
-  terms: Int,
+  bytes: Int,
   question: Int,  // The latest call of `value` that read it.
   lead: Int,      // How many steps before its end that call last read it.
 }
@@ -34,10 +37,14 @@ fn Entry.staleness(self, latest_question: Int) -> Int {
 // A simplifier has to be used with one graph, since it remembers nodes by position.
 pub type Simplifier {
   pub readonly max_bits: Size,
+  room: Int = memory.room_for(0),
   tower: Tower = Tower.new(),
   cache: Map<Id, Entry> = Map(),
-  cache_terms: Size = default_cache_terms,
-  used_terms: Int = 0,
+  cache_bytes: Size = default_cache_bytes,
+  used_bytes: Int = 0,
+  waiting_bytes: Int = 0,  // What the last trim kept only because it was needed.
+  wasted_bytes: Int = 0,
+  has_leftovers: Bool = false,  // Whether the cache has results that only failed questions needed.
   latest_question: Int = 0,
   ledger: Ledger = Ledger.new(),  // It leaves out the questions that were given up on.
   too_large: Set<Id> = Set(),
@@ -49,12 +56,15 @@ pub type Simplifier {
 type Attempt {
   root: Id,
   plan: Schedule,
-  reads_leftovers: Bool,  // Whether it uses results that only questions which failed have needed.
+  reads_leftovers: Bool,
+  tower_bytes: Int,  // The tower's size at the start.
   position: Size = 0,
   budgets: Map<Id, Budget> = Map(),  // By payer.
 }
 
-pub fn Simplifier.new(max_bits: Size) -> Simplifier { Simplifier { max_bits } }
+pub fn Simplifier.new(max_bits: Size) -> Simplifier {
+  Simplifier { max_bits, room: memory.room_for(max_bits) }
+}
 
 // Says that `values` has a value for each node, which is what its op gives for its operands'
 // values.
@@ -110,17 +120,15 @@ pub fn Simplifier.value(edit self, graph: Graph, root: Id) -> Surd? {
 
 // Returns none if the node is known to be too large.
 fn Simplifier.start(edit self, graph: Graph, root: Id) -> Attempt? {
-  if not @stalled.is_empty() and @first_parts(graph, root).any(id => @stalled.has(id)) {
-    @too_large.add(root)
-  }
-
-  plan = schedule.of(graph, root, id => @cache.has(id) or @is_too_large(graph, id))
+  if @is_stalled(graph, root) { @too_large.add(root) }
+  plan = try schedule.in_room(graph, root, @room, id => @cache.has(id) or @is_too_large(graph, id))
   @spread_too_large(graph, plan.order)
   if @is_too_large(graph, root) { return none }
 
   @latest_question += 1
-  reads_leftovers = plan.last_use.any((id, _) => @ledger.payer(id) is none and @cache.has(id))
-  Attempt { root, plan, reads_leftovers }
+  reads_leftovers =
+    @has_leftovers and plan.last_use.any((id, _) => @ledger.payer(id) is none and @cache.has(id))
+  Attempt { root, plan, reads_leftovers, tower_bytes: @tower.bytes }
 }
 
 // Returns false if it gives up.
@@ -138,54 +146,109 @@ fn Simplifier.advance(edit self, graph: Graph, edit attempt: Attempt) -> Bool {
       }
     }
 
-    payer = @ledger.payer(id) else attempt.root
-    edit budget = attempt.budgets.get_or_insert(payer, Budget.new(@max_bits))
-    @work_out(graph, attempt.plan, attempt.position, edit budget) catch problem {
-      match problem {
-        TooLarge(_) => {
-          @too_large.add(id)
-          @spread_too_large(graph, attempt.plan.order)
-        }
+    @take_step(graph, edit attempt) catch problem {
+      @clean_up_after(attempt)
 
-        // Cheap parts earn terms for costly ones, so finding them done can be what made this fail.
-        RanOut(_) if attempt.reads_leftovers => {
-          @cache.retain((known, _) => @ledger.payer(known) is not none)
-          attempt = @start(graph, attempt.root) else return false
-          continue
-        }
-        RanOut(_) => {
-          @stall(graph, attempt)
-          @too_large.add(attempt.root)
-        }
+      // Leftovers take room. And cheap parts earn terms for costly ones, unless they're found done.
+      is_unfair = match problem {
+        TooLarge(_) => false
+        RanOut(_) => attempt.reads_leftovers
+        OutOfRoom(_) => @has_leftovers
       }
 
+      if is_unfair {
+        @drop_leftovers()
+        attempt = @start(graph, attempt.root) else return false
+        continue
+      }
+
+      @too_large.add(if problem is TooLarge(_) { id } else { attempt.root })
+      @spread_too_large(graph, attempt.plan.order)
+      if problem is RanOut(_) { @stall(graph, attempt) }
+      @has_leftovers = true
       return false
     }
-
-    attempt.position += 1
   }
 
   @ledger.record(graph, attempt.root)
   @stalled = Set()
+  @stop_waiting(attempt.root)
   true
 }
 
-// Returns the nodes whose own plans the root's plan begins with.
-fn Simplifier.first_parts(self, graph: Graph, root: Id) -> List<Id> {
-  var parts = List<Id>(), id = root
+// Works out the attempt's next part.
+fn Simplifier.take_step(edit self, graph: Graph, edit attempt: Attempt) {
+  claim (old @tower.radicands).is_prefix_of(@tower.radicands)
+  claim every values: List<Ratio>, roots: List<Int> {
+    if are_exact(graph, values) and @has_roots(roots) and (old self).holds(values, roots) {
+      @holds(values, roots)
+    }
+  }
+
+  if @used_bytes > @cache_bytes {
+    @trim(kept => attempt.plan.is_read_after(kept, attempt.position - 1))
+  }
+
+  id = attempt.plan.order[attempt.position]
+  held = @used_bytes + @waiting_bytes + attempt.plan.bytes() + @tower.bytes - attempt.tower_bytes
+  payer = @ledger.payer(id) else attempt.root
+  edit budget = attempt.budgets.get_or_insert(payer, Budget.new(@max_bits))
+  budget.start_part(@room)
+  budget.allocate(held)
+  @work_out(graph, attempt.plan, id, edit budget)
+  attempt.position += 1
+}
+
+// Frees the results that an attempt kept waiting, apart from its answer.
+fn Simplifier.stop_waiting(edit self, root: Id) {
+  if @used_bytes + @waiting_bytes > @cache_bytes {
+    @trim(kept => kept == root)
+    @cache.shrink_to_fit()
+  }
+
+  @used_bytes += replace(edit @waiting_bytes, 0)
+}
+
+// Frees the memory of an attempt that has failed.
+fn Simplifier.clean_up_after(edit self, attempt: Attempt) {
+  @stop_waiting(attempt.root)
+  @wasted_bytes += @tower.bytes - attempt.tower_bytes
+  if @wasted_bytes <= max_wasted_bytes { return }
+
+  (@tower, @root_nodes, @wasted_bytes) = (Tower.new(), Map(), 0)
+  (@cache, @used_bytes) = (Map(), 0)
+}
+
+fn Simplifier.drop_leftovers(edit self) {
+  @cache.retain((id, _) => @ledger.payer(id) is not none)
+  @has_leftovers = false
+  @used_bytes = 0
+  for _, entry in @cache { @used_bytes += entry.bytes }
+}
+
+// Returns true if the root's plan would begin with that of a stalled node.
+fn Simplifier.is_stalled(self, graph: Graph, root: Id) -> Bool {
+  if @stalled.is_empty() { return false }
+  var id = root
   while not @cache.has(id) and not @is_too_large(graph, id) {
-    parts.push(id)
+    if @stalled.has(id) { return true }
     (first, _) = schedule.operands_in_order(graph, id) else break
     id = first
   }
 
-  parts
+  false
 }
 
-// Notes the parts that would run out of terms just as this attempt has, so that they fail at once.
+// Notes the unfinished parts whose own plans the attempt's plan begins with. They'd run out of
+// terms just as it has, so they can fail at once.
 fn Simplifier.stall(edit self, graph: Graph, attempt: Attempt) {
-  unfinished = Set.of(attempt.plan.order[attempt.position..])
-  @stalled.extend(@first_parts(graph, attempt.root).filter(id => unfinished.has(id)))
+  var next = attempt.root
+  for id in reverse attempt.plan.order[attempt.position..] {
+    if id != next { continue }
+    @stalled.add(id)
+    (first, _) = schedule.operands_in_order(graph, id) else break
+    next = first
+  }
 }
 
 // What's built on a node may not be too large, once that's found to be zero.
@@ -208,13 +271,7 @@ fn Simplifier.spread_too_large(edit self, graph: Graph, ids: [Id]) {
   }
 }
 
-fn Simplifier.work_out(
-  edit self,
-  graph: Graph,
-  plan: Schedule,
-  position: Size,
-  edit budget: Budget,
-) {
+fn Simplifier.work_out(edit self, graph: Graph, plan: Schedule, id: Id, edit budget: Budget) {
   claim (old @tower.radicands).is_prefix_of(@tower.radicands)
   claim every values: List<Ratio>, roots: List<Int> {
     if are_exact(graph, values) and @has_roots(roots) and (old self).holds(values, roots) {
@@ -222,18 +279,15 @@ fn Simplifier.work_out(
     }
   }
 
-  id = plan.order[position]
-  budget.start_part()
   value = @result_of(graph, graph.op(id), edit budget)
-  terms = entry_terms + value.keep(edit budget)
+  bytes = entry_bytes + value.keep(edit budget)
   if graph.op(id).operands() is some((a, b)) {
     @refresh(a, plan)
     @refresh(b, plan)
   }
 
-  if @used_terms > @cache_terms { @trim(plan, position) }
-  @used_terms += terms
-  @cache[id] = Entry { value, terms, question: @latest_question, lead: plan.lead(id) }
+  @used_bytes += bytes
+  @cache[id] = Entry { value, bytes, question: @latest_question, lead: plan.lead(id) }
 }
 
 // A part that each question uses has to stay, however long ago it was worked out.
@@ -248,19 +302,22 @@ fn Simplifier.refresh(edit self, id: Id, plan: Schedule) {
   entry.lead = plan.lead(id)
 }
 
-// Keeps the least stale entries that fit in half of the cache, and those that the plan still needs.
-fn Simplifier.trim(edit self, plan: Schedule, position: Size) {
+// Keeps the least stale entries that fit in half of the cache, and those that are needed.
+fn Simplifier.trim(edit self, is_needed: fn(Id) -> Bool) {
   claim every values: List<Ratio>, roots: List<Int> {
     if (old self).holds(values, roots) { @holds(values, roots) }
   }
 
   var sizes = [0; staleness.highest + 1]
   now = @latest_question
-  for _, entry in @cache { sizes[entry.staleness(now)] += entry.terms }
+  for _, entry in @cache { sizes[entry.staleness(now)] += entry.bytes }
 
-  (cutoff, kept_terms) = staleness.cutoff(sizes, @cache_terms / 2)
-  @used_terms = kept_terms
-  @cache.retain((id, entry) => entry.staleness(now) < cutoff or plan.is_read_after(id, position))
+  (cutoff, kept_bytes) = staleness.cutoff(sizes, @cache_bytes / 2)
+  (@used_bytes, @waiting_bytes) = (kept_bytes, 0)
+  @cache.retain((id, entry) => entry.staleness(now) < cutoff or is_needed(id))
+  for _, entry in @cache {
+    if entry.staleness(now) >= cutoff { @waiting_bytes += entry.bytes }
+  }
 }
 
 fn Simplifier.cached(self, id: Id) -> read Surd {

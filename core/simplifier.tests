@@ -87,7 +87,7 @@ test "what's built on a part that's too large fails at once, unless that part is
 
 test "a tiny cache gives the same results" (seed: u64) {
   var graph = Graph.new(), roomy = Simplifier.new(1 << 20)
-  var tiny = Simplifier { max_bits: 1 << 20, cache_terms: each(0, 40) }
+  var tiny = Simplifier { max_bits: 1 << 20, cache_bytes: each(0, 4000) }
   for id in samples.generate(seed).build(edit graph) {
     expect tiny.must(edit graph, id) == roomy.must(edit graph, id)
   }
@@ -99,7 +99,7 @@ fn disguised(edit graph: Graph, x: Id, y: Id) -> Id {
 }
 
 test "constructions that take turns in a full cache don't redo their steps, or a part they share" {
-  var graph = Graph.new(), simplifier = Simplifier { max_bits: 1 << 20, cache_terms: 2000 }
+  var graph = Graph.new(), simplifier = Simplifier { max_bits: 1 << 20, cache_bytes: 200_000 }
   var shared = graph.sqrt(graph.integer(2))
   for _ in 0..500 { shared = disguised(edit graph, shared, graph.integer(1)) }
   expect simplifier.value(graph, shared) is not none
@@ -141,7 +141,7 @@ test "a part that would run out of terms in the same way fails at once, until th
 }
 
 test "a number that was simplified a step at a time still is, after giving up emptied the cache" {
-  var graph = Graph.new(), simplifier = Simplifier { max_bits: 8000, cache_terms: 0 }
+  var graph = Graph.new(), simplifier = Simplifier { max_bits: 8000, cache_bytes: 0 }
   totals = costly_totals(edit graph)
   for step in totals { expect simplifier.value(graph, step) is not none }
 
@@ -151,4 +151,30 @@ test "a number that was simplified a step at a time still is, after giving up em
   expect simplifier.value(graph, large) is none and not simplifier.cache.has(total)
   expect fresh.value(graph, total) is none
   expect simplifier.must(edit graph, total) == graph.integer(10)
+}
+
+test "a number that's out of room leaves its parts all of theirs" {
+  var graph = Graph.new()
+  x = graph.add(graph.sqrt(graph.integer(2)), graph.sqrt(graph.integer(3)))
+  terms = List.filled_by(400, k => graph.mul(x, graph.integer(k + 2)))
+
+  // Each of these has more terms waiting than the one before.
+  var up = graph.integer(0), total = graph.integer(0), gaps = List<Id>()
+  for at, term in terms {
+    up = graph.add(up, term)
+    if at % 20 != 19 { continue }
+    var down = graph.integer(0)
+    for earlier in reverse terms[..at + 1] { down = graph.add(down, earlier) }
+    gaps.push(graph.sub(up, down))
+    total = graph.add(total, graph.sub(up, down))
+  }
+
+  fresh = Simplifier { max_bits: 1 << 20, room: 330_000, cache_bytes: each(10_000, 100_000) }
+  var simplifier = copy fresh
+  expect simplifier.value(graph, total) is none and simplifier.used_bytes <= simplifier.cache_bytes
+  for at, gap in gaps {
+    var unasked = copy fresh, asked = copy simplifier
+    if at >= 10 and unasked.value(graph, gap) is none { continue }
+    expect asked.must(edit graph, gap) == graph.integer(0)
+  }
 }

@@ -11,6 +11,7 @@
 
 import big { Integer }
 import ./budget { Budget, terms_in }
+import ./memory
 
 // Smaller primes would often be factors, which take a division each to remove.
 const least_prime = 1 << 12
@@ -24,6 +25,10 @@ pub type Known {
   witness: Integer,     // The factors of its witness.
   prime: Int,           // Where its witness is odd.
   odd_before: Integer,  // The earlier integers that are odd there.
+}
+
+pub fn Known.bytes(self) -> Int {
+  memory.size_of(@n) + memory.size_of(@witness) + memory.size_of(@odd_before)
 }
 
 // `related(positions, root)` says that n times the known integers at those positions is root².

@@ -3,6 +3,7 @@
 import big { Integer }
 import ./budget { Budget }
 import ./form { Form, Root, are_roots }
+import ./memory
 import ./ratio { Ratio }
 
 part proofs/surd
@@ -137,5 +138,8 @@ fn leading_terms(x: Surd, y: Surd, edit budget: Budget) -> (Surd, Surd)? {
   (over(a, x.bottom, edit budget), over(b, y.bottom, edit budget))
 }
 
-// Fails unless a part's value may hold each integer, and returns how many terms they count as.
-pub fn Surd.keep(self, edit budget: Budget) -> Int { @top.keep(edit budget) + budget.keep(@bottom) }
+// Fails unless a part's value may hold each integer, and returns its size in bytes.
+pub fn Surd.keep(self, edit budget: Budget) -> Int {
+  budget.keep(@bottom)
+  @top.keep(edit budget) + memory.size_of(@bottom)
+}

@@ -28,6 +28,9 @@ import ./surd { Surd }
 
 part proofs/tower
 
+// About what a field, or an entry of `found`, takes apart from its forms.
+const entry_bytes = 256
+
 // What showed that a root was new. The root of a norm ends with the side field's last root.
 type Evidence = base | integer(Frozen<Known>) | norm_root(Surd)
 
@@ -46,6 +49,7 @@ pub type Tower {
   pub readonly radicands: List<Form> = [form.small(1)],
   fields: List<Field> = [Field { parent: no_root, root_count: 0, evidence: :base }],
   found: Map<(Root, Form), Surd> = Map(),  // The root of a form in a field.
+  pub readonly bytes: Int = 0,
 }
 
 pub fn Tower.new() -> Tower { Tower {} }
@@ -161,6 +165,7 @@ fn Tower.either_root(edit self, in_field: Root, x: Surd, edit budget: Budget) ->
       :over(divisor) => value.div(divisor, @radicands, edit budget)
       :under(dividend) => dividend.div(value, @radicands, edit budget)
       :remember(field, radicand) => {
+        @grow(radicand.bytes(edit budget) + value.top.bytes(edit budget), edit budget)
         @found[(field, radicand)] = copy value
         continue
       }
@@ -219,7 +224,7 @@ fn Tower.integer_root(edit self, field: Root, n: Integer, edit budget: Budget) -
   }
 
   match squares.relate(n, known, edit budget) {
-    :unrelated(row) => @extend(field, :whole(n), :integer(Frozen.of(row)), budget)
+    :unrelated(row) => @extend(field, :whole(n), :integer(Frozen.of(row)), edit budget)
     :related(positions, root) => {
       var top: Form = :whole(root), bottom = Integer.from_int(1)
       for at in positions {
@@ -245,7 +250,9 @@ fn Tower.nested_root(
   claim (old @radicands).is_prefix_of(@radicands)
 
   last = x.last_root()
-  if n.last_root() > @side_field(last, peers) { return @extend(field, x, :norm_root(n), budget) }
+  if n.last_root() > @side_field(last, peers) {
+    return @extend(field, x, :norm_root(n), edit budget)
+  }
 
   var product = x, divisor = surd.whole(form.small(1))
   for peer in reverse peers {
@@ -277,13 +284,26 @@ fn Tower.extend(
   parent: Root,
   take radicand: Form,
   take evidence: Evidence,
-  budget: Budget,
+  edit budget: Budget,
 ) -> Surd {
   root_count = @fields[parent].root_count + 1
   if root_count > budget.max_roots() { fail TooLarge {} }
+  evidence_bytes = match evidence {
+    :base => 0
+    :integer(row) => row.bytes() + radicand.bytes(edit budget)
+    :norm_root(n) => n.top.bytes(edit budget)
+  }
+
+  @grow(evidence_bytes, edit budget)
   @fields.push(Field { parent, root_count, evidence })
   @radicands.push(radicand)
   surd.of_root(@radicands.size - 1)
+}
+
+// Counts a new entry, whose forms take this many bytes.
+fn Tower.grow(edit self, bytes: Int, edit budget: Budget) {
+  budget.allocate(entry_bytes + bytes)
+  @bytes += entry_bytes + bytes
 }
 
 // Returns the roots that `field` has and its ancestor doesn't, from the earliest.

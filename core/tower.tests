@@ -85,7 +85,7 @@ test "many nested roots side by side take no search through their products" {
 test "roots nest as deep as the limit allows, and no deeper" {
   var builder = Builder { budget: Budget.new(1024) }, x = integer(0)
   for _ in 0..512 {
-    builder.budget.start_part()
+    builder.budget.start_part(1 << 30)
     x = builder.sqrt(builder.linear(2, 1, x))
   }
 
