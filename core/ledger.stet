@@ -15,13 +15,16 @@ pub fn Ledger.payer(self, id: Id) -> Id? {
   if id < @payers.size { @payers[id] } else { none }
 }
 
-// Makes `root` the payer for each of its parts that has none.
-pub fn Ledger.record(edit self, graph: Graph, root: Id) {
+// Makes `root` the payer for each of its parts that has none, and returns the earliest of those.
+pub fn Ledger.record(edit self, graph: Graph, root: Id) -> Id? {
   @payers.grow_to(graph.size(), none)
-  var pending: List<Id> = [root]
+  var pending: List<Id> = [root], earliest: Id? = none
   while pending.pop() is some(id) {
     if @payers[id] is not none { continue }
     @payers[id] = root
+    earliest = min(earliest else id, id)
     if graph.op(id).operands() is some((a, b)) { pending.extend([a, b]) }
   }
+
+  earliest
 }

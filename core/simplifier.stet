@@ -49,6 +49,7 @@ pub type Simplifier {
   ledger: Ledger = Ledger.new(),  // It leaves out the questions that were given up on.
   too_large: Set<Id> = Set(),
   stalled: Set<Id> = Set(),  // These would run out of terms, unless an answer changes that first.
+  last_stalled: Id = 0,
   root_nodes: Map<Root, Id> = Map(),
 }
 
@@ -170,8 +171,7 @@ fn Simplifier.advance(edit self, graph: Graph, edit attempt: Attempt) -> Bool {
     }
   }
 
-  @ledger.record(graph, attempt.root)
-  @stalled = Set()
+  if @ledger.record(graph, attempt.root) is some(earliest) { @unstall(earliest) }
   @stop_waiting(attempt.root)
   true
 }
@@ -249,12 +249,19 @@ fn Simplifier.stall(edit self, graph: Graph, attempt: Attempt) {
     (first, _) = schedule.operands_in_order(graph, id) else break
     next = first
   }
+
+  @last_stalled = max(@last_stalled, attempt.root)
+}
+
+// Gives the stalled nodes another chance, if one of them could be built on this one.
+fn Simplifier.unstall(edit self, changed: Id) {
+  if changed <= @last_stalled { (@stalled, @last_stalled) = (Set(), 0) }
 }
 
 // What's built on a node may not be too large, once that's found to be zero.
 pub fn Simplifier.note_zero(edit self, zero: Id) {
   if @too_large.has(zero) { @too_large.retain(id => id < zero) }
-  @stalled = Set()
+  @unstall(zero)
 }
 
 // A node may have been proved zero since it was found too large.

@@ -133,6 +133,7 @@ test "a part that would run out of terms in the same way fails at once, until th
   var graph = Graph.new(), simplifier = Simplifier.new(8000)
   totals = costly_totals(edit graph)
   expect simplifier.value(graph, totals[9]) is none
+  _ = simplifier.must(edit graph, graph.sqrt(graph.integer(19)))
   gap = graph.sub(totals[8], graph.integer(9))
   expect simplifier.start(graph, gap) is none
   for at in 0..9 {
