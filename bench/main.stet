@@ -3,12 +3,15 @@
 import ./depth
 import ./footprint
 import ./questions
+import ./racing
 import ./showing
 import ./simplifying
 
 fn main() -> u8 {
+  // The first two read the peak memory of the whole process.
   results = [
-    footprint.answers_all(),  // It comes first, since it reads the peak of the whole process.
+    footprint.answers_all(),
+    racing.answers_all(),
     questions.answers_all(),
     simplifying.answers_all(),
     showing.answers_all(),
