@@ -1,9 +1,10 @@
 // Questions where nothing is zero, which a simplifying pool has to answer about as soon as an
 // ordinary one. Each function returns true if its answers are the known ones.
 
+import big { Integer }
 import radicals { Number, Pool, Problem }
 import unix
-import ./constructions { linear }
+import ./constructions { linear, root }
 import ./footprint { capped }
 import ./simplifying
 
@@ -54,6 +55,62 @@ fn ramanujan(edit pool: Pool) -> Bool {
   true
 }
 
+// The ways in which simplifying can be costly.
+type Cost = terms | conjugates | roots | steps | squares | common_factor | cancellation
+
+fn squared(edit pool: Pool, take x: Number, times: Int) -> Number {
+  for _ in 0..times { x = pool.mul(x, x) }
+  x
+}
+
+fn costly(edit pool: Pool, cost: Cost) -> Number {
+  one = pool.integer(1)
+  match cost {
+    :terms => simplifying.product(edit pool, 3, 2)
+    :conjugates => pool.div(one, constructions.perimeters(edit pool, 20).0)
+    :roots => {
+      (up, down) = constructions.perimeters(edit pool, 2000)
+      pool.add(up, down)
+    }
+    :steps => {
+      var x = one
+      for _ in 0..50_000 {
+        x = pool.add(pool.mul(x, pool.fraction(3, 5)), root(edit pool, 2))
+      }
+
+      x
+    }
+    :squares => {
+      small = pool.div(root(edit pool, 2), pool.integer(1 << 50))
+      squared(edit pool, pool.add(one, small), 40)
+    }
+    :common_factor => {
+      large = Integer.from_int(1).shl(500_000)
+      (a, b) = (large.mul_int(3).magnitude.sqrt(), large.mul_int(5).magnitude.sqrt())
+      pool.div(pool.big_integer(a.to_integer()), pool.big_integer(b.to_integer()))
+    }
+
+    // Its form is quick to find, but has long terms that take many bits to add up.
+    :cancellation => {
+      tiny = squared(edit pool, linear(edit pool, -1, 1, root(edit pool, 2)), 17)
+      pool.mul(tiny, constructions.perimeters(edit pool, 100).0)
+    }
+  }
+}
+
+// Asks each kind of question about a number that's 2^-bits above x + 1 - 1.
+fn near_misses(edit pool: Pool, x: Number, bits: Size) -> Bool {
+  one = pool.integer(1)
+  same = pool.sub(pool.add(x, one), one)
+  tiny = pool.div(one, pool.big_integer(Integer.from_int(1).shl(bits)))
+  gaps = [1, 2, 3].map(n => pool.sub(pool.add(x, linear(edit pool, 0, n, tiny)), same))
+  pool.sign(pool.add(x, tiny)) == :positive
+    and pool.compare(pool.sub(x, tiny), same) == :less
+    and pool.sign(pool.div(one, gaps[0])) == :positive
+    and pool.sign(pool.sqrt(gaps[1])) == :positive
+    and pool.to_float(gaps[2]) == F64(3).ldexp(-bits)
+}
+
 // Unlike the clock's time, this doesn't count the turns of other programs.
 fn cpu_micros() -> Int {
   :ok(user, system, _) = Process.resource_usage() else panic("a process can read its own usage")
@@ -90,5 +147,11 @@ pub fn answers_all() -> Bool {
     ),
   ]
 
-  not results.has(false)
+  kinds = Cost.all.flat_map(cost => [600, 5000].map(bits => {
+    keeps_up("{cost.name}, to {bits} bits", (edit pool) => {
+      near_misses(edit pool, costly(edit pool, cost), bits)
+    })
+  }))
+
+  not results.has(false) and not kinds.has(false)
 }

@@ -50,7 +50,7 @@ fn deep_roots(edit pool: Pool) -> Bool {
 }
 
 // Returns the product of a + b√p over the first 30 primes, which has 2^30 terms.
-fn product(edit pool: Pool, a: Int, b: Int) -> Number {
+pub fn product(edit pool: Pool, a: Int, b: Int) -> Number {
   var x = pool.integer(1)
   for n in 2..=113 {
     if any divisor in 2..n { n % divisor == 0 } { continue }
