@@ -11,6 +11,7 @@ import ./core/decision
 import ./core/evaluator { Evaluator }
 import ./core/graph { Graph, Id }
 import ./core/notation
+import ./core/race { Race }
 import ./core/ratio { Ratio }
 import ./core/simplifier { Simplifier, are_exact }
 
@@ -52,17 +53,25 @@ Problem is Shown {
 pub type Number { id: Id, tag: u32 }
 
 // Holds numbers and the parts that they share. It only grows, so use one for each construction.
-pub type Pool { graph: Graph, evaluator: Evaluator, simplifier: Simplifier, is_simplifying: Bool }
+pub type Pool {
+  graph: Graph,
+  evaluator: Evaluator,
+  simplifier: Simplifier,
+  race: Race,
+  is_simplifying: Bool,
+}
 
-// A simplifying pool simplifies a number by itself, when a short estimate can't answer a question.
+// A simplifying pool simplifies a number by itself, when that answers a question sooner than
+// estimates.
 pub fn Pool.new(max_bits: Bits = default_max_bits, simplifying: Bool = false) -> Pool {
   claim result.evaluator.max_bits == max_bits and result.simplifier.max_bits == max_bits
-  claim result.is_simplifying == simplifying
+  claim result.race.quick.max_bits == max_bits and result.is_simplifying == simplifying
 
   Pool {
     graph: Graph.new(),
     evaluator: Evaluator.new(max_bits),
     simplifier: Simplifier.new(max_bits),
+    race: Race.new(max_bits),
     is_simplifying: simplifying,
   }
 }
@@ -73,9 +82,11 @@ pub fn Pool.max_bits(self) -> Int { @evaluator.max_bits }
 pub fn Pool.set_max_bits(edit self, max_bits: Bits) {
   claim @evaluator.max_bits == max_bits and identical(@graph, old @graph)
   claim @simplifier.max_bits == max_bits and @is_simplifying == old @is_simplifying
+  claim @race.quick.max_bits == max_bits
 
   @evaluator = Evaluator.new(max_bits)
   @simplifier = Simplifier.new(max_bits)
+  @race = Race.new(max_bits)
 }
 
 // Returns how many distinct parts the pool holds.
@@ -190,12 +201,7 @@ pub fn Pool.sign(edit self, x: Number) -> Sign {
 
   id = @id(x)
   var sign: Sign = :undecided
-  if @is_simplifying
-      and not decision.has_quick_sign(edit @evaluator, @graph, id)
-      and @simplifier.simplify(edit @graph, id) is some(simple) {
-    sign = decision.sign(edit @evaluator, @graph, simple)
-  }
-
+  if @shortcut(id, :sign) is some(easy) { sign = decision.sign(edit @race.quick, @graph, easy) }
   if sign is :undecided { sign = decision.sign(edit @evaluator, @graph, id) }
   if sign is :zero and not @graph.is_whole(id, 0) {
     @graph.mark_zero(id)
@@ -247,11 +253,8 @@ pub fn Pool.to_float(edit self, x: Number) -> F64? {
   claim if not old @is_simplifying { Simplifier.simplify never called }
 
   id = @id(x)
-  if @is_simplifying
-      and not decision.has_quick_float(edit @evaluator, @graph, id)
-      and @simplifier.simplify(edit @graph, id) is some(simple)
-      and decision.to_float(edit @evaluator, @graph, simple) is some(float) {
-    return float
+  if @shortcut(id, :float) is some(easy) {
+    return decision.to_float(edit @race.quick, @graph, easy)
   }
 
   decision.to_float(edit @evaluator, @graph, id)
@@ -297,6 +300,12 @@ pub fn Pool.show(self, x: Number) -> Text {
   claim @has(x)
 
   notation.show(@graph, @id(x))
+}
+
+// Returns a node with the same value, about which the race's evaluator has the answer.
+fn Pool.shortcut(edit self, id: Id, question: race.Question) -> Id? {
+  if not @is_simplifying { return none }
+  @race.shortcut(edit @evaluator, edit @simplifier, edit @graph, id, question)
 }
 
 fn Pool.number(self, id: Id) -> Number { Number { id, tag: @graph.tag(id) } }

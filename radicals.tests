@@ -585,6 +585,18 @@ test "a part that's answered once a zero in it is found still is, after giving u
   expect pool.sign(zero) == :zero and pool.sign(part) == :positive
 }
 
+test "a construction that closes takes no long estimates" {
+  var pool = Pool.new(simplifying: true)
+  (one, start) = (pool.integer(1), pool.root(2))
+  var x = start
+  for _ in 0..500 {
+    x = pool.sqrt(pool.mul(x, pool.div(pool.add(pool.mul(x, x), x), pool.add(x, one))))
+    expect pool.compare(x, start) == :equal
+  }
+
+  expect pool.evaluator.work == 0
+}
+
 fn Pool.ten_to(edit self, n: Size) -> Number { @big_integer(big.Integer.from_int(10).pow(n)) }
 
 test "an integer shows all its digits, and a fraction has its sign in front" {

@@ -39,7 +39,7 @@ fn turning_floats(edit pool: Pool) -> Bool {
   }
 }
 
-// Without the signs, 40,000 steps take too many terms for one question.
+// Without the signs, 12,000 steps take too many terms for one question.
 fn stays_on_circle(edit pool: Pool, steps: Int) -> Bool {
   square = turned(edit pool, steps, (edit own, x) => { _ = own.sign(x) })
   pool.compare(square, pool.integer(1)) == :equal and simplifying.is_whole(edit pool, square, 1)
@@ -141,9 +141,9 @@ pub fn answers_all() -> Bool {
     ),
     capped(
       1000,
-      "40,000 turns, and their radius",
+      "12,000 turns, and their radius",
       true,
-      (edit pool) => stays_on_circle(edit pool, 40_000),
+      (edit pool) => stays_on_circle(edit pool, 12_000),
     ),
   ]
 

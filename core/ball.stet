@@ -101,6 +101,8 @@ pub fn Ball.excludes_zero(self) -> Bool {
 // Returns how many bits the center has before the point.
 pub fn Ball.whole_bits(self) -> Int { max(@center.magnitude.bit_length() - @scale, 0) }
 
+pub fn Ball.words(self) -> Size { @center.magnitude.limbs.size }
+
 // Returns a float that's within a unit in its last place of every number in the ball, or none if
 // the ball is too wide for that. It's infinite if the center is beyond a float's range.
 pub fn Ball.to_float(self) -> F64? {

@@ -22,11 +22,15 @@ pub data TooLarge {}
 // The terms ran out at a part that didn't have all of them to itself.
 pub data RanOut {}
 
+// The part in hand would take more terms than its turn has.
+pub data Paused {}
+
 pub type Budget {
   max_bits: Size,
-  balance: Int,
-  room: Int,              // The bytes that the part in hand may still allocate.
-  was_full: Bool = true,  // Whether that part started with the highest balance.
+  pub readonly balance: Int,
+  room: Int,                       // The bytes that the part in hand may still allocate.
+  was_full: Bool = true,           // Whether that part started with the highest balance.
+  pub readonly pause_at: Int = 0,  // The balance at which its turn ends, if that's positive.
   levels: Int = 0,
 }
 
@@ -41,10 +45,11 @@ pub fn Budget.new(max_bits: Size) -> Budget {
 
 pub fn Budget.max_roots(self) -> Size { 16 * @max_bits.isqrt() }
 
-pub fn Budget.start_part(edit self, room: Int) {
+pub fn Budget.start_part(edit self, room: Int, turn: Int? = none) {
   @room = room
   @was_full = @balance >= terms_per_bit * @max_bits
   @balance = min(@balance, terms_per_bit * @max_bits) + terms_per_part
+  @pause_at = if turn is some(terms) { (@balance - terms).clamp(0, @balance) } else { 0 }
 }
 
 // Each recursion on a form calls this before it goes down a level, and `ascend` when it's back.
@@ -57,7 +62,8 @@ pub fn Budget.ascend(edit self) { @levels -= 1 }
 
 pub fn Budget.spend(edit self, terms: Int) {
   @balance -= terms
-  if @balance >= 0 { return }
+  if @balance >= @pause_at { return }
+  if @balance >= 0 { fail Paused {} }
   if @was_full { fail TooLarge {} } else { fail RanOut {} }
 }
 
@@ -102,10 +108,13 @@ pub fn Budget.div_exactly(edit self, n: Integer, divisor: Integer) -> Integer {
 
 // The time is quadratic in the words that aren't shared, so it's only known afterward.
 pub fn Budget.gcd(edit self, a: Integer, b: Integer) -> Integer {
-  common = a.magnitude.gcd(b.magnitude).to_integer()
   shorter = min(words(a), words(b))
-  removed = max(shorter - words(common), 0)
-  @spend(2 * product_terms(words(a), words(b)) + removed * (4 + shorter / 128))
+  terms_per_word = 4 + shorter / 128
+  @spend(2 * product_terms(words(a), words(b)))
+  if @pause_at > 0 and @balance - shorter * terms_per_word < @pause_at { fail Paused {} }
+
+  common = a.magnitude.gcd(b.magnitude).to_integer()
+  @spend(max(shorter - words(common), 0) * terms_per_word)
   common
 }
 
@@ -123,6 +132,6 @@ pub fn terms_in(n: Integer) -> Int { 1 + words(n) / 8 }
 fn words(n: Integer) -> Size { n.magnitude.limbs.size }
 
 // Past a few hundred words, `big` multiplies in about linear time.
-fn product_terms(a: Size, b: Size) -> Int {
+pub fn product_terms(a: Size, b: Size) -> Int {
   1 + (a + b) / 8 + max(a, b) * min(min(a, b), 256) / 128
 }

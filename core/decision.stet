@@ -8,10 +8,7 @@ import ./memory { OutOfRoom }
 import ./ratio { Ratio }
 import ./separation
 
-const first_bits = 128
-
-// An estimate this short costs less than simplifying, and settles most questions but equalities.
-const quick_bits = 512
+pub const first_bits = 128
 
 pub type Sign = negative | zero | positive | undecided
 
@@ -80,7 +77,7 @@ pub fn sign(edit evaluator: Evaluator, graph: Graph, id: Id) -> Sign {
 
     // The bound takes a walk of the whole expression, so it waits until the value looks like zero.
     is_last = estimate.bits >= evaluator.max_bits
-    if bound is none and (is_last or found.max_abs().is_below(magnitude.round_up(1, -32))) {
+    if bound is none and (is_last or looks_like_zero(found)) {
       bound = separation.bound(graph, id, evaluator.room) catch OutOfRoom {} { return :undecided }
     }
 
@@ -156,20 +153,14 @@ pub fn to_float(edit evaluator: Evaluator, graph: Graph, id: Id) -> F64? {
   }
 }
 
-// Returns true if `sign` will answer at once.
-pub fn has_quick_sign(edit evaluator: Evaluator, graph: Graph, id: Id) -> Bool {
-  interval = graph.interval(id)
-  if graph.is_whole(id, 0) or interval.is_positive() or interval.is_negative() { return true }
-  quick_estimate(edit evaluator, graph, id) is some(found) and found.excludes_zero()
+// Returns true if `sign` needs no estimate.
+pub fn has_plain_sign(graph: Graph, id: Id) -> Bool {
+  graph.is_whole(id, 0) or graph.interval(id).is_positive() or graph.interval(id).is_negative()
 }
 
-// Returns true if `to_float` will answer at once.
-pub fn has_quick_float(edit evaluator: Evaluator, graph: Graph, id: Id) -> Bool {
-  quick_estimate(edit evaluator, graph, id) is some(found) and found.to_float() is not none
+// Returns true if `sign` will find that this estimate of the node proves it zero.
+pub fn is_proof_of_zero(graph: Graph, id: Id, found: Ball, room: Int) -> Bool {
+  proves_zero(found, separation.bound(graph, id, room) catch OutOfRoom {} { return false })
 }
 
-fn quick_estimate(edit evaluator: Evaluator, graph: Graph, id: Id) -> Ball? {
-  bits = min(quick_bits, evaluator.max_bits)
-  estimate = evaluator.estimate(graph, id, bits) catch OutOfRoom {} { return none }
-  estimate.ball
-}
+pub fn looks_like_zero(found: Ball) -> Bool { found.max_abs().is_below(magnitude.round_up(1, -32)) }

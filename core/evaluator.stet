@@ -2,6 +2,7 @@
 
 import big
 import ./ball { Ball }
+import ./budget { product_terms }
 import ./fraction { Fraction }
 import ./graph { Graph, Id, Op }
 import ./memory { OutOfRoom }
@@ -15,6 +16,9 @@ const default_cache_bits = 1 << 28
 
 // About what an entry costs apart from its digits.
 const entry_bits = 1024
+
+// About how many terms it takes as long to work out as a short estimate does.
+const entry_work = 12
 
 // A ball that holds a node's value, and the precision that it was worked out at.
 pub data Estimate { ball: Ball, bits: Size }
@@ -36,6 +40,7 @@ fn Entry.staleness(self, latest_question: Int) -> Int {
 pub type Evaluator {
   pub readonly max_bits: Size,  // The most bits that a value may have on either side of the point.
   pub readonly room: Int = memory.room_for(0),
+  pub readonly work: Int = 0,  // All that it has done, in the simplifier's terms.
   cache: Map<Id, Entry> = Map(),
   cache_bits: Size = default_cache_bits,
   used_bits: Int = 0,
@@ -95,8 +100,15 @@ spec fn Evaluator.has_precision(self, id: Id, bits: Size) -> Bool {
   @cache.get(id) is some(known) and known.bits == bits
 }
 
-// Returns an estimate that was worked out with at least `bits` places, or fails with OutOfRoom.
-pub fn Evaluator.estimate(edit self, graph: Graph, root: Id, bits: Size) -> Estimate {
+// Returns an estimate that was worked out with at least `bits` places. It fails with OutOfRoom if
+// that won't fit beside the `held_bytes` that the question is using for other things.
+pub fn Evaluator.estimate(
+  edit self,
+  graph: Graph,
+  root: Id,
+  bits: Size,
+  held_bytes: Int = 0,
+) -> Estimate {
   require bits <= @max_bits
   claim every values: List<Ratio> {
     if are_values(graph, values) and (old self).holds(values) {
@@ -115,7 +127,8 @@ pub fn Evaluator.estimate(edit self, graph: Graph, root: Id, bits: Size) -> Esti
   }
 
   @latest_question += 1
-  plan = schedule.in_room(graph, root, @room, id => @is_ready(id, bits)) else fail OutOfRoom {}
+  room = @room - held_bytes
+  plan = schedule.in_room(graph, root, room, id => @is_ready(id, bits)) else fail OutOfRoom {}
   var waiting_bits = 0
   for position, id in plan.order {
     invariant every values: List<Ratio> {
@@ -129,7 +142,7 @@ pub fn Evaluator.estimate(edit self, graph: Graph, root: Id, bits: Size) -> Esti
     if @used_bits > @cache_bits {
       waiting_bits =
         @trim(kept => plan.is_read_after(kept, position - 1) and not graph.is_constant(kept))
-      if (waiting_bits + @cache_bits) / 8 + plan.bytes() > @room {
+      if (waiting_bits + @cache_bits) / 8 + plan.bytes() > room {
         @clear()
         fail OutOfRoom {}
       }
@@ -178,9 +191,24 @@ fn Evaluator.work_out(edit self, graph: Graph, plan: Schedule, id: Id, bits: Siz
     }
   }
 
+  @work += @work_of(graph.op(id), found)
   entry = Entry { ball: found, bits, question: @latest_question, lead: plan.lead(id) }
   @used_bits += entry.size_in_bits()
   @cache[id] = entry
+}
+
+// Returns about how many of the simplifier's terms take as long as finding this result did.
+fn Evaluator.work_of(self, op: Op, found: Ball) -> Int {
+  words = found.words()
+  if words <= 8 { return entry_work }
+
+  entry_work + match op {
+    :mul(a, b) =>
+      product_terms(words, min(words, min(@cached(a).ball.words(), @cached(b).ball.words())))
+    :div(_, b) => product_terms(words, min(words, @cached(b).ball.words()))
+    :sqrt(_) => 2 * product_terms(words, words)
+    else => words / 32
+  }
 }
 
 // Keeps the least stale entries that fit in half of the cache, and those that are needed. Returns

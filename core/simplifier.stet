@@ -1,7 +1,7 @@
 // Works out the surd of an expression's value, and builds it again as a simpler expression.
 
 import big
-import ./budget { Budget, RanOut, TooLarge }
+import ./budget { Budget, Paused, RanOut, TooLarge }
 import ./form { Form, Root, are_roots, no_root }
 import ./graph { Graph, Id, Op }
 import ./ledger { Ledger }
@@ -19,6 +19,12 @@ const default_cache_bytes = 100_000_000
 
 // About what an entry costs apart from its value.
 const entry_bytes = 256
+
+// Listing a part takes about as long as this many terms.
+const listing_terms = 4
+
+// This many of a part's terms don't count as work, since a few short estimates of it take as long.
+const free_terms = 64
 
 // The tower can't be trimmed, so it starts afresh once failed questions have added this much to it.
 const max_wasted_bytes = 16_000_000
@@ -54,14 +60,17 @@ pub type Simplifier {
 }
 
 // The work on one question.
-type Attempt {
+pub type Attempt {
   root: Id,
   plan: Schedule,
   reads_leftovers: Bool,
-  tower_bytes: Int,  // The tower's size at the start.
+  tower_bytes: Int,        // The tower's size at the start.
+  pub readonly work: Int,  // In terms.
   position: Size = 0,
   budgets: Map<Id, Budget> = Map(),  // By payer.
 }
+
+pub type Progress = done | paused | too_large
 
 pub fn Simplifier.new(max_bits: Size) -> Simplifier {
   Simplifier { max_bits, room: memory.room_for(max_bits) }
@@ -116,11 +125,11 @@ pub fn Simplifier.value(edit self, graph: Graph, root: Id) -> Surd? {
   }
 
   var attempt = try @start(graph, root)
-  if @advance(graph, edit attempt) { @cached(root) } else { none }
+  if @advance(graph, edit attempt, none) is :done { @cached(root) } else { none }
 }
 
 // Returns none if the node is known to be too large.
-fn Simplifier.start(edit self, graph: Graph, root: Id) -> Attempt? {
+pub fn Simplifier.start(edit self, graph: Graph, root: Id) -> Attempt? {
   if @is_stalled(graph, root) { @too_large.add(root) }
   plan = try schedule.in_room(graph, root, @room, id => @cache.has(id) or @is_too_large(graph, id))
   @spread_too_large(graph, plan.order)
@@ -129,17 +138,24 @@ fn Simplifier.start(edit self, graph: Graph, root: Id) -> Attempt? {
   @latest_question += 1
   reads_leftovers =
     @has_leftovers and plan.last_use.any((id, _) => @ledger.payer(id) is none and @cache.has(id))
-  Attempt { root, plan, reads_leftovers, tower_bytes: @tower.bytes }
+  Attempt {
+    root,
+    plan,
+    reads_leftovers,
+    tower_bytes: @tower.bytes,
+    work: listing_terms * plan.order.size,
+  }
 }
 
-// Returns false if it gives up.
-fn Simplifier.advance(edit self, graph: Graph, edit attempt: Attempt) -> Bool {
+// Goes on with an attempt for about `turn` terms, or if that's none, to its end.
+pub fn Simplifier.advance(edit self, graph: Graph, edit attempt: Attempt, turn: Int?) -> Progress {
   claim every values: List<Ratio>, roots: List<Int> {
     if are_exact(graph, values) and @has_roots(roots) and (old self).holds(values, roots) {
       @holds(values, roots)
     }
   }
 
+  work_before = attempt.work
   while attempt.plan.order.get(attempt.position) is some(id) {
     invariant every values: List<Ratio>, roots: List<Int> {
       if are_exact(graph, values) and @has_roots(roots) and (old self).holds(values, roots) {
@@ -147,19 +163,22 @@ fn Simplifier.advance(edit self, graph: Graph, edit attempt: Attempt) -> Bool {
       }
     }
 
-    @take_step(graph, edit attempt) catch problem {
+    turn_left = turn.map(terms => terms - (attempt.work - work_before))
+    @take_step(graph, edit attempt, turn_left) catch problem {
+      if problem is Paused(_) { return :paused }
       @clean_up_after(attempt)
 
       // Leftovers take room. And cheap parts earn terms for costly ones, unless they're found done.
       is_unfair = match problem {
-        TooLarge(_) => false
+        TooLarge(_) | Paused(_) => false
         RanOut(_) => attempt.reads_leftovers
         OutOfRoom(_) => @has_leftovers
       }
 
       if is_unfair {
         @drop_leftovers()
-        attempt = @start(graph, attempt.root) else return false
+        again = @start(graph, attempt.root) else return :too_large
+        attempt = Attempt { ..again, work: attempt.work }
         continue
       }
 
@@ -167,17 +186,27 @@ fn Simplifier.advance(edit self, graph: Graph, edit attempt: Attempt) -> Bool {
       @spread_too_large(graph, attempt.plan.order)
       if problem is RanOut(_) { @stall(graph, attempt) }
       @has_leftovers = true
-      return false
+      return :too_large
     }
   }
 
-  if @ledger.record(graph, attempt.root) is some(earliest) { @unstall(earliest) }
-  @stop_waiting(attempt.root)
-  true
+  @close(graph, attempt.root)
+  :done
+}
+
+// Ends a question that was answered. Any of its parts that are left keep its allowance of terms.
+pub fn Simplifier.close(edit self, graph: Graph, root: Id) {
+  if @ledger.record(graph, root) is some(earliest) { @unstall(earliest) }
+  @stop_waiting(root)
+}
+
+// Returns the bytes that an attempt is using, apart from the cache.
+pub fn Simplifier.held_for(self, attempt: Attempt) -> Int {
+  @waiting_bytes + attempt.plan.bytes() + @tower.bytes - attempt.tower_bytes
 }
 
 // Works out the attempt's next part.
-fn Simplifier.take_step(edit self, graph: Graph, edit attempt: Attempt) {
+fn Simplifier.take_step(edit self, graph: Graph, edit attempt: Attempt, turn: Int?) {
   claim (old @tower.radicands).is_prefix_of(@tower.radicands)
   claim every values: List<Ratio>, roots: List<Int> {
     if are_exact(graph, values) and @has_roots(roots) and (old self).holds(values, roots) {
@@ -190,12 +219,20 @@ fn Simplifier.take_step(edit self, graph: Graph, edit attempt: Attempt) {
   }
 
   id = attempt.plan.order[attempt.position]
-  held = @used_bytes + @waiting_bytes + attempt.plan.bytes() + @tower.bytes - attempt.tower_bytes
   payer = @ledger.payer(id) else attempt.root
-  edit budget = attempt.budgets.get_or_insert(payer, Budget.new(@max_bits))
-  budget.start_part(@room)
-  budget.allocate(held)
-  @work_out(graph, attempt.plan, id, edit budget)
+  var budget = attempt.budgets.get(payer) else Budget.new(@max_bits)
+  budget.start_part(@room, turn)
+  budget.allocate(@used_bytes + @held_for(attempt))
+
+  // A part that's paused isn't charged to its payer, since it will start again.
+  balance = budget.balance
+  @work_out(graph, attempt.plan, id, edit budget) catch Paused {} {
+    attempt.work += balance - budget.pause_at
+    fail Paused {}
+  }
+
+  attempt.work += balance - budget.balance - free_terms
+  attempt.budgets[payer] = budget
   attempt.position += 1
 }
 
@@ -327,10 +364,14 @@ fn Simplifier.trim(edit self, is_needed: fn(Id) -> Bool) {
   }
 }
 
-fn Simplifier.cached(self, id: Id) -> read Surd {
-  entry = @cache.get(id) else panic("a result is kept until its last use")
-  entry.value
+fn Simplifier.entry(self, id: Id) -> read Entry {
+  @cache.get(id) else panic("a result is kept until its last use")
 }
+
+// Returns the size of a value that an attempt has just found.
+pub fn Simplifier.bytes_of(self, id: Id) -> Int { @entry(id).bytes }
+
+fn Simplifier.cached(self, id: Id) -> read Surd { @entry(id).value }
 
 fn Simplifier.result_of(edit self, graph: Graph, op: Op, edit budget: Budget) -> Surd {
   claim (old @tower.radicands).is_prefix_of(@tower.radicands)

@@ -1,0 +1,172 @@
+// How a simplifying pool chooses what to estimate.
+//
+// Simplifying is far quicker than estimating for some numbers, and far slower for others, and
+// nothing says which beforehand. So the two take turns, until one of them settles the question.
+
+import ./ball { Ball }
+import ./decision { first_bits }
+import ./evaluator { Evaluator }
+import ./graph { Graph, Id }
+import ./memory { OutOfRoom }
+import ./simplifier { Simplifier }
+
+// An estimate this short costs less than simplifying, and settles most questions but equalities.
+const quick_bits = 512
+
+// An estimate that settles nothing earns simplifying as much work, or this many times as much if
+// the value looks like zero.
+const zero_share = 2
+
+// A part that's interrupted has to start again. So a turn may run into debt by this many terms, or
+// by as many as the question's earlier turns took.
+const overdraft = 2048
+
+// Building a value as nodes, and estimating them, takes about a term for this many of its bytes.
+const bytes_per_built_term = 4
+
+// A separation bound takes about as long as this many terms for each part.
+const bound_terms = 32
+
+pub type Race {
+  pub quick: Evaluator,  // For short estimates and for simplified numbers.
+  credit: Int = 0,       // In terms. It carries over, as a construction asks many small questions.
+}
+
+pub fn Race.new(max_bits: Size) -> Race { Race { quick: Evaluator.new(max_bits) } }
+
+pub type Question = sign | float
+
+fn Question.is_settled_by(self, found: Ball) -> Bool {
+  match self {
+    :sign => found.excludes_zero()
+    :float => found.to_float() is not none
+  }
+}
+
+type Standing = rising | settled | stuck
+
+// Estimates of one node, with twice as many bits each time.
+type Climb {
+  id: Id,
+  question: Question,
+  bits: Size = first_bits,
+  standing: Standing = :rising,
+  looks_like_zero: Bool = false,
+}
+
+// Makes the next estimate, and returns its work.
+fn Climb.step(edit self, edit evaluator: Evaluator, graph: Graph, held_bytes: Int = 0) -> Int {
+  if @question is :sign and decision.has_plain_sign(graph, @id) {
+    @standing = :settled
+    return 0
+  }
+
+  (bits, work_before) = (min(@bits, evaluator.max_bits), evaluator.work)
+  found = evaluator.estimate(graph, @id, bits, held_bytes) catch OutOfRoom {} {
+    @standing = :stuck
+    return 0
+  }
+
+  work = evaluator.work - work_before
+  var is_settled = @question.is_settled_by(found.ball)
+  @looks_like_zero = not is_settled and decision.looks_like_zero(found.ball)
+
+  // The bound takes a walk of the whole expression, so it waits until an estimate costs more.
+  if @question is :sign and @looks_like_zero and work > bound_terms * Int(@id) {
+    is_settled = decision.is_proof_of_zero(graph, @id, found.ball, evaluator.room - held_bytes)
+  }
+
+  if found.bits >= evaluator.max_bits { @standing = :stuck }
+  if is_settled { @standing = :settled }
+  @bits = 2 * found.bits
+  work
+}
+
+// Returns the node, or its simplified form, if `quick` will settle the question about that at once.
+// Otherwise it's for `ordinary` to answer.
+pub fn Race.shortcut(
+  edit self,
+  edit ordinary: Evaluator,
+  edit simplifier: Simplifier,
+  edit graph: Graph,
+  id: Id,
+  question: Question,
+) -> Id? {
+  claim if result is some(found) {
+    found == id or Simplifier.simplify(id: id) returned some(found)
+  }
+
+  var short = Climb { id, question, bits: quick_bits }
+  _ = short.step(edit @quick, graph)
+  if short.standing is :settled { return id }
+
+  var rival = Climb { id, question }
+  work = @simplifying_work(edit rival, edit ordinary, edit simplifier, graph) else {
+    if rival.standing is :settled { simplifier.close(graph, id) }
+    return none
+  }
+
+  building = simplifier.bytes_of(id) / bytes_per_built_term
+  @spend(building, rival)
+  if building > overdraft and @is_beaten(edit rival, edit ordinary, graph) { return none }
+
+  var simple = Climb { id: try simplifier.simplify(edit graph, id), question }
+
+  // A construction that closes will likely close again, so its next question gets a head start.
+  if graph.is_whole(simple.id, 0) { @credit = max(@credit, 2 * work) }
+  loop {
+    @spend(simple.step(edit @quick, graph), rival)
+    if simple.standing is :settled { return simple.id }
+    if simple.standing is :stuck or @is_beaten(edit rival, edit ordinary, graph) { return none }
+  }
+}
+
+// Returns the work that it took to find the node's value, or none if that's too large or the rival
+// settled the question first.
+fn Race.simplifying_work(
+  edit self,
+  edit rival: Climb,
+  edit ordinary: Evaluator,
+  edit simplifier: Simplifier,
+  graph: Graph,
+) -> Int? {
+  if @is_beaten(edit rival, edit ordinary, graph) { return none }
+
+  var attempt = try simplifier.start(graph, rival.id), paid = 0
+  loop {
+    turn: Int? = if rival.standing is :stuck { none } else { @credit + max(paid, overdraft) }
+    progress = simplifier.advance(graph, edit attempt, turn)
+    @spend(attempt.work - paid, rival)
+    paid = attempt.work
+    if progress is :done { return paid }
+    if progress is :too_large
+        or @is_beaten(edit rival, edit ordinary, graph, simplifier.held_for(attempt)) {
+      return none
+    }
+  }
+}
+
+// Work is free once only simplifying can answer.
+fn Race.spend(edit self, work: Int, rival: Climb) {
+  if rival.standing is :rising { @credit -= work }
+}
+
+// Runs the rival until simplifying is out of debt, and returns true if it settles the question.
+fn Race.is_beaten(
+  edit self,
+  edit rival: Climb,
+  edit ordinary: Evaluator,
+  graph: Graph,
+  held_bytes: Int = 0,
+) -> Bool {
+  while @credit < 0 and rival.standing is :rising {
+    work = rival.step(edit ordinary, graph, held_bytes)
+    if rival.looks_like_zero {
+      @credit += zero_share * work
+    } else if rival.standing is not :settled {
+      @credit += work
+    }
+  }
+
+  rival.standing is :settled
+}
