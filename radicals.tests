@@ -585,6 +585,27 @@ test "a part that's answered once a zero in it is found still is, after giving u
   expect pool.sign(zero) == :zero and pool.sign(part) == :positive
 }
 
+// A near miss is answered by estimates, and leaves its simplifying half done.
+test "a number that's simplified when it's asked about first still is, after any questions" (
+  seed: u64,
+) {
+  var rng = random.new(seed), pool = Pool.new(700 + rng.below(2500), simplifying: true)
+  parts = pool.costly_parts(edit rng)
+  tiny = pool.two_to_minus(600)
+  fresh = copy pool
+  for _ in 0..12 {
+    x = parts[rng.below(parts.size)]
+    if rng.below(2) == 0 {
+      _ = pool.sign(pool.sub(pool.add(x, tiny), x))
+      continue
+    }
+
+    var unasked = copy fresh
+    expected = unasked.to_fraction(x)
+    expect pool.to_fraction(x) == expected or expected == :undecided
+  }
+}
+
 test "a construction that closes takes no long estimates" {
   var pool = Pool.new(simplifying: true)
   (one, start) = (pool.integer(1), pool.root(2))
