@@ -36,18 +36,17 @@ pub type Budget {
 
 // A word is always allowed, since the graph works out such fractions at any limit.
 pub fn Budget.new(max_bits: Size) -> Budget {
-  Budget {
-    max_bits: max(max_bits, 64),
-    balance: terms_per_bit * max_bits,
-    room: memory.room_for(max_bits),
-  }
+  bits = max(max_bits, 64)
+  Budget { max_bits: bits, balance: terms_per_bit * bits, room: memory.room_for(bits) }
 }
 
 pub fn Budget.max_roots(self) -> Size { 16 * @max_bits.isqrt() }
 
+pub fn Budget.is_full(self) -> Bool { @balance >= terms_per_bit * @max_bits }
+
 pub fn Budget.start_part(edit self, room: Int, turn: Int? = none) {
   @room = room
-  @was_full = @balance >= terms_per_bit * @max_bits
+  @was_full = @is_full()
   @balance = min(@balance, terms_per_bit * @max_bits) + terms_per_part
   @pause_at = if turn is some(terms) { (@balance - terms).clamp(0, @balance) } else { 0 }
 }

@@ -63,10 +63,10 @@ pub type Simplifier {
 pub type Attempt {
   root: Id,
   plan: Schedule,
-  reads_leftovers: Bool,
   tower_bytes: Int,        // The tower's size at the start.
   pub readonly work: Int,  // In terms.
   position: Size = 0,
+  terms: Map<Id, Int> = Map(),       // What each part took, if that left its budget short.
   budgets: Map<Id, Budget> = Map(),  // By payer.
 }
 
@@ -136,15 +136,7 @@ pub fn Simplifier.start(edit self, graph: Graph, root: Id) -> Attempt? {
   if @is_too_large(graph, root) { return none }
 
   @latest_question += 1
-  reads_leftovers =
-    @has_leftovers and plan.last_use.any((id, _) => @ledger.payer(id) is none and @cache.has(id))
-  Attempt {
-    root,
-    plan,
-    reads_leftovers,
-    tower_bytes: @tower.bytes,
-    work: listing_terms * plan.order.size,
-  }
+  Attempt { root, plan, tower_bytes: @tower.bytes, work: listing_terms * plan.order.size }
 }
 
 // Goes on with an attempt for about `turn` terms, or if that's none, to its end.
@@ -166,16 +158,13 @@ pub fn Simplifier.advance(edit self, graph: Graph, edit attempt: Attempt, turn: 
     turn_left = turn.map(terms => terms - (attempt.work - work_before))
     @take_step(graph, edit attempt, turn_left) catch problem {
       if problem is Paused(_) { return :paused }
-      @clean_up_after(attempt)
-
-      // Leftovers take room. And cheap parts earn terms for costly ones, unless they're found done.
-      is_unfair = match problem {
-        TooLarge(_) | Paused(_) => false
-        RanOut(_) => attempt.reads_leftovers
-        OutOfRoom(_) => @has_leftovers
+      if problem is RanOut(_) and not @is_overdrawn(graph, attempt, id) {
+        _ = attempt.budgets.swap_remove(@payer(id, attempt))
+        continue
       }
 
-      if is_unfair {
+      @clean_up_after(attempt)
+      if problem is OutOfRoom(_) and @has_leftovers {
         @drop_leftovers()
         again = @start(graph, attempt.root) else return :too_large
         attempt = Attempt { ..again, work: attempt.work }
@@ -202,7 +191,11 @@ pub fn Simplifier.close(edit self, graph: Graph, root: Id) {
 
 // Returns the bytes that an attempt is using, apart from the cache.
 pub fn Simplifier.held_for(self, attempt: Attempt) -> Int {
-  @waiting_bytes + attempt.plan.bytes() + @tower.bytes - attempt.tower_bytes
+  @waiting_bytes
+    + attempt.plan.bytes()
+    + 32 * attempt.terms.size
+    + @tower.bytes
+    - attempt.tower_bytes
 }
 
 // Works out the attempt's next part.
@@ -219,21 +212,45 @@ fn Simplifier.take_step(edit self, graph: Graph, edit attempt: Attempt, turn: In
   }
 
   id = attempt.plan.order[attempt.position]
-  payer = @ledger.payer(id) else attempt.root
+  payer = @payer(id, attempt)
   var budget = attempt.budgets.get(payer) else Budget.new(@max_bits)
   budget.start_part(@room, turn)
   budget.allocate(@used_bytes + @held_for(attempt))
 
   // A part that's paused isn't charged to its payer, since it will start again.
   balance = budget.balance
-  @work_out(graph, attempt.plan, id, edit budget) catch Paused {} {
-    attempt.work += balance - budget.pause_at
-    fail Paused {}
+  @work_out(graph, attempt.plan, id, edit budget) catch problem {
+    if problem is RanOut(_) { attempt.terms[id] = balance - budget.balance }
+    attempt.work += balance - if problem is Paused(_) { budget.pause_at } else { budget.balance }
+    fail problem
   }
 
+  if not budget.is_full() { attempt.terms[id] = balance - budget.balance }
   attempt.work += balance - budget.balance - free_terms
   attempt.budgets[payer] = budget
   attempt.position += 1
+}
+
+fn Simplifier.payer(self, id: Id, attempt: Attempt) -> Id { @ledger.payer(id) else attempt.root }
+
+// A plan leaves out the parts that are cached, and so the terms that they'd earn for costly ones.
+// Returns true if the terms would have run out at this part even with those.
+fn Simplifier.is_overdrawn(self, graph: Graph, attempt: Attempt, part: Id) -> Bool {
+  payer = @payer(part, attempt)
+  askers: List<Id> = if payer == attempt.root { [payer] } else { [attempt.root, payer] }
+  askers.all(asker => {
+    room = @room - @used_bytes - @held_for(attempt)
+    whole = schedule.in_room(graph, asker, room, _ => false) else return true
+    var budget = Budget.new(@max_bits)
+    for id in whole.order {
+      budget.start_part(room)
+      if @payer(id, attempt) == payer and attempt.terms.get(id) is some(terms) {
+        budget.spend(terms) catch _ { return true }
+      }
+    }
+
+    false
+  })
 }
 
 // Frees the results that an attempt kept waiting, apart from its answer.
