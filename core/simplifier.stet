@@ -12,7 +12,7 @@ import ./staleness
 import ./surd { Surd }
 import ./tower { Tower }
 
-part proofs/simplifier
+part attempts, proofs/simplifier
 
 // The cache is trimmed when it passes this size, apart from what the question in hand still needs.
 const default_cache_bytes = 100_000_000
@@ -20,20 +20,11 @@ const default_cache_bytes = 100_000_000
 // About what an entry costs apart from its value.
 const entry_bytes = 256
 
-// Listing a part takes about as long as this many terms.
-const listing_terms = 4
-
-// This many of a part's terms don't count as work, since a few short estimates of it take as long.
-const free_terms = 64
-
-// The tower can't be trimmed, so it starts afresh once failed questions have added this much to it.
-const max_wasted_bytes = 16_000_000
-
 type Entry {
   value: Surd,
   bytes: Int,
-  question: Int,  // The latest call of `value` that read it.
-  lead: Int,      // How many steps before its end that call last read it.
+  question: Int,  // The latest attempt that read it.
+  lead: Int,      // How many steps before its end that attempt last read it.
 }
 
 fn Entry.staleness(self, latest_question: Int) -> Int {
@@ -58,19 +49,6 @@ pub type Simplifier {
   last_stalled: Id = 0,
   root_nodes: Map<Root, Id> = Map(),
 }
-
-// The work on one question.
-pub type Attempt {
-  root: Id,
-  plan: Schedule,
-  tower_bytes: Int,        // The tower's size at the start.
-  pub readonly work: Int,  // In terms.
-  position: Size = 0,
-  terms: Map<Id, Int> = Map(),       // What each part took, if that left its budget short.
-  budgets: Map<Id, Budget> = Map(),  // By payer.
-}
-
-pub type Progress = done | paused | too_large
 
 pub fn Simplifier.new(max_bits: Size) -> Simplifier {
   Simplifier { max_bits, room: memory.room_for(max_bits) }
@@ -126,210 +104,6 @@ pub fn Simplifier.value(edit self, graph: Graph, root: Id) -> Surd? {
 
   var attempt = try @start(graph, root)
   if @advance(graph, edit attempt, none) is :done { @cached(root) } else { none }
-}
-
-// Returns none if the node is known to be too large.
-pub fn Simplifier.start(edit self, graph: Graph, root: Id) -> Attempt? {
-  if @is_stalled(graph, root) { @too_large.add(root) }
-  plan = try schedule.in_room(graph, root, @room, id => @cache.has(id) or @is_too_large(graph, id))
-  @spread_too_large(graph, plan.order)
-  if @is_too_large(graph, root) { return none }
-
-  @latest_question += 1
-  Attempt { root, plan, tower_bytes: @tower.bytes, work: listing_terms * plan.order.size }
-}
-
-// Goes on with an attempt for about `turn` terms, or if that's none, to its end.
-pub fn Simplifier.advance(edit self, graph: Graph, edit attempt: Attempt, turn: Int?) -> Progress {
-  claim every values: List<Ratio>, roots: List<Int> {
-    if are_exact(graph, values) and @has_roots(roots) and (old self).holds(values, roots) {
-      @holds(values, roots)
-    }
-  }
-
-  work_before = attempt.work
-  while attempt.plan.order.get(attempt.position) is some(id) {
-    invariant every values: List<Ratio>, roots: List<Int> {
-      if are_exact(graph, values) and @has_roots(roots) and (old self).holds(values, roots) {
-        @holds(values, roots)
-      }
-    }
-
-    turn_left = turn.map(terms => terms - (attempt.work - work_before))
-    @take_step(graph, edit attempt, turn_left) catch problem {
-      if problem is Paused(_) { return :paused }
-      if problem is RanOut(_) and not @is_overdrawn(graph, attempt, id) {
-        _ = attempt.budgets.swap_remove(@payer(id, attempt))
-        continue
-      }
-
-      @clean_up_after(attempt)
-      if problem is OutOfRoom(_) and @has_leftovers {
-        @drop_leftovers()
-        again = @start(graph, attempt.root) else return :too_large
-        attempt = Attempt { ..again, work: attempt.work }
-        continue
-      }
-
-      @too_large.add(if problem is TooLarge(_) { id } else { attempt.root })
-      @spread_too_large(graph, attempt.plan.order)
-      if problem is RanOut(_) { @stall(graph, attempt) }
-      @has_leftovers = true
-      return :too_large
-    }
-  }
-
-  @close(graph, attempt.root)
-  :done
-}
-
-// Ends a question that was answered. Any of its parts that are left keep its allowance of terms.
-pub fn Simplifier.close(edit self, graph: Graph, root: Id) {
-  if @ledger.record(graph, root) is some(earliest) { @unstall(earliest) }
-  @stop_waiting(root)
-}
-
-// Returns the bytes that an attempt is using, apart from the cache.
-pub fn Simplifier.held_for(self, attempt: Attempt) -> Int {
-  @waiting_bytes
-    + attempt.plan.bytes()
-    + 32 * attempt.terms.size
-    + @tower.bytes
-    - attempt.tower_bytes
-}
-
-// Works out the attempt's next part.
-fn Simplifier.take_step(edit self, graph: Graph, edit attempt: Attempt, turn: Int?) {
-  claim (old @tower.radicands).is_prefix_of(@tower.radicands)
-  claim every values: List<Ratio>, roots: List<Int> {
-    if are_exact(graph, values) and @has_roots(roots) and (old self).holds(values, roots) {
-      @holds(values, roots)
-    }
-  }
-
-  if @used_bytes > @cache_bytes {
-    @trim(kept => attempt.plan.is_read_after(kept, attempt.position - 1))
-  }
-
-  id = attempt.plan.order[attempt.position]
-  payer = @payer(id, attempt)
-  var budget = attempt.budgets.get(payer) else Budget.new(@max_bits)
-  budget.start_part(@room, turn)
-  budget.allocate(@used_bytes + @held_for(attempt))
-
-  // A part that's paused isn't charged to its payer, since it will start again.
-  balance = budget.balance
-  @work_out(graph, attempt.plan, id, edit budget) catch problem {
-    if problem is RanOut(_) { attempt.terms[id] = balance - budget.balance }
-    attempt.work += balance - if problem is Paused(_) { budget.pause_at } else { budget.balance }
-    fail problem
-  }
-
-  if not budget.is_full() { attempt.terms[id] = balance - budget.balance }
-  attempt.work += balance - budget.balance - free_terms
-  attempt.budgets[payer] = budget
-  attempt.position += 1
-}
-
-fn Simplifier.payer(self, id: Id, attempt: Attempt) -> Id { @ledger.payer(id) else attempt.root }
-
-// A plan leaves out the parts that are cached, and so the terms that they'd earn for costly ones.
-// Returns true if the terms would have run out at this part even with those.
-fn Simplifier.is_overdrawn(self, graph: Graph, attempt: Attempt, part: Id) -> Bool {
-  payer = @payer(part, attempt)
-  askers: List<Id> = if payer == attempt.root { [payer] } else { [attempt.root, payer] }
-  askers.all(asker => {
-    room = @room - @used_bytes - @held_for(attempt)
-    whole = schedule.in_room(graph, asker, room, _ => false) else return true
-    var budget = Budget.new(@max_bits)
-    for id in whole.order {
-      budget.start_part(room)
-      if @payer(id, attempt) == payer and attempt.terms.get(id) is some(terms) {
-        budget.spend(terms) catch _ { return true }
-      }
-    }
-
-    false
-  })
-}
-
-// Frees the results that an attempt kept waiting, apart from its answer.
-fn Simplifier.stop_waiting(edit self, root: Id) {
-  if @used_bytes + @waiting_bytes > @cache_bytes {
-    @trim(kept => kept == root)
-    @cache.shrink_to_fit()
-  }
-
-  @used_bytes += replace(edit @waiting_bytes, 0)
-}
-
-// Frees the memory of an attempt that has failed.
-fn Simplifier.clean_up_after(edit self, attempt: Attempt) {
-  @stop_waiting(attempt.root)
-  @wasted_bytes += @tower.bytes - attempt.tower_bytes
-  if @wasted_bytes <= max_wasted_bytes { return }
-
-  (@tower, @root_nodes, @wasted_bytes) = (Tower.new(), Map(), 0)
-  (@cache, @used_bytes) = (Map(), 0)
-}
-
-fn Simplifier.drop_leftovers(edit self) {
-  @cache.retain((id, _) => @ledger.payer(id) is not none)
-  @has_leftovers = false
-  @used_bytes = 0
-  for _, entry in @cache { @used_bytes += entry.bytes }
-}
-
-// Returns true if the root's plan would begin with that of a stalled node.
-fn Simplifier.is_stalled(self, graph: Graph, root: Id) -> Bool {
-  if @stalled.is_empty() { return false }
-  var id = root
-  while not @cache.has(id) and not @is_too_large(graph, id) {
-    if @stalled.has(id) { return true }
-    (first, _) = schedule.operands_in_order(graph, id) else break
-    id = first
-  }
-
-  false
-}
-
-// Notes the unfinished parts whose own plans the attempt's plan begins with. They'd run out of
-// terms just as it has, so they can fail at once.
-fn Simplifier.stall(edit self, graph: Graph, attempt: Attempt) {
-  var next = attempt.root
-  for id in reverse attempt.plan.order[attempt.position..] {
-    if id != next { continue }
-    @stalled.add(id)
-    (first, _) = schedule.operands_in_order(graph, id) else break
-    next = first
-  }
-
-  @last_stalled = max(@last_stalled, attempt.root)
-}
-
-// Gives the stalled nodes another chance, if one of them could be built on this one.
-fn Simplifier.unstall(edit self, changed: Id) {
-  if changed <= @last_stalled { (@stalled, @last_stalled) = (Set(), 0) }
-}
-
-// What's built on a node may not be too large, once that's found to be zero.
-pub fn Simplifier.note_zero(edit self, zero: Id) {
-  if @too_large.has(zero) { @too_large.retain(id => id < zero) }
-  @unstall(zero)
-}
-
-// A node may have been proved zero since it was found too large.
-fn Simplifier.is_too_large(self, graph: Graph, id: Id) -> Bool {
-  @too_large.has(id) and not graph.is_whole(id, 0)
-}
-
-// Marks what's built on a part that's too large, so that later questions don't walk down to it.
-fn Simplifier.spread_too_large(edit self, graph: Graph, ids: [Id]) {
-  if @too_large.is_empty() { return }
-  for id in ids {
-    (a, b) = graph.op(id).operands() else continue
-    if @is_too_large(graph, a) or @is_too_large(graph, b) { @too_large.add(id) }
-  }
 }
 
 fn Simplifier.work_out(edit self, graph: Graph, plan: Schedule, id: Id, edit budget: Budget) {
