@@ -58,10 +58,11 @@ fn is_zero_or_undecided(edit pool: Pool, x: Number) -> Bool {
   pool.to_fraction(x) == :undecided or is_whole(edit pool, x, 0)
 }
 
-fn waiting_forms(edit pool: Pool) -> Bool {
+// Returns 0, as the difference of two sums of forms with 256 terms.
+fn waiting_forms(edit pool: Pool) -> Number {
   x = product(edit pool, pool.integer(1), 8)
   (up, down) = both_orders(edit pool, 50_000, (edit own, k) => linear(edit own, 0, k, x))
-  is_zero_or_undecided(edit pool, pool.sub(up, down))
+  pool.sub(up, down)
 }
 
 // One product copies a long integer into each of 16,384 terms.
@@ -125,7 +126,12 @@ pub fn answers_all() -> Bool {
     }),
     capped(1000, "a float of 30,000 shared terms", false, waiting_float),
     capped(1000, "40,000 terms that cancel", false, canceled_terms),
-    capped(1000, "50,000 forms in both orders", false, waiting_forms),
+    capped(1000, "50,000 forms in both orders", false, (edit pool) => {
+      is_zero_or_undecided(edit pool, waiting_forms(edit pool))
+    }),
+    capped(1000, "those and their estimates at once", true, (edit pool) => {
+      pool.sign(waiting_forms(edit pool)) is :zero | :undecided
+    }),
     capped(1000, "16,384 copies of a long integer", false, one_large_form),
     capped(1000, "200,000 long radicands", false, many_roots),
   ]

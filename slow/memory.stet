@@ -30,6 +30,9 @@ fn many_parts(edit pool: Pool) -> Bool {
 
 fn main() -> u8 {
   results = [
+    capped(1000, "100,000 fractions in both orders", true, (edit pool) => {
+      harmonic(edit pool, 1, 100_000) is :equal | :undecided
+    }),
     capped(1000, "1,200,000 bounds in both orders", false, waiting_factors),
     capped(1000, "3,000,000 terms in both orders", false, waiting_short_estimates),
     capped(1000, "a sum 30,000,000 deep", false, many_parts),
