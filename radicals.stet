@@ -19,7 +19,8 @@ import ./core/simplifier { Simplifier, are_exact }
 claim never uses Graph.mark_zero except [Pool.sign]
 
 // A precision limit: the most bits that an evaluation keeps on either side of the point. At the
-// upper end, one value takes 128 GB.
+// upper end, one value takes 128 GB. Above the default, it also raises the memory that a question
+// may use.
 pub type Bits = Int where 1 <= it <= 1 << 40
 
 pub const default_max_bits: Bits = 1 << 20
@@ -192,7 +193,10 @@ pub fn Pool.sqrt(edit self, x: Number) -> Number fails Problem {
 // Returns the exact sign of x, or `:undecided`. It edits the pool only to remember its work.
 pub fn Pool.sign(edit self, x: Number) -> Sign {
   claim (old self).has(x)
-  claim if not old @is_simplifying { Simplifier.simplify never called }
+  claim if not old @is_simplifying {
+    Simplifier.simplify never called and Simplifier.start never called
+  }
+
   claim last decision.sign(id: asked) returned answer
     and result == answer
     and (asked == x.id
@@ -250,7 +254,9 @@ pub fn Pool.compare(edit self, a: Number, b: Number) -> Order {
 // infinite beyond a float's range. Returns none if the precision limit is too low for that.
 pub fn Pool.to_float(edit self, x: Number) -> F64? {
   claim (old self).has(x)
-  claim if not old @is_simplifying { Simplifier.simplify never called }
+  claim if not old @is_simplifying {
+    Simplifier.simplify never called and Simplifier.start never called
+  }
 
   id = @id(x)
   if @shortcut(id, :float) is some(easy) {
