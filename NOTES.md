@@ -42,7 +42,7 @@
 - A number that was too large to simplify stays so until `set_max_bits` is called, unless its sign, or that of the part that made it too large, is found to be zero. So does what was built on it, even if the large part cancels.
 - Two equal numbers may simplify to different expressions, unless they're fractions.
 - Only a number's own roots count in simplifying it, and not the pool's others. Where several would do, as any two of √2, √3 and √6 would, it isn't promised which stay.
-- The rule for terms counts work. So a long run of steps on large integers can be undecided though each fits the limit, as 100,000 rotations by a 3-4-5 angle are.
+- The rule for terms counts work. So a long run of steps on large integers can be undecided though each fits the limit, as 100,000 rotations by a 3-4-5 angle are. But a simplifying pool that put off those steps' simplifying, while it answered their signs, does it all when it's needed, however long that takes.
 - Any number can be shown, at any depth and any limit, and showing never simplifies it.
 - Whether brackets are needed goes by the operations, and not by the operands' values. So `√2 - (√3 + 0)` keeps them.
 - A number's text can change once one of its parts is found to be zero, and can depend on the order in which the pool met its parts.
