@@ -5,9 +5,9 @@ import big { Integer }
 // The question would need more than its room.
 pub data OutOfRoom {}
 
-// With the caches that a question isn't using, this is under 1 GB at the default limit. A lower
-// limit has the same room, since it's no reason to refuse a long expression.
-pub fn room_for(max_bits: Size) -> Int { 800 * max(max_bits, 1 << 20) }
+// At the default limit, this leaves 195 MB of 1 GB for the caches that a question isn't using, and
+// for gaps in the heap. A lower limit has the same room, since it's no reason to refuse a long sum.
+pub fn room_for(max_bits: Size) -> Int { 768 * max(max_bits, 1 << 20) }
 
 // Returns what the digits take. The allocator rounds up, by as much as a quarter or a page.
 pub fn size_of(n: Integer) -> Int {
