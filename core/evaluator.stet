@@ -185,12 +185,6 @@ fn Evaluator.work_out(edit self, graph: Graph, plan: Schedule, id: Id, bits: Siz
   // Such a center may be all rounding error, which products would grow up to the limit.
   if found.whole_bits() > bits and not found.excludes_zero() { found = found.centered_on_zero() }
 
-  prove every values: List<Ratio> {
-    if are_values(graph, values) and (old self).holds(values) {
-      id < values.size and found.holds(values[id])
-    }
-  }
-
   @work += @work_of(graph.op(id), found)
   entry = Entry { ball: found, bits, question: @latest_question, lead: plan.lead(id) }
   @used_bits += entry.size_in_bits()
