@@ -17,6 +17,7 @@ pub type Attempt {
   plan: Schedule,
   tower_bytes: Int,        // The tower's size at the start.
   pub readonly work: Int,  // In terms.
+  max_bytes: Int,          // The cache's size at the start, plus all that has been allocated since.
   position: Size = 0,
   terms: Map<Id, Int> = Map(),       // What each part took, if that left its budget short.
   budgets: Map<Id, Budget> = Map(),  // By payer.
@@ -32,7 +33,13 @@ pub fn Simplifier.start(edit self, graph: Graph, root: Id) -> Attempt? {
   if @is_too_large(graph, root) { return none }
 
   @latest_question += 1
-  Attempt { root, plan, tower_bytes: @tower.bytes, work: listing_terms * plan.order.size }
+  Attempt {
+    root,
+    plan,
+    tower_bytes: @tower.bytes,
+    max_bytes: @used_bytes,
+    work: listing_terms * plan.order.size,
+  }
 }
 
 // Goes on with an attempt for about `turn` terms, or if that's none, to its end.
@@ -85,9 +92,10 @@ pub fn Simplifier.close(edit self, graph: Graph, root: Id) {
   @stop_waiting(root)
 }
 
-// Returns the bytes that an attempt is using, apart from the cache.
+// Returns the bytes that an attempt is using, apart from the cache. Results may share their terms,
+// and then their sizes can add up to more than was ever allocated.
 pub fn Simplifier.held_for(self, attempt: Attempt) -> Int {
-  @waiting_bytes
+  min(@waiting_bytes, attempt.max_bytes)
     + attempt.plan.bytes()
     + 32 * attempt.terms.size
     + @tower.bytes
@@ -111,10 +119,10 @@ fn Simplifier.take_step(edit self, graph: Graph, edit attempt: Attempt, turn: In
   payer = @payer(id, attempt)
   var budget = attempt.budgets.get(payer) else Budget.new(@max_bits)
   budget.start_part(@room, turn)
-  budget.allocate(@used_bytes + @held_for(attempt))
+  budget.allocate(min(@used_bytes, attempt.max_bytes) + @held_for(attempt))
 
   // A part that's paused isn't charged to its payer, since it will start again.
-  balance = budget.balance
+  (balance, room) = (budget.balance, budget.room)
   @work_out(graph, attempt.plan, id, edit budget) catch problem {
     if problem is RanOut(_) { attempt.terms[id] = balance - budget.balance }
     attempt.work += balance - if problem is Paused(_) { budget.pause_at } else { budget.balance }
@@ -123,6 +131,7 @@ fn Simplifier.take_step(edit self, graph: Graph, edit attempt: Attempt, turn: In
 
   if not budget.is_full() { attempt.terms[id] = balance - budget.balance }
   attempt.work += balance - budget.balance - free_terms
+  attempt.max_bytes += room - budget.room
   attempt.budgets[payer] = budget
   attempt.position += 1
 }

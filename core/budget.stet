@@ -28,7 +28,7 @@ pub data Paused {}
 pub type Budget {
   max_bits: Size,
   pub readonly balance: Int,
-  room: Int,                       // The bytes that the part in hand may still allocate.
+  pub readonly room: Int,          // The bytes that the part in hand may still allocate.
   was_full: Bool = true,           // Whether that part started with the highest balance.
   pub readonly pause_at: Int = 0,  // The balance at which its turn ends, if that's positive.
   levels: Int = 0,

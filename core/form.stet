@@ -70,7 +70,8 @@ fn new_pair(root: Root, take a: Form, take b: Form, edit budget: Budget) -> Form
   pair(root, a, b)
 }
 
-fn Form.digit_bytes(self) -> Int {
+// Returns the size of what a copy doesn't share.
+pub fn Form.digit_bytes(self) -> Int {
   if self is :whole(n) { memory.size_of(n) } else { 0 }
 }
 

@@ -116,6 +116,7 @@ fn Simplifier.work_out(edit self, graph: Graph, plan: Schedule, id: Id, edit bud
 
   value = @result_of(graph, graph.op(id), edit budget)
   bytes = entry_bytes + value.keep(edit budget)
+  budget.allocate(entry_bytes + value.top.digit_bytes() + memory.size_of(value.bottom))
   if graph.op(id).operands() is some((a, b)) {
     @refresh(a, plan)
     @refresh(b, plan)

@@ -179,3 +179,18 @@ test "a number that's out of room leaves its parts all of theirs" {
     expect asked.must(edit graph, gap) == graph.integer(0)
   }
 }
+
+test "running totals that share their terms don't each need room for all of them" {
+  var graph = Graph.new()
+  var x = graph.integer(0), total = graph.integer(0), totals = List<Id>()
+  for _ in 0..500 {
+    x = graph.sqrt(graph.add(x, graph.integer(2)))
+    total = graph.add(total, x)
+    totals.push(total)
+  }
+
+  var zero = graph.sub(graph.add(total, total), graph.mul(total, graph.integer(2)))
+  for waiting in totals { zero = graph.mul(zero, waiting) }
+  var simplifier = Simplifier { max_bits: 1 << 20, room: 5_000_000, cache_bytes: 100_000 }
+  expect simplifier.must(edit graph, zero) == graph.integer(0)
+}
