@@ -1,7 +1,7 @@
 # Notes
 
 ## Open questions
-- Rule 8 has an exception that no limit lifts: arithmetic that goes through more than 40,000 roots at once, as a sum of that many independent roots does, is undecided, since it wouldn't fit on the stack (rule 12). Nesting alone doesn't count. Lifting it means rewriting core/form.stet and its proofs without recursion. Do you need such numbers?
+None.
 
 ## Rules that must always hold
 1. When I'm told less or greater, it's true, however close the two numbers are.
@@ -11,7 +11,7 @@
 5. Dividing by zero is reported at the division, however the zero was disguised, and the root of a negative number is refused. Neither ever gives me a number.
 6. A part that I use many times is stored once and counted once, so sharing never blows up, even in a number's text.
 7. Simplifying never changes a value, and never guesses: a fraction that I'm given is the number's exact value, and a number that's called irrational is so.
-8. With a high enough limit, every number whose value is a fraction is found to be that fraction.
+8. With a high enough limit, every number whose value is a fraction is found to be that fraction, unless that takes arithmetic through more than 40,000 roots at once, as a sum of that many independent roots does. That may be undecided at any limit. Nesting alone doesn't count.
 9. A simplifying pool never contradicts an ordinary one.
 10. A number's text, read as README.md says, has exactly the number's value.
 11. Showing a number changes no later answer.
