@@ -577,6 +577,43 @@ test "giving up on a number costs no answer about its parts, in any order" (seed
   }
 }
 
+// Returns 0, as the sum of √(t·t) - t, where t is k plus the roots of the first few primes.
+fn Pool.roots_of_squares(edit self, primes: Size, count: Int) -> Number {
+  var s = @integer(0), x = @integer(0)
+  for p in [2, 3, 5, 7, 11, 13, 17, 19, 23][..primes] { s = @add(s, @root(p)) }
+  for k in 1..=count {
+    t = @add(s, @integer(k))
+    x = @add(x, @sub(@sqrt(@mul(t, t)), t))
+  }
+
+  x
+}
+
+test "a costly zero is found, whether or not the fraction of one more was asked for first" {
+  (limit, primes, count, question) = each(
+    (default_max_bits, 9, 10, Question.sign),
+    (1000, 5, 3, Question.sign),
+    (1000, 5, 3, Question.to_float),
+    (1000, 5, 3, Question.div),
+  )
+  var pool = Pool.new(limit, simplifying: true)
+  x = pool.roots_of_squares(primes, count)
+  if each(false, true) {
+    fraction = pool.to_fraction(pool.add(x, pool.integer(1)))
+    expect fraction == plain(1, 1) or fraction == :undecided
+  }
+
+  expect finds_zero(edit pool, question, x)
+}
+
+test "with terms to spare, one more than a costly zero is 1, and the zero is then found" {
+  (limit, primes, count) = each((1 << 22, 9, 10), (1 << 20, 9, 9), (1 << 20, 5, 3))
+  var pool = Pool.new(limit, simplifying: true)
+  x = pool.roots_of_squares(primes, count)
+  expect pool.to_fraction(pool.add(x, pool.integer(1))) == plain(1, 1)
+  expect pool.sign(x) == :zero
+}
+
 test "a part that's answered once a zero in it is found still is, after giving up on the whole" {
   var pool = Pool.new(1000, each(false, true))
   zero = pool.disguised_zero()
