@@ -614,6 +614,80 @@ test "with terms to spare, one more than a costly zero is 1, and the zero is the
   expect pool.sign(x) == :zero
 }
 
+// Returns some zeros, each followed by the total so far. They may be cheap, or costly to divide, to
+// take a root of or to bring into one field.
+fn Pool.costly_zeros(edit self, edit rng: random.Rng) -> List<Number> {
+  (one, primes) = (@integer(1), [2, 3, 5, 7, 11])
+  var up = @integer(0), down = @integer(0), total = @integer(0), parts = List<Number>()
+  for p in primes { up = @add(up, @root(p)) }
+  for p in reverse primes { down = @add(down, @root(p)) }
+  for _ in 0..2 + rng.below(9) {
+    k = @integer(1 + rng.below(30))
+    (t, u) = (@add(up, k), @add(down, k))
+    zero = match rng.below(6) {
+      0 => @sub(@sub(@add(t, one), one), t)
+      1 => @sub(@mul(@div(one, t), t), one)
+      2 => @sub(@sqrt(@mul(t, u)), u)
+      else => @sub(@sqrt(@mul(t, t)), t)
+    }
+
+    total = @add(total, zero)
+    parts.extend([zero, total])
+  }
+
+  parts
+}
+
+type Query = sign | compare | div | to_float | to_fraction
+
+fn Pool.decides(edit self, query: Query, x: Number) -> Bool {
+  match query {
+    :sign => @sign(x) != :undecided
+    :compare => @compare(@add(x, @integer(1)), @integer(1)) != :undecided
+    :div => {
+      _ = @div(@integer(1), x) catch problem { return problem != :undecided }
+      true
+    }
+    :to_float => @to_float(x) is not none
+    :to_fraction => @to_fraction(x) != :undecided
+  }
+}
+
+// Returns a limit at which all the queries are decided, though they aren't with one bit less.
+fn Pool.tight_limit(self, queries: [(Query, Number)]) -> Int {
+  var low = 64, high = 16_384
+  while high - low > 1 {
+    var pool = copy self
+    middle = (low + high) / 2
+    pool.set_max_bits(middle)
+    if queries.all(((query, x)) => pool.decides(query, x)) { high = middle } else { low = middle }
+  }
+
+  high
+}
+
+test "giving up costs no kind of answer about a part, even with nothing to spare" (seed: u64) {
+  var rng = random.new(seed), pool = Pool.new(simplifying: true)
+  var parts = pool.costly_zeros(edit rng)
+  if rng.below(3) == 0 {
+    parts.push(pool.add(parts[parts.size - 1], pool.two_to_minus(520 + rng.below(200))))
+  }
+
+  (x, others) = (parts[parts.size - 1], pool.costly_zeros(edit rng))
+  whole = pool.sub(x, others[others.size - 1])
+  queries = List.filled_by(1 + rng.below(4), _ => {
+    query = Query.all[rng.below(Query.all.size)]
+    (query, if rng.below(2) == 0 { x } else { parts[rng.below(parts.size)] })
+  })
+
+  pool.set_max_bits(pool.tight_limit(queries))
+  for first in Query.all {
+    var asked = copy pool
+    if asked.decides(first, whole) { continue }
+    for (query, part) in queries { expect asked.decides(query, part) }
+  }
+}
+
 test "a part that's answered once a zero in it is found still is, after giving up on the whole" {
   var pool = Pool.new(1000, each(false, true))
   zero = pool.disguised_zero()
