@@ -121,9 +121,10 @@ fn Simplifier.take_step(edit self, graph: Graph, edit attempt: Attempt, turn: In
   budget.start_part(@room, turn)
   budget.allocate(min(@used_bytes, attempt.max_bytes) + @held_for(attempt))
 
-  // A part that's paused isn't charged to its payer, since it will start again.
-  (balance, room) = (budget.balance, budget.room)
+  // A part that's paused is undone, so that it takes the same terms however often it has to start.
+  (balance, room, mark) = (budget.balance, budget.room, @tower.mark())
   @work_out(graph, attempt.plan, id, edit budget) catch problem {
+    if problem is Paused(_) { @tower.rewind(mark) }
     if problem is RanOut(_) { attempt.terms[id] = balance - budget.balance }
     attempt.work += balance - if problem is Paused(_) { budget.pause_at } else { budget.balance }
     fail problem

@@ -154,6 +154,23 @@ test "a number that was simplified a step at a time still is, after giving up em
   expect simplifier.must(edit graph, total) == graph.integer(10)
 }
 
+test "an attempt in short turns ends just as one that's never paused does" (limit: u16) {
+  var graph = Graph.new()
+  var t = graph.integer(1)
+  for p in [2, 3, 5, 7, 11, 13] { t = graph.add(t, graph.sqrt(graph.integer(p))) }
+  x = graph.sqrt(graph.mul(t, t))
+
+  var steady = Simplifier.new(1000 + limit % 6000)
+  var paused = copy steady
+  var attempt = paused.start(graph, x) else panic("nothing is known yet")
+  var progress: Progress = :paused
+  while progress is :paused {
+    progress = paused.advance(graph, edit attempt, 2000 + attempt.work)
+  }
+
+  expect (progress is :done) == (steady.value(graph, x) is not none)
+}
+
 test "a number that's out of room leaves its parts all of theirs" {
   var graph = Graph.new()
   x = graph.add(graph.sqrt(graph.integer(2)), graph.sqrt(graph.integer(3)))

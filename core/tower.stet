@@ -54,6 +54,21 @@ pub type Tower {
 
 pub fn Tower.new() -> Tower { Tower {} }
 
+// How far a tower had grown.
+pub type Mark { roots: Size, found: Size, pub readonly bytes: Int }
+
+pub fn Tower.mark(self) -> Mark {
+  Mark { roots: @radicands.size, found: @found.size, bytes: @bytes }
+}
+
+// Forgets all that was found since the mark, so no surd that's kept may have a later root.
+pub fn Tower.rewind(edit self, mark: Mark) {
+  @radicands.truncate(mark.roots)
+  @fields.truncate(mark.roots)
+  for at in reverse mark.found..@found.size { @found.swap_remove(@found.key_at(at)) }
+  @bytes = mark.bytes
+}
+
 // Returns the field that this root was added to.
 pub fn Tower.parent(self, root: Root) -> Root { @fields[root].parent }
 
