@@ -19,8 +19,8 @@ pub type Attempt {
   pub readonly work: Int,  // In terms.
   max_bytes: Int,          // The cache's size at the start, plus all that has been allocated since.
   position: Size = 0,
-  terms: Map<Id, Int> = Map(),       // What each part took, if that left its budget short.
-  budgets: Map<Id, Budget> = Map(),  // By payer.
+  charged_parts: Size = 0,
+  debts: Map<Id, Int> = Map(),  // By payer. One may be too high, until `corrects_debt` is called.
 }
 
 pub type Progress = done | paused | too_large
@@ -59,13 +59,17 @@ pub fn Simplifier.advance(edit self, graph: Graph, edit attempt: Attempt, turn: 
     }
 
     turn_left = turn.map(terms => terms - (attempt.work - work_before))
+    mark = @tower.mark()
     @take_step(graph, edit attempt, turn_left) catch problem {
-      if problem is Paused(_) { return :paused }
-      if problem is RanOut(_) and not @is_overdrawn(graph, attempt, id) {
-        _ = attempt.budgets.swap_remove(@payer(id, attempt))
+      // The part is undone, so that it takes the same terms however often it has to start.
+      if problem is Paused(_)
+          or (problem is RanOut(_) and @corrects_debt(graph, edit attempt, id)) {
+        @tower.rewind(mark)
+        if problem is Paused(_) { return :paused }
         continue
       }
 
+      for done, _ in attempt.plan.last_use { @ledger.settle(graph, done) }
       @clean_up_after(attempt)
       if problem is OutOfRoom(_) and @has_leftovers {
         @drop_leftovers()
@@ -82,6 +86,7 @@ pub fn Simplifier.advance(edit self, graph: Graph, edit attempt: Attempt, turn: 
     }
   }
 
+  @ledger.settle(graph, attempt.root)
   @close(graph, attempt.root)
   :done
 }
@@ -97,7 +102,7 @@ pub fn Simplifier.close(edit self, graph: Graph, root: Id) {
 pub fn Simplifier.held_for(self, attempt: Attempt) -> Int {
   min(@waiting_bytes, attempt.max_bytes)
     + attempt.plan.bytes()
-    + 32 * attempt.terms.size
+    + 40 * attempt.charged_parts
     + @tower.bytes
     - attempt.tower_bytes
 }
@@ -117,46 +122,52 @@ fn Simplifier.take_step(edit self, graph: Graph, edit attempt: Attempt, turn: In
 
   id = attempt.plan.order[attempt.position]
   payer = @payer(id, attempt)
-  var budget = attempt.budgets.get(payer) else Budget.new(@max_bits)
-  budget.start_part(@room, turn)
+  debt = attempt.debts.get_or_insert(payer, @ledger.max_debt(payer))
+  var budget = Budget.new(@max_bits)
+  budget.start_part(@room, turn, debt)
   budget.allocate(min(@used_bytes, attempt.max_bytes) + @held_for(attempt))
 
-  // A part that's paused is undone, so that it takes the same terms however often it has to start.
-  (balance, room, mark) = (budget.balance, budget.room, @tower.mark())
+  (balance, room) = (budget.balance, budget.room)
   @work_out(graph, attempt.plan, id, edit budget) catch problem {
-    if problem is Paused(_) { @tower.rewind(mark) }
-    if problem is RanOut(_) { attempt.terms[id] = balance - budget.balance }
     attempt.work += balance - if problem is Paused(_) { budget.pause_at } else { budget.balance }
     fail problem
   }
 
-  if not budget.is_full() { attempt.terms[id] = balance - budget.balance }
-  attempt.work += balance - budget.balance - free_terms
+  terms = balance - budget.balance
+  new_debt = @ledger.charge(id, payer, terms, debt)
+  attempt.debts[payer] = new_debt
+  attempt.charged_parts += Int(new_debt > 0)
+  attempt.work += terms - free_terms
   attempt.max_bytes += room - budget.room
-  attempt.budgets[payer] = budget
   attempt.position += 1
 }
 
 fn Simplifier.payer(self, id: Id, attempt: Attempt) -> Id { @ledger.payer(id) else attempt.root }
 
-// A plan leaves out the parts that are cached, and so the terms that they'd earn for costly ones.
-// Returns true if the terms would have run out at this part even with those.
-fn Simplifier.is_overdrawn(self, graph: Graph, attempt: Attempt, part: Id) -> Bool {
+// A plan leaves out the parts that are cached, and so the debt that they'd pay off. This works out
+// what the part's payer owes with those, and returns true if that's less than the attempt had it.
+fn Simplifier.corrects_debt(self, graph: Graph, edit attempt: Attempt, part: Id) -> Bool {
   payer = @payer(part, attempt)
+  assumed = attempt.debts[payer]
   askers: List<Id> = if payer == attempt.root { [payer] } else { [attempt.root, payer] }
-  askers.all(asker => {
+  for asker in askers {
     room = @room - @used_bytes - @held_for(attempt)
-    whole = schedule.in_room(graph, asker, room, _ => false) else return true
-    var budget = Budget.new(@max_bits)
-    for id in whole.order {
-      budget.start_part(room)
-      if @payer(id, attempt) == payer and attempt.terms.get(id) is some(terms) {
-        budget.spend(terms) catch _ { return true }
-      }
+    whole = schedule.in_room(graph, asker, room, _ => false) else continue
+    attempt.work += listing_terms * whole.order.size
+
+    // The payer no longer has the part, if something between them has been found to be zero.
+    at = whole.order.find(part) else continue
+    var debt = @ledger.debt_over(whole.order[..at], payer)
+
+    // In the payer's own order, parts that the attempt has done may come later.
+    if asker != attempt.root {
+      debt += @ledger.debt_over(whole.order[at + 1..].reversed(), payer)
     }
 
-    false
-  })
+    attempt.debts[payer] = min(attempt.debts[payer], debt)
+  }
+
+  attempt.debts[payer] < assumed
 }
 
 // Frees the results that an attempt kept waiting, apart from its answer.

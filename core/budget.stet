@@ -6,11 +6,14 @@
 import big { Integer }
 import ./memory { OutOfRoom }
 
-// Each part adds this to the balance, so that a construction of simple values can be of any length.
+// Each part has this many of its own, so that a construction of simple values can be of any length.
 const terms_per_part = 2048
 
-// The balance starts at this many terms for each bit of the limit, and never saves up more.
+// One part may take this many more, for each bit of the limit.
 const terms_per_bit = 8
+
+// Those are a *debt*, which cheaper parts pay off. It may reach this many for each bit.
+const debt_per_bit = 16
 
 // Arithmetic recurses once for each root that it goes through, and a level takes about 1 KB of the
 // stack's 64 MB. The stack doesn't grow with the limit, so neither does this.
@@ -29,7 +32,7 @@ pub type Budget {
   max_bits: Size,
   pub readonly balance: Int,
   pub readonly room: Int,          // The bytes that the part in hand may still allocate.
-  was_full: Bool = true,           // Whether that part started with the highest balance.
+  was_full: Bool = true,           // Whether that part started with all that one may take.
   pub readonly pause_at: Int = 0,  // The balance at which its turn ends, if that's positive.
   levels: Int = 0,
 }
@@ -42,12 +45,15 @@ pub fn Budget.new(max_bits: Size) -> Budget {
 
 pub fn Budget.max_roots(self) -> Size { 16 * @max_bits.isqrt() }
 
-pub fn Budget.is_full(self) -> Bool { @balance >= terms_per_bit * @max_bits }
+// Returns what a debt becomes, after a part that took this many terms.
+pub fn debt_after(debt: Int, terms: Int) -> Int { max(debt + terms - terms_per_part, 0) }
 
-pub fn Budget.start_part(edit self, room: Int, turn: Int? = none) {
+pub fn Budget.start_part(edit self, room: Int, turn: Int? = none, debt: Int = 0) {
+  most = terms_per_bit * @max_bits
+  extra = (debt_per_bit * @max_bits - debt).clamp(0, most)
   @room = room
-  @was_full = @is_full()
-  @balance = min(@balance, terms_per_bit * @max_bits) + terms_per_part
+  @was_full = extra == most
+  @balance = terms_per_part + extra
   @pause_at = if turn is some(terms) { (@balance - terms).clamp(0, @balance) } else { 0 }
 }
 

@@ -26,6 +26,14 @@ test "cheap parts never run out, and don't save up for a costly one" {
   expect budget.spend(1) fails TooLarge {}
 }
 
+test "a run of parts may take twice the extra terms that one may" {
+  var budget = Budget.new(1000)
+  debt = debt_after(debt_after(debt_after(0, 0), 8000 + terms_per_part), 7000 + terms_per_part)
+  budget.start_part(1 << 30, debt: debt)
+  expect budget.spend(1000 + terms_per_part) succeeds
+  expect budget.spend(1) fails RanOut {}
+}
+
 test "only a square has a root" (n: i32) {
   var budget = Budget.new(1000)
   root = Integer.from_int(n).abs().add_int(1).shl(100)

@@ -47,6 +47,14 @@ pub fn in_room(graph: Graph, root: Id, room: Int, is_ready: fn(Id) -> Bool) -> S
   Schedule { order, last_use }
 }
 
+// Visits `root`, and then the operands of each node for which `visit` returns true.
+pub fn explore(graph: Graph, root: Id, visit: fn(Id) -> Bool) {
+  var pending: List<Id> = [root]
+  while pending.pop() is some(id) {
+    if visit(id) and graph.op(id).operands() is some((a, b)) { pending.extend([a, b]) }
+  }
+}
+
 // The deeper operand is visited first, so that few results wait in memory for their use.
 pub fn operands_in_order(graph: Graph, id: Id) -> (Id, Id)? {
   (a, b) = try graph.op(id).operands()

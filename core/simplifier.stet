@@ -1,7 +1,7 @@
 // Works out the surd of an expression's value, and builds it again as a simpler expression.
 
 import big
-import ./budget { Budget, Paused, RanOut, TooLarge }
+import ./budget { Budget, Paused, RanOut, TooLarge, debt_after }
 import ./form { Form, Root, are_roots, no_root }
 import ./graph { Graph, Id, Op }
 import ./ledger { Ledger }

@@ -171,6 +171,22 @@ test "an attempt in short turns ends just as one that's never paused does" (limi
   expect (progress is :done) == (steady.value(graph, x) is not none)
 }
 
+test "what's cached or left half done doesn't change how many costly parts a number may have" {
+  var graph = Graph.new()
+  totals = costly_totals(edit graph)
+  total = totals[each(3..10)]
+  var fresh = Simplifier.new(8000), used = Simplifier.new(8000)
+  if each(false, true) {
+    for k in 1..=10 { _ = used.must(edit graph, graph.integer(k)) }
+  } else {
+    var attempt = used.start(graph, total) else panic("nothing is known yet")
+    expect used.advance(graph, edit attempt, 60_000) == :paused
+    used.close(graph, total)
+  }
+
+  expect used.value(graph, total) == fresh.value(graph, total)
+}
+
 test "a number that's out of room leaves its parts all of theirs" {
   var graph = Graph.new()
   x = graph.add(graph.sqrt(graph.integer(2)), graph.sqrt(graph.integer(3)))
