@@ -39,7 +39,7 @@ None.
 - Simplifying does a shared part once, works at any depth, and doesn't redo the earlier steps of a construction whose values stay simple.
 - A pool is a simplifying one only if it was made so, and changing the limit keeps that. It handles a number that's too large to simplify as an ordinary pool would.
 - Where nothing is zero or equal, a simplifying pool's questions take at most a few times as long in all as an ordinary pool's.
-- A number that was too large to simplify stays so until `set_max_bits` is called, unless its sign, or that of the part that made it too large, is found to be zero. So does what was built on it, even if the large part cancels.
+- A number that was given up on as too large to simplify stays so until `set_max_bits` is called, unless its sign is found to be zero. If one part was too large by itself, a zero among the parts that weren't finished does that too. What was built on the number stays too large with it, even if the large part cancels.
 - Two equal numbers may simplify to different expressions, unless they're fractions.
 - Only a number's own roots count in simplifying it, and not the pool's others. Where several would do, as any two of √2, √3 and √6 would, it isn't promised which stay.
 - The rule for terms counts work. So a long run of steps on large integers can be undecided though each fits the limit, as 100,000 rotations by a 3-4-5 angle are. But a simplifying pool that put off those steps' simplifying, while it answered their signs, does it all when it's needed, however long that takes.

@@ -206,7 +206,11 @@ pub fn Pool.sign(edit self, x: Number) -> Sign {
   id = @id(x)
   var sign: Sign = :undecided
   if @shortcut(id, :sign) is some(easy) { sign = decision.sign(edit @race.quick, @graph, easy) }
-  if sign is :undecided { sign = decision.sign(edit @evaluator, @graph, id) }
+  if sign is :undecided {
+    sign = decision.sign(edit @evaluator, @graph, id)
+    @end_race(id, sign != :undecided)
+  }
+
   if sign is :zero and not @graph.is_whole(id, 0) {
     @graph.mark_zero(id)
     @evaluator.note_zero(id)
@@ -263,7 +267,9 @@ pub fn Pool.to_float(edit self, x: Number) -> F64? {
     return decision.to_float(edit @race.quick, @graph, easy)
   }
 
-  decision.to_float(edit @evaluator, @graph, id)
+  float = decision.to_float(edit @evaluator, @graph, id)
+  @end_race(id, float is not none)
+  float
 }
 
 // Returns a number with the same value, in which no root follows from the others. If the value is a
@@ -312,6 +318,12 @@ pub fn Pool.show(self, x: Number) -> Text {
 fn Pool.shortcut(edit self, id: Id, question: race.Question) -> Id? {
   if not @is_simplifying { return none }
   @race.shortcut(edit @evaluator, edit @simplifier, edit @graph, id, question)
+}
+
+// Tells the simplifier what became of a question that it left to the ordinary evaluator.
+fn Pool.end_race(edit self, id: Id, is_answered: Bool) {
+  if not @is_simplifying { return }
+  if is_answered { @simplifier.close(@graph, id) } else { @simplifier.give_up(@graph, id) }
 }
 
 fn Pool.number(self, id: Id) -> Number { Number { id, tag: @graph.tag(id) } }

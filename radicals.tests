@@ -688,6 +688,20 @@ test "giving up costs no kind of answer about a part, even with nothing to spare
   }
 }
 
+test "a part that fits once another has found its roots still does, after giving up on it" {
+  var pool = Pool.new(simplifying: each(false, true))
+  var up = pool.integer(1), down = pool.integer(1)
+  for k in 1..=30 { up = pool.add(up, pool.root(k * k + 1)) }
+  for k in reverse 1..=30 { down = pool.add(down, pool.root(k * k + 1)) }
+
+  // The gap brings the two sums into one field. It comes first in the part, and not in the whole.
+  (gap, product) = (pool.neg(pool.sub(up, down)), pool.mul(up, down))
+  part = pool.add(gap, product)
+  whole = pool.add(pool.neg(pool.neg(pool.neg(product))), part)
+  pool.set_max_bits(pool.tight_limit([(Query.to_fraction, part)]))
+  expect pool.to_fraction(whole) == :undecided and pool.to_fraction(part) == :irrational
+}
+
 test "a part that's answered once a zero in it is found still is, after giving up on the whole" {
   var pool = Pool.new(1000, each(false, true))
   zero = pool.disguised_zero()

@@ -25,9 +25,14 @@ pub type Attempt {
 
 pub type Progress = done | paused | too_large
 
-// Returns none if the node is known to be too large.
+// Returns none if the node is known to be too large. Unless the attempt gets done, its question has
+// to end with `close` or `give_up`.
 pub fn Simplifier.start(edit self, graph: Graph, root: Id) -> Attempt? {
-  if @is_stalled(graph, root) { @too_large.add(root) }
+  if @is_stalled(graph, root) {
+    @setback = @tower.mark()
+    return none
+  }
+
   plan = try schedule.in_room(graph, root, @room, id => @cache.has(id) or @is_too_large(graph, id))
   @spread_too_large(graph, plan.order)
   if @is_too_large(graph, root) { return none }
@@ -69,7 +74,6 @@ pub fn Simplifier.advance(edit self, graph: Graph, edit attempt: Attempt, turn: 
         continue
       }
 
-      for done, _ in attempt.plan.last_use { @ledger.settle(graph, done) }
       @clean_up_after(attempt)
       if problem is OutOfRoom(_) and @has_leftovers {
         @drop_leftovers()
@@ -78,23 +82,44 @@ pub fn Simplifier.advance(edit self, graph: Graph, edit attempt: Attempt, turn: 
         continue
       }
 
-      @too_large.add(if problem is TooLarge(_) { id } else { attempt.root })
-      @spread_too_large(graph, attempt.plan.order)
-      if problem is RanOut(_) { @stall(graph, attempt) }
+      // Parts share the roots that they find. So one that found some might fit after another.
+      unfinished = attempt.plan.order[attempt.position..]
+      if problem is TooLarge(_) and @tower.bytes <= mark.bytes {
+        @too_large.add(id)
+        @spread_too_large(graph, unfinished)
+      } else if problem is not OutOfRoom(_) {
+        @stall(graph, attempt)
+      }
+
+      for part in unfinished {
+        @ledger.leave_unpaid(part)
+        if problem is TooLarge(_) { @suspects.add(part) }
+      }
+
+      @setback = if @tower.bytes > mark.bytes { mark } else { @tower.mark() }
       @has_leftovers = true
       return :too_large
     }
   }
 
-  @ledger.settle(graph, attempt.root)
+  _ = @ledger.settle(graph, attempt.root)
   @close(graph, attempt.root)
   :done
 }
 
 // Ends a question that was answered. Any of its parts that are left keep its allowance of terms.
 pub fn Simplifier.close(edit self, graph: Graph, root: Id) {
-  if @ledger.record(graph, root) is some(earliest) { @unstall(earliest) }
+  // The answer might as well have come before a failure, so that counts as only a pause.
+  if @setback.take() is some(mark) { @tower.rewind(mark) }
+  if @ledger.record(graph, root, @stalled_parts) or @stalled.has(root) { @unstall() }
   @stop_waiting(root)
+}
+
+// Ends a question that wasn't answered. The parts that it finished are free from now on.
+pub fn Simplifier.give_up(edit self, graph: Graph, root: Id) {
+  if @setback.take() is none { return }
+  @too_large.add(root)
+  for part in @ledger.settle(graph, root) { @stalled_parts.add(part) }
 }
 
 // Returns the bytes that an attempt is using, apart from the cache. Results may share their terms,
@@ -220,19 +245,14 @@ fn Simplifier.stall(edit self, graph: Graph, attempt: Attempt) {
     (first, _) = schedule.operands_in_order(graph, id) else break
     next = first
   }
-
-  @last_stalled = max(@last_stalled, attempt.root)
 }
 
-// Gives the stalled nodes another chance, if one of them could be built on this one.
-fn Simplifier.unstall(edit self, changed: Id) {
-  if changed <= @last_stalled { (@stalled, @last_stalled) = (Set(), 0) }
-}
+fn Simplifier.unstall(edit self) { (@stalled, @stalled_parts) = (Set(), BitSet.new()) }
 
 // What's built on a node may not be too large, once that's found to be zero.
 pub fn Simplifier.note_zero(edit self, zero: Id) {
-  if @too_large.has(zero) { @too_large.retain(id => id < zero) }
-  @unstall(zero)
+  if @too_large.has(zero) or @suspects.has(zero) { @too_large.retain(id => id < zero) }
+  if @stalled_parts.has(zero) { @unstall() }
 }
 
 // A node may have been proved zero since it was found too large.

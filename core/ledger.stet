@@ -28,19 +28,22 @@ pub fn Ledger.payer(self, id: Id) -> Id? {
   if id < @payers.size { @payers[id] } else { none }
 }
 
-// Makes `root` the payer for each of its parts that has none, and returns the earliest of those.
-pub fn Ledger.record(edit self, graph: Graph, root: Id) -> Id? {
+// Makes `root` the payer for each of its parts that has none. Returns true if it met one of the
+// `watched` nodes on the way.
+pub fn Ledger.record(edit self, graph: Graph, root: Id, watched: BitSet) -> Bool {
   @payers.grow_to(graph.size(), none)
-  var earliest: Id? = none
+  var has_met = false
   schedule.explore(graph, root, id => {
+    if watched.has(id) { has_met = true }
     if @payers[id] is not none { return false }
     @payers[id] = root
-    earliest = min(earliest else id, id)
     true
   })
 
-  earliest
+  has_met
 }
+
+pub fn Ledger.leave_unpaid(edit self, id: Id) { @unpaid.add(id) }
 
 // Notes a part that has been worked out, and returns what it turns the payer's debt into.
 pub fn Ledger.charge(edit self, id: Id, payer: Id, terms: Int, debt: Int) -> Int {
@@ -69,13 +72,17 @@ pub fn Ledger.debt_over(self, ids: [Id], payer: Id) -> Int {
   debt
 }
 
-// From now on, this node and its parts cost later attempts nothing.
-pub fn Ledger.settle(edit self, graph: Graph, root: Id) {
-  if not @unpaid.has(root) { return }
+// Returns the node's unpaid parts, which cost later attempts nothing from now on.
+pub fn Ledger.settle(edit self, graph: Graph, root: Id) -> List<Id> {
+  var parts = List<Id>()
   schedule.explore(graph, root, id => {
+    if not @unpaid.remove(id) { return false }
     @cancel(id)
-    @unpaid.remove(id)
+    parts.push(id)
+    true
   })
+
+  parts
 }
 
 fn Ledger.cancel(edit self, id: Id) {

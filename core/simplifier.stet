@@ -1,6 +1,7 @@
 // Works out the surd of an expression's value, and builds it again as a simpler expression.
 
 import big
+import bitset { BitSet }
 import ./budget { Budget, Paused, RanOut, TooLarge, debt_after }
 import ./form { Form, Root, are_roots, no_root }
 import ./graph { Graph, Id, Op }
@@ -10,7 +11,7 @@ import ./ratio { Ratio }
 import ./schedule { Schedule }
 import ./staleness
 import ./surd { Surd }
-import ./tower { Tower }
+import ./tower { Mark, Tower }
 
 part attempts, proofs/simplifier
 
@@ -46,7 +47,9 @@ pub type Simplifier {
   ledger: Ledger = Ledger.new(),  // It leaves out the questions that were given up on.
   too_large: Set<Id> = Set(),
   stalled: Set<Id> = Set(),  // These would run out of terms, unless an answer changes that first.
-  last_stalled: Id = 0,
+  stalled_parts: BitSet = BitSet.new(),  // The parts that such an answer could be about.
+  suspects: BitSet = BitSet.new(),  // The parts that were unfinished when one proved too large.
+  setback: Mark? = none,  // If this question's attempt has failed, the tower before its last part.
   root_nodes: Map<Root, Id> = Map(),
 }
 
@@ -102,8 +105,13 @@ pub fn Simplifier.value(edit self, graph: Graph, root: Id) -> Surd? {
     }
   }
 
-  var attempt = try @start(graph, root)
-  if @advance(graph, edit attempt, none) is :done { @cached(root) } else { none }
+  var started = @start(graph, root)
+  if edit started is some(attempt) and @advance(graph, edit attempt, none) is :done {
+    return @cached(root)
+  }
+
+  @give_up(graph, root)
+  none
 }
 
 fn Simplifier.work_out(edit self, graph: Graph, plan: Schedule, id: Id, edit budget: Budget) {
