@@ -1,6 +1,7 @@
 // Evaluates expressions in fixed point, and keeps the results for later questions.
 
 import big
+import bitset { BitSet }
 import ./ball { Ball }
 import ./budget { product_terms }
 import ./fraction { Fraction }
@@ -46,6 +47,7 @@ pub type Evaluator {
   used_bits: Int = 0,
   latest_question: Int = 0,
   last_undecided: Id = 0,
+  at_limit: BitSet = BitSet.new(),  // The nodes that have been estimated with `max_bits`.
 }
 
 pub fn Evaluator.new(max_bits: Size) -> Evaluator {
@@ -54,10 +56,21 @@ pub fn Evaluator.new(max_bits: Size) -> Evaluator {
 
 pub fn Evaluator.note_undecided(edit self, id: Id) { @last_undecided = max(@last_undecided, id) }
 
-// An estimate at the limit is never redone. So those that an undecided question left are dropped,
-// if knowing this zero could narrow them.
+// An estimate at the limit is never redone. So the zero's own is dropped, and so are those that an
+// undecided question left, if knowing this zero could narrow them.
 pub fn Evaluator.note_zero(edit self, zero: Id) {
-  if zero < @last_undecided { @clear() }
+  if not @at_limit.remove(zero) { return }
+  @cache.swap_remove(zero)
+  if zero >= @last_undecided { return }
+
+  var id: Size = zero
+  while @at_limit.first_from(id) is some(later) {
+    @at_limit.remove(later)
+    @cache.swap_remove(Id(later))
+    id = later
+  }
+
+  @last_undecided = zero
 }
 
 fn Evaluator.clear(edit self) {
@@ -189,6 +202,7 @@ fn Evaluator.work_out(edit self, graph: Graph, plan: Schedule, id: Id, bits: Siz
   entry = Entry { ball: found, bits, question: @latest_question, lead: plan.lead(id) }
   @used_bits += entry.size_in_bits()
   @cache[id] = entry
+  if bits >= @max_bits { @at_limit.add(id) }
 }
 
 // Returns about how many of the simplifier's terms take as long as finding this result did.

@@ -76,8 +76,13 @@ fn Climb.step(edit self, edit evaluator: Evaluator, graph: Graph, held_bytes: In
     is_settled = decision.is_proof_of_zero(graph, @id, found.ball, evaluator.room - held_bytes)
   }
 
-  if found.bits >= evaluator.max_bits { @standing = :stuck }
-  if is_settled { @standing = :settled }
+  if is_settled {
+    @standing = :settled
+  } else if found.bits >= evaluator.max_bits {
+    @standing = :stuck
+    evaluator.note_undecided(@id)
+  }
+
   @bits = 2 * found.bits
   work
 }
