@@ -16,8 +16,9 @@ None.
 10. A number's text, read as README.md says, has exactly the number's value.
 11. Showing a number changes no later answer.
 12. Outside a web page, no depth of nesting and no limit overflows the stack.
-13. Giving up on a number never costs me an answer about one of its parts.
+13. Giving up on a number never costs me an answer about one of its parts, whichever questions I ask about the two.
 14. At the default limit, a question gets its answer or undecided in under 1 GB beyond the pool's own parts.
+15. Two constructions that share only constants take at most a few times as long in one simplifying pool as in two.
 
 ## Other rules
 - The caller sets the precision limit, and the default is 2^20 bits.

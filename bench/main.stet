@@ -2,6 +2,7 @@
 
 import ./depth
 import ./footprint
+import ./mixing
 import ./questions
 import ./racing
 import ./showing
@@ -12,6 +13,7 @@ fn main() -> u8 {
   results = [
     footprint.answers_all(),
     racing.answers_all(),
+    mixing.answers_all(),
     questions.answers_all(),
     simplifying.answers_all(),
     showing.answers_all(),

@@ -8,15 +8,25 @@ import ./constructions { linear, root }
 import ./footprint { capped }
 import ./simplifying
 
+pub fn turn(
+  edit pool: Pool,
+  x: Number,
+  y: Number,
+  cosine: Number,
+  sine: Number,
+) -> (Number, Number) {
+  (
+    pool.sub(pool.mul(x, cosine), pool.mul(y, sine)),
+    pool.add(pool.mul(x, sine), pool.mul(y, cosine)),
+  )
+}
+
 // Turns (1, 0) by the angle whose cosine is 3/5, asks about each x, and returns x² + y².
 fn turned(edit pool: Pool, steps: Int, ask: fn(edit Pool, Number)) -> Number {
   (cosine, sine) = (pool.fraction(3, 5), pool.fraction(4, 5))
   var x = pool.integer(1), y = pool.integer(0)
   for _ in 0..steps {
-    (x, y) = (
-      pool.sub(pool.mul(x, cosine), pool.mul(y, sine)),
-      pool.add(pool.mul(x, sine), pool.mul(y, cosine)),
-    )
+    (x, y) = turn(edit pool, x, y, cosine, sine)
     ask(edit pool, x)
   }
 
@@ -45,11 +55,16 @@ fn stays_on_circle(edit pool: Pool, steps: Int) -> Bool {
   pool.compare(square, pool.integer(1)) == :equal and simplifying.is_whole(edit pool, square, 1)
 }
 
+// Compares Ramanujan's root, cut off at this depth, with its limit.
+pub fn is_below_three(edit pool: Pool, depth: Int) -> Bool {
+  var x = pool.integer(1)
+  for k in reverse 2..=depth { x = pool.sqrt(linear(edit pool, 1, k, x)) }
+  pool.compare(x, pool.integer(3)) == :less
+}
+
 fn ramanujan(edit pool: Pool) -> Bool {
   for depth in 2..=700 {
-    var x = pool.integer(1)
-    for k in reverse 2..=depth { x = pool.sqrt(linear(edit pool, 1, k, x)) }
-    if pool.compare(x, pool.integer(3)) != :less { return false }
+    if not is_below_three(edit pool, depth) { return false }
   }
 
   true
@@ -112,7 +127,7 @@ fn near_misses(edit pool: Pool, x: Number, bits: Size) -> Bool {
 }
 
 // Unlike the clock's time, this doesn't count the turns of other programs.
-fn cpu_micros() -> Int {
+pub fn cpu_micros() -> Int {
   :ok(user, system, _) = Process.resource_usage() else panic("a process can read its own usage")
   user + system
 }

@@ -1,0 +1,118 @@
+// Constructions that share only constants, which have to take about as long in one simplifying pool
+// as in two.
+
+import radicals { Number, Pool }
+import ./constructions { root }
+import ./racing { cpu_micros }
+
+type Kind = turning_signs | turning_floats | laps | fresh_laps | ramanujan
+
+// A construction that's extended, and asked about, a round at a time.
+type Job {
+  kind: Kind,
+  x: Number,
+  y: Number,
+  rounds: Int = 0,
+  positives: Int = 0,
+  float: F64? = none,
+}
+
+fn Job.new(edit pool: Pool, kind: Kind) -> Job {
+  Job { kind, x: pool.integer(1), y: pool.integer(0) }
+}
+
+// Returns true if the round's answers are the known ones.
+fn Job.take_round(edit self, edit pool: Pool) -> Bool {
+  @rounds += 1
+  match @kind {
+    :turning_signs | :turning_floats =>
+      @ten_turns(edit pool, pool.fraction(3, 5), pool.fraction(4, 5))
+    :laps => @lap(edit pool, 1)
+    :fresh_laps => {
+      (@x, @y) = (pool.integer(@rounds), pool.integer(0))
+      @lap(edit pool, @rounds)
+    }
+    :ramanujan => racing.is_below_three(edit pool, 499 + @rounds)
+  }
+}
+
+fn Job.ten_turns(edit self, edit pool: Pool, cosine: Number, sine: Number) -> Bool {
+  for _ in 0..10 {
+    (@x, @y) = racing.turn(edit pool, @x, @y, cosine, sine)
+    if @kind is :turning_floats {
+      @float = pool.to_float(@x) else return false
+    } else {
+      sign = pool.sign(@x)
+      if sign is :zero | :undecided { return false }
+      @positives += Int(sign == :positive)
+    }
+  }
+
+  true
+}
+
+// Takes README.md's eight compass steps, on a circle of any radius.
+fn Job.lap(edit self, edit pool: Pool, radius: Int) -> Bool {
+  square = pool.integer(radius * radius)
+  side = pool.mul(pool.sub(pool.integer(2), root(edit pool, 2)), square)
+  for _ in 0..8 {
+    d = pool.add(pool.mul(@x, @x), pool.mul(@y, @y))
+    along = pool.div(pool.add(pool.sub(square, side), d), pool.add(d, d))
+    across = pool.sqrt(pool.sub(pool.div(square, d), pool.mul(along, along)))
+    (@x, @y) = racing.turn(edit pool, @x, @y, along, across)
+  }
+
+  pool.compare(@x, pool.integer(radius)) == :equal
+}
+
+// A kind of construction, and how many rounds it takes before the other has its go.
+type Share = (Kind, Int)
+
+// Returns the first job and the time for all of them in one pool, or none if an answer was wrong.
+fn run(shares: [Share], goes: Int) -> (Job, Int)? {
+  start = cpu_micros()
+  var pool = Pool.new(simplifying: true)
+  var jobs = shares.map(((kind, _)) => Job.new(edit pool, kind))
+  for _ in 0..goes {
+    for at, share in shares {
+      for _ in 0..share.1 {
+        if not jobs[at].take_round(edit pool) { return none }
+      }
+    }
+  }
+
+  (jobs[0], cpu_micros() - start)
+}
+
+// Prints both times, and returns true if the answers are right and one pool kept up with two.
+fn mixes(a: Share, b: Share, goes: Int, is_known: fn(Job) -> Bool) -> Bool {
+  title = "{goes} × ({a.1} {a.0.name}, {b.1} {b.0.name})".pad_end(50)
+  (some((_, first)), some((_, second)), some((job, both))) = (
+    run([a], goes),
+    run([b], goes),
+    run([a, b], goes),
+  ) else {
+    Console.print("{title}WRONG")
+    return false
+  }
+
+  is_right = is_known(job) and both < 3 * (first + second) + 50_000
+  verdict = if is_right { "right" } else { "WRONG" }
+  Console.print("{title}{verdict}  {both / 1000} ms, against {(first + second) / 1000} ms apart")
+  is_right
+}
+
+// Prints each verdict with its times, and returns true if all are right.
+pub fn answers_all() -> Bool {
+  results = [
+    mixes((:turning_signs, 1), (:laps, 1), 1000, job => job.positives == 4999),
+    mixes((:turning_floats, 1), (:laps, 1), 1000, job => {
+      job.float is some(x) and x.to_fixed(12) == "0.515390222380"
+    }),
+    mixes((:turning_signs, 1), (:laps, 1), 2000, job => job.positives == 10_000),
+    mixes((:turning_signs, 1), (:fresh_laps, 1), 1000, job => job.positives == 4999),
+    mixes((:ramanujan, 1), (:laps, 1), 80, _ => true),
+  ]
+
+  not results.has(false)
+}
