@@ -25,7 +25,7 @@ pub fn harmonic(edit pool: Pool, n: Int, count: Int) -> radicals.Order {
   pool.compare(up, down)
 }
 
-fn two_to(edit pool: Pool, n: Size) -> Number { pool.big_integer(Integer.from_int(1).shl(n)) }
+pub fn two_to(edit pool: Pool, n: Size) -> Number { pool.big_integer(Integer.from_int(1).shl(n)) }
 
 fn waiting_float(edit pool: Pool) -> Bool {
   top = root(edit pool, 2)

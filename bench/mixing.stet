@@ -2,10 +2,24 @@
 // as in two.
 
 import radicals { Number, Pool }
-import ./constructions { root }
+import ./constructions { linear, root }
+import ./footprint { two_to }
 import ./racing { cpu_micros }
 
-type Kind = turning_signs | turning_floats | laps | fresh_laps | ramanujan
+// `rounds` is about how many take a few milliseconds.
+table Kind        | rounds: Int {
+  turning_signs   | 20
+  turning_floats  | 20
+  turning_by_root | 20
+  laps            | 40
+  fresh_laps      | 40
+  ramanujan       | 1
+  squares         | 20
+  small_misses    | 200
+  inverses        | 2
+  unasked_sum     | 20
+  giving_up       | 1
+}
 
 // A construction that's extended, and asked about, a round at a time.
 type Job {
@@ -27,13 +41,57 @@ fn Job.take_round(edit self, edit pool: Pool) -> Bool {
   match @kind {
     :turning_signs | :turning_floats =>
       @ten_turns(edit pool, pool.fraction(3, 5), pool.fraction(4, 5))
+    :turning_by_root => {
+      sine = pool.mul(root(edit pool, 2), pool.fraction(2, 3))
+      @ten_turns(edit pool, pool.fraction(1, 3), sine)
+    }
     :laps => @lap(edit pool, 1)
     :fresh_laps => {
       (@x, @y) = (pool.integer(@rounds), pool.integer(0))
       @lap(edit pool, @rounds)
     }
     :ramanujan => racing.is_below_three(edit pool, 499 + @rounds)
+
+    // Each of these is far quicker by one way: simplifying, an estimate, or the separation bound.
+    :squares => {
+      t = plus_roots(edit pool, @rounds, 5)
+      pool.compare(pool.sqrt(pool.mul(t, t)), t) == :equal
+    }
+    :small_misses => {
+      inverse = pool.div(pool.integer(1), plus_roots(edit pool, @rounds, 8))
+      tiny = pool.div(pool.integer(1), two_to(edit pool, 600))
+      pool.compare(pool.add(inverse, tiny), inverse) == :greater
+    }
+    :inverses => {
+      (one, t) = (pool.integer(1), plus_roots(edit pool, @rounds, 9))
+      pool.compare(pool.mul(pool.div(one, t), t), one) == :equal
+    }
+    :unasked_sum => {
+      term = root(edit pool, 101)
+      for _ in 0..1000 { @x = pool.add(@x, term) }
+      true
+    }
+    :giving_up => @gives_up(edit pool)
   }
+}
+
+// Returns n plus the roots of the first few primes.
+fn plus_roots(edit pool: Pool, n: Int, count: Size) -> Number {
+  var sum = pool.integer(0)
+  for p in [2, 3, 5, 7, 11, 13, 17, 19, 23][..count] { sum = pool.add(sum, root(edit pool, p)) }
+  pool.add(sum, pool.integer(n))
+}
+
+// Finds megabytes of roots, before it comes to an integer that's too long.
+fn Job.gives_up(self, edit pool: Pool) -> Bool {
+  large = linear(edit pool, 0, 2 * @rounds + 1, two_to(edit pool, 20_001))
+  var total = pool.integer(0)
+  for k in 1..=600 {
+    x = pool.sqrt(linear(edit pool, k, 1, large))
+    total = pool.add(total, pool.sub(pool.add(x, x), linear(edit pool, 0, 2, x)))
+  }
+
+  pool.to_fraction(pool.add(total, two_to(edit pool, (1 << 20) + @rounds))) == :undecided
 }
 
 fn Job.ten_turns(edit self, edit pool: Pool, cosine: Number, sine: Number) -> Bool {
@@ -104,7 +162,7 @@ fn mixes(a: Share, b: Share, goes: Int, is_known: fn(Job) -> Bool) -> Bool {
 
 // Prints each verdict with its times, and returns true if all are right.
 pub fn answers_all() -> Bool {
-  results = [
+  var results: List<Bool> = [
     mixes((:turning_signs, 1), (:laps, 1), 1000, job => job.positives == 4999),
     mixes((:turning_floats, 1), (:laps, 1), 1000, job => {
       job.float is some(x) and x.to_fixed(12) == "0.515390222380"
@@ -112,7 +170,19 @@ pub fn answers_all() -> Bool {
     mixes((:turning_signs, 1), (:laps, 1), 2000, job => job.positives == 10_000),
     mixes((:turning_signs, 1), (:fresh_laps, 1), 1000, job => job.positives == 4999),
     mixes((:ramanujan, 1), (:laps, 1), 80, _ => true),
+
+    // Each go of one is enough to fill the caches, or to have simplifying free its memory.
+    mixes((:turning_signs, 300), (:turning_by_root, 300), 10, _ => true),
+    mixes((:laps, 200), (:giving_up, 4), 50, _ => true),
   ]
+
+  // The floats are of the same numbers as the signs.
+  kinds = Kind.all.filter(kind => kind != :turning_floats)
+  for at, a in kinds {
+    for b in kinds[..at] {
+      results.push(mixes((a, a.rounds), (b, b.rounds), 20, _ => true))
+    }
+  }
 
   not results.has(false)
 }
