@@ -10,6 +10,7 @@ import big
 import ./core/decision
 import ./core/evaluator { Evaluator }
 import ./core/graph { Graph, Id }
+import ./core/lineage { Lineage }
 import ./core/notation
 import ./core/race { Race }
 import ./core/ratio { Ratio }
@@ -59,6 +60,7 @@ pub type Pool {
   evaluator: Evaluator,
   simplifier: Simplifier,
   race: Race,
+  lineage: Lineage,
   is_simplifying: Bool,
 }
 
@@ -73,6 +75,7 @@ pub fn Pool.new(max_bits: Bits = default_max_bits, simplifying: Bool = false) ->
     evaluator: Evaluator.new(max_bits),
     simplifier: Simplifier.new(max_bits),
     race: Race.new(max_bits),
+    lineage: Lineage.new(),
     is_simplifying: simplifying,
   }
 }
@@ -317,7 +320,10 @@ pub fn Pool.show(self, x: Number) -> Text {
 // Returns a node with the same value, about which the race's evaluator has the answer.
 fn Pool.shortcut(edit self, id: Id, question: race.Question) -> Id? {
   if not @is_simplifying { return none }
-  @race.shortcut(edit @evaluator, edit @simplifier, edit @graph, id, question)
+  if question is :sign and decision.has_plain_sign(@graph, id) { return id }
+
+  construction = @lineage.assign(@graph, id)
+  @race.shortcut(edit @evaluator, edit @simplifier, edit @graph, id, question, construction)
 }
 
 // Tells the simplifier what became of a question that it left to the ordinary evaluator.

@@ -7,6 +7,7 @@ import ./ball { Ball }
 import ./decision { first_bits }
 import ./evaluator { Evaluator }
 import ./graph { Graph, Id }
+import ./lineage { Construction }
 import ./memory { OutOfRoom }
 import ./simplifier { Simplifier }
 
@@ -29,7 +30,12 @@ const bound_terms = 32
 
 pub type Race {
   pub quick: Evaluator,  // For short estimates and for simplified numbers.
-  credit: Int = 0,       // In terms. It carries over, as a construction asks many small questions.
+  credit: Int = 0,  // In terms, for the question in hand.
+
+  // A credit carries over, as a construction asks many small questions. Each construction has its
+  // own, since what's quick for one may be slow for another.
+  credits: Map<Construction, Int> = Map(),
+  head_start: Int = 0,  // The credit for the next construction that has none yet.
 }
 
 pub fn Race.new(max_bits: Size) -> Race { Race { quick: Evaluator.new(max_bits) } }
@@ -96,6 +102,7 @@ pub fn Race.shortcut(
   edit graph: Graph,
   id: Id,
   question: Question,
+  construction: Construction,
 ) -> Id? {
   claim if result is some(found) {
     found == id or Simplifier.simplify(id: id) returned some(found)
@@ -104,6 +111,25 @@ pub fn Race.shortcut(
   var short = Climb { id, question, bits: quick_bits }
   _ = short.step(edit @quick, graph)
   if short.standing is :settled { return id }
+
+  is_new = not @credits.has(construction)
+  @credit = @credits.get(construction) else replace(edit @head_start, 0)
+  found = @take_turns(edit ordinary, edit simplifier, edit graph, id, question, is_new)
+  @credits[construction] = @credit
+  found
+}
+
+// Returns the node's simplified form, if that settles the question before `ordinary` does.
+fn Race.take_turns(
+  edit self,
+  edit ordinary: Evaluator,
+  edit simplifier: Simplifier,
+  edit graph: Graph,
+  id: Id,
+  question: Question,
+  is_new: Bool,
+) -> Id? {
+  claim if result is some(found) { Simplifier.simplify(id: id) returned some(found) }
 
   var rival = Climb { id, question }
   work = @simplifying_work(edit rival, edit ordinary, edit simplifier, graph) else {
@@ -117,8 +143,13 @@ pub fn Race.shortcut(
 
   var simple = Climb { id: try simplifier.simplify(edit graph, id), question }
 
-  // A construction that closes will likely close again, so its next question gets a head start.
-  if graph.is_whole(simple.id, 0) { @credit = max(@credit, 2 * work) }
+  // A construction that closes will likely close again, so its next question gets a head start. If
+  // this was its first, the next new construction is likely to be of the same kind.
+  if graph.is_whole(simple.id, 0) {
+    @credit = max(@credit, 2 * work)
+    if is_new { @head_start = max(2 * work, 0) }
+  }
+
   loop {
     @spend(simple.step(edit @quick, graph), rival)
     if simple.standing is :settled { return simple.id }
