@@ -12,7 +12,8 @@ test "two sums from one constant stay apart, even once they've been compared" {
   expect first != second
 
   for _ in 0..10 {
-    expect lineage.assign(graph, graph.sub(short, long)) == second
+    gap = graph.sub(short, long)
+    expect lineage.assign(graph, gap) == second
     (short, long) = (extended(edit graph, short, 2, 1), extended(edit graph, long, 3, 1))
     expect lineage.assign(graph, short) == first and lineage.assign(graph, long) == second
   }

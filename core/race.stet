@@ -9,6 +9,7 @@ import ./evaluator { Evaluator }
 import ./graph { Graph, Id }
 import ./lineage { Construction }
 import ./memory { OutOfRoom }
+import ./schedule
 import ./simplifier { Simplifier }
 
 // An estimate this short costs less than simplifying, and settles most questions but equalities.
@@ -30,7 +31,7 @@ const bound_terms = 32
 
 pub type Race {
   pub quick: Evaluator,  // For short estimates and for simplified numbers.
-  credit: Int = 0,  // In terms, for the question in hand.
+  credit: Int = 0,       // In terms, for the question in hand.
 
   // A credit carries over, as a construction asks many small questions. Each construction has its
   // own, since what's quick for one may be slow for another.
@@ -58,6 +59,8 @@ type Climb {
   bits: Size = first_bits,
   standing: Standing = :rising,
   looks_like_zero: Bool = false,
+  awaits_bound: Bool = false,
+  last_work: Int = 0,
 }
 
 // Makes the next estimate, and returns its work.
@@ -73,23 +76,29 @@ fn Climb.step(edit self, edit evaluator: Evaluator, graph: Graph, held_bytes: In
     return 0
   }
 
-  work = evaluator.work - work_before
+  // There's no longer estimate to make at the limit, so the time for the bound doubles instead.
+  is_last = found.bits >= evaluator.max_bits
+  var work = evaluator.work - work_before
+  if @awaits_bound and is_last { work = max(work, 2 * @last_work + bound_terms) }
+
   var is_settled = @question.is_settled_by(found.ball)
   @looks_like_zero = not is_settled and decision.looks_like_zero(found.ball)
 
   // The bound takes a walk of the whole expression, so it waits until an estimate costs more.
-  if @question is :sign and @looks_like_zero and work > bound_terms * Int(@id) {
+  @awaits_bound = @question is :sign and @looks_like_zero
+  if @awaits_bound and schedule.has_at_most(graph, @id, work / bound_terms) {
     is_settled = decision.is_proof_of_zero(graph, @id, found.ball, evaluator.room - held_bytes)
+    @awaits_bound = false
   }
 
   if is_settled {
     @standing = :settled
-  } else if found.bits >= evaluator.max_bits {
+  } else if is_last and not @awaits_bound {
     @standing = :stuck
     evaluator.note_undecided(@id)
   }
 
-  @bits = 2 * found.bits
+  (@bits, @last_work) = (2 * found.bits, work)
   work
 }
 

@@ -55,6 +55,16 @@ pub fn explore(graph: Graph, root: Id, visit: fn(Id) -> Bool) {
   }
 }
 
+// Returns true if `root` has no more distinct parts than that, and takes time in step with it.
+pub fn has_at_most(graph: Graph, root: Id, parts: Int) -> Bool {
+  if root < parts { return true }
+  if graph.depth(root) >= parts { return false }
+
+  var seen = Set<Id>()
+  explore(graph, root, id => seen.size <= parts and seen.add(id))
+  seen.size <= parts
+}
+
 // The deeper operand is visited first, so that few results wait in memory for their use.
 pub fn operands_in_order(graph: Graph, id: Id) -> (Id, Id)? {
   (a, b) = try graph.op(id).operands()

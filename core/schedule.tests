@@ -5,6 +5,8 @@ test "each part of a random expression comes once, after its operands" (seed: u6
   for root in samples.generate(seed).build(edit graph) {
     plan = of(graph, root, _ => false)
     expect Set.of(plan.order).size == plan.order.size and plan.order.last() == root
+    expect has_at_most(graph, root, plan.order.size)
+    expect not has_at_most(graph, root, plan.order.size - 1)
     for position, id in plan.order {
       expect id == root or plan.is_read_after(id, position)
       (a, b) = graph.op(id).operands() else continue
