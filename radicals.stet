@@ -10,7 +10,7 @@ import big
 import ./core/decision
 import ./core/evaluator { Evaluator }
 import ./core/graph { Graph, Id }
-import ./core/lineage { Lineage }
+import ./core/lineage { Construction, Lineage }
 import ./core/notation
 import ./core/race { Race }
 import ./core/ratio { Ratio }
@@ -282,7 +282,8 @@ pub fn Pool.simplify(edit self, x: Number) -> Number fails Problem {
   claim last Simplifier.simplify(id: x.id) returned found
     and if succeeds { found == result.id } else { found is none and fails :undecided }
 
-  simple = @simplifier.simplify(edit @graph, @id(x)) else fail :undecided
+  _ = @turn_to(@id(x))
+  simple = @simplifier.simplify(edit @graph, x.id) else fail :undecided
   @number(simple)
 }
 
@@ -305,7 +306,8 @@ pub fn Pool.to_fraction(edit self, x: Number) -> Rationality {
     }
   }
 
-  value = @simplifier.value(@graph, @id(x)) else return :undecided
+  _ = @turn_to(@id(x))
+  value = @simplifier.value(@graph, x.id) else return :undecided
   if value.top is :whole(numerator) { :fraction(numerator, value.bottom) } else { :irrational }
 }
 
@@ -322,8 +324,20 @@ fn Pool.shortcut(edit self, id: Id, question: race.Question) -> Id? {
   if not @is_simplifying { return none }
   if question is :sign and decision.has_plain_sign(@graph, id) { return id }
 
-  construction = @lineage.assign(@graph, id)
+  construction = @turn_to(id)
   @race.shortcut(edit @evaluator, edit @simplifier, edit @graph, id, question, construction)
+}
+
+// Returns the construction that a question about this node belongs to, and tells the caches. An
+// ordinary pool counts as one construction.
+fn Pool.turn_to(edit self, id: Id) -> Construction {
+  if not @is_simplifying { return 0 }
+
+  construction = @lineage.assign(@graph, id)
+  @evaluator.calendar.turn_to(construction)
+  @race.quick.calendar.turn_to(construction)
+  @simplifier.calendar.turn_to(construction)
+  construction
 }
 
 // Tells the simplifier what became of a question that it left to the ordinary evaluator.

@@ -37,7 +37,7 @@ pub fn Simplifier.start(edit self, graph: Graph, root: Id) -> Attempt? {
   @spread_too_large(graph, plan.order)
   if @is_too_large(graph, root) { return none }
 
-  @latest_question += 1
+  @calendar.start_question()
   Attempt {
     root,
     plan,
@@ -163,6 +163,7 @@ fn Simplifier.take_step(edit self, graph: Graph, edit attempt: Attempt, turn: In
   attempt.debts[payer] = new_debt
   attempt.charged_parts += Int(new_debt > 0)
   attempt.work += terms - free_terms
+  @calendar.add_work(terms + listing_terms)
   attempt.max_bytes += room - budget.room
   attempt.position += 1
 }

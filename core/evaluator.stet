@@ -9,7 +9,7 @@ import ./graph { Graph, Id, Op }
 import ./memory { OutOfRoom }
 import ./ratio { Ratio }
 import ./schedule { Schedule }
-import ./staleness
+import ./staleness { Calendar, Census, Staleness, Stamp }
 
 // The cache is trimmed when it passes this size (32 MB), apart from what the evaluation in hand
 // still needs. Otherwise memory would grow as nodes times precision.
@@ -27,15 +27,13 @@ pub data Estimate { ball: Ball, bits: Size }
 type Entry {
   ball: Ball,
   bits: Size,
-  question: Int,  // Which call of `estimate` made it.
-  lead: Int,      // How many steps before its end that call last read it.
+  question: Stamp,  // Which call of `estimate` made it.
+  lead: Int,        // How many steps before its end that call last read it.
 }
 
 fn Entry.size_in_bits(self) -> Int { entry_bits + 8 * memory.size_of(@ball.center) }
 
-fn Entry.staleness(self, latest_question: Int) -> Int {
-  staleness.of(latest_question - @question, @lead)
-}
+fn Entry.staleness(self, calendar: Calendar) -> Staleness { calendar.staleness(@question, @lead) }
 
 // An evaluator has to be used with one graph, since its cache goes by position.
 pub type Evaluator {
@@ -45,7 +43,7 @@ pub type Evaluator {
   cache: Map<Id, Entry> = Map(),
   cache_bits: Size = default_cache_bits,
   used_bits: Int = 0,
-  latest_question: Int = 0,
+  pub calendar: Calendar = Calendar.new(),
   last_undecided: Id = 0,
   at_limit: BitSet = BitSet.new(),  // The nodes that have been estimated with `max_bits`.
 }
@@ -139,7 +137,7 @@ pub fn Evaluator.estimate(
     known.bits == bits or (old self).has_precision(id, known.bits)
   }
 
-  @latest_question += 1
+  @calendar.start_question()
   room = @room - held_bytes
   plan = schedule.in_room(graph, root, room, id => @is_ready(id, bits)) else fail OutOfRoom {}
   var waiting_bits = 0
@@ -198,8 +196,10 @@ fn Evaluator.work_out(edit self, graph: Graph, plan: Schedule, id: Id, bits: Siz
   // Such a center may be all rounding error, which products would grow up to the limit.
   if found.whole_bits() > bits and not found.excludes_zero() { found = found.centered_on_zero() }
 
-  @work += @work_of(graph.op(id), found)
-  entry = Entry { ball: found, bits, question: @latest_question, lead: plan.lead(id) }
+  work = @work_of(graph.op(id), found)
+  @work += work
+  @calendar.add_work(work)
+  entry = Entry { ball: found, bits, question: @calendar.now(), lead: plan.lead(id) }
   @used_bits += entry.size_in_bits()
   @cache[id] = entry
   if bits >= @max_bits { @at_limit.add(id) }
@@ -219,20 +219,21 @@ fn Evaluator.work_of(self, op: Op, found: Ball) -> Int {
   }
 }
 
-// Keeps the least stale entries that fit in half of the cache, and those that are needed. Returns
-// the size of the ones that only the need kept, with as many entries again for the map to grow by.
+// Keeps the least stale entries, and those that are needed. Returns the size of the ones that only
+// the need kept, with as many entries again for the map to grow by.
 fn Evaluator.trim(edit self, is_needed: fn(Id) -> Bool) -> Int {
-  var sizes = [0; staleness.highest + 1]
-  now = @latest_question
-  for _, entry in @cache { sizes[entry.staleness(now)] += entry.size_in_bits() }
+  var census = Census.new()
+  for _, entry in @cache { census.add(entry.staleness(@calendar), entry.size_in_bits()) }
 
-  (cutoff, kept_bits) = staleness.cutoff(sizes, @cache_bits / 2)
-  @used_bits = kept_bits
-  @cache.retain((id, entry) => entry.staleness(now) < cutoff or is_needed(id))
+  cutoff = census.cutoff(@cache_bits)
+  @used_bits = cutoff.kept_size
+  @cache.retain((id, entry) => cutoff.keeps(entry.staleness(@calendar)) or is_needed(id))
 
   var waiting_bits = 0
   for _, entry in @cache {
-    if entry.staleness(now) >= cutoff { waiting_bits += entry.size_in_bits() + entry_bits }
+    if not cutoff.keeps(entry.staleness(@calendar)) {
+      waiting_bits += entry.size_in_bits() + entry_bits
+    }
   }
 
   waiting_bits

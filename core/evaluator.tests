@@ -79,6 +79,23 @@ test "two long sums that grow by turns don't push each other out of the cache" {
   expect work <= 2 * graph.size()
 }
 
+test "a construction isn't pushed out by another's long run of short questions" {
+  var graph = Graph.new(), evaluator = Evaluator { max_bits: 128, cache_bits: 100_000 }
+  roots = [2, 3].map(n => graph.sqrt(graph.integer(n)))
+  var sums = copy roots, work = 0
+  for _ in 0..10 {
+    for at, root in roots {
+      evaluator.calendar.turn_to(u32(at))
+      for _ in 0..300 {
+        sums[at] = graph.add(sums[at], root)
+        work += evaluator.work_for(graph, sums[at], 128)
+      }
+    }
+  }
+
+  expect work <= 2 * graph.size()
+}
+
 // Returns the questions that a program would ask as it extends a few constructions by turns. Each
 // has a few numbers that are made from each other, like coordinates, and only one is asked about.
 fn constructions(edit graph: Graph, edit rng: random.Rng, steps: Int) -> List<Id> {

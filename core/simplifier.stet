@@ -9,7 +9,7 @@ import ./ledger { Ledger }
 import ./memory { OutOfRoom }
 import ./ratio { Ratio }
 import ./schedule { Schedule }
-import ./staleness
+import ./staleness { Calendar, Census, Staleness, Stamp }
 import ./surd { Surd }
 import ./tower { Mark, Tower }
 
@@ -24,13 +24,11 @@ const entry_bytes = 256
 type Entry {
   value: Surd,
   bytes: Int,
-  question: Int,  // The latest attempt that read it.
-  lead: Int,      // How many steps before its end that attempt last read it.
+  question: Stamp,  // The latest attempt that read it.
+  lead: Int,        // How many steps before its end that attempt last read it.
 }
 
-fn Entry.staleness(self, latest_question: Int) -> Int {
-  staleness.of(latest_question - @question, @lead)
-}
+fn Entry.staleness(self, calendar: Calendar) -> Staleness { calendar.staleness(@question, @lead) }
 
 // A simplifier has to be used with one graph, since it remembers nodes by position.
 pub type Simplifier {
@@ -43,7 +41,7 @@ pub type Simplifier {
   waiting_bytes: Int = 0,  // What the last trim kept only because it was needed.
   wasted_bytes: Int = 0,
   has_leftovers: Bool = false,  // Whether the cache has results that only failed questions needed.
-  latest_question: Int = 0,
+  pub calendar: Calendar = Calendar.new(),
   ledger: Ledger = Ledger.new(),  // It leaves out the questions that were given up on.
   too_large: Set<Id> = Set(),
   stalled: Set<Id> = Set(),  // These would run out of terms, unless an answer changes that first.
@@ -131,7 +129,7 @@ fn Simplifier.work_out(edit self, graph: Graph, plan: Schedule, id: Id, edit bud
   }
 
   @used_bytes += bytes
-  @cache[id] = Entry { value, bytes, question: @latest_question, lead: plan.lead(id) }
+  @cache[id] = Entry { value, bytes, question: @calendar.now(), lead: plan.lead(id) }
 }
 
 // A part that each question uses has to stay, however long ago it was worked out.
@@ -141,26 +139,25 @@ fn Simplifier.refresh(edit self, id: Id, plan: Schedule) {
   }
 
   edit entry = @cache.get(id) else panic("it was just read")
-  if entry.question == @latest_question { return }
-  entry.question = @latest_question
+  if entry.question == @calendar.now() { return }
+  entry.question = @calendar.now()
   entry.lead = plan.lead(id)
 }
 
-// Keeps the least stale entries that fit in half of the cache, and those that are needed.
+// Keeps the least stale entries, and those that are needed.
 fn Simplifier.trim(edit self, is_needed: fn(Id) -> Bool) {
   claim every values: List<Ratio>, roots: List<Int> {
     if (old self).holds(values, roots) { @holds(values, roots) }
   }
 
-  var sizes = [0; staleness.highest + 1]
-  now = @latest_question
-  for _, entry in @cache { sizes[entry.staleness(now)] += entry.bytes }
+  var census = Census.new()
+  for _, entry in @cache { census.add(entry.staleness(@calendar), entry.bytes) }
 
-  (cutoff, kept_bytes) = staleness.cutoff(sizes, @cache_bytes / 2)
-  (@used_bytes, @waiting_bytes) = (kept_bytes, 0)
-  @cache.retain((id, entry) => entry.staleness(now) < cutoff or is_needed(id))
+  cutoff = census.cutoff(@cache_bytes)
+  (@used_bytes, @waiting_bytes) = (cutoff.kept_size, 0)
+  @cache.retain((id, entry) => cutoff.keeps(entry.staleness(@calendar)) or is_needed(id))
   for _, entry in @cache {
-    if entry.staleness(now) >= cutoff { @waiting_bytes += entry.bytes }
+    if not cutoff.keeps(entry.staleness(@calendar)) { @waiting_bytes += entry.bytes }
   }
 }
 

@@ -3,19 +3,101 @@
 // A program builds on what it asked about lately, and on the parts just below that. So the entries
 // to keep are those with a small age times lead. By age alone, one long evaluation would push out
 // every other construction, which would then do the same in turn.
+//
+// Many short questions could do that too. So a construction that's *waiting* for its next question
+// doesn't age, and those that are have a share of the cache to themselves.
 
-pub const highest = 128
+import ./lineage { Construction }
 
-// Returns about the logarithm of age times lead. The age is in questions, and the lead is how many
-// steps before its end the question last read the entry.
-pub fn of(age: Int, lead: Int) -> Int { u64(age).bit_width() + u64(lead).bit_width() }
+const highest = 128
 
-// Takes the total size of the entries of each staleness. Returns the first staleness that doesn't
-// fit in `room`, and the size of those that do.
-pub fn cutoff(sizes: [Int], room: Int) -> (Int, Int) {
+// A construction stops waiting once the others have done this many times all of its work, since
+// doing it again would then cost little beside that.
+const patience = 4
+
+// When an entry was used, by a construction's own count of its questions.
+pub type Stamp { pub readonly construction: Construction, question: Int }
+
+type Tally { questions: Int = 0, work: Int = 0 }
+
+// What a construction has done, and what all had when it was last active.
+type History { own: Tally = Tally {}, total: Tally = Tally {} }
+
+// Tells the age of a cache's entries.
+pub type Calendar {
+  construction: Construction = 0,
+  current: History = History {},
+  others: Map<Construction, History> = Map(),
+}
+
+pub fn Calendar.new() -> Calendar { Calendar {} }
+
+// Counts the questions and the work that follow as this construction's.
+pub fn Calendar.turn_to(edit self, construction: Construction) {
+  if construction == @construction { return }
+  if @current.own.questions > 0 { @others[@construction] = @current }
+  @current.own = @others.swap_remove(construction)?.own else Tally {}
+  @construction = construction
+}
+
+pub fn Calendar.start_question(edit self) {
+  @current.own.questions += 1
+  @current.total.questions += 1
+}
+
+pub fn Calendar.add_work(edit self, work: Int) {
+  @current.own.work += work
+  @current.total.work += work
+}
+
+pub fn Calendar.now(self) -> Stamp {
+  Stamp { construction: @construction, question: @current.own.questions }
+}
+
+// The level is about the logarithm of age times lead.
+pub type Staleness { level: Int, is_waiting: Bool }
+
+// The age is in questions, and the lead is how many steps before its end the question last read the
+// entry.
+pub fn Calendar.staleness(self, stamp: Stamp, lead: Int) -> Staleness {
+  is_current = stamp.construction == @construction
+  last = if is_current { @current } else { @others[stamp.construction] }
+  is_waiting = not is_current and @current.total.work - last.total.work <= patience * last.own.work
+
+  var age = last.own.questions - stamp.question
+  if not is_waiting { age += @current.total.questions - last.total.questions }
+  Staleness { level: u64(age).bit_width() + u64(lead).bit_width(), is_waiting }
+}
+
+// The total size of a cache's entries at each level.
+pub type Census { waiting: [Int; highest + 1], others: [Int; highest + 1] }
+
+pub fn Census.new() -> Census {
+  Census { waiting: [0; highest + 1], others: [0; highest + 1] }
+}
+
+pub fn Census.add(edit self, entry: Staleness, size: Int) {
+  if entry.is_waiting { @waiting[entry.level] += size } else { @others[entry.level] += size }
+}
+
+// The first levels that don't fit, and the size of the entries that do.
+pub type Cutoff { waiting: Int, others: Int, pub readonly kept_size: Int }
+
+// Waiting constructions keep up to a quarter of the cache, and the others up to half.
+pub fn Census.cutoff(self, cache_size: Int) -> Cutoff {
+  (waiting, waiting_size) = fitting(@waiting, cache_size / 4)
+  (others, others_size) = fitting(@others, cache_size / 2)
+  Cutoff { waiting, others, kept_size: waiting_size + others_size }
+}
+
+pub fn Cutoff.keeps(self, entry: Staleness) -> Bool {
+  entry.level < if entry.is_waiting { @waiting } else { @others }
+}
+
+fn fitting(sizes: [Int], room: Int) -> (Int, Int) {
   var used = 0
-  for staleness, size in sizes {
-    if used + size > room { return (staleness, used) }
+  for level, size in sizes {
+    if used + size > room { return (level, used) }
     used += size
   }
 
