@@ -8,14 +8,14 @@ const listing_terms = 4
 // This many of a part's terms don't count as work, since a few short estimates of it take as long.
 const free_terms = 64
 
-// The tower can't be trimmed, so it starts afresh once failed questions have added this much to it.
+// Only the tower's latest roots can be removed, so failed attempts may leave just this much in it.
 const max_wasted_bytes = 16_000_000
 
 // The work on one question.
 pub type Attempt {
   root: Id,
   plan: Schedule,
-  tower_bytes: Int,        // The tower's size at the start.
+  start: Mark,             // The tower before the first part.
   pub readonly work: Int,  // In terms.
   max_bytes: Int,          // The cache's size at the start, plus all that has been allocated since.
   position: Size = 0,
@@ -24,6 +24,9 @@ pub type Attempt {
 }
 
 pub type Progress = done | paused | too_large
+
+// What an attempt failed on: one part's size, the terms of a run of parts, or memory.
+type Cause = part | run | room
 
 // Returns none if the node is known to be too large. Unless the attempt gets done, its question has
 // to end with `close` or `give_up`.
@@ -41,7 +44,7 @@ pub fn Simplifier.start(edit self, graph: Graph, root: Id) -> Attempt? {
   Attempt {
     root,
     plan,
-    tower_bytes: @tower.bytes,
+    start: @tower.mark(),
     max_bytes: @used_bytes,
     work: listing_terms * plan.order.size,
   }
@@ -74,43 +77,64 @@ pub fn Simplifier.advance(edit self, graph: Graph, edit attempt: Attempt, turn: 
         continue
       }
 
-      @clean_up_after(attempt)
+      @stop_waiting(attempt.root)
       if problem is OutOfRoom(_) and @has_leftovers {
+        @undo(attempt)
         @drop_leftovers()
         again = @start(graph, attempt.root) else return :too_large
         attempt = Attempt { ..again, work: attempt.work }
         continue
       }
 
-      // Parts share the roots that they find. So one that found some might fit after another.
-      unfinished = attempt.plan.order[attempt.position..]
-      if problem is TooLarge(_) and @tower.bytes <= mark.bytes {
-        @too_large.add(id)
-        @spread_too_large(graph, unfinished)
-      } else if problem is not OutOfRoom(_) {
-        @stall(graph, attempt)
-      }
+      @limit_waste(attempt)
+      @note_failure(graph, attempt, mark, match problem {
+        TooLarge(_) => :part
+        OutOfRoom(_) => :room
+        else => :run
+      })
 
-      for part in unfinished {
-        @ledger.leave_unpaid(part)
-        if problem is TooLarge(_) { @suspects.add(part) }
-      }
-
-      @setback = if @tower.bytes > mark.bytes { mark } else { @tower.mark() }
-      @has_leftovers = true
       return :too_large
     }
   }
 
   _ = @ledger.settle(graph, attempt.root)
-  @close(graph, attempt.root)
+  @note_answer(graph, attempt.root)
   :done
 }
 
-// Ends a question that was answered. Any of its parts that are left keep its allowance of terms.
+fn Simplifier.note_failure(edit self, graph: Graph, attempt: Attempt, mark: Mark, cause: Cause) {
+  // Parts share the roots that they find. So one that found some might fit after another.
+  has_found_roots = @tower.bytes > mark.bytes
+  unfinished = attempt.plan.order[attempt.position..]
+  if cause is :part and not has_found_roots {
+    @too_large.add(unfinished[0])
+    @spread_too_large(graph, unfinished)
+  } else if cause is not :room {
+    @stall(graph, attempt)
+  }
+
+  for id in unfinished {
+    @ledger.leave_unpaid(id)
+    if cause is :part { @suspects.add(id) }
+  }
+
+  @setback = if has_found_roots { mark } else { @tower.mark() }
+  @has_leftovers = true
+}
+
+// Ends a question that estimates answered. They might as well have done so before its attempt
+// failed, so that counts as only a pause.
 pub fn Simplifier.close(edit self, graph: Graph, root: Id) {
-  // The answer might as well have come before a failure, so that counts as only a pause.
-  if @setback.take() is some(mark) { @tower.rewind(mark) }
+  if @setback.take() is some(mark) {
+    @wasted_bytes -= @tower.bytes - mark.bytes
+    @tower.rewind(mark)
+  }
+
+  @note_answer(graph, root)
+}
+
+// Any of the question's parts that are left keep its allowance of terms.
+fn Simplifier.note_answer(edit self, graph: Graph, root: Id) {
   if @ledger.record(graph, root, @stalled_parts) or @stalled.has(root) { @unstall() }
   @stop_waiting(root)
 }
@@ -129,7 +153,7 @@ pub fn Simplifier.held_for(self, attempt: Attempt) -> Int {
     + attempt.plan.bytes()
     + 40 * attempt.charged_parts
     + @tower.bytes
-    - attempt.tower_bytes
+    - attempt.start.bytes
 }
 
 // Works out the attempt's next part.
@@ -206,14 +230,15 @@ fn Simplifier.stop_waiting(edit self, root: Id) {
   @used_bytes += replace(edit @waiting_bytes, 0)
 }
 
-// Frees the memory of an attempt that has failed.
-fn Simplifier.clean_up_after(edit self, attempt: Attempt) {
-  @stop_waiting(attempt.root)
-  @wasted_bytes += @tower.bytes - attempt.tower_bytes
-  if @wasted_bytes <= max_wasted_bytes { return }
+fn Simplifier.limit_waste(edit self, attempt: Attempt) {
+  wasted = @wasted_bytes + @tower.bytes - attempt.start.bytes
+  if wasted <= max_wasted_bytes { @wasted_bytes = wasted } else { @undo(attempt) }
+}
 
-  (@tower, @root_nodes, @wasted_bytes) = (Tower.new(), Map(), 0)
-  (@cache, @used_bytes) = (Map(), 0)
+// Forgets the attempt's results and roots, and leaves those of earlier questions.
+fn Simplifier.undo(edit self, attempt: Attempt) {
+  for id in attempt.plan.order { @cache.swap_remove(id) }
+  @tower.rewind(attempt.start)
 }
 
 fn Simplifier.drop_leftovers(edit self) {

@@ -71,10 +71,13 @@ pub fn Evaluator.note_zero(edit self, zero: Id) {
   @last_undecided = zero
 }
 
-fn Evaluator.clear(edit self) {
-  @cache = Map()
-  @used_bits = 0
-  @last_undecided = 0
+// Frees the memory of an estimate that has failed. What the last trim kept of other constructions
+// stays.
+fn Evaluator.clear_construction(edit self) {
+  current = @calendar.now().construction
+  @cache.retain((_, entry) => entry.question.construction != current)
+  _ = @trim(_ => false)
+  @cache.shrink_to_fit()
 }
 
 // Says that `values` has a value for each node, which is what its op gives for its operands'
@@ -154,7 +157,7 @@ pub fn Evaluator.estimate(
       waiting_bits =
         @trim(kept => plan.is_read_after(kept, position - 1) and not graph.is_constant(kept))
       if (waiting_bits + @cache_bits) / 8 + plan.bytes() > room {
-        @clear()
+        @clear_construction()
         fail OutOfRoom {}
       }
     }
