@@ -113,6 +113,17 @@ fn costly(edit pool: Pool, cost: Cost) -> Number {
   }
 }
 
+// Each number is a construction of its own, with few parts and a form of 200,000 bits.
+fn unrelated_powers(edit pool: Pool) -> Bool {
+  tiny = pool.div(pool.integer(1), footprint.two_to(edit pool, 600))
+  for k in 0..20_000 {
+    x = squared(edit pool, pool.add(pool.integer(1), pool.fraction(1, (1 << 50) + k)), 12)
+    if pool.compare(pool.add(x, tiny), x) != :greater { return false }
+  }
+
+  true
+}
+
 // Asks each kind of question about a number that's 2^-bits above x + 1 - 1.
 fn near_misses(edit pool: Pool, x: Number, bits: Size) -> Bool {
   one = pool.integer(1)
@@ -148,6 +159,7 @@ pub fn answers_all() -> Bool {
     keeps_up("20,000 turns, with floats", turning_floats),
     keeps_up("40,000 turns, with signs", turning_signs),
     keeps_up("Ramanujan's root at 699 depths", ramanujan),
+    keeps_up("20,000 unrelated powers", unrelated_powers),
     capped(
       1000,
       "5,000 turns, and their radius",

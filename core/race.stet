@@ -36,7 +36,7 @@ pub type Race {
   // A credit carries over, as a construction asks many small questions. Each construction has its
   // own, since what's quick for one may be slow for another.
   credits: Map<Construction, Int> = Map(),
-  head_start: Int = 0,  // The credit for the next construction that has none yet.
+  opening_credit: Int = 0,  // For the next construction that has none yet.
 }
 
 pub fn Race.new(max_bits: Size) -> Race { Race { quick: Evaluator.new(max_bits) } }
@@ -122,8 +122,17 @@ pub fn Race.shortcut(
   if short.standing is :settled { return id }
 
   is_new = not @credits.has(construction)
-  @credit = @credits.get(construction) else replace(edit @head_start, 0)
+  opening = if is_new { replace(edit @opening_credit, 0) } else { 0 }
+  @credit = @credits.get(construction) else opening
   found = @take_turns(edit ordinary, edit simplifier, edit graph, id, question, is_new)
+
+  // Many constructions ask only one question, so the next new one takes on a first question's debt.
+  // This one keeps just the part that it ran up itself.
+  if is_new and @credit < 0 {
+    @opening_credit = @credit
+    @credit = min(@credit - min(opening, 0), 0)
+  }
+
   @credits[construction] = @credit
   found
 }
@@ -156,7 +165,7 @@ fn Race.take_turns(
   // this was its first, the next new construction is likely to be of the same kind.
   if graph.is_whole(simple.id, 0) {
     @credit = max(@credit, 2 * work)
-    if is_new { @head_start = max(2 * work, 0) }
+    if is_new { @opening_credit = max(2 * work, 0) }
   }
 
   loop {
