@@ -170,10 +170,6 @@ pub fn answers_all() -> Bool {
     mixes((:turning_signs, 1), (:laps, 1), 2000, job => job.positives == 10_000),
     mixes((:turning_signs, 1), (:fresh_laps, 1), 1000, job => job.positives == 4999),
     mixes((:ramanujan, 1), (:laps, 1), 80, _ => true),
-
-    // Each go of one is enough to fill the caches, or to have simplifying free its memory.
-    mixes((:turning_signs, 300), (:turning_by_root, 300), 10, _ => true),
-    mixes((:laps, 200), (:giving_up, 4), 50, _ => true),
   ]
 
   // The floats are of the same numbers as the signs.
@@ -183,6 +179,18 @@ pub fn answers_all() -> Bool {
       results.push(mixes((a, a.rounds), (b, b.rounds), 20, _ => true))
     }
   }
+
+  not results.has(false)
+}
+
+// As `answers_all`, but one go is enough to fill the caches, or to have simplifying free its
+// memory.
+pub fn answers_long_goes() -> Bool {
+  results = [
+    mixes((:turning_signs, 300), (:turning_by_root, 300), 10, _ => true),
+    mixes((:turning_signs, 300), (:laps, 2000), 10, _ => true),
+    mixes((:laps, 200), (:giving_up, 4), 50, _ => true),
+  ]
 
   not results.has(false)
 }

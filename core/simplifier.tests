@@ -187,6 +187,21 @@ test "what's cached or left half done doesn't change how many costly parts a num
   expect used.value(graph, total) == fresh.value(graph, total)
 }
 
+test "a failed attempt's roots are freed without losing earlier results" {
+  var graph = Graph.new(), simplifier = Simplifier { max_bits: 100, wasted_bytes: max_wasted_bytes }
+  earlier = graph.add(graph.sqrt(graph.integer(2)), graph.sqrt(graph.integer(3)))
+  _ = simplifier.must(edit graph, earlier)
+  mark = simplifier.tower.mark()
+
+  sum = graph.add(earlier, graph.sqrt(graph.integer(5)))
+  large = graph.add(sum, graph.big_integer(big.Integer.from_int(1).shl(100)))
+  expect simplifier.value(graph, large) is none
+  expect simplifier.tower.mark() == mark and simplifier.cache.has(earlier)
+
+  _ = simplifier.must(edit graph, graph.add(earlier, graph.sqrt(graph.integer(7))))
+  expect simplifier.must(edit graph, sum) == sum
+}
+
 test "a number that's out of room leaves its parts all of theirs" {
   var graph = Graph.new()
   x = graph.add(graph.sqrt(graph.integer(2)), graph.sqrt(graph.integer(3)))
