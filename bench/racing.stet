@@ -117,7 +117,11 @@ fn costly(edit pool: Pool, cost: Cost) -> Number {
 fn unrelated_powers(edit pool: Pool) -> Bool {
   tiny = pool.div(pool.integer(1), footprint.two_to(edit pool, 600))
   for k in 0..20_000 {
-    x = squared(edit pool, pool.add(pool.integer(1), pool.fraction(1, (1 << 50) + k)), 12)
+    x = squared(
+      edit pool,
+      pool.add(pool.integer(1), pool.div(root(edit pool, 2), pool.integer((1 << 50) + k))),
+      12,
+    )
     if pool.compare(pool.add(x, tiny), x) != :greater { return false }
   }
 
