@@ -66,6 +66,11 @@ pub fn Simplifier.advance(edit self, graph: Graph, edit attempt: Attempt, turn: 
       }
     }
 
+    // Earlier results don't depend on the attempt's roots, so they survive `undo`.
+    invariant every values: List<Ratio>, roots: List<Int> {
+      if (old self).holds(values, roots) { @holds_outside(attempt.plan.order, values, roots) }
+    }
+
     turn_left = turn.map(terms => terms - (attempt.work - work_before))
     mark = @tower.mark()
     @take_step(graph, edit attempt, turn_left) catch problem {
@@ -165,6 +170,16 @@ fn Simplifier.take_step(edit self, graph: Graph, edit attempt: Attempt, turn: In
     }
   }
 
+  claim every values: List<Ratio>, roots: List<Int> {
+    if fails and (old self).holds(values, roots) { @holds(values, roots) }
+  }
+
+  claim every values: List<Ratio>, roots: List<Int> {
+    if (old self).holds_outside(attempt.plan.order, values, roots) {
+      @holds_outside(attempt.plan.order, values, roots)
+    }
+  }
+
   if @used_bytes > @cache_bytes {
     @trim(kept => attempt.plan.is_read_after(kept, attempt.position - 1))
   }
@@ -237,7 +252,17 @@ fn Simplifier.limit_waste(edit self, attempt: Attempt) {
 
 // Forgets the attempt's results and roots, and leaves those of earlier questions.
 fn Simplifier.undo(edit self, attempt: Attempt) {
-  for id in attempt.plan.order { @cache.swap_remove(id) }
+  claim every values: List<Ratio>, roots: List<Int> {
+    if (old self).holds_outside(attempt.plan.order, values, roots) { @holds(values, roots) }
+  }
+
+  for at, id in attempt.plan.order {
+    invariant @has_nothing_new(old self)
+    invariant every gone in attempt.plan.order[..at] { not @cache.has(gone) }
+
+    @cache.swap_remove(id)
+  }
+
   @tower.rewind(attempt.start)
 }
 

@@ -83,6 +83,19 @@ pub spec fn Simplifier.holds(self, values: [Ratio], roots: [Int]) -> Bool {
   }
 }
 
+spec fn Simplifier.has_nothing_new(self, before: Simplifier) -> Bool {
+  every id, entry in @cache {
+    before.cache.get(id) is some(known) and identical(known.value, entry.value)
+  }
+}
+
+// As `holds`, but says nothing of the nodes that an attempt works out.
+spec fn Simplifier.holds_outside(self, order: [Id], values: [Ratio], roots: [Int]) -> Bool {
+  every id, entry in @cache {
+    order.has(id) or (id < values.size and agrees(entry.value.at(roots), values[id]))
+  }
+}
+
 pub spec fn Simplifier.has_roots(self, roots: [Int]) -> Bool { are_roots(@tower.radicands, roots) }
 
 // Returns a node with the same value, or none if that's too large to simplify.
@@ -120,6 +133,16 @@ fn Simplifier.work_out(edit self, graph: Graph, plan: Schedule, id: Id, edit bud
     }
   }
 
+  claim every values: List<Ratio>, roots: List<Int> {
+    if fails and (old self).holds(values, roots) { @holds(values, roots) }
+  }
+
+  claim every values: List<Ratio>, roots: List<Int> {
+    if plan.order.has(id) and (old self).holds_outside(plan.order, values, roots) {
+      @holds_outside(plan.order, values, roots)
+    }
+  }
+
   value = @result_of(graph, graph.op(id), edit budget)
   bytes = entry_bytes + value.keep(edit budget)
   budget.allocate(entry_bytes + value.top.digit_bytes() + memory.size_of(value.bottom))
@@ -134,9 +157,7 @@ fn Simplifier.work_out(edit self, graph: Graph, plan: Schedule, id: Id, edit bud
 
 // A part that each question uses has to stay, however long ago it was worked out.
 fn Simplifier.refresh(edit self, id: Id, plan: Schedule) {
-  claim every values: List<Ratio>, roots: List<Int> {
-    if (old self).holds(values, roots) { @holds(values, roots) }
-  }
+  claim @has_nothing_new(old self)
 
   edit entry = @cache.get(id) else panic("it was just read")
   if entry.question == @calendar.now() { return }
@@ -146,9 +167,7 @@ fn Simplifier.refresh(edit self, id: Id, plan: Schedule) {
 
 // Keeps the least stale entries, and those that are needed.
 fn Simplifier.trim(edit self, is_needed: fn(Id) -> Bool) {
-  claim every values: List<Ratio>, roots: List<Int> {
-    if (old self).holds(values, roots) { @holds(values, roots) }
-  }
+  claim @has_nothing_new(old self)
 
   var census = Census.new()
   for _, entry in @cache { census.add(entry.staleness(@calendar), entry.bytes) }
