@@ -1,7 +1,7 @@
 # Notes
 
 ## Open questions
-None.
+- Rule 13 has a gap if a third number is asked about in between. Parts share the roots that they find, so one that's just over its own limit of terms can fit because another question found some first. Whether that question simplifies or estimates can change after giving up. That lost 6 of 390,000 answers in drawn runs at low limits, and none of 75,000 with questions about just the two. Closing it means charging every part for shared roots, which would leave some of today's answers undecided. Do you want that?
 
 ## Rules that must always hold
 1. When I'm told less or greater, it's true, however close the two numbers are.
@@ -18,7 +18,7 @@ None.
 12. Outside a web page, no depth of nesting and no limit overflows the stack.
 13. Giving up on a number never costs me an answer about one of its parts, whichever questions I ask about the two.
 14. At the default limit, a question gets its answer or undecided in under 1 GB beyond the pool's own parts.
-15. Two constructions that share only constants take at most a few times as long in one simplifying pool as in two.
+15. Two constructions that share only constants take at most a few times as long in one simplifying pool as in two, in whatever order I ask about them.
 
 ## Other rules
 - The caller sets the precision limit, and the default is 2^20 bits.
@@ -41,6 +41,7 @@ None.
 - A pool is a simplifying one only if it was made so, and changing the limit keeps that. It handles a number that's too large to simplify as an ordinary pool would.
 - Where nothing is zero or equal, a simplifying pool's questions take at most a few times as long in all as an ordinary pool's.
 - A number that was given up on as too large to simplify stays so until `set_max_bits` is called, unless its sign is found to be zero. If one part was too large by itself, a zero among the parts that weren't finished does that too. What was built on the number stays too large with it, even if the large part cancels.
+- For rule 15, a small shared part such as 2 - √2 counts as a constant too, once the constructions have some hundreds of parts.
 - Two equal numbers may simplify to different expressions, unless they're fractions.
 - Only a number's own roots count in simplifying it, and not the pool's others. Where several would do, as any two of √2, √3 and √6 would, it isn't promised which stay.
 - The rule for terms counts work. So a long run of steps on large integers can be undecided though each fits the limit, as 100,000 rotations by a 3-4-5 angle are. But a simplifying pool that put off those steps' simplifying, while it answered their signs, does it all when it's needed, however long that takes.

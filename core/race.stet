@@ -59,7 +59,7 @@ type Climb {
   bits: Size = first_bits,
   standing: Standing = :rising,
   looks_like_zero: Bool = false,
-  awaits_bound: Bool = false,
+  awaits_bound: Bool = false,  // Whether the last estimate was too cheap to pay for the bound.
   last_work: Int = 0,
 }
 
@@ -76,7 +76,7 @@ fn Climb.step(edit self, edit evaluator: Evaluator, graph: Graph, held_bytes: In
     return 0
   }
 
-  // There's no longer estimate to make at the limit, so the time for the bound doubles instead.
+  // The bits can't double at the limit, so the work that's allowed for the bound does instead.
   is_last = found.bits >= evaluator.max_bits
   var work = evaluator.work - work_before
   if @awaits_bound and is_last { work = max(work, 2 * @last_work + bound_terms) }
