@@ -11,60 +11,57 @@ import ./schedule
 // 17-gon.
 const large_span = 255
 
-// They're numbered from 0, in the order of their first questions.
-pub type Construction = u32
+// Between small nodes, just one with fewer parts than this counts as a constant.
+const least_span = 8
+
+// A construction is named by the node that began it.
+pub type Construction = Id
 
 pub type Lineage {
-  spans: List<u8> = [],              // For each node, its parts, up to `large_span`.
-  owners: List<Construction?> = [],  // For each node, the construction that first asked about it.
-  sizes: List<Size> = [],            // For each construction, how many nodes it owns.
+  spans: List<u8> = [],  // For each node, its parts, up to `large_span`.
+  owners: List<Construction> = [],
+  weights: Map<Construction, F64> = Map(),  // About how many large nodes it rests on.
 }
 
 pub fn Lineage.new() -> Lineage { Lineage {} }
 
-// Returns the largest construction that a question about `root` continues, or else a new one.
 pub fn Lineage.assign(edit self, graph: Graph, root: Id) -> Construction {
-  @catch_up(graph)
-  if @owners[root] is some(known) { return known }
+  for id in @owners.size..=root { @add(graph, Id(id)) }
+  @owners[root]
+}
 
-  fresh = Construction(@sizes.size)
-  var new_parts = List<Id>(), old_parts = List<(Id, Construction)>()
-  schedule.explore(graph, root, id => {
-    if @owners[id] is some(owner) {
-      if owner != fresh and not graph.is_constant(id) { old_parts.push((id, owner)) }
-      return false
-    }
-
-    @owners[id] = fresh
-    new_parts.push(id)
-    true
-  })
-
-  old_parts.retain(((id, _)) => continues(@spans[root], new_parts.size, @spans[id]))
-  (_, owner) = old_parts.max_by(((_, other)) => @sizes[other]) else {
-    @sizes.push(new_parts.size)
-    return fresh
+fn Lineage.add(edit self, graph: Graph, id: Id) {
+  (a, b) = graph.op(id).operands() else {
+    @spans.push(1)
+    @owners.push(id)
+    return
   }
 
-  for id in new_parts { @owners[id] = owner }
-  @sizes[owner] += new_parts.size
+  below: Int = if graph.op(id) is :sqrt(_) { @spans[a] } else { @spans[a] + @spans[b] }
+  span = u8(min(1 + below, large_span))
+  wider = if @spans[a] >= @spans[b] { a } else { b }
+  owner = if @spans[wider] == large_span {
+    @merge(graph, a, b)
+  } else if span < large_span and @spans[wider] >= least_span {
+    @owners[wider]
+  } else {
+    id
+  }
+
+  @spans.push(span)
+  @owners.push(owner)
+}
+
+// Returns the heavier of two operands' constructions, which takes on the new node's weight. The
+// other goes on as it was. Ties go by the hash, so that a row of equals doesn't stay a row.
+fn Lineage.merge(edit self, graph: Graph, a: Id, b: Id) -> Construction {
+  (first, second) = (@weight(a), if @owners[a] == @owners[b] { 0.0 } else { @weight(b) })
+  is_first = first > second or (first == second and graph.tag(a) > graph.tag(b))
+  owner = @owners[if is_first { a } else { b }]
+  @weights[owner] = first + second + 1.0
   owner
 }
 
-// A question continues any large part. A small question continues one that it adds little to.
-fn continues(span: u8, new_parts: Size, part_span: u8) -> Bool {
-  part_span == large_span or (span < large_span and part_span > new_parts)
-}
-
-fn Lineage.catch_up(edit self, graph: Graph) {
-  @owners.grow_to(graph.size(), none)
-  for id in @spans.size..graph.size() {
-    below: Int = match graph.op(Id(id)) {
-      :fraction(_) | :large(_) => 0
-      :add(a, b) | :sub(a, b) | :mul(a, b) | :div(a, b) => @spans[a] + @spans[b]
-      :sqrt(a) => @spans[a]
-    }
-
-    @spans.push(u8(min(1 + below, large_span)))
-  }
+fn Lineage.weight(self, id: Id) -> F64 {
+  if @spans[id] < large_span { 0.0 } else { @weights.get(@owners[id]) else 1.0 }
 }
