@@ -1,8 +1,5 @@
 # Notes
 
-## Open questions
-- Rule 13 has a gap if a third number is asked about in between. Parts share the roots that they find, so one that's just over its own limit of terms can fit because another question found some first. Whether that question simplifies or estimates can change after giving up. That lost 6 of 390,000 answers in drawn runs at low limits, and none of 75,000 with questions about just the two. Closing it means charging every part for shared roots, which would leave some of today's answers undecided. Do you want that?
-
 ## Rules that must always hold
 1. When I'm told less or greater, it's true, however close the two numbers are.
 2. Two numbers are called equal only when the separation bound proves it. Exact identities, such as `x - x = 0`, may be applied first, and simplifying counts as one.
@@ -16,7 +13,7 @@
 10. A number's text, read as README.md says, has exactly the number's value.
 11. Showing a number changes no later answer.
 12. Outside a web page, no depth of nesting and no limit overflows the stack.
-13. Giving up on a number never costs me an answer about one of its parts, whichever questions I ask about the two.
+13. Giving up on a number never costs me an answer about one of its parts, so long as my questions are about just those two.
 14. At the default limit, a question gets its answer or undecided in under 1 GB beyond the pool's own parts.
 15. Two constructions that share only constants take at most a few times as long in one simplifying pool as in two, in whatever order I ask about them.
 
@@ -46,6 +43,6 @@
 - Only a number's own roots count in simplifying it, and not the pool's others. Where several would do, as any two of √2, √3 and √6 would, it isn't promised which stay.
 - The rule for terms counts work. So a long run of steps on large integers can be undecided though each fits the limit, as 100,000 rotations by a 3-4-5 angle are. But a simplifying pool that put off those steps' simplifying, while it answered their signs, does it all when it's needed, however long that takes.
 - Any number can be shown, at any depth and any limit, and showing never simplifies it.
-- Whether brackets are needed goes by the operations, and not by the operands' values. So `√2 - (√3 + 0)` keeps them.
+- Whether brackets are needed goes by the operations, and not by the operands' values. So `√2 - (0 + √3)` keeps them.
 - A number's text can change once one of its parts is found to be zero, and can depend on the order in which the pool met its parts.
 - To keep rule 6, a part that's used more than once and takes more than 60 characters is shown once, under a name. That goes for a long integer too.
