@@ -984,3 +984,17 @@ test "however parts are shared, a text has its number's value and grows only wit
   expect pool.show(x).char_count() <= 150 * pool.size()
   pool.check_text(x)
 }
+
+// The attempt on x fails at a part that has found roots, and then estimates answer the question.
+test "the roots of an attempt's finished parts outlive a question that estimates answer" {
+  var pool = Pool.new(1000, simplifying: true)
+  powers = [2, 3].map(n => {
+    pool.squared(pool.add(pool.integer(1), pool.div(pool.root(n), pool.integer(1 << 50))), 4)
+  })
+
+  x = pool.mul(powers[0], powers[1])
+  expect pool.compare(pool.add(x, pool.two_to_minus(600)), x) == :greater
+  expect pool.to_fraction(pool.mul(pool.root(2), pool.root(3))) == :irrational
+  expect pool.to_fraction(pool.mul(pool.root(2), pool.root(8))) == plain(4, 1)
+  expect pool.to_fraction(pool.mul(pool.root(3), pool.root(12))) == plain(6, 1)
+}
