@@ -998,3 +998,55 @@ test "the roots of an attempt's finished parts outlive a question that estimates
   expect pool.to_fraction(pool.mul(pool.root(2), pool.root(8))) == plain(4, 1)
   expect pool.to_fraction(pool.mul(pool.root(3), pool.root(12))) == plain(6, 1)
 }
+
+test "a refused root says why, and leaves the pool usable" {
+  var pool = Pool.new(simplifying: each(false, true)), message = ""
+  (two, three) = (pool.root(2), pool.root(3))
+  _ = pool.sqrt(pool.sub(two, three)) catch problem { message = "{problem}" }
+  expect message == "square root of a negative number"
+
+  product = pool.mul(pool.sqrt(pool.sub(three, two)), pool.sqrt(pool.add(three, two)))
+  expect pool.compare(product, pool.integer(1)) == :equal
+}
+
+test "the least Int can be a numerator or a denominator" {
+  var pool = Pool.new(simplifying: each(false, true))
+  (least, one) = (Int.min_value(), big.Integer.from_int(1))
+  expect pool.to_fraction(pool.fraction(least, -1)) == :fraction(one.shl(63), one)
+  expect pool.to_fraction(pool.fraction(1, least)) == :fraction(one.neg(), one.shl(63))
+  expect pool.to_fraction(pool.fraction(least, least)) == plain(1, 1)
+}
+
+test "beyond a float's range, a float is infinite or 0, and the sign is still known" {
+  var pool = Pool.new(simplifying: each(false, true))
+  expect pool.to_float(pool.mul(pool.ten_to(400), pool.root(2))) == F64.infinity()
+
+  tiny = pool.div(pool.root(2), pool.ten_to(400))
+  expect pool.to_float(tiny) == 0.0 and pool.sign(tiny) == :positive
+}
+
+test "an order is undecided under a lower limit, and is found again under a higher one" {
+  var pool = Pool.new(simplifying: each(false, true))
+  above = pool.add(pool.root(2), pool.two_to_minus(2000))
+  expect pool.compare(above, pool.root(2)) == :greater
+  pool.set_max_bits(100)
+  expect pool.compare(above, pool.root(2)) == :undecided
+  pool.set_max_bits(3000)
+  expect pool.compare(above, pool.root(2)) == :greater
+}
+
+test "only a number's own roots count in simplifying it" {
+  var pool = Pool.new(simplifying: each(false, true))
+  _ = pool.simplify(pool.add(pool.root(2), pool.root(3)))
+  expect pool.show(pool.simplify(pool.root(6))) == "√6"
+  expect pool.show(pool.simplify(pool.root(8))) == "2*√2"
+}
+
+test "brackets go by the operations, and stay around a part that was found to be zero" {
+  var pool = Pool.new(simplifying: each(false, true))
+  zero = pool.sub(pool.mul(pool.root(2), pool.root(3)), pool.root(6))
+  difference = pool.sub(pool.root(2), pool.sub(pool.root(3), zero))
+  sum = pool.sub(pool.root(2), pool.add(pool.root(3), zero))
+  expect pool.sign(zero) == :zero
+  expect pool.show(difference) == "√2 - (√3 - 0)" and pool.show(sum) == "√2 - (0 + √3)"
+}
