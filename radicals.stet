@@ -9,12 +9,12 @@ pub module
 import big
 import ./core/decision
 import ./core/evaluator { Evaluator }
-import ./core/graph { Graph, Id }
+import ./core/graph { Graph, Id, are_exact }
 import ./core/lineage { Construction, Lineage }
 import ./core/notation
 import ./core/race { Race }
 import ./core/ratio { Ratio }
-import ./core/simplifier { Simplifier, are_exact }
+import ./core/simplifier { Simplifier }
 
 // A number that's marked as zero is equal to 0 from then on, so only a proof of that may mark one.
 claim never uses Graph.mark_zero except [Pool.sign]

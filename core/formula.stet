@@ -5,10 +5,9 @@
 
 import big
 import ./fraction { Fraction }
-import ./graph { Graph, Id }
+import ./graph { Graph, Id, are_exact }
 import ./ratio { Ratio }
 import ./schedule
-import ./simplifier { are_exact }
 
 part proofs/formula
 

@@ -114,6 +114,27 @@ pub spec fn Graph.is_integer(self, id: Id, n: Int) -> Bool {
   }
 }
 
+// Says that `values` has a value for each node, which is what its op gives for its operands'
+// values.
+pub spec fn are_exact(graph: Graph, values: [Ratio]) -> Bool {
+  values.size == graph.size() and every id: Id {
+    if id < values.size { is_result(graph, graph.op(id), values, values[id]) }
+  }
+}
+
+pub spec fn is_result(graph: Graph, op: Op, values: [Ratio], x: Ratio) -> Bool {
+  if op.operands() is some((a, b)) and max(a, b) >= values.size { return false }
+  match op {
+    :fraction(constant) => x == constant.value()
+    :large(position) => graph.large_value(position) is some(n) and x == ratio.whole(n)
+    :add(a, b) => x == values[a].plus(values[b])
+    :sub(a, b) => x == values[a].minus(values[b])
+    :mul(a, b) => x == values[a].times(values[b])
+    :div(a, b) => values[b].top != 0 and x == values[a].over(values[b])
+    :sqrt(a) => x.is_root_of(values[a])
+  }
+}
+
 pub fn Graph.integer(edit self, n: Int) -> Id {
   claim @is_integer(result, n)
 

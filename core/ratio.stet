@@ -236,6 +236,21 @@ pub proof fn same_is_transitive(a: Ratio, b: Ratio, c: Ratio) {
   claim a.is_same(c)
 }
 
+pub proof fn same_roots(x: Ratio, z: Ratio, a: Ratio, root: Ratio) {
+  spec is_given = x.is_same(a) and z.is_root_of(x) and root.is_root_of(a)
+  claim if is_given { z.is_same(root) }
+
+  if is_given {
+    same_is_transitive(z.times(z), x, a)
+    squares_differ(z.top * root.bottom, root.top * z.bottom)
+  }
+}
+
+proof fn squares_differ(m: Int, n: Int) {
+  require m >= 0, n >= 0
+  claim m == n or m * m != n * n
+}
+
 // `big` states its claims with a power of its own.
 pub proof fn big_power_is_shift(n: Int) {
   require n >= 0

@@ -4,7 +4,7 @@ import big
 import bitset { BitSet }
 import ./budget { Budget, Paused, RanOut, TooLarge, debt_after }
 import ./form { Form, Root, are_roots, no_root }
-import ./graph { Graph, Id, Op }
+import ./graph { Graph, Id, Op, are_exact, is_result }
 import ./ledger { Ledger }
 import ./memory { OutOfRoom }
 import ./ratio { Ratio }
@@ -53,27 +53,6 @@ pub type Simplifier {
 
 pub fn Simplifier.new(max_bits: Size) -> Simplifier {
   Simplifier { max_bits, room: memory.room_for(max_bits) }
-}
-
-// Says that `values` has a value for each node, which is what its op gives for its operands'
-// values.
-pub spec fn are_exact(graph: Graph, values: [Ratio]) -> Bool {
-  values.size == graph.size() and every id: Id {
-    if id < values.size { is_result(graph, graph.op(id), values, values[id]) }
-  }
-}
-
-spec fn is_result(graph: Graph, op: Op, values: [Ratio], x: Ratio) -> Bool {
-  if op.operands() is some((a, b)) and max(a, b) >= values.size { return false }
-  match op {
-    :fraction(constant) => x == constant.value()
-    :large(position) => graph.large_value(position) is some(n) and x == ratio.whole(n)
-    :add(a, b) => x == values[a].plus(values[b])
-    :sub(a, b) => x == values[a].minus(values[b])
-    :mul(a, b) => x == values[a].times(values[b])
-    :div(a, b) => values[b].top != 0 and x == values[a].over(values[b])
-    :sqrt(a) => x.is_root_of(values[a])
-  }
 }
 
 // Says that each surd in the cache has its node's value.

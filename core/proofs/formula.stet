@@ -40,5 +40,5 @@ proof fn roots_match(x: Ratio, z: Ratio, a: Ratio, root: Ratio) {
   about matches(x, a), z.is_root_of(x), root.is_root_of(a)
   claim if matches(x, a) and z.is_root_of(x) and root.is_root_of(a) { matches(z, root) }
 
-  simplifier.roots_agree(x, z, a, root)
+  ratio.same_roots(x, z, a, root)
 }

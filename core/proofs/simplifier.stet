@@ -43,19 +43,9 @@ proof fn quotients_agree(x: Ratio, y: Ratio, z: Ratio, a: Ratio, b: Ratio) {
   }
 }
 
-pub proof fn roots_agree(x: Ratio, z: Ratio, a: Ratio, root: Ratio) {
+proof fn roots_agree(x: Ratio, z: Ratio, a: Ratio, root: Ratio) {
   about agrees(x, a), z.is_root_of(x), root.is_root_of(a)
-  spec is_given = agrees(x, a) and z.is_root_of(x) and root.is_root_of(a)
-  claim if is_given { agrees(z, root) }
+  claim if agrees(x, a) and z.is_root_of(x) and root.is_root_of(a) { agrees(z, root) }
 
-  if is_given {
-    ratio.same_is_transitive(z.times(z), x, a)
-    spec (left, right) = (z.top * root.bottom, root.top * z.bottom)
-    squares_differ(left, right)
-  }
-}
-
-proof fn squares_differ(m: Int, n: Int) {
-  require m >= 0, n >= 0
-  claim m == n or m * m != n * n
+  ratio.same_roots(x, z, a, root)
 }
