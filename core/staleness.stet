@@ -4,14 +4,14 @@
 // to keep are those with a small age times lead. By age alone, one long evaluation would push out
 // every other construction, which would then do the same in turn.
 //
-// Many short questions could do that too. So a construction that's *waiting* for its next question
-// doesn't age, and those that are have a share of the cache to themselves.
+// Many short questions could do that too. So a construction that's between its questions is
+// *resting*. It doesn't age, and those that are resting have a share of the cache to themselves.
 
 import ./lineage { Construction }
 
 const highest = 128
 
-// A construction stops waiting once the others have done this many times all of its work, since
+// A construction stops resting once the others have done this many times all of its work, since
 // doing it again would then cost little beside that.
 const patience = 4
 
@@ -55,43 +55,43 @@ pub fn Calendar.now(self) -> Stamp {
 }
 
 // The level is about the logarithm of age times lead.
-pub type Staleness { level: Int, is_waiting: Bool }
+pub type Staleness { level: Int, is_resting: Bool }
 
 // The age is in questions, and the lead is how many steps before its end the question last read the
 // entry.
 pub fn Calendar.staleness(self, stamp: Stamp, lead: Int) -> Staleness {
   is_current = stamp.construction == @construction
   last = if is_current { @current } else { @others[stamp.construction] }
-  is_waiting = not is_current and @current.total.work - last.total.work <= patience * last.own.work
+  is_resting = not is_current and @current.total.work - last.total.work <= patience * last.own.work
 
   var age = last.own.questions - stamp.question
-  if not is_waiting { age += @current.total.questions - last.total.questions }
-  Staleness { level: u64(age).bit_width() + u64(lead).bit_width(), is_waiting }
+  if not is_resting { age += @current.total.questions - last.total.questions }
+  Staleness { level: u64(age).bit_width() + u64(lead).bit_width(), is_resting }
 }
 
 // The total size of a cache's entries at each level.
-pub type Census { waiting: [Int; highest + 1], others: [Int; highest + 1] }
+pub type Census { resting: [Int; highest + 1], others: [Int; highest + 1] }
 
 pub fn Census.new() -> Census {
-  Census { waiting: [0; highest + 1], others: [0; highest + 1] }
+  Census { resting: [0; highest + 1], others: [0; highest + 1] }
 }
 
 pub fn Census.add(edit self, entry: Staleness, size: Int) {
-  if entry.is_waiting { @waiting[entry.level] += size } else { @others[entry.level] += size }
+  if entry.is_resting { @resting[entry.level] += size } else { @others[entry.level] += size }
 }
 
 // The first levels that don't fit, and the size of the entries that do.
-pub type Cutoff { waiting: Int, others: Int, pub readonly kept_size: Int }
+pub type Cutoff { resting: Int, others: Int, pub readonly kept_size: Int }
 
-// Waiting constructions keep up to a quarter of the cache, and the others up to half.
+// Resting constructions keep up to a quarter of the cache, and the others up to half.
 pub fn Census.cutoff(self, cache_size: Int) -> Cutoff {
-  (waiting, waiting_size) = fitting(@waiting, cache_size / 4)
+  (resting, resting_size) = fitting(@resting, cache_size / 4)
   (others, others_size) = fitting(@others, cache_size / 2)
-  Cutoff { waiting, others, kept_size: waiting_size + others_size }
+  Cutoff { resting, others, kept_size: resting_size + others_size }
 }
 
 pub fn Cutoff.keeps(self, entry: Staleness) -> Bool {
-  entry.level < if entry.is_waiting { @waiting } else { @others }
+  entry.level < if entry.is_resting { @resting } else { @others }
 }
 
 fn fitting(sizes: [Int], room: Int) -> (Int, Int) {
