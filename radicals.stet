@@ -334,9 +334,9 @@ fn Pool.turn_to(edit self, id: Id) -> Construction {
   if not @is_simplifying { return 0 }
 
   construction = @lineage.assign(@graph, id)
-  @evaluator.calendar.turn_to(construction)
-  @race.quick.calendar.turn_to(construction)
-  @simplifier.calendar.turn_to(construction)
+  @evaluator.turn_to(construction)
+  @race.quick.turn_to(construction)
+  @simplifier.turn_to(construction)
   construction
 }
 

@@ -40,12 +40,12 @@ pub fn Simplifier.start(edit self, graph: Graph, root: Id) -> Attempt? {
   @spread_too_large(graph, plan.order)
   if @is_too_large(graph, root) { return none }
 
-  @calendar.start_question()
+  @cache.start_question()
   Attempt {
     root,
     plan,
     start: @tower.mark(),
-    max_bytes: @used_bytes,
+    max_bytes: @cache.used_bytes,
     work: listing_terms * plan.order.size,
   }
 }
@@ -82,7 +82,7 @@ pub fn Simplifier.advance(edit self, graph: Graph, edit attempt: Attempt, turn: 
         continue
       }
 
-      @stop_waiting(attempt.root)
+      @cache.stop_waiting(attempt.root)
       if problem is OutOfRoom(_) and @has_leftovers {
         @undo(attempt)
         @drop_leftovers()
@@ -141,7 +141,7 @@ pub fn Simplifier.close(edit self, graph: Graph, root: Id) {
 // Any of the question's parts that are left keep its allowance of terms.
 fn Simplifier.note_answer(edit self, graph: Graph, root: Id) {
   if @ledger.record(graph, root, @stalled_parts) or @stalled.has(root) { @unstall() }
-  @stop_waiting(root)
+  @cache.stop_waiting(root)
 }
 
 // Ends a question that wasn't answered. The parts that it finished are free from now on.
@@ -154,7 +154,7 @@ pub fn Simplifier.give_up(edit self, graph: Graph, root: Id) {
 // Returns the bytes that an attempt is using, apart from the cache. Results may share their terms,
 // and then their sizes can add up to more than was ever allocated.
 pub fn Simplifier.held_for(self, attempt: Attempt) -> Int {
-  min(@waiting_bytes, attempt.max_bytes)
+  min(@cache.waiting.bytes, attempt.max_bytes)
     + attempt.plan.bytes()
     + 40 * attempt.charged_parts
     + @tower.bytes
@@ -180,8 +180,8 @@ fn Simplifier.take_step(edit self, graph: Graph, edit attempt: Attempt, turn: In
     }
   }
 
-  if @used_bytes > @cache_bytes {
-    @trim(kept => attempt.plan.is_read_after(kept, attempt.position - 1))
+  if @cache.is_full() {
+    @cache.trim(kept => attempt.plan.is_read_after(kept, attempt.position - 1))
   }
 
   id = attempt.plan.order[attempt.position]
@@ -189,7 +189,7 @@ fn Simplifier.take_step(edit self, graph: Graph, edit attempt: Attempt, turn: In
   debt = attempt.debts.get_or_insert(payer, @ledger.max_debt(payer))
   var budget = Budget.new(@max_bits)
   budget.start_part(@room, turn, debt)
-  budget.allocate(min(@used_bytes, attempt.max_bytes) + @held_for(attempt))
+  budget.allocate(min(@cache.used_bytes, attempt.max_bytes) + @held_for(attempt))
 
   (balance, room) = (budget.balance, budget.room)
   @work_out(graph, attempt.plan, id, edit budget) catch problem {
@@ -202,7 +202,7 @@ fn Simplifier.take_step(edit self, graph: Graph, edit attempt: Attempt, turn: In
   attempt.debts[payer] = new_debt
   attempt.charged_parts += Int(new_debt > 0)
   attempt.work += terms - free_terms
-  @calendar.add_work(terms + listing_terms)
+  @cache.add_work(terms + listing_terms)
   attempt.max_bytes += room - budget.room
   attempt.position += 1
 }
@@ -216,7 +216,7 @@ fn Simplifier.corrects_debt(self, graph: Graph, edit attempt: Attempt, part: Id)
   assumed = attempt.debts[payer]
   askers: List<Id> = if payer == attempt.root { [payer] } else { [attempt.root, payer] }
   for asker in askers {
-    room = @room - @used_bytes - @held_for(attempt)
+    room = @room - @cache.used_bytes - @held_for(attempt)
     whole = schedule.in_room(graph, asker, room, _ => false) else continue
     attempt.work += listing_terms * whole.order.size
 
@@ -235,16 +235,6 @@ fn Simplifier.corrects_debt(self, graph: Graph, edit attempt: Attempt, part: Id)
   attempt.debts[payer] < assumed
 }
 
-// Frees the results that an attempt kept waiting, apart from its answer.
-fn Simplifier.stop_waiting(edit self, root: Id) {
-  if @used_bytes + @waiting_bytes > @cache_bytes {
-    @trim(kept => kept == root)
-    @cache.shrink_to_fit()
-  }
-
-  @used_bytes += replace(edit @waiting_bytes, 0)
-}
-
 fn Simplifier.limit_waste(edit self, attempt: Attempt) {
   wasted = @wasted_bytes + @tower.bytes - attempt.start.bytes
   if wasted <= max_wasted_bytes { @wasted_bytes = wasted } else { @undo(attempt) }
@@ -257,20 +247,18 @@ fn Simplifier.undo(edit self, attempt: Attempt) {
   }
 
   for at, id in attempt.plan.order {
-    invariant @has_nothing_new(old self)
+    invariant @cache.has_nothing_new(old @cache)
     invariant every gone in attempt.plan.order[..at] { not @cache.has(gone) }
 
-    @cache.swap_remove(id)
+    @cache.remove(id)
   }
 
   @tower.rewind(attempt.start)
 }
 
 fn Simplifier.drop_leftovers(edit self) {
-  @cache.retain((id, _) => @ledger.payer(id) is not none)
+  @cache.retain(id => @ledger.payer(id) is not none)
   @has_leftovers = false
-  @used_bytes = 0
-  for _, entry in @cache { @used_bytes += entry.bytes }
 }
 
 // Returns true if the root's plan would begin with that of a stalled node.

@@ -4,19 +4,20 @@ import big
 import bitset { BitSet }
 import ./ball { Ball }
 import ./budget { product_terms }
+import ./cache { Cache }
 import ./fraction { Fraction }
 import ./graph { Graph, Id, Op }
+import ./lineage { Construction }
 import ./memory { OutOfRoom }
 import ./ratio { Ratio }
 import ./schedule { Schedule }
-import ./staleness { Calendar, Census, Staleness, Stamp }
 
 // The cache is trimmed when it passes this size (32 MB), apart from what the evaluation in hand
 // still needs. Otherwise memory would grow as nodes times precision.
-const default_cache_bits = 1 << 28
+const default_cache_bytes = 1 << 25
 
 // About what an entry costs apart from its digits.
-const entry_bits = 1024
+const entry_bytes = 128
 
 // About how many terms it takes as long to work out as a short estimate does.
 const entry_work = 12
@@ -24,26 +25,12 @@ const entry_work = 12
 // A ball that holds a node's value, and the precision that it was worked out at.
 pub data Estimate { ball: Ball, bits: Size }
 
-type Entry {
-  ball: Ball,
-  bits: Size,
-  question: Stamp,  // Which call of `estimate` made it.
-  lead: Int,        // How many steps before its end that call last read it.
-}
-
-fn Entry.size_in_bits(self) -> Int { entry_bits + 8 * memory.size_of(@ball.center) }
-
-fn Entry.staleness(self, calendar: Calendar) -> Staleness { calendar.staleness(@question, @lead) }
-
 // An evaluator has to be used with one graph, since its cache goes by position.
 pub type Evaluator {
   pub readonly max_bits: Size,  // The most bits that a value may have on either side of the point.
   pub readonly room: Int = memory.room_for(0),
   pub readonly work: Int = 0,  // All that it has done, in the simplifier's terms.
-  cache: Map<Id, Entry> = Map(),
-  cache_bits: Size = default_cache_bits,
-  used_bits: Int = 0,
-  pub calendar: Calendar = Calendar.new(),
+  cache: Cache<Estimate> = Cache.new(default_cache_bytes),
   last_undecided: Id = 0,
   at_limit: BitSet = BitSet.new(),  // The nodes that have been estimated with `max_bits`.
 }
@@ -52,32 +39,25 @@ pub fn Evaluator.new(max_bits: Size) -> Evaluator {
   Evaluator { max_bits, room: memory.room_for(max_bits) }
 }
 
+pub fn Evaluator.turn_to(edit self, construction: Construction) { @cache.turn_to(construction) }
+
 pub fn Evaluator.note_undecided(edit self, id: Id) { @last_undecided = max(@last_undecided, id) }
 
 // An estimate at the limit is never redone. So the zero's own is dropped, and so are those that an
 // undecided question left, if knowing this zero could narrow them.
 pub fn Evaluator.note_zero(edit self, zero: Id) {
   if not @at_limit.remove(zero) { return }
-  @cache.swap_remove(zero)
+  @cache.remove(zero)
   if zero >= @last_undecided { return }
 
   var id: Size = zero
   while @at_limit.first_from(id) is some(later) {
     @at_limit.remove(later)
-    @cache.swap_remove(Id(later))
+    @cache.remove(Id(later))
     id = later
   }
 
   @last_undecided = zero
-}
-
-// Frees the memory of an estimate that has failed. What the last trim kept of other constructions
-// stays.
-fn Evaluator.clear_construction(edit self) {
-  current = @calendar.now().construction
-  @cache.retain((_, entry) => entry.question.construction != current)
-  _ = @trim(_ => false)
-  @cache.shrink_to_fit()
 }
 
 // Says that `values` has a value for each node, which is what its op gives for its operands'
@@ -107,11 +87,11 @@ spec fn is_result(graph: Graph, op: Op, values: [Ratio], x: Ratio) -> Bool {
 
 // Says that each ball in the cache holds its node's value.
 pub spec fn Evaluator.holds(self, values: [Ratio]) -> Bool {
-  every id, known in @cache { id < values.size and known.ball.holds(values[id]) }
+  every id, known in @cache.entries { id < values.size and known.value.ball.holds(values[id]) }
 }
 
 spec fn Evaluator.has_precision(self, id: Id, bits: Size) -> Bool {
-  @cache.get(id) is some(known) and known.bits == bits
+  @cache.entries.get(id) is some(known) and known.value.bits == bits
 }
 
 // Returns an estimate that was worked out with at least `bits` places. It fails with OutOfRoom if
@@ -136,28 +116,30 @@ pub fn Evaluator.estimate(
     result.bits == bits or (old self).has_precision(root, result.bits)
   }
 
-  claim every id, known in @cache {
-    known.bits == bits or (old self).has_precision(id, known.bits)
+  claim every id, known in @cache.entries {
+    known.value.bits == bits or (old self).has_precision(id, known.value.bits)
   }
 
-  @calendar.start_question()
+  @cache.start_question()
   room = @room - held_bytes
   plan = schedule.in_room(graph, root, room, id => @is_ready(id, bits)) else fail OutOfRoom {}
-  var waiting_bits = 0
+  var waiting_bytes = 0
   for position, id in plan.order {
     invariant every values: List<Ratio> {
       if are_values(graph, values) and (old self).holds(values) { @holds(values) }
     }
 
-    invariant every seen, known in @cache {
-      known.bits == bits or (old self).has_precision(seen, known.bits)
+    invariant every seen, known in @cache.entries {
+      known.value.bits == bits or (old self).has_precision(seen, known.value.bits)
     }
 
-    if @used_bits > @cache_bits {
-      waiting_bits =
-        @trim(kept => plan.is_read_after(kept, position - 1) and not graph.is_constant(kept))
-      if (waiting_bits + @cache_bits) / 8 + plan.bytes() > room {
-        @clear_construction()
+    if @cache.is_full() {
+      @cache.trim(kept => plan.is_read_after(kept, position - 1) and not graph.is_constant(kept))
+
+      // The map may have to grow by as many entries again.
+      waiting_bytes = @cache.waiting.bytes + entry_bytes * @cache.waiting.count
+      if waiting_bytes + @cache.max_bytes + plan.bytes() > room {
+        @cache.clear_construction()
         fail OutOfRoom {}
       }
     }
@@ -171,17 +153,12 @@ pub fn Evaluator.estimate(
     @work_out(graph, plan, id, bits)
   }
 
-  if waiting_bits > @cache_bits / 4 {
-    _ = @trim(kept => kept == root)
-    @cache.shrink_to_fit()
-  }
-
-  known = @cached(root)
-  Estimate { ball: known.ball, bits: known.bits }
+  if waiting_bytes > @cache.max_bytes / 4 { @cache.shrink(root) }
+  @cache.value(root)
 }
 
 fn Evaluator.is_ready(self, id: Id, bits: Size) -> Bool {
-  @cache.get(id) is some(known) and known.bits >= bits
+  @cache.entries.get(id) is some(known) and known.value.bits >= bits
 }
 
 fn Evaluator.work_out(edit self, graph: Graph, plan: Schedule, id: Id, bits: Size) {
@@ -189,8 +166,8 @@ fn Evaluator.work_out(edit self, graph: Graph, plan: Schedule, id: Id, bits: Siz
     if are_values(graph, values) and (old self).holds(values) { @holds(values) }
   }
 
-  claim every seen, known in @cache {
-    known.bits == bits or (old self).has_precision(seen, known.bits)
+  claim every seen, known in @cache.entries {
+    known.value.bits == bits or (old self).has_precision(seen, known.value.bits)
   }
 
   var found = @evaluate(graph, graph.op(id), bits)
@@ -201,10 +178,9 @@ fn Evaluator.work_out(edit self, graph: Graph, plan: Schedule, id: Id, bits: Siz
 
   work = @work_of(graph.op(id), found)
   @work += work
-  @calendar.add_work(work)
-  entry = Entry { ball: found, bits, question: @calendar.now(), lead: plan.lead(id) }
-  @used_bits += entry.size_in_bits()
-  @cache[id] = entry
+  @cache.add_work(work)
+  bytes = entry_bytes + memory.size_of(found.center)
+  @cache.put(id, Estimate { ball: found, bits }, bytes, plan)
   if bits >= @max_bits { @at_limit.add(id) }
 }
 
@@ -214,37 +190,14 @@ fn Evaluator.work_of(self, op: Op, found: Ball) -> Int {
   if words <= 8 { return entry_work }
 
   entry_work + match op {
-    :mul(a, b) =>
-      product_terms(words, min(words, min(@cached(a).ball.words(), @cached(b).ball.words())))
-    :div(_, b) => product_terms(words, min(words, @cached(b).ball.words()))
+    :mul(a, b) => product_terms(words, min(words, min(@ball_of(a).words(), @ball_of(b).words())))
+    :div(_, b) => product_terms(words, min(words, @ball_of(b).words()))
     :sqrt(_) => 2 * product_terms(words, words)
     else => words / 32
   }
 }
 
-// Keeps the least stale entries, and those that are needed. Returns the size of the ones that only
-// the need kept, with as many entries again for the map to grow by.
-fn Evaluator.trim(edit self, is_needed: fn(Id) -> Bool) -> Int {
-  var census = Census.new()
-  for _, entry in @cache { census.add(entry.staleness(@calendar), entry.size_in_bits()) }
-
-  cutoff = census.cutoff(@cache_bits)
-  @used_bits = cutoff.kept_size
-  @cache.retain((id, entry) => cutoff.keeps(entry.staleness(@calendar)) or is_needed(id))
-
-  var waiting_bits = 0
-  for _, entry in @cache {
-    if not cutoff.keeps(entry.staleness(@calendar)) {
-      waiting_bits += entry.size_in_bits() + entry_bits
-    }
-  }
-
-  waiting_bits
-}
-
-fn Evaluator.cached(self, id: Id) -> read Entry {
-  @cache.get(id) else panic("a result is kept until its last use")
-}
+fn Evaluator.ball_of(self, id: Id) -> read Ball { @cache.value(id).ball }
 
 fn Evaluator.evaluate(self, graph: Graph, op: Op, bits: Size) -> Ball {
   claim every values: List<Ratio>, x: Ratio {
@@ -259,12 +212,12 @@ fn Evaluator.evaluate(self, graph: Graph, op: Op, bits: Size) -> Ball {
     :add(a, b) => @with_operands(a, b, bits, (x, y) => x.add(y))
     :sub(a, b) => @with_operands(a, b, bits, (x, y) => x.sub(y))
     :mul(a, b) => match (graph.op(a), graph.op(b)) {
-      (:fraction(x), _) => times_fraction(@cached(b).ball, x, bits)
-      (_, :fraction(x)) => times_fraction(@cached(a).ball, x, bits)
+      (:fraction(x), _) => times_fraction(@ball_of(b), x, bits)
+      (_, :fraction(x)) => times_fraction(@ball_of(a), x, bits)
       else => @with_operands(a, b, bits, (x, y) => x.mul(y, bits))
     }
     :div(a, b) => @with_operands(a, b, bits, (x, y) => x.div(y, bits))
-    :sqrt(a) => @cached(a).ball.shortened(bits).sqrt(bits)
+    :sqrt(a) => @ball_of(a).shortened(bits).sqrt(bits)
   }
 }
 
@@ -303,8 +256,8 @@ fn times_fraction(x: Ball, factor: Fraction, bits: Size) -> Ball {
 
 // Lends `apply` both operands with at most `bits` places, and copies them only if one has more.
 fn Evaluator.with_operands(self, a: Id, b: Id, bits: Size, apply: fn(Ball, Ball) -> Ball) -> Ball {
-  x = @cached(a).ball
-  y = @cached(b).ball
+  x = @ball_of(a)
+  y = @ball_of(b)
   if max(x.scale, y.scale) <= bits {
     apply(x, y)
   } else {

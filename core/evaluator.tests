@@ -21,7 +21,7 @@ test "an estimate holds the exact value, whatever is in the cache" (
   sample = samples.generate(seed)
   var graph = Graph.new()
   ids = sample.build(edit graph)
-  var evaluator = Evaluator { max_bits: 400, cache_bits: each(0, 5000, default_cache_bits) }
+  var evaluator = Evaluator { max_bits: 400, cache: Cache.new(each(0, 625, default_cache_bytes)) }
   for at, id in ids {
     bits = if (seed >> (at % 64)) % 2 == 0 { first } else { second }
     found = evaluator.estimate(graph, id, bits)
@@ -50,12 +50,12 @@ test "a value that's too large for the limit is unknown, and doesn't fill memory
 }
 
 test "the cache doesn't grow with the length of an expression" {
-  var graph = Graph.new(), evaluator = Evaluator { max_bits: 1000, cache_bits: 100_000 }
+  var graph = Graph.new(), evaluator = Evaluator { max_bits: 1000, cache: Cache.new(12_500) }
   root = graph.sqrt(graph.integer(2))
   var x = root
   for _ in 0..1000 { x = graph.add(x, root) }
   _ = evaluator.estimate(graph, x, 1000)
-  expect evaluator.cache.size <= 55
+  expect evaluator.cache.entries.size <= 55
 }
 
 // Asks for an estimate, and returns how many nodes had to be evaluated for it.
@@ -66,7 +66,7 @@ fn Evaluator.work_for(edit self, graph: Graph, root: Id, bits: Size) -> Int {
 }
 
 test "two long sums that grow by turns don't push each other out of the cache" {
-  var graph = Graph.new(), evaluator = Evaluator { max_bits: 128, cache_bits: 100_000 }
+  var graph = Graph.new(), evaluator = Evaluator { max_bits: 128, cache: Cache.new(12_500) }
   roots = [2, 3].map(n => graph.sqrt(graph.integer(n)))
   var sums = copy roots, work = 0
   for _ in 0..300 {
@@ -80,12 +80,12 @@ test "two long sums that grow by turns don't push each other out of the cache" {
 }
 
 test "a construction isn't pushed out by another's long run of short questions" {
-  var graph = Graph.new(), evaluator = Evaluator { max_bits: 128, cache_bits: 100_000 }
+  var graph = Graph.new(), evaluator = Evaluator { max_bits: 128, cache: Cache.new(12_500) }
   roots = [2, 3].map(n => graph.sqrt(graph.integer(n)))
   var sums = copy roots, work = 0
   for _ in 0..10 {
     for at, root in roots {
-      evaluator.calendar.turn_to(u32(at))
+      evaluator.turn_to(u32(at))
       for _ in 0..300 {
         sums[at] = graph.add(sums[at], root)
         work += evaluator.work_for(graph, sums[at], 128)
@@ -119,7 +119,7 @@ fn constructions(edit graph: Graph, edit rng: random.Rng, steps: Int) -> List<Id
 
 test "a full cache doesn't make a program redo its constructions" (seed: u64) {
   var rng = random.new(seed), graph = Graph.new()
-  var evaluator = Evaluator { max_bits: 256, cache_bits: 1_000_000 }, work = 0
+  var evaluator = Evaluator { max_bits: 256, cache: Cache.new(125_000) }, work = 0
   questions = constructions(edit graph, edit rng, 5000)
 
   // Partway through, all of them have to be worked out again with more bits, and so flood the
@@ -174,7 +174,7 @@ test "an estimate's length follows its value and its precision, and not the limi
 
 test "results that wait need room, unless they're constants, and are gone afterward" {
   var graph = Graph.new()
-  var evaluator = Evaluator { max_bits: 8000, room: 800_000, cache_bits: 200_000 }
+  var evaluator = Evaluator { max_bits: 8000, room: 800_000, cache: Cache.new(25_000) }
   n = each(1, 2)
   top = graph.sqrt(graph.integer(n))
   terms = List.filled_by(1000, k => graph.div(top, graph.integer(k + 1)))
@@ -184,8 +184,8 @@ test "results that wait need room, unless they're constants, and are gone afterw
   gap = graph.sub(up, down)
 
   expect evaluator.estimate(graph, gap, 500) succeeds
-  expect evaluator.cache.size < 200
+  expect evaluator.cache.entries.size < 200
   expect (evaluator.estimate(graph, gap, 8000) fails OutOfRoom {}) == (n == 2)
-  expect evaluator.cache.size < 200
+  expect evaluator.cache.entries.size < 200
   expect evaluator.estimate(graph, up, 8000) succeeds
 }

@@ -3,13 +3,14 @@
 import big
 import bitset { BitSet }
 import ./budget { Budget, Paused, RanOut, TooLarge, debt_after }
+import ./cache { Cache }
 import ./form { Form, Root, are_roots, no_root }
 import ./graph { Graph, Id, Op, are_exact, is_result }
 import ./ledger { Ledger }
+import ./lineage { Construction }
 import ./memory { OutOfRoom }
 import ./ratio { Ratio }
 import ./schedule { Schedule }
-import ./staleness { Calendar, Census, Staleness, Stamp }
 import ./surd { Surd }
 import ./tower { Mark, Tower }
 
@@ -21,27 +22,14 @@ const default_cache_bytes = 100_000_000
 // About what an entry costs apart from its value.
 const entry_bytes = 256
 
-type Entry {
-  value: Surd,
-  bytes: Int,
-  question: Stamp,  // The latest attempt that read it.
-  lead: Int,        // How many steps before its end that attempt last read it.
-}
-
-fn Entry.staleness(self, calendar: Calendar) -> Staleness { calendar.staleness(@question, @lead) }
-
 // A simplifier has to be used with one graph, since it remembers nodes by position.
 pub type Simplifier {
   pub readonly max_bits: Size,
   room: Int = memory.room_for(0),
   tower: Tower = Tower.new(),
-  cache: Map<Id, Entry> = Map(),
-  cache_bytes: Size = default_cache_bytes,
-  used_bytes: Int = 0,
-  waiting_bytes: Int = 0,  // What the last trim kept only because it was needed.
+  cache: Cache<Surd> = Cache.new(default_cache_bytes),
   wasted_bytes: Int = 0,
   has_leftovers: Bool = false,  // Whether the cache has results that only failed questions needed.
-  pub calendar: Calendar = Calendar.new(),
   ledger: Ledger = Ledger.new(),  // It leaves out the questions that were given up on.
   too_large: Set<Id> = Set(),
   stalled: Set<Id> = Set(),  // These would run out of terms, unless an answer changes that first.
@@ -55,22 +43,18 @@ pub fn Simplifier.new(max_bits: Size) -> Simplifier {
   Simplifier { max_bits, room: memory.room_for(max_bits) }
 }
 
+pub fn Simplifier.turn_to(edit self, construction: Construction) { @cache.turn_to(construction) }
+
 // Says that each surd in the cache has its node's value.
 pub spec fn Simplifier.holds(self, values: [Ratio], roots: [Int]) -> Bool {
-  every id, entry in @cache {
+  every id, entry in @cache.entries {
     id < values.size and agrees(entry.value.at(roots), values[id])
-  }
-}
-
-spec fn Simplifier.has_nothing_new(self, before: Simplifier) -> Bool {
-  every id, entry in @cache {
-    before.cache.get(id) is some(known) and identical(known.value, entry.value)
   }
 }
 
 // As `holds`, but says nothing of the nodes that an attempt works out.
 spec fn Simplifier.holds_outside(self, order: [Id], values: [Ratio], roots: [Int]) -> Bool {
-  every id, entry in @cache {
+  every id, entry in @cache.entries {
     order.has(id) or (id < values.size and agrees(entry.value.at(roots), values[id]))
   }
 }
@@ -97,7 +81,7 @@ pub fn Simplifier.value(edit self, graph: Graph, root: Id) -> Surd? {
 
   var started = @start(graph, root)
   if edit started is some(attempt) and @advance(graph, edit attempt, none) is :done {
-    return @cached(root)
+    return @cache.value(root)
   }
 
   @give_up(graph, root)
@@ -125,48 +109,18 @@ fn Simplifier.work_out(edit self, graph: Graph, plan: Schedule, id: Id, edit bud
   value = @result_of(graph, graph.op(id), edit budget)
   bytes = entry_bytes + value.keep(edit budget)
   budget.allocate(entry_bytes + value.top.digit_bytes() + memory.size_of(value.bottom))
+
+  // A part that each question uses has to stay, however long ago it was worked out.
   if graph.op(id).operands() is some((a, b)) {
-    @refresh(a, plan)
-    @refresh(b, plan)
+    @cache.refresh(a, plan)
+    @cache.refresh(b, plan)
   }
 
-  @used_bytes += bytes
-  @cache[id] = Entry { value, bytes, question: @calendar.now(), lead: plan.lead(id) }
-}
-
-// A part that each question uses has to stay, however long ago it was worked out.
-fn Simplifier.refresh(edit self, id: Id, plan: Schedule) {
-  claim @has_nothing_new(old self)
-
-  edit entry = @cache.get(id) else panic("it was just read")
-  if entry.question == @calendar.now() { return }
-  entry.question = @calendar.now()
-  entry.lead = plan.lead(id)
-}
-
-// Keeps the least stale entries, and those that are needed.
-fn Simplifier.trim(edit self, is_needed: fn(Id) -> Bool) {
-  claim @has_nothing_new(old self)
-
-  var census = Census.new()
-  for _, entry in @cache { census.add(entry.staleness(@calendar), entry.bytes) }
-
-  cutoff = census.cutoff(@cache_bytes)
-  (@used_bytes, @waiting_bytes) = (cutoff.kept_size, 0)
-  @cache.retain((id, entry) => cutoff.keeps(entry.staleness(@calendar)) or is_needed(id))
-  for _, entry in @cache {
-    if not cutoff.keeps(entry.staleness(@calendar)) { @waiting_bytes += entry.bytes }
-  }
-}
-
-fn Simplifier.entry(self, id: Id) -> read Entry {
-  @cache.get(id) else panic("a result is kept until its last use")
+  @cache.put(id, value, bytes, plan)
 }
 
 // Returns the size of a value that an attempt has just found.
-pub fn Simplifier.bytes_of(self, id: Id) -> Int { @entry(id).bytes }
-
-fn Simplifier.cached(self, id: Id) -> read Surd { @entry(id).value }
+pub fn Simplifier.bytes_of(self, id: Id) -> Int { @cache.bytes_of(id) }
 
 fn Simplifier.result_of(edit self, graph: Graph, op: Op, edit budget: Budget) -> Surd {
   claim (old @tower.radicands).is_prefix_of(@tower.radicands)
@@ -199,7 +153,7 @@ fn Simplifier.result_of(edit self, graph: Graph, op: Op, edit budget: Budget) ->
       (x, y) = @operands(a, b, edit budget)
       x.div(y, @tower.radicands, edit budget)
     }
-    :sqrt(a) => @tower.sqrt(@cached(a).last_root(), @cached(a), edit budget)
+    :sqrt(a) => @tower.sqrt(@cache.value(a).last_root(), @cache.value(a), edit budget)
   }
 }
 
@@ -213,7 +167,7 @@ fn Simplifier.operands(edit self, a: Id, b: Id, edit budget: Budget) -> (Surd, S
     }
   }
 
-  @tower.join(@cached(a), @cached(b), edit budget)
+  @tower.join(@cache.value(a), @cache.value(b), edit budget)
 }
 
 // Gives each of the field's roots a node, from the earliest, since they can nest very deeply.

@@ -74,9 +74,9 @@ test "what's built on a part that's too large fails at once, unless that part is
   zero = graph.sub(graph.sub(graph.add(large, root), root), large)
   expect simplifier.value(graph, zero) is none
 
-  size = simplifier.cache.size
+  size = simplifier.cache.entries.size
   sum = graph.add(zero, graph.sqrt(graph.integer(3)))
-  expect simplifier.value(graph, sum) is none and simplifier.cache.size == size
+  expect simplifier.value(graph, sum) is none and simplifier.cache.entries.size == size
 
   graph.mark_zero(zero)
   expect simplifier.must(edit graph, zero) == graph.integer(0)
@@ -87,7 +87,7 @@ test "what's built on a part that's too large fails at once, unless that part is
 
 test "a tiny cache gives the same results" (seed: u64) {
   var graph = Graph.new(), roomy = Simplifier.new(1 << 20)
-  var tiny = Simplifier { max_bits: 1 << 20, cache_bytes: each(0, 4000) }
+  var tiny = Simplifier { max_bits: 1 << 20, cache: Cache.new(each(0, 4000)) }
   for id in samples.generate(seed).build(edit graph) {
     expect tiny.must(edit graph, id) == roomy.must(edit graph, id)
   }
@@ -99,7 +99,7 @@ fn disguised(edit graph: Graph, x: Id, y: Id) -> Id {
 }
 
 test "constructions that take turns in a full cache don't redo their steps, or a part they share" {
-  var graph = Graph.new(), simplifier = Simplifier { max_bits: 1 << 20, cache_bytes: 200_000 }
+  var graph = Graph.new(), simplifier = Simplifier { max_bits: 1 << 20, cache: Cache.new(200_000) }
   var shared = graph.sqrt(graph.integer(2))
   for _ in 0..500 { shared = disguised(edit graph, shared, graph.integer(1)) }
   expect simplifier.value(graph, shared) is not none
@@ -111,7 +111,7 @@ test "constructions that take turns in a full cache don't redo their steps, or a
       asked = graph.mul(end, end)
       expect schedule.of(graph, asked, id => simplifier.cache.has(id)).order.size <= 8
       expect simplifier.value(graph, asked) is some(value) and value.last_root() == no_root
-      expect simplifier.cache.size < 600
+      expect simplifier.cache.entries.size < 600
     }
   }
 }
@@ -142,7 +142,7 @@ test "a part that would run out of terms in the same way fails at once, until th
 }
 
 test "a number that was simplified a step at a time still is, after giving up emptied the cache" {
-  var graph = Graph.new(), simplifier = Simplifier { max_bits: 8000, cache_bytes: 0 }
+  var graph = Graph.new(), simplifier = Simplifier { max_bits: 8000, cache: Cache.new(0) }
   totals = costly_totals(edit graph)
   for step in totals { expect simplifier.value(graph, step) is not none }
 
@@ -218,9 +218,9 @@ test "a number that's out of room leaves its parts all of theirs" {
     total = graph.add(total, graph.sub(up, down))
   }
 
-  fresh = Simplifier { max_bits: 1 << 20, room: 330_000, cache_bytes: each(10_000, 100_000) }
+  fresh = Simplifier { max_bits: 1 << 20, room: 330_000, cache: Cache.new(each(10_000, 100_000)) }
   var simplifier = copy fresh
-  expect simplifier.value(graph, total) is none and simplifier.used_bytes <= simplifier.cache_bytes
+  expect simplifier.value(graph, total) is none and not simplifier.cache.is_full()
   for at, gap in gaps {
     var unasked = copy fresh, asked = copy simplifier
     if at >= 10 and unasked.value(graph, gap) is none { continue }
@@ -239,6 +239,6 @@ test "running totals that share their terms don't each need room for all of them
 
   var zero = graph.sub(graph.add(total, total), graph.mul(total, graph.integer(2)))
   for waiting in totals { zero = graph.mul(zero, waiting) }
-  var simplifier = Simplifier { max_bits: 1 << 20, room: 5_000_000, cache_bytes: 100_000 }
+  var simplifier = Simplifier { max_bits: 1 << 20, room: 5_000_000, cache: Cache.new(100_000) }
   expect simplifier.must(edit graph, zero) == graph.integer(0)
 }

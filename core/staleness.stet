@@ -15,8 +15,12 @@ const highest = 128
 // doing it again would then cost little beside that.
 const patience = 4
 
-// When an entry was used, by a construction's own count of its questions.
-pub type Stamp { pub readonly construction: Construction, question: Int }
+// When an entry was last used.
+pub type Stamp {
+  construction: Construction,
+  question: Int,  // By that construction's own count.
+  lead: u32,      // How many steps before its end that question last read the entry.
+}
 
 type Tally { questions: Int = 0, work: Int = 0 }
 
@@ -50,23 +54,30 @@ pub fn Calendar.add_work(edit self, work: Int) {
   @current.total.work += work
 }
 
-pub fn Calendar.now(self) -> Stamp {
-  Stamp { construction: @construction, question: @current.own.questions }
+pub fn Calendar.stamp(self, lead: Int) -> Stamp {
+  Stamp { construction: @construction, question: @current.own.questions, lead: u32(lead) }
+}
+
+pub fn Calendar.is_of_this_construction(self, stamp: Stamp) -> Bool {
+  stamp.construction == @construction
+}
+
+pub fn Calendar.is_of_this_question(self, stamp: Stamp) -> Bool {
+  @is_of_this_construction(stamp) and stamp.question == @current.own.questions
 }
 
 // The level is about the logarithm of age times lead.
 pub type Staleness { level: Int, is_resting: Bool }
 
-// The age is in questions, and the lead is how many steps before its end the question last read the
-// entry.
-pub fn Calendar.staleness(self, stamp: Stamp, lead: Int) -> Staleness {
-  is_current = stamp.construction == @construction
+// The age is in questions.
+pub fn Calendar.staleness(self, stamp: Stamp) -> Staleness {
+  is_current = @is_of_this_construction(stamp)
   last = if is_current { @current } else { @others[stamp.construction] }
   is_resting = not is_current and @current.total.work - last.total.work <= patience * last.own.work
 
   var age = last.own.questions - stamp.question
   if not is_resting { age += @current.total.questions - last.total.questions }
-  Staleness { level: u64(age).bit_width() + u64(lead).bit_width(), is_resting }
+  Staleness { level: u64(age).bit_width() + u64(stamp.lead).bit_width(), is_resting }
 }
 
 // The total size of a cache's entries at each level.
