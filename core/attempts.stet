@@ -25,9 +25,6 @@ pub type Attempt {
 
 pub type Progress = done | paused | too_large
 
-// What an attempt failed on: one part's size, the terms of a run of parts, or memory.
-type Cause = part | run | room
-
 // Returns none if the node is known to be too large. Unless the attempt gets done, its question has
 // to end with `close` or `give_up`.
 pub fn Simplifier.start(edit self, graph: Graph, root: Id) -> Attempt? {
@@ -73,17 +70,16 @@ pub fn Simplifier.advance(edit self, graph: Graph, edit attempt: Attempt, turn: 
 
     turn_left = turn.map(terms => terms - (attempt.work - work_before))
     mark = @tower.mark()
-    @take_step(graph, edit attempt, turn_left) catch problem {
+    @take_step(graph, edit attempt, turn_left) catch stop {
       // The part is undone, so that it takes the same terms however often it has to start.
-      if problem is Paused(_)
-          or (problem is RanOut(_) and @corrects_debt(graph, edit attempt, id)) {
+      if stop is :paused or (stop is :ran_out and @corrects_debt(graph, edit attempt, id)) {
         @tower.rewind(mark)
-        if problem is Paused(_) { return :paused }
+        if stop is :paused { return :paused }
         continue
       }
 
       @cache.stop_waiting(attempt.root)
-      if problem is OutOfRoom(_) and @has_leftovers {
+      if stop is :out_of_room and @has_leftovers {
         @undo(attempt)
         @drop_leftovers()
         again = @start(graph, attempt.root) else return :too_large
@@ -92,12 +88,7 @@ pub fn Simplifier.advance(edit self, graph: Graph, edit attempt: Attempt, turn: 
       }
 
       @limit_waste(attempt)
-      @note_failure(graph, attempt, mark, match problem {
-        TooLarge(_) => :part
-        OutOfRoom(_) => :room
-        else => :run
-      })
-
+      @note_failure(graph, attempt, mark, stop)
       return :too_large
     }
   }
@@ -107,20 +98,20 @@ pub fn Simplifier.advance(edit self, graph: Graph, edit attempt: Attempt, turn: 
   :done
 }
 
-fn Simplifier.note_failure(edit self, graph: Graph, attempt: Attempt, mark: Mark, cause: Cause) {
+fn Simplifier.note_failure(edit self, graph: Graph, attempt: Attempt, mark: Mark, stop: Stop) {
   // Parts share the roots that they find. So one that found some might fit after another.
   has_found_roots = @tower.bytes > mark.bytes
   unfinished = attempt.plan.order[attempt.position..]
-  if cause is :part and not has_found_roots {
+  if stop is :too_large and not has_found_roots {
     @too_large.add(unfinished[0])
     @spread_too_large(graph, unfinished)
-  } else if cause is not :room {
+  } else if stop is not :out_of_room {
     @stall(graph, attempt)
   }
 
   for id in unfinished {
     @ledger.leave_unpaid(id)
-    if cause is :part { @suspects.add(id) }
+    if stop is :too_large { @suspects.add(id) }
   }
 
   @setback = if has_found_roots { mark } else { @tower.mark() }
@@ -187,23 +178,23 @@ fn Simplifier.take_step(edit self, graph: Graph, edit attempt: Attempt, turn: In
   id = attempt.plan.order[attempt.position]
   payer = @payer(id, attempt)
   debt = attempt.debts.get_or_insert(payer, @ledger.max_debt(payer))
-  var budget = Budget.new(@max_bits)
-  budget.start_part(@room, turn, debt)
-  budget.allocate(min(@cache.used_bytes, attempt.max_bytes) + @held_for(attempt))
+  room = @room - min(@cache.used_bytes, attempt.max_bytes) - @held_for(attempt)
+  if room < 0 { fail Stop.out_of_room }
 
-  (balance, room) = (budget.balance, budget.room)
-  @work_out(graph, attempt.plan, id, edit budget) catch problem {
-    attempt.work += balance - if problem is Paused(_) { budget.pause_at } else { budget.balance }
-    fail problem
+  var budget = Budget.new(@max_bits)
+  budget.start_part(room, turn, debt)
+  @work_out(graph, attempt.plan, id, edit budget) catch stop {
+    attempt.work += if stop is :paused { budget.turn_terms() } else { budget.spent_terms() }
+    fail stop
   }
 
-  terms = balance - budget.balance
+  terms = budget.spent_terms()
   new_debt = @ledger.charge(id, payer, terms, debt)
   attempt.debts[payer] = new_debt
   attempt.charged_parts += Int(new_debt > 0)
   attempt.work += terms - free_terms
   @cache.add_work(terms + listing_terms)
-  attempt.max_bytes += room - budget.room
+  attempt.max_bytes += budget.allocated_bytes()
   attempt.position += 1
 }
 

@@ -3,9 +3,9 @@ fn two_to(n: Size) -> Integer { Integer.from_int(1).shl(n) }
 test "an integer is kept up to the limit, and a product may be twice as long" {
   var budget = Budget.new(1000)
   expect budget.keep(two_to(999).neg()) succeeds
-  expect budget.keep(two_to(1000)) fails TooLarge {}
+  expect budget.keep(two_to(1000)) fails :too_large
   expect budget.mul(two_to(999), two_to(999)) == two_to(1998)
-  expect budget.mul(two_to(999), two_to(1000)) fails TooLarge {}
+  expect budget.mul(two_to(999), two_to(1000)) fails :too_large
 }
 
 test "a word is allowed at any limit" {
@@ -23,7 +23,7 @@ test "cheap parts never run out, and don't save up for a costly one" {
 
   budget.start_part(1 << 30)
   expect budget.spend(8000 + terms_per_part) succeeds
-  expect budget.spend(1) fails TooLarge {}
+  expect budget.spend(1) fails :too_large
 }
 
 test "a run of parts may take twice the extra terms that one may" {
@@ -31,7 +31,7 @@ test "a run of parts may take twice the extra terms that one may" {
   debt = debt_after(debt_after(debt_after(0, 0), 8000 + terms_per_part), 7000 + terms_per_part)
   budget.start_part(1 << 30, debt: debt)
   expect budget.spend(1000 + terms_per_part) succeeds
-  expect budget.spend(1) fails RanOut {}
+  expect budget.spend(1) fails :ran_out
 }
 
 test "only a square has a root" (n: i32) {

@@ -2,13 +2,13 @@
 
 import big
 import bitset { BitSet }
-import ./budget { Budget, Paused, RanOut, TooLarge, debt_after }
+import ./budget { Budget, Stop }
 import ./cache { Cache }
 import ./form { Form, Root, are_roots, no_root }
 import ./graph { Graph, Id, Op, are_exact, is_result }
 import ./ledger { Ledger }
 import ./lineage { Construction }
-import ./memory { OutOfRoom }
+import ./memory
 import ./ratio { Ratio }
 import ./schedule { Schedule }
 import ./surd { Surd }

@@ -49,5 +49,5 @@ test "a sum of many roots divides its own multiple, though its inverse is too la
   ratio = over(each(form.small(-3), form.of_root(1)), Integer.from_int(7), edit budget)
   expect sum.mul(ratio, radicands, edit budget).div(sum, radicands, edit budget) == ratio
   expect whole(form.small(0)).div(sum, radicands, edit budget).top.is_zero()
-  expect ratio.div(sum, radicands, edit budget) fails budget.TooLarge {}
+  expect ratio.div(sum, radicands, edit budget) fails :too_large
 }

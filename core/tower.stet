@@ -20,7 +20,7 @@
 // some of them. Integers have no norm, and squares.stet finds their peers.
 
 import big { Integer }
-import ./budget { Budget, TooLarge }
+import ./budget { Budget, Stop }
 import ./form { Form, Root, are_roots, no_root, root_at }
 import ./ratio { Ratio }
 import ./squares { Known }
@@ -302,7 +302,7 @@ fn Tower.extend(
   edit budget: Budget,
 ) -> Surd {
   root_count = @fields[parent].root_count + 1
-  if root_count > budget.max_roots() { fail TooLarge {} }
+  if root_count > budget.max_roots() { fail Stop.too_large }
   evidence_bytes = match evidence {
     :base => 0
     :integer(row) => row.bytes() + radicand.bytes(edit budget)

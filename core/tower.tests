@@ -90,7 +90,7 @@ test "roots nest as deep as the limit allows, and no deeper" {
   }
 
   expect builder.root_count() == 512
-  expect builder.sqrt(builder.linear(2, 1, x)) fails TooLarge {}
+  expect builder.sqrt(builder.linear(2, 1, x)) fails :too_large
 }
 
 test "numbers whose roots were taken in different orders are joined in one field" (
@@ -120,5 +120,5 @@ test "a form that's deeper than the stack is refused when it's moved to another 
     images[root] = integer(1)
   }
 
-  expect builder.tower.substituted(x, images, edit builder.budget) fails TooLarge {}
+  expect builder.tower.substituted(x, images, edit builder.budget) fails :too_large
 }
