@@ -8,9 +8,6 @@ const listing_terms = 4
 // This many of a part's terms don't count as work, since a few short estimates of it take as long.
 const free_terms = 64
 
-// Only the tower's latest roots can be removed, so failed attempts may leave just this much in it.
-const max_wasted_bytes = 16_000_000
-
 // The work on one question.
 pub type Attempt {
   root: Id,
@@ -28,14 +25,17 @@ pub type Progress = done | paused | too_large
 // Returns none if the node is known to be too large. Unless the attempt gets done, its question has
 // to end with `close` or `give_up`.
 pub fn Simplifier.start(edit self, graph: Graph, root: Id) -> Attempt? {
-  if @is_stalled(graph, root) {
-    @setback = @tower.mark()
+  if @failures.is_stalled(graph, root, id => @cache.has(id)) {
+    @failures.note_stalled(@tower)
     return none
   }
 
-  plan = try schedule.in_room(graph, root, @room, id => @cache.has(id) or @is_too_large(graph, id))
-  @spread_too_large(graph, plan.order)
-  if @is_too_large(graph, root) { return none }
+  plan = try schedule.in_room(graph, root, @room, id => {
+    @cache.has(id) or @failures.is_too_large(graph, id)
+  })
+
+  @failures.spread_too_large(graph, plan.order)
+  if @failures.is_too_large(graph, root) { return none }
 
   @cache.start_question()
   Attempt {
@@ -79,7 +79,7 @@ pub fn Simplifier.advance(edit self, graph: Graph, edit attempt: Attempt, turn: 
       }
 
       @cache.stop_waiting(attempt.root)
-      if stop is :out_of_room and @has_leftovers {
+      if stop is :out_of_room and @failures.has_leftovers {
         @undo(attempt)
         @drop_leftovers()
         again = @start(graph, attempt.root) else return :too_large
@@ -87,8 +87,7 @@ pub fn Simplifier.advance(edit self, graph: Graph, edit attempt: Attempt, turn: 
         continue
       }
 
-      @limit_waste(attempt)
-      @note_failure(graph, attempt, mark, stop)
+      @abandon(graph, attempt, stop, mark)
       return :too_large
     }
   }
@@ -98,48 +97,33 @@ pub fn Simplifier.advance(edit self, graph: Graph, edit attempt: Attempt, turn: 
   :done
 }
 
-fn Simplifier.note_failure(edit self, graph: Graph, attempt: Attempt, mark: Mark, stop: Stop) {
-  // Parts share the roots that they find. So one that found some might fit after another.
-  has_found_roots = @tower.bytes > mark.bytes
+// Stops an attempt for good. It keeps what it finished, unless that would waste too much.
+fn Simplifier.abandon(edit self, graph: Graph, attempt: Attempt, stop: Stop, mark: Mark) {
+  new_bytes = @tower.bytes - attempt.start.bytes
+  if @failures.can_waste(new_bytes) { @failures.note_waste(new_bytes) } else { @undo(attempt) }
+
   unfinished = attempt.plan.order[attempt.position..]
-  if stop is :too_large and not has_found_roots {
-    @too_large.add(unfinished[0])
-    @spread_too_large(graph, unfinished)
-  } else if stop is not :out_of_room {
-    @stall(graph, attempt)
-  }
-
-  for id in unfinished {
-    @ledger.leave_unpaid(id)
-    if stop is :too_large { @suspects.add(id) }
-  }
-
-  @setback = if has_found_roots { mark } else { @tower.mark() }
-  @has_leftovers = true
+  @failures.note_failure(graph, unfinished, stop, @tower, mark)
+  for id in unfinished { @ledger.leave_unpaid(id) }
 }
 
 // Ends a question that estimates answered. They might as well have done so before its attempt
 // failed, so that counts as only a pause.
 pub fn Simplifier.close(edit self, graph: Graph, root: Id) {
-  if @setback.take() is some(mark) {
-    @wasted_bytes -= @tower.bytes - mark.bytes
-    @tower.rewind(mark)
-  }
-
+  @failures.undo_setback(edit @tower)
   @note_answer(graph, root)
 }
 
 // Any of the question's parts that are left keep its allowance of terms.
 fn Simplifier.note_answer(edit self, graph: Graph, root: Id) {
-  if @ledger.record(graph, root, @stalled_parts) or @stalled.has(root) { @unstall() }
+  has_stalled_part = @ledger.record(graph, root, @failures.stalled_parts)
+  @failures.note_answer(root, has_stalled_part)
   @cache.stop_waiting(root)
 }
 
 // Ends a question that wasn't answered. The parts that it finished are free from now on.
 pub fn Simplifier.give_up(edit self, graph: Graph, root: Id) {
-  if @setback.take() is none { return }
-  @too_large.add(root)
-  for part in @ledger.settle(graph, root) { @stalled_parts.add(part) }
+  if @failures.has_setback() { @failures.note_given_up(root, @ledger.settle(graph, root)) }
 }
 
 // Returns the bytes that an attempt is using, apart from the cache. Results may share their terms,
@@ -226,11 +210,6 @@ fn Simplifier.corrects_debt(self, graph: Graph, edit attempt: Attempt, part: Id)
   attempt.debts[payer] < assumed
 }
 
-fn Simplifier.limit_waste(edit self, attempt: Attempt) {
-  wasted = @wasted_bytes + @tower.bytes - attempt.start.bytes
-  if wasted <= max_wasted_bytes { @wasted_bytes = wasted } else { @undo(attempt) }
-}
-
 // Forgets the attempt's results and roots, and leaves those of earlier questions.
 fn Simplifier.undo(edit self, attempt: Attempt) {
   claim every values: List<Ratio>, roots: List<Int> {
@@ -249,52 +228,5 @@ fn Simplifier.undo(edit self, attempt: Attempt) {
 
 fn Simplifier.drop_leftovers(edit self) {
   @cache.retain(id => @ledger.payer(id) is not none)
-  @has_leftovers = false
-}
-
-// Returns true if the root's plan would begin with that of a stalled node.
-fn Simplifier.is_stalled(self, graph: Graph, root: Id) -> Bool {
-  if @stalled.is_empty() { return false }
-  var id = root
-  while not @cache.has(id) and not @is_too_large(graph, id) {
-    if @stalled.has(id) { return true }
-    (first, _) = schedule.operands_in_order(graph, id) else break
-    id = first
-  }
-
-  false
-}
-
-// Notes the unfinished parts whose own plans the attempt's plan begins with. They'd run out of
-// terms just as it has, so they can fail at once.
-fn Simplifier.stall(edit self, graph: Graph, attempt: Attempt) {
-  var next = attempt.root
-  for id in reverse attempt.plan.order[attempt.position..] {
-    if id != next { continue }
-    @stalled.add(id)
-    (first, _) = schedule.operands_in_order(graph, id) else break
-    next = first
-  }
-}
-
-fn Simplifier.unstall(edit self) { (@stalled, @stalled_parts) = (Set(), BitSet.new()) }
-
-// What's built on a node may not be too large, once that's found to be zero.
-pub fn Simplifier.note_zero(edit self, zero: Id) {
-  if @too_large.has(zero) or @suspects.has(zero) { @too_large.retain(id => id < zero) }
-  if @stalled_parts.has(zero) { @unstall() }
-}
-
-// A node may have been proved zero since it was found too large.
-fn Simplifier.is_too_large(self, graph: Graph, id: Id) -> Bool {
-  @too_large.has(id) and not graph.is_whole(id, 0)
-}
-
-// Marks what's built on a part that's too large, so that later questions don't walk down to it.
-fn Simplifier.spread_too_large(edit self, graph: Graph, ids: [Id]) {
-  if @too_large.is_empty() { return }
-  for id in ids {
-    (a, b) = graph.op(id).operands() else continue
-    if @is_too_large(graph, a) or @is_too_large(graph, b) { @too_large.add(id) }
-  }
+  @failures.note_leftovers_dropped()
 }

@@ -1,9 +1,9 @@
 // Works out the surd of an expression's value, and builds it again as a simpler expression.
 
 import big
-import bitset { BitSet }
 import ./budget { Budget, Stop }
 import ./cache { Cache }
+import ./failures { Failures }
 import ./form { Form, Root, are_roots, no_root }
 import ./graph { Graph, Id, Op, are_exact, is_result }
 import ./ledger { Ledger }
@@ -22,20 +22,17 @@ const default_cache_bytes = 100_000_000
 // About what an entry costs apart from its value.
 const entry_bytes = 256
 
+// Only the tower's latest roots can be removed, so failed attempts may leave just this much in it.
+const max_wasted_bytes = 16_000_000
+
 // A simplifier has to be used with one graph, since it remembers nodes by position.
 pub type Simplifier {
   pub readonly max_bits: Size,
   room: Int = memory.room_for(0),
   tower: Tower = Tower.new(),
   cache: Cache<Surd> = Cache.new(default_cache_bytes),
-  wasted_bytes: Int = 0,
-  has_leftovers: Bool = false,  // Whether the cache has results that only failed questions needed.
   ledger: Ledger = Ledger.new(),  // It leaves out the questions that were given up on.
-  too_large: Set<Id> = Set(),
-  stalled: Set<Id> = Set(),  // These would run out of terms, unless an answer changes that first.
-  stalled_parts: BitSet = BitSet.new(),  // The parts that such an answer could be about.
-  suspects: BitSet = BitSet.new(),  // The parts that were unfinished when one proved too large.
-  setback: Mark? = none,  // If this question's attempt has failed, the tower before its last part.
+  failures: Failures = Failures.new(max_wasted_bytes),
   root_nodes: Map<Root, Id> = Map(),
 }
 
@@ -44,6 +41,8 @@ pub fn Simplifier.new(max_bits: Size) -> Simplifier {
 }
 
 pub fn Simplifier.turn_to(edit self, construction: Construction) { @cache.turn_to(construction) }
+
+pub fn Simplifier.note_zero(edit self, zero: Id) { @failures.note_zero(zero) }
 
 // Says that each surd in the cache has its node's value.
 pub spec fn Simplifier.holds(self, values: [Ratio], roots: [Int]) -> Bool {

@@ -188,7 +188,7 @@ test "what's cached or left half done doesn't change how many costly parts a num
 }
 
 test "a failed attempt's roots are freed without losing earlier results" {
-  var graph = Graph.new(), simplifier = Simplifier { max_bits: 100, wasted_bytes: max_wasted_bytes }
+  var graph = Graph.new(), simplifier = Simplifier { max_bits: 100, failures: Failures.new(0) }
   earlier = graph.add(graph.sqrt(graph.integer(2)), graph.sqrt(graph.integer(3)))
   _ = simplifier.must(edit graph, earlier)
   mark = simplifier.tower.mark()
