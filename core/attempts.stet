@@ -1,4 +1,7 @@
-// How the simplifier works through one question, and what it remembers when it gives up.
+// How the simplifier works through one question.
+//
+// An *attempt* works out the question's parts in order, a step for each. If it gets done, the
+// question ends there. Otherwise whoever asked has to end it, once, with `close` or `give_up`.
 
 part of simplifier
 
@@ -8,22 +11,30 @@ const listing_terms = 4
 // This many of a part's terms don't count as work, since a few short estimates of it take as long.
 const free_terms = 64
 
-// The work on one question.
+// About what the ledger takes to remember a part that left a debt.
+const charge_bytes = 40
+
 pub type Attempt {
   root: Id,
   plan: Schedule,
+  position: Size = 0,      // Of the next part in the plan.
   start: Mark,             // The tower before the first part.
   pub readonly work: Int,  // In terms.
   max_bytes: Int,          // The cache's size at the start, plus all that has been allocated since.
-  position: Size = 0,
   charged_parts: Size = 0,
-  debts: Map<Id, Int> = Map(),  // By payer. One may be too high, until `corrects_debt` is called.
+  debts: Map<Id, Int> = Map(),  // By payer. One may be too high, until `recount_debt` is called.
 }
+
+fn Attempt.unfinished(self) -> [Id] { @plan.order[@position..] }
+
+fn Attempt.next_part(self) -> Id { @plan.order[@position] }
 
 pub type Progress = done | paused | too_large
 
-// Returns none if the node is known to be too large. Unless the attempt gets done, its question has
-// to end with `close` or `give_up`.
+// The question that pays for a part, and the terms that it owes before that part.
+type Debt { payer: Id, terms: Int }
+
+// Returns none if the node is known to be too large.
 pub fn Simplifier.start(edit self, graph: Graph, root: Id) -> Attempt? {
   if @failures.is_stalled(graph, root, id => @cache.has(id)) {
     @failures.note_stalled(@tower)
@@ -56,7 +67,7 @@ pub fn Simplifier.advance(edit self, graph: Graph, edit attempt: Attempt, turn: 
   }
 
   work_before = attempt.work
-  while attempt.plan.order.get(attempt.position) is some(id) {
+  while not attempt.unfinished().is_empty() {
     invariant every values: List<Ratio>, roots: List<Int> {
       if are_exact(graph, values) and @has_roots(roots) and (old self).holds(values, roots) {
         @holds(values, roots)
@@ -71,40 +82,13 @@ pub fn Simplifier.advance(edit self, graph: Graph, edit attempt: Attempt, turn: 
     turn_left = turn.map(terms => terms - (attempt.work - work_before))
     mark = @tower.mark()
     @take_step(graph, edit attempt, turn_left) catch stop {
-      // The part is undone, so that it takes the same terms however often it has to start.
-      if stop is :paused or (stop is :ran_out and @corrects_debt(graph, edit attempt, id)) {
-        @tower.rewind(mark)
-        if stop is :paused { return :paused }
-        continue
-      }
-
-      @cache.stop_waiting(attempt.root)
-      if stop is :out_of_room and @failures.has_leftovers {
-        @undo(attempt)
-        @drop_leftovers()
-        again = @start(graph, attempt.root) else return :too_large
-        attempt = Attempt { ..again, work: attempt.work }
-        continue
-      }
-
-      @abandon(graph, attempt, stop, mark)
-      return :too_large
+      if @recover(graph, edit attempt, stop, mark) is some(progress) { return progress }
     }
   }
 
   _ = @ledger.settle(graph, attempt.root)
   @note_answer(graph, attempt.root)
   :done
-}
-
-// Stops an attempt for good. It keeps what it finished, unless that would waste too much.
-fn Simplifier.abandon(edit self, graph: Graph, attempt: Attempt, stop: Stop, mark: Mark) {
-  new_bytes = @tower.bytes - attempt.start.bytes
-  if @failures.can_waste(new_bytes) { @failures.note_waste(new_bytes) } else { @undo(attempt) }
-
-  unfinished = attempt.plan.order[attempt.position..]
-  @failures.note_failure(graph, unfinished, stop, @tower, mark)
-  for id in unfinished { @ledger.leave_unpaid(id) }
 }
 
 // Ends a question that estimates answered. They might as well have done so before its attempt
@@ -114,6 +98,11 @@ pub fn Simplifier.close(edit self, graph: Graph, root: Id) {
   @note_answer(graph, root)
 }
 
+// Ends a question that wasn't answered. The parts that it finished are free from now on.
+pub fn Simplifier.give_up(edit self, graph: Graph, root: Id) {
+  if @failures.has_setback() { @failures.note_given_up(root, @ledger.settle(graph, root)) }
+}
+
 // Any of the question's parts that are left keep its allowance of terms.
 fn Simplifier.note_answer(edit self, graph: Graph, root: Id) {
   has_stalled_part = @ledger.record(graph, root, @failures.stalled_parts)
@@ -121,17 +110,12 @@ fn Simplifier.note_answer(edit self, graph: Graph, root: Id) {
   @cache.stop_waiting(root)
 }
 
-// Ends a question that wasn't answered. The parts that it finished are free from now on.
-pub fn Simplifier.give_up(edit self, graph: Graph, root: Id) {
-  if @failures.has_setback() { @failures.note_given_up(root, @ledger.settle(graph, root)) }
-}
-
 // Returns the bytes that an attempt is using, apart from the cache. Results may share their terms,
 // and then their sizes can add up to more than was ever allocated.
 pub fn Simplifier.held_for(self, attempt: Attempt) -> Int {
   min(@cache.waiting.bytes, attempt.max_bytes)
     + attempt.plan.bytes()
-    + 40 * attempt.charged_parts
+    + charge_bytes * attempt.charged_parts
     + @tower.bytes
     - attempt.start.bytes
 }
@@ -159,36 +143,79 @@ fn Simplifier.take_step(edit self, graph: Graph, edit attempt: Attempt, turn: In
     @cache.trim(kept => attempt.plan.is_read_after(kept, attempt.position - 1))
   }
 
-  id = attempt.plan.order[attempt.position]
-  payer = @payer(id, attempt)
-  debt = attempt.debts.get_or_insert(payer, @ledger.max_debt(payer))
-  room = @room - min(@cache.used_bytes, attempt.max_bytes) - @held_for(attempt)
-  if room < 0 { fail Stop.out_of_room }
-
-  var budget = Budget.new(@max_bits)
-  budget.start_part(room, turn, debt)
-  @work_out(graph, attempt.plan, id, edit budget) catch stop {
+  debt = @next_debt(attempt)
+  var budget = @next_budget(attempt, turn, debt)
+  @work_out(graph, attempt.plan, attempt.next_part(), edit budget) catch stop {
     attempt.work += if stop is :paused { budget.turn_terms() } else { budget.spent_terms() }
     fail stop
   }
 
-  terms = budget.spent_terms()
-  new_debt = @ledger.charge(id, payer, terms, debt)
-  attempt.debts[payer] = new_debt
-  attempt.charged_parts += Int(new_debt > 0)
-  attempt.work += terms - free_terms
-  @cache.add_work(terms + listing_terms)
-  attempt.max_bytes += budget.allocated_bytes()
+  @charge(edit attempt, debt, budget)
   attempt.position += 1
 }
 
-fn Simplifier.payer(self, id: Id, attempt: Attempt) -> Id { @ledger.payer(id) else attempt.root }
+fn Simplifier.next_debt(self, attempt: Attempt) -> Debt {
+  payer = @ledger.payer(attempt.next_part()) else attempt.root
+  Debt { payer, terms: attempt.debts.get(payer) else @ledger.max_debt(payer) }
+}
 
-// A plan leaves out the parts that are cached, and so the debt that they'd pay off. This works out
-// what the part's payer owes with those, and returns true if that's less than the attempt had it.
-fn Simplifier.corrects_debt(self, graph: Graph, edit attempt: Attempt, part: Id) -> Bool {
-  payer = @payer(part, attempt)
-  assumed = attempt.debts[payer]
+fn Simplifier.next_budget(self, attempt: Attempt, turn: Int?, debt: Debt) -> Budget {
+  room = @room - min(@cache.used_bytes, attempt.max_bytes) - @held_for(attempt)
+  if room < 0 { fail Stop.out_of_room }
+
+  var budget = Budget.new(@max_bits)
+  budget.start_part(room, turn, debt.terms)
+  budget
+}
+
+// Enters what the part in hand took in each account: its payer's, the attempt's and the cache's.
+fn Simplifier.charge(edit self, edit attempt: Attempt, debt: Debt, budget: Budget) {
+  terms = budget.spent_terms()
+  new_debt = @ledger.charge(attempt.next_part(), debt.payer, terms, debt.terms)
+  attempt.debts[debt.payer] = new_debt
+
+  attempt.work += terms - free_terms
+  attempt.max_bytes += budget.allocated_bytes()
+  attempt.charged_parts += Int(new_debt > 0)
+
+  @cache.add_work(terms + listing_terms)
+}
+
+// Deals with a part that stopped short, given the tower's mark from before it. Returns none if the
+// attempt can go on. A part that will be tried again is undone, so that it takes the same terms
+// however often it has to start.
+fn Simplifier.recover(
+  edit self,
+  graph: Graph,
+  edit attempt: Attempt,
+  stop: Stop,
+  mark: Mark,
+) -> Progress? {
+  match stop {
+    :paused => {
+      @tower.rewind(mark)
+      return :paused
+    }
+    :ran_out => {
+      assumed = @next_debt(attempt).terms
+      @recount_debt(graph, edit attempt)
+      if @next_debt(attempt).terms < assumed {
+        @tower.rewind(mark)
+        return none
+      }
+    }
+    :out_of_room => if @failures.has_leftovers { return @restart(graph, edit attempt) }
+    :too_large => {}
+  }
+
+  @abandon(graph, attempt, stop, mark)
+  :too_large
+}
+
+// A plan leaves out the parts that are cached, and so the debt that they'd pay off. This lowers the
+// next part's debt to what its payer owes with those.
+fn Simplifier.recount_debt(self, graph: Graph, edit attempt: Attempt) {
+  payer = @next_debt(attempt).payer
   askers: List<Id> = if payer == attempt.root { [payer] } else { [attempt.root, payer] }
   for asker in askers {
     room = @room - @cache.used_bytes - @held_for(attempt)
@@ -196,7 +223,7 @@ fn Simplifier.corrects_debt(self, graph: Graph, edit attempt: Attempt, part: Id)
     attempt.work += listing_terms * whole.order.size
 
     // The payer no longer has the part, if something between them has been found to be zero.
-    at = whole.order.find(part) else continue
+    at = whole.order.find(attempt.next_part()) else continue
     var debt = @ledger.debt_over(whole.order[..at], payer)
 
     // In the payer's own order, parts that the attempt has done may come later.
@@ -204,10 +231,31 @@ fn Simplifier.corrects_debt(self, graph: Graph, edit attempt: Attempt, part: Id)
       debt += @ledger.debt_over(whole.order[at + 1..].reversed(), payer)
     }
 
-    attempt.debts[payer] = min(attempt.debts[payer], debt)
+    attempt.debts[payer] = min(@next_debt(attempt).terms, debt)
   }
+}
 
-  attempt.debts[payer] < assumed
+// Begins the attempt again, without the results that only failed questions needed. Returns none if
+// it can go on.
+fn Simplifier.restart(edit self, graph: Graph, edit attempt: Attempt) -> Progress? {
+  @cache.stop_waiting(attempt.root)
+  @undo(attempt)
+  @cache.retain(id => @ledger.payer(id) is not none)
+  @failures.note_leftovers_dropped()
+
+  again = @start(graph, attempt.root) else return :too_large
+  attempt = Attempt { ..again, work: attempt.work }
+  none
+}
+
+// Stops an attempt for good. It keeps what it finished, unless that would waste too much.
+fn Simplifier.abandon(edit self, graph: Graph, attempt: Attempt, stop: Stop, mark: Mark) {
+  @cache.stop_waiting(attempt.root)
+  new_bytes = @tower.bytes - attempt.start.bytes
+  if @failures.can_waste(new_bytes) { @failures.note_waste(new_bytes) } else { @undo(attempt) }
+
+  @failures.note_failure(graph, attempt.unfinished(), stop, @tower, mark)
+  for id in attempt.unfinished() { @ledger.leave_unpaid(id) }
 }
 
 // Forgets the attempt's results and roots, and leaves those of earlier questions.
@@ -224,9 +272,4 @@ fn Simplifier.undo(edit self, attempt: Attempt) {
   }
 
   @tower.rewind(attempt.start)
-}
-
-fn Simplifier.drop_leftovers(edit self) {
-  @cache.retain(id => @ledger.payer(id) is not none)
-  @failures.note_leftovers_dropped()
 }
