@@ -14,6 +14,7 @@ import ./core/lineage { Construction, Lineage }
 import ./core/notation
 import ./core/race { Race }
 import ./core/ratio { Ratio }
+import ./core/runner
 import ./core/simplifier { Simplifier }
 
 // A number that's marked as zero is equal to 0 from then on, so only a proof of that may mark one.
@@ -320,9 +321,9 @@ pub fn Pool.show(self, x: Number) -> Text {
 }
 
 // Returns a node with the same value, about which the race's evaluator has the answer.
-fn Pool.shortcut(edit self, id: Id, question: race.Question) -> Id? {
+fn Pool.shortcut(edit self, id: Id, question: runner.Question) -> Id? {
   if not @is_simplifying { return none }
-  if question is :sign and decision.has_plain_sign(@graph, id) { return id }
+  if question.is_plain(@graph, id) { return id }
 
   construction = @turn_to(id)
   @race.shortcut(edit @evaluator, edit @simplifier, edit @graph, id, question, construction)

@@ -1,14 +1,13 @@
 // Decides a node's sign, by evaluating it at rising precision.
 
 import ./ball { Ball }
+import ./climb { Climb }
 import ./evaluator { Evaluator, are_values }
 import ./graph { Graph, Id }
 import ./magnitude { Magnitude }
 import ./memory { OutOfRoom }
 import ./ratio { Ratio }
 import ./separation
-
-pub const first_bits = 128
 
 pub type Sign = negative | zero | positive | undecided
 
@@ -58,38 +57,38 @@ pub fn sign(edit evaluator: Evaluator, graph: Graph, id: Id) -> Sign {
       and not proves_zero(estimate.ball, bound)
   }
 
-  if graph.is_whole(id, 0) { return :zero }
-  if graph.interval(id).is_positive() { return :positive }
-  if graph.interval(id).is_negative() { return :negative }
+  if plain_sign(graph, id) is some(known) { return known }
 
-  var bits = min(first_bits, evaluator.max_bits), bound: Magnitude? = none
+  var climb = Climb.new(id), bound: Magnitude? = none
   loop {
     invariant if bound is some(known) { last separation.bound(root: id) returned r and r == known }
     invariant every values: List<Ratio> {
       if are_values(graph, values) and (old evaluator).holds(values) { evaluator.holds(values) }
     }
 
-    estimate = evaluator.estimate(graph, id, bits) catch OutOfRoom {} { return :undecided }
-    found = estimate.ball
+    found = climb.estimate(edit evaluator, graph) else return :undecided
     if found.excludes_zero() {
       return if found.center.negative { :negative } else { :positive }
     }
 
     // The bound takes a walk of the whole expression, so it waits until the value looks like zero.
-    is_last = estimate.bits >= evaluator.max_bits
-    if bound is none and (is_last or looks_like_zero(found)) {
+    if bound is none and (climb.is_at_limit or looks_like_zero(found)) {
       bound = separation.bound(graph, id, evaluator.room) catch OutOfRoom {} { return :undecided }
     }
 
     if bound is some(known) and proves_zero(found, known) { return :zero }
-    if is_last {
-      evaluator.note_undecided(id)
-      return :undecided
-    }
 
     missing_bits = found.max_abs().mul_up(bound else :huge).bit_length()
-    bits = next_bits(estimate.bits, missing_bits, evaluator.max_bits)
+    if not climb.rise(edit evaluator, missing_bits) { return :undecided }
   }
+}
+
+// Returns the node's sign if that needs no estimate.
+pub fn plain_sign(graph: Graph, id: Id) -> Sign? {
+  if graph.is_whole(id, 0) { return :zero }
+  if graph.interval(id).is_positive() { return :positive }
+  if graph.interval(id).is_negative() { return :negative }
+  none
 }
 
 // Any value but zero is at least 1 / bound in size.
@@ -116,22 +115,6 @@ spec fn is_product_below_one(a: Magnitude, b: Magnitude) -> Bool {
   }
 }
 
-// Doubles the precision, so that a value that isn't zero is found cheaply. Once a proof of zero is
-// within reach, it goes straight there, with a margin that lets similar questions use the cache.
-fn next_bits(bits: Size, missing_bits: Int?, max_bits: Size) -> Size {
-  require 0 < bits < max_bits
-  claim bits < result <= max_bits
-
-  wanted = if missing_bits is some(missing) and 0 <= missing <= 15 * bits {
-    needed = bits + missing
-    (needed + needed / 16 + 1).round_up(64)
-  } else {
-    2 * bits
-  }
-
-  min(wanted, max_bits)
-}
-
 // Returns a float next to the node's value, or none if the precision limit is too low to find one.
 pub fn to_float(edit evaluator: Evaluator, graph: Graph, id: Id) -> F64? {
   claim every values: List<Ratio> {
@@ -140,22 +123,12 @@ pub fn to_float(edit evaluator: Evaluator, graph: Graph, id: Id) -> F64? {
 
   if graph.is_whole(id, 0) { return 0.0 }
 
-  var bits = min(first_bits, evaluator.max_bits)
+  var climb = Climb.new(id)
   loop {
-    estimate = evaluator.estimate(graph, id, bits) catch OutOfRoom {} { return none }
-    if estimate.ball.to_float() is some(x) { return x }
-    if estimate.bits >= evaluator.max_bits {
-      evaluator.note_undecided(id)
-      return none
-    }
-
-    bits = next_bits(estimate.bits, none, evaluator.max_bits)
+    found = try climb.estimate(edit evaluator, graph)
+    if found.to_float() is some(x) { return x }
+    if not climb.rise(edit evaluator) { return none }
   }
-}
-
-// Returns true if `sign` needs no estimate.
-pub fn has_plain_sign(graph: Graph, id: Id) -> Bool {
-  graph.is_whole(id, 0) or graph.interval(id).is_positive() or graph.interval(id).is_negative()
 }
 
 // Returns true if `sign` will find that this estimate of the node proves it zero.

@@ -3,13 +3,10 @@
 // Simplifying is far quicker than estimating for some numbers, and far slower for others, and
 // nothing says which beforehand. So the two take turns, until one of them settles the question.
 
-import ./ball { Ball }
-import ./decision { first_bits }
 import ./evaluator { Evaluator }
 import ./graph { Graph, Id }
 import ./lineage { Construction }
-import ./memory { OutOfRoom }
-import ./schedule
+import ./runner { Question, Runner }
 import ./simplifier { Simplifier }
 
 // An estimate this short costs less than simplifying, and settles most questions but equalities.
@@ -26,9 +23,6 @@ const overdraft = 2048
 // Building a value as nodes, and estimating them, takes about a term for this many of its bytes.
 const bytes_per_built_term = 4
 
-// A separation bound takes about as long as this many terms for each part.
-const bound_terms = 32
-
 pub type Race {
   pub quick: Evaluator,  // For short estimates and for simplified numbers.
   credit: Int = 0,       // In terms, for the question in hand.
@@ -40,67 +34,6 @@ pub type Race {
 }
 
 pub fn Race.new(max_bits: Size) -> Race { Race { quick: Evaluator.new(max_bits) } }
-
-pub type Question = sign | float
-
-fn Question.is_settled_by(self, found: Ball) -> Bool {
-  match self {
-    :sign => found.excludes_zero()
-    :float => found.to_float() is not none
-  }
-}
-
-type Standing = rising | settled | stuck
-
-// Estimates of one node, with twice as many bits each time.
-type Climb {
-  id: Id,
-  question: Question,
-  bits: Size = first_bits,
-  standing: Standing = :rising,
-  looks_like_zero: Bool = false,
-  awaits_bound: Bool = false,  // Whether the last estimate was too cheap to pay for the bound.
-  last_work: Int = 0,
-}
-
-// Makes the next estimate, and returns its work.
-fn Climb.step(edit self, edit evaluator: Evaluator, graph: Graph, held_bytes: Int = 0) -> Int {
-  if @question is :sign and decision.has_plain_sign(graph, @id) {
-    @standing = :settled
-    return 0
-  }
-
-  (bits, work_before) = (min(@bits, evaluator.max_bits), evaluator.work)
-  found = evaluator.estimate(graph, @id, bits, held_bytes) catch OutOfRoom {} {
-    @standing = :stuck
-    return 0
-  }
-
-  // The bits can't double at the limit, so the work that's allowed for the bound does instead.
-  is_last = found.bits >= evaluator.max_bits
-  var work = evaluator.work - work_before
-  if @awaits_bound and is_last { work = max(work, 2 * @last_work + bound_terms) }
-
-  var is_settled = @question.is_settled_by(found.ball)
-  @looks_like_zero = not is_settled and decision.looks_like_zero(found.ball)
-
-  // The bound takes a walk of the whole expression, so it waits until an estimate costs more.
-  @awaits_bound = @question is :sign and @looks_like_zero
-  if @awaits_bound and schedule.has_at_most(graph, @id, work / bound_terms) {
-    is_settled = decision.is_proof_of_zero(graph, @id, found.ball, evaluator.room - held_bytes)
-    @awaits_bound = false
-  }
-
-  if is_settled {
-    @standing = :settled
-  } else if is_last and not @awaits_bound {
-    @standing = :stuck
-    evaluator.note_undecided(@id)
-  }
-
-  (@bits, @last_work) = (2 * found.bits, work)
-  work
-}
 
 // Returns the node, or its simplified form, if `quick` will settle the question about that at once.
 // Otherwise it's for `ordinary` to answer.
@@ -117,7 +50,7 @@ pub fn Race.shortcut(
     found == id or Simplifier.simplify(id: id) returned some(found)
   }
 
-  var short = Climb { id, question, bits: quick_bits }
+  var short = Runner.new(id, question, quick_bits)
   _ = short.step(edit @quick, graph)
   if short.standing is :settled { return id }
 
@@ -149,7 +82,7 @@ fn Race.take_turns(
 ) -> Id? {
   claim if result is some(found) { Simplifier.simplify(id: id) returned some(found) }
 
-  var rival = Climb { id, question }
+  var rival = Runner.new(id, question)
   work = @simplifying_work(edit rival, edit ordinary, edit simplifier, graph) else {
     if rival.standing is :settled { simplifier.close(graph, id) }
     return none
@@ -159,18 +92,18 @@ fn Race.take_turns(
   @spend(building, rival)
   if building > overdraft and @is_beaten(edit rival, edit ordinary, graph) { return none }
 
-  var simple = Climb { id: try simplifier.simplify(edit graph, id), question }
+  var simple = Runner.new(try simplifier.simplify(edit graph, id), question)
 
   // A construction that closes will likely close again, so its next question gets a head start. If
   // this was its first, the next new construction is likely to be of the same kind.
-  if graph.is_whole(simple.id, 0) {
+  if graph.is_whole(simple.id(), 0) {
     @credit = max(@credit, 2 * work)
     if is_new { @opening_credit = max(2 * work, 0) }
   }
 
   loop {
     @spend(simple.step(edit @quick, graph), rival)
-    if simple.standing is :settled { return simple.id }
+    if simple.standing is :settled { return simple.id() }
     if simple.standing is :stuck or @is_beaten(edit rival, edit ordinary, graph) { return none }
   }
 }
@@ -179,14 +112,14 @@ fn Race.take_turns(
 // settled the question first.
 fn Race.simplifying_work(
   edit self,
-  edit rival: Climb,
+  edit rival: Runner,
   edit ordinary: Evaluator,
   edit simplifier: Simplifier,
   graph: Graph,
 ) -> Int? {
   if @is_beaten(edit rival, edit ordinary, graph) { return none }
 
-  var attempt = try simplifier.start(graph, rival.id), paid = 0
+  var attempt = try simplifier.start(graph, rival.id()), paid = 0
   loop {
     turn: Int? = if rival.standing is :stuck { none } else { @credit + max(paid, overdraft) }
     progress = simplifier.advance(graph, edit attempt, turn)
@@ -201,14 +134,14 @@ fn Race.simplifying_work(
 }
 
 // Work is free once only simplifying can answer.
-fn Race.spend(edit self, work: Int, rival: Climb) {
+fn Race.spend(edit self, work: Int, rival: Runner) {
   if rival.standing is :rising { @credit -= work }
 }
 
 // Runs the rival until simplifying is out of debt, and returns true if it settles the question.
 fn Race.is_beaten(
   edit self,
-  edit rival: Climb,
+  edit rival: Runner,
   edit ordinary: Evaluator,
   graph: Graph,
   held_bytes: Int = 0,
