@@ -10,7 +10,7 @@ import big
 import ./core/decision
 import ./core/evaluator { Evaluator }
 import ./core/graph { Graph, Id, are_exact }
-import ./core/lineage { Construction, Lineage }
+import ./core/lineage { Lineage }
 import ./core/notation
 import ./core/race { Race }
 import ./core/ratio { Ratio }
@@ -208,13 +208,7 @@ pub fn Pool.sign(edit self, x: Number) -> Sign {
   claim before Graph.mark_zero(_, marked) { marked == x.id and last decision.sign returned :zero }
 
   id = @id(x)
-  var sign: Sign = :undecided
-  if @shortcut(id, :sign) is some(easy) { sign = decision.sign(edit @race.quick, @graph, easy) }
-  if sign is :undecided {
-    sign = decision.sign(edit @evaluator, @graph, id)
-    @end_race(id, sign != :undecided)
-  }
-
+  sign = @settle(id, :sign, decided_sign) else return :undecided
   if sign is :zero and not @graph.is_whole(id, 0) {
     @graph.mark_zero(id)
     @evaluator.note_zero(id)
@@ -266,14 +260,7 @@ pub fn Pool.to_float(edit self, x: Number) -> F64? {
     Simplifier.simplify never called and Simplifier.start never called
   }
 
-  id = @id(x)
-  if @shortcut(id, :float) is some(easy) {
-    return decision.to_float(edit @race.quick, @graph, easy)
-  }
-
-  float = decision.to_float(edit @evaluator, @graph, id)
-  @end_race(id, float is not none)
-  float
+  @settle(@id(x), :float, decision.to_float)
 }
 
 // Returns a number with the same value, in which no root follows from the others. If the value is a
@@ -283,7 +270,7 @@ pub fn Pool.simplify(edit self, x: Number) -> Number fails Problem {
   claim last Simplifier.simplify(id: x.id) returned found
     and if succeeds { found == result.id } else { found is none and fails :undecided }
 
-  _ = @turn_to(@id(x))
+  @turn_to(@id(x))
   simple = @simplifier.simplify(edit @graph, x.id) else fail :undecided
   @number(simple)
 }
@@ -307,7 +294,7 @@ pub fn Pool.to_fraction(edit self, x: Number) -> Rationality {
     }
   }
 
-  _ = @turn_to(@id(x))
+  @turn_to(@id(x))
   value = @simplifier.value(@graph, x.id) else return :undecided
   if value.top is :whole(numerator) { :fraction(numerator, value.bottom) } else { :irrational }
 }
@@ -320,31 +307,34 @@ pub fn Pool.show(self, x: Number) -> Text {
   notation.show(@graph, @id(x))
 }
 
-// Returns a node with the same value, about which the race's evaluator has the answer.
-fn Pool.shortcut(edit self, id: Id, question: runner.Question) -> Id? {
-  if not @is_simplifying { return none }
-  if question.is_plain(@graph, id) { return id }
+// Returns what `decide` finds about the node, or none if that's undecided.
+fn Pool.settle<Answer: Owned>(
+  edit self,
+  id: Id,
+  question: runner.Question,
+  decide: fn(edit Evaluator, Graph, Id) -> Answer?,
+) -> Answer? {
+  if not @is_simplifying or question.is_plain(@graph, id) {
+    return decide(edit @evaluator, @graph, id)
+  }
 
-  construction = @turn_to(id)
-  @race.shortcut(edit @evaluator, edit @simplifier, edit @graph, id, question, construction)
+  @turn_to(id)
+  @race.answer(edit @evaluator, edit @simplifier, edit @graph, id, question, decide)
 }
 
-// Returns the construction that a question about this node belongs to, and tells the caches. An
-// ordinary pool counts as one construction.
-fn Pool.turn_to(edit self, id: Id) -> Construction {
-  if not @is_simplifying { return 0 }
+fn decided_sign(edit evaluator: Evaluator, graph: Graph, id: Id) -> Sign? {
+  sign = decision.sign(edit evaluator, graph, id)
+  if sign is :undecided { none } else { sign }
+}
+
+// Counts the work that follows as that of the node's construction. An ordinary pool counts as one.
+fn Pool.turn_to(edit self, id: Id) {
+  if not @is_simplifying { return }
 
   construction = @lineage.assign(@graph, id)
   @evaluator.turn_to(construction)
-  @race.quick.turn_to(construction)
   @simplifier.turn_to(construction)
-  construction
-}
-
-// Tells the simplifier what became of a question that it left to the ordinary evaluator.
-fn Pool.end_race(edit self, id: Id, is_answered: Bool) {
-  if not @is_simplifying { return }
-  if is_answered { @simplifier.close(@graph, id) } else { @simplifier.give_up(@graph, id) }
+  @race.turn_to(construction)
 }
 
 fn Pool.number(self, id: Id) -> Number { Number { id, tag: @graph.tag(id) } }

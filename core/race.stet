@@ -1,12 +1,16 @@
-// How a simplifying pool chooses what to estimate.
+// How a simplifying pool answers a question.
 //
 // Simplifying is far quicker than estimating for some numbers, and far slower for others, and
 // nothing says which beforehand. So the two take turns, until one of them settles the question.
+//
+// A race has a `quick` evaluator of its own, for short estimates and for simplified numbers. The
+// `rival` of simplifying estimates the number as it was built, with the pool's `main` evaluator.
 
+import ./credit { Credit, Credits }
 import ./evaluator { Evaluator }
 import ./graph { Graph, Id }
 import ./lineage { Construction }
-import ./runner { Question, Runner }
+import ./runner { Question, Runner, Standing }
 import ./simplifier { Simplifier }
 
 // An estimate this short costs less than simplifying, and settles most questions but equalities.
@@ -24,136 +28,146 @@ const overdraft = 2048
 const bytes_per_built_term = 4
 
 pub type Race {
-  pub quick: Evaluator,  // For short estimates and for simplified numbers.
-  credit: Int = 0,       // In terms, for the question in hand.
-
-  // A credit carries over, as a construction asks many small questions. Each construction has its
-  // own, since what's quick for one may be slow for another.
-  credits: Map<Construction, Int> = Map(),
-  opening_credit: Int = 0,  // For the next construction that has none yet.
+  pub readonly quick: Evaluator,
+  credits: Credits = Credits.new(),
+  construction: Construction = 0,
 }
 
 pub fn Race.new(max_bits: Size) -> Race { Race { quick: Evaluator.new(max_bits) } }
 
-// Returns the node, or its simplified form, if `quick` will settle the question about that at once.
-// Otherwise it's for `ordinary` to answer.
-pub fn Race.shortcut(
+// Counts the questions that follow as this construction's.
+pub fn Race.turn_to(edit self, construction: Construction) {
+  @construction = construction
+  @quick.turn_to(construction)
+}
+
+type Outcome =
+  | quick(Id)     // The quick evaluator has the answer, about the node or its simplified form.
+  | simplified    // The node was simplified, but it's the main evaluator that has to answer.
+  | unsimplified  // That has to answer, and the simplifier's question has yet to end.
+
+// Returns what `decide` finds with the race's winner, or none if the question is undecided.
+pub fn Race.answer<Answer: Owned>(
   edit self,
-  edit ordinary: Evaluator,
+  edit main: Evaluator,
   edit simplifier: Simplifier,
   edit graph: Graph,
   id: Id,
   question: Question,
-  construction: Construction,
-) -> Id? {
-  claim if result is some(found) {
+  decide: fn(edit Evaluator, Graph, Id) -> Answer?,
+) -> Answer? {
+  outcome = @run(edit main, edit simplifier, edit graph, id, question)
+  if outcome is :quick(easy) and decide(edit @quick, graph, easy) is some(answer) { return answer }
+
+  answer = decide(edit main, graph, id)
+  if outcome is :unsimplified {
+    if answer is none { simplifier.give_up(graph, id) } else { simplifier.close(graph, id) }
+  }
+
+  answer
+}
+
+fn Race.run(
+  edit self,
+  edit main: Evaluator,
+  edit simplifier: Simplifier,
+  edit graph: Graph,
+  id: Id,
+  question: Question,
+) -> Outcome {
+  claim if result is :quick(found) {
     found == id or Simplifier.simplify(id: id) returned some(found)
   }
 
   var short = Runner.new(id, question, quick_bits)
   _ = short.step(edit @quick, graph)
-  if short.standing is :settled { return id }
+  if short.standing is :settled { return :quick(id) }
 
-  is_new = not @credits.has(construction)
-  opening = if is_new { replace(edit @opening_credit, 0) } else { 0 }
-  @credit = @credits.get(construction) else opening
-  found = @take_turns(edit ordinary, edit simplifier, edit graph, id, question, is_new)
-
-  // Many constructions ask only one question, so the next new one takes on a first question's debt.
-  // This one keeps just the part that it ran up itself.
-  if is_new and @credit < 0 {
-    @opening_credit = @credit
-    @credit = min(@credit - min(opening, 0), 0)
+  var turns = Turns { rival: Runner.new(id, question), credit: @credits.get(@construction) }
+  outcome: Outcome = if turns.find_value(edit main, edit simplifier, graph) is some(work) {
+    simple = turns.use_value(edit @quick, edit main, edit simplifier, edit graph, work)
+    if simple is some(found) { :quick(found) } else { :simplified }
+  } else {
+    :unsimplified
   }
 
-  @credits[construction] = @credit
-  found
+  @credits.put(@construction, turns.credit)
+  outcome
 }
 
-// Returns the node's simplified form, if that settles the question before `ordinary` does.
-fn Race.take_turns(
-  edit self,
-  edit ordinary: Evaluator,
-  edit simplifier: Simplifier,
-  edit graph: Graph,
-  id: Id,
-  question: Question,
-  is_new: Bool,
-) -> Id? {
-  claim if result is some(found) { Simplifier.simplify(id: id) returned some(found) }
-
-  var rival = Runner.new(id, question)
-  work = @simplifying_work(edit rival, edit ordinary, edit simplifier, graph) else {
-    if rival.standing is :settled { simplifier.close(graph, id) }
-    return none
-  }
-
-  building = simplifier.bytes_of(id) / bytes_per_built_term
-  @spend(building, rival)
-  if building > overdraft and @is_beaten(edit rival, edit ordinary, graph) { return none }
-
-  var simple = Runner.new(try simplifier.simplify(edit graph, id), question)
-
-  // A construction that closes will likely close again, so its next question gets a head start. If
-  // this was its first, the next new construction is likely to be of the same kind.
-  if graph.is_whole(simple.id(), 0) {
-    @credit = max(@credit, 2 * work)
-    if is_new { @opening_credit = max(2 * work, 0) }
-  }
-
-  loop {
-    @spend(simple.step(edit @quick, graph), rival)
-    if simple.standing is :settled { return simple.id() }
-    if simple.standing is :stuck or @is_beaten(edit rival, edit ordinary, graph) { return none }
-  }
-}
+// The turns of one question. Simplifying goes on while it has credit, and the rival earns it more.
+type Turns { rival: Runner, credit: Credit }
 
 // Returns the work that it took to find the node's value, or none if that's too large or the rival
 // settled the question first.
-fn Race.simplifying_work(
+fn Turns.find_value(
   edit self,
-  edit rival: Runner,
-  edit ordinary: Evaluator,
+  edit main: Evaluator,
   edit simplifier: Simplifier,
   graph: Graph,
 ) -> Int? {
-  if @is_beaten(edit rival, edit ordinary, graph) { return none }
+  if @run_rival(edit main, graph) is :settled { return none }
 
-  var attempt = try simplifier.start(graph, rival.id()), paid = 0
+  var attempt = try simplifier.start(graph, @rival.id()), paid = 0
   loop {
-    turn: Int? = if rival.standing is :stuck { none } else { @credit + max(paid, overdraft) }
+    turn: Int? = if @rival.standing is :stuck { none } else { @credit.terms + max(paid, overdraft) }
     progress = simplifier.advance(graph, edit attempt, turn)
-    @spend(attempt.work - paid, rival)
+    @spend(attempt.work - paid)
     paid = attempt.work
-    if progress is :done { return paid }
-    if progress is :too_large
-        or @is_beaten(edit rival, edit ordinary, graph, simplifier.held_for(attempt)) {
-      return none
+    match progress {
+      :done => return paid
+      :too_large => return none
+      :paused => if @run_rival(edit main, graph, simplifier.held_for(attempt)) is :settled {
+        return none
+      }
     }
+  }
+}
+
+// Builds the value that took this work to find. Returns its node, if the quick evaluator settles
+// the question about that before the rival does.
+fn Turns.use_value(
+  edit self,
+  edit quick: Evaluator,
+  edit main: Evaluator,
+  edit simplifier: Simplifier,
+  edit graph: Graph,
+  work: Int,
+) -> Id? {
+  claim if result is some(found) {
+    Simplifier.simplify(id: (old @rival).id()) returned some(found)
+  }
+
+  building = simplifier.bytes_of(@rival.id()) / bytes_per_built_term
+  @spend(building)
+  if building > overdraft and @run_rival(edit main, graph) is :settled { return none }
+
+  simple = try simplifier.simplify(edit graph, @rival.id())
+  if graph.is_whole(simple, 0) { @credit.note_closed(work) }
+
+  var runner = Runner.new(simple, @rival.question)
+  loop {
+    @spend(runner.step(edit quick, graph))
+    if runner.standing is :settled { return simple }
+    if runner.standing is :stuck or @run_rival(edit main, graph) is :settled { return none }
   }
 }
 
 // Work is free once only simplifying can answer.
-fn Race.spend(edit self, work: Int, rival: Runner) {
-  if rival.standing is :rising { @credit -= work }
+fn Turns.spend(edit self, work: Int) {
+  if @rival.standing is :rising { @credit.spend(work) }
 }
 
-// Runs the rival until simplifying is out of debt, and returns true if it settles the question.
-fn Race.is_beaten(
-  edit self,
-  edit rival: Runner,
-  edit ordinary: Evaluator,
-  graph: Graph,
-  held_bytes: Int = 0,
-) -> Bool {
-  while @credit < 0 and rival.standing is :rising {
-    work = rival.step(edit ordinary, graph, held_bytes)
-    if rival.looks_like_zero {
-      @credit += zero_share * work
-    } else if rival.standing is not :settled {
-      @credit += work
+// Runs the rival until simplifying is out of debt, and returns where it then stands.
+fn Turns.run_rival(edit self, edit main: Evaluator, graph: Graph, held_bytes: Int = 0) -> Standing {
+  while @credit.terms < 0 and @rival.standing is :rising {
+    work = @rival.step(edit main, graph, held_bytes)
+    if @rival.looks_like_zero {
+      @credit.earn(zero_share * work)
+    } else if @rival.standing is not :settled {
+      @credit.earn(work)
     }
   }
 
-  rival.standing is :settled
+  @rival.standing
 }

@@ -30,7 +30,7 @@ pub type Standing = rising | settled | stuck
 
 pub type Runner {
   climb: Climb,
-  question: Question,
+  pub readonly question: Question,
   pub readonly standing: Standing = :rising,
   pub readonly looks_like_zero: Bool = false,
   awaits_bound: Bool = false,  // Whether the last estimate was too cheap to pay for the bound.
