@@ -81,13 +81,16 @@ pub fn Cache.trim(edit self, is_needed: fn(Id) -> Bool) {
   for _, entry in @entries { census.add(@calendar.staleness(entry.stamp), entry.bytes) }
 
   cutoff = census.cutoff(@max_bytes)
-  @entries.retain((id, entry) => cutoff.keeps(@calendar.staleness(entry.stamp)) or is_needed(id))
-  (@used_bytes, @waiting) = (cutoff.kept_size, Waiting {})
-  for _, entry in @entries {
-    if cutoff.keeps(@calendar.staleness(entry.stamp)) { continue }
-    @waiting.count += 1
-    @waiting.bytes += entry.bytes
-  }
+  var waiting = Waiting {}
+  @entries.retain((id, entry) => {
+    if cutoff.keeps(@calendar.staleness(entry.stamp)) { return true }
+    if not is_needed(id) { return false }
+    waiting.count += 1
+    waiting.bytes += entry.bytes
+    true
+  })
+
+  (@used_bytes, @waiting) = (cutoff.kept_size, waiting)
 }
 
 // Trims all that was waiting but a question's answer, and gives the memory back.
