@@ -2,7 +2,8 @@
 
 import radicals { Number, Pool }
 import ./constructions { linear, root }
-import ./simplifying { is_whole, timed }
+import ./harness { timed }
+import ./simplifying { is_whole }
 
 // Returns √(2 + √(2 + …)).
 fn nested(edit pool: Pool, depth: Int) -> Number {
@@ -40,10 +41,10 @@ fn long_form(edit pool: Pool) -> Bool {
 // Prints each verdict with its time, and returns true if all are right.
 pub fn answers_all() -> Bool {
   results = [
-    timed("16,000 nested roots", false, (edit pool) => retried(edit pool, 16_000, 1 << 20)),
-    timed("60,000 nested roots", false, (edit pool) => retried(edit pool, 60_000, 1 << 24)),
-    timed("200,000 nested roots", false, (edit pool) => retried(edit pool, 200_000, 1 << 40)),
-    timed("a sum of 40,000 nested roots", false, long_form),
+    timed("16,000 nested roots", :ordinary, (edit pool) => retried(edit pool, 16_000, 1 << 20)),
+    timed("60,000 nested roots", :ordinary, (edit pool) => retried(edit pool, 60_000, 1 << 24)),
+    timed("200,000 nested roots", :ordinary, (edit pool) => retried(edit pool, 200_000, 1 << 40)),
+    timed("a sum of 40,000 nested roots", :ordinary, long_form),
   ]
 
   not results.has(false)

@@ -2,9 +2,9 @@
 
 import big { Integer }
 import radicals { Number, Pool, Problem }
-import unix
 import ./constructions { linear, root }
-import ./simplifying { is_whole, timed }
+import ./harness { capped }
+import ./simplifying { is_whole }
 
 // Adds the same terms in both orders, so that each has to wait for its second use.
 pub fn both_orders(
@@ -85,55 +85,31 @@ fn many_roots(edit pool: Pool) -> Bool {
   is_zero_or_undecided(edit pool, total)
 }
 
-// Returns the most memory that this process has held, less 80 bytes for each of the pool's parts.
-fn peak_megabytes(pool: Pool) -> Int {
-  :ok(_, _, bytes) = Process.resource_usage() else panic("a process can read its own usage")
-  (bytes - 80 * pool.size()) / 1_000_000
-}
-
-// As `timed`, but the question is also wrong if the process has ever held this much memory.
-pub fn capped(
-  megabytes: Int,
-  title: Str,
-  simplifying: Bool,
-  ask: fn(edit Pool) -> Bool fails Problem,
-) -> Bool {
-  var peak = 0
-  is_right = timed(title, simplifying, (edit pool) => {
-    is_allowed = ask(edit pool)
-    peak = peak_megabytes(pool)
-    is_allowed and peak < megabytes
-  })
-
-  if not is_right { Console.print("  the peak so far is {peak} MB") }
-  is_right
-}
-
 // Prints each verdict with its time, and returns true if all are right.
 pub fn answers_all() -> Bool {
   results = [
-    capped(300, "30,000 fractions in both orders", false, (edit pool) => {
+    capped(300, "30,000 fractions in both orders", :ordinary, (edit pool) => {
       harmonic(edit pool, 1, 30_000) == :equal
     }),
-    capped(300, "5,000 products in both orders", false, (edit pool) => {
+    capped(300, "5,000 products in both orders", :ordinary, (edit pool) => {
       harmonic(edit pool, 2, 5000) == :equal
     }),
-    capped(1000, "11,000 products in both orders", false, (edit pool) => {
+    capped(1000, "11,000 products in both orders", :ordinary, (edit pool) => {
       harmonic(edit pool, 2, 11_000) == :equal
     }),
-    capped(1000, "20,000 products in both orders", false, (edit pool) => {
+    capped(1000, "20,000 products in both orders", :ordinary, (edit pool) => {
       harmonic(edit pool, 2, 20_000) is :equal | :undecided
     }),
-    capped(1000, "a float of 30,000 shared terms", false, waiting_float),
-    capped(1000, "40,000 terms that cancel", false, canceled_terms),
-    capped(1000, "50,000 forms in both orders", false, (edit pool) => {
+    capped(1000, "a float of 30,000 shared terms", :ordinary, waiting_float),
+    capped(1000, "40,000 terms that cancel", :ordinary, canceled_terms),
+    capped(1000, "50,000 forms in both orders", :ordinary, (edit pool) => {
       is_zero_or_undecided(edit pool, waiting_forms(edit pool))
     }),
-    capped(1000, "those and their estimates at once", true, (edit pool) => {
+    capped(1000, "those and their estimates at once", :simplifying, (edit pool) => {
       pool.sign(waiting_forms(edit pool)) is :zero | :undecided
     }),
-    capped(1000, "16,384 copies of a long integer", false, one_large_form),
-    capped(1000, "200,000 long radicands", false, many_roots),
+    capped(1000, "16,384 copies of a long integer", :ordinary, one_large_form),
+    capped(1000, "200,000 long radicands", :ordinary, many_roots),
   ]
 
   not results.has(false)

@@ -4,7 +4,8 @@
 import radicals { Number, Pool }
 import ./constructions { linear, root }
 import ./footprint { two_to }
-import ./racing { cpu_micros }
+import ./harness { cpu_micros, verdict }
+import ./racing
 
 // `rounds` is about how many take a few milliseconds.
 table Kind        | rounds: Int {
@@ -155,8 +156,8 @@ fn mixes(a: Share, b: Share, goes: Int, is_known: fn(Job) -> Bool) -> Bool {
   }
 
   is_right = is_known(job) and both < 3 * (first + second) + 50_000
-  verdict = if is_right { "right" } else { "WRONG" }
-  Console.print("{title}{verdict}  {both / 1000} ms, against {(first + second) / 1000} ms apart")
+  times = "{both / 1000} ms, against {(first + second) / 1000} ms apart"
+  Console.print("{title}{verdict(is_right)}  {times}")
   is_right
 }
 

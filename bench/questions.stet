@@ -1,8 +1,9 @@
-// Large questions whose answers are known.
+// Large questions whose answers are known. Each function returns true if it gets them.
 
 import big
 import radicals { Number, Order, Pool }
 import ../demo/plane
+import ./harness { timed }
 
 // Returns a + b√n.
 fn surd(edit pool: Pool, a: Int, b: Int, n: Int) -> Number {
@@ -10,30 +11,30 @@ fn surd(edit pool: Pool, a: Int, b: Int, n: Int) -> Number {
 }
 
 // Builds a million numbers, and compares each with the one before.
-fn easy_comparisons(edit pool: Pool) -> Order {
+fn easy_comparisons(edit pool: Pool) -> Bool {
   var last = pool.integer(0)
   for n in 1..=1_000_000 {
     next = pool.sqrt(surd(edit pool, n, 1, 2))
-    if pool.compare(last, next) != :less { return :undecided }
+    if pool.compare(last, next) != :less { return false }
     last = next
   }
 
-  :less
+  true
 }
 
 // √(n² + 2 + 2n√2) is n + √2.
-fn small_equalities(edit pool: Pool) -> Order {
+fn small_equalities(edit pool: Pool) -> Bool {
   for n in 1..=100_000 {
     order = pool.compare(pool.sqrt(surd(edit pool, n * n + 2, 2 * n, 2)), surd(edit pool, n, 1, 2))
-    if order != :equal { return order }
+    if order != :equal { return false }
   }
 
-  :equal
+  true
 }
 
 // Gauss's formula for x = 2cos(2π/17). Four doublings of the angle bring it back to the same
 // cosine.
-fn seventeen_gon(edit pool: Pool) -> Order {
+fn seventeen_gon(edit pool: Pool) -> Bool {
   minus = pool.sqrt(surd(edit pool, 34, -2, 17))
   plus = pool.sqrt(surd(edit pool, 34, 2, 17))
   inner = pool.sqrt(pool.sub(pool.sub(surd(edit pool, 17, 3, 17), minus), pool.add(plus, plus)))
@@ -44,11 +45,11 @@ fn seventeen_gon(edit pool: Pool) -> Order {
     doubled = pool.sub(pool.mul(doubled, doubled), pool.integer(2))
   }
 
-  pool.compare(doubled, x)
+  pool.compare(doubled, x) == :equal
 }
 
 // Each step is built on the last, so the point ends up six constructions deep.
-fn hexagon_walk(edit pool: Pool) -> Order {
+fn hexagon_walk(edit pool: Pool) -> Bool {
   (center, start) = (plane.point(edit pool, 3, 4), plane.point(edit pool, 10, -7))
   ring = plane.circle(edit pool, center, center, start)
   var corner = start
@@ -56,11 +57,11 @@ fn hexagon_walk(edit pool: Pool) -> Order {
     corner = plane.circles_meet(edit pool, ring, plane.circle(edit pool, corner, corner, center))
   }
 
-  pool.compare(corner.x, start.x)
+  pool.compare(corner.x, start.x) == :equal
 }
 
 // Halves a right angle again and again, and doubles it back. Each halving nests another root.
-fn nested_roots(edit pool: Pool, depth: Int) -> Order {
+fn nested_roots(edit pool: Pool, depth: Int, expected: Order) -> Bool {
   two = pool.integer(2)
   var x = pool.integer(0)
   for _ in 0..depth { x = pool.sqrt(pool.add(two, x)) }
@@ -71,31 +72,31 @@ fn nested_roots(edit pool: Pool, depth: Int) -> Order {
     )
   }
 
-  pool.compare(x, pool.integer(0))
+  pool.compare(x, pool.integer(0)) == expected
 }
 
 // The sum of 1 / (√n + √(n + 1)) telescopes.
-fn telescope(edit pool: Pool, terms: Int) -> Order {
+fn telescope(edit pool: Pool, terms: Int) -> Bool {
   var total = pool.integer(0)
   for n in 1..=terms {
     pair = pool.add(pool.sqrt(pool.integer(n)), pool.sqrt(pool.integer(n + 1)))
     total = pool.add(total, pool.div(pool.integer(1), pair))
   }
 
-  pool.compare(total, surd(edit pool, -1, 1, terms + 1))
+  pool.compare(total, surd(edit pool, -1, 1, terms + 1)) == :equal
 }
 
 // Adds √2 a million times, which is as deep as an expression of that size can be.
-fn long_sum(edit pool: Pool) -> Order {
+fn long_sum(edit pool: Pool) -> Bool {
   root = pool.sqrt(pool.integer(2))
   var total = pool.integer(0)
   for _ in 0..1_000_000 { total = pool.add(total, root) }
-  pool.compare(total, surd(edit pool, 0, 1_000_000, 2))
+  pool.compare(total, surd(edit pool, 0, 1_000_000, 2)) == :equal
 }
 
 // Turns a point by the angle whose cosine is 3/5, and back again. The bound needs many bits, and
 // there are many nodes to evaluate.
-fn rotations(edit pool: Pool, turns: Int) -> Order {
+fn rotations(edit pool: Pool, turns: Int) -> Bool {
   start = pool.sqrt(pool.integer(2))
   cosine = pool.fraction(3, 5)
   var x = start, y = pool.integer(1)
@@ -107,50 +108,42 @@ fn rotations(edit pool: Pool, turns: Int) -> Order {
     )
   }
 
-  pool.compare(x, start)
+  pool.compare(x, start) == :equal
 }
 
 // x -> 2x√(1 - x²) doubles an angle, so it loses at least a bit at each step. Every root needs a
 // sign.
-fn chaos(edit pool: Pool) -> Order {
+fn chaos(edit pool: Pool) -> Bool {
   one = pool.integer(1)
   var x = pool.fraction(1, 3)
   for _ in 0..5_000 {
     x = pool.mul(pool.add(x, x), pool.sqrt(pool.sub(one, pool.mul(x, x))))
   }
 
-  pool.compare(x, one)
+  pool.compare(x, one) == :less
 }
 
 // The two sides differ by 2^-1,000,000, just inside the default limit.
-fn near_miss(edit pool: Pool) -> Order {
+fn near_miss(edit pool: Pool) -> Bool {
   tiny = pool.div(pool.integer(1), pool.big_integer(big.Integer.from_int(1).shl(1_000_000)))
   pool.compare(pool.sqrt(surd(edit pool, 3, 2, 2)), pool.add(surd(edit pool, 1, 1, 2), tiny))
+    == :less
 }
 
-fn timed(title: Str, expected: Order, ask: fn(edit Pool) -> Order fails radicals.Problem) -> Bool {
-  var pool = Pool.new()
-  start = Clock.monotonic()
-  order = ask(edit pool)
-  time = "{(Clock.monotonic() - start).micros().with_commas()} us"
-  Console.print("{title.pad_end(34)}{order.name.pad_end(10)}{time.pad_start(14)}")
-  order == expected
-}
-
-// Prints each answer with its time, and returns true if all are right.
+// Prints each verdict with its time, and returns true if all are right.
 pub fn answers_all() -> Bool {
   results = [
-    timed("1,000,000 easy comparisons", :less, easy_comparisons),
-    timed("100,000 small equalities", :equal, small_equalities),
-    timed("Gauss's 17-gon", :equal, seventeen_gon),
-    timed("a hexagon, step by step", :equal, hexagon_walk),
-    timed("8 nested roots", :equal, (edit pool) => nested_roots(edit pool, 8)),
-    timed("20 nested roots", :undecided, (edit pool) => nested_roots(edit pool, 20)),
-    timed("a sum with the roots of 1 to 30", :equal, (edit pool) => telescope(edit pool, 29)),
-    timed("a sum 1,000,000 deep", :equal, long_sum),
-    timed("10,000 rotations", :equal, (edit pool) => rotations(edit pool, 5_000)),
-    timed("5,000 chaotic steps", :less, chaos),
-    timed("a difference of 2^-1,000,000", :less, near_miss),
+    timed("1,000,000 easy comparisons", :ordinary, easy_comparisons),
+    timed("100,000 small equalities", :ordinary, small_equalities),
+    timed("Gauss's 17-gon", :ordinary, seventeen_gon),
+    timed("a hexagon, step by step", :ordinary, hexagon_walk),
+    timed("8 nested roots", :ordinary, (edit pool) => nested_roots(edit pool, 8, :equal)),
+    timed("20 nested roots", :ordinary, (edit pool) => nested_roots(edit pool, 20, :undecided)),
+    timed("a sum with the roots of 1 to 30", :ordinary, (edit pool) => telescope(edit pool, 29)),
+    timed("a sum 1,000,000 deep", :ordinary, long_sum),
+    timed("10,000 rotations", :ordinary, (edit pool) => rotations(edit pool, 5_000)),
+    timed("5,000 chaotic steps", :ordinary, chaos),
+    timed("a difference of 2^-1,000,000", :ordinary, near_miss),
   ]
 
   not results.has(false)

@@ -3,9 +3,9 @@
 
 import big { Integer }
 import radicals { Number, Pool, Problem }
-import unix
 import ./constructions { linear, root }
-import ./footprint { capped }
+import ./footprint
+import ./harness { capped, cpu_micros }
 import ./simplifying
 
 pub fn turn(
@@ -141,18 +141,12 @@ fn near_misses(edit pool: Pool, x: Number, bits: Size) -> Bool {
     and pool.to_float(gaps[2]) == F64(3).ldexp(-bits)
 }
 
-// Unlike the clock's time, this doesn't count the turns of other programs.
-pub fn cpu_micros() -> Int {
-  :ok(user, system, _) = Process.resource_usage() else panic("a process can read its own usage")
-  user + system
-}
-
 // Asks both kinds of pool, and returns true if they're right and the simplifying one kept up.
 fn keeps_up(title: Str, ask: fn(edit Pool) -> Bool fails Problem) -> Bool {
   start = cpu_micros()
-  is_ordinary_right = capped(1000, title, false, ask)
+  is_ordinary_right = capped(1000, title, :ordinary, ask)
   middle = cpu_micros()
-  capped(1000, "  in a simplifying pool", true, (edit pool) => {
+  capped(1000, "  in a simplifying pool", :simplifying, (edit pool) => {
     ask(edit pool) and cpu_micros() - middle < 8 * (middle - start) + 50_000
   }) and is_ordinary_right
 }
@@ -167,13 +161,13 @@ pub fn answers_all() -> Bool {
     capped(
       1000,
       "5,000 turns, and their radius",
-      true,
+      :simplifying,
       (edit pool) => stays_on_circle(edit pool, 5000),
     ),
     capped(
       1000,
       "12,000 turns, and their radius",
-      true,
+      :simplifying,
       (edit pool) => stays_on_circle(edit pool, 12_000),
     ),
   ]

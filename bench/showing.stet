@@ -4,7 +4,7 @@ import big { Integer }
 import radicals { Pool }
 import ../demo/plane
 import ./constructions { linear, root }
-import ./simplifying { timed }
+import ./harness { timed }
 
 const depth = 1_000_000
 
@@ -47,11 +47,11 @@ fn long_walk(edit pool: Pool) -> Bool {
 // Prints each verdict with its time, and returns true if all are right.
 pub fn answers_all() -> Bool {
   results = [
-    timed("show a sum 1,000,000 deep", false, long_sum),
-    timed("show 1,000,000 nested roots", false, deep_roots),
-    timed("show 1,000,000 shared negations", false, shared_negations),
-    timed("show 315,000 shared digits", false, shared_integer),
-    timed("show 10,000 octagon steps", true, long_walk),
+    timed("show a sum 1,000,000 deep", :ordinary, long_sum),
+    timed("show 1,000,000 nested roots", :ordinary, deep_roots),
+    timed("show 1,000,000 shared negations", :ordinary, shared_negations),
+    timed("show 315,000 shared digits", :ordinary, shared_integer),
+    timed("show 10,000 octagon steps", :simplifying, long_walk),
   ]
 
   not results.has(false)

@@ -4,6 +4,7 @@ import big { Integer }
 import radicals { Number, Pool }
 import ../demo/plane
 import ./constructions { linear, root }
+import ./harness { timed }
 
 pub fn is_whole(edit pool: Pool, x: Number, n: Int) -> Bool {
   pool.to_fraction(x) == :fraction(Integer.from_int(n), Integer.from_int(1))
@@ -105,36 +106,21 @@ fn disguised_ones(edit pool: Pool) -> Bool {
     and pool.compare(pool.add(ones[379], y), pool.add(one, y)) == :equal
 }
 
-// Prints the verdict on a question with its time, and returns true if it was right.
-pub fn timed(
-  title: Str,
-  simplifying: Bool,
-  ask: fn(edit Pool) -> Bool fails radicals.Problem,
-) -> Bool {
-  var pool = Pool.new(simplifying: simplifying)
-  start = Clock.monotonic()
-  is_right = ask(edit pool)
-  time = "{(Clock.monotonic() - start).micros().with_commas()} us"
-  verdict = if is_right { "right" } else { "WRONG" }
-  Console.print("{title.pad_end(34)}{verdict.pad_end(10)}{time.pad_start(14)}")
-  is_right
-}
-
 // Prints each verdict with its time, and returns true if all are right.
 pub fn answers_all() -> Bool {
   results = [
-    timed("a 17-gon, step by step", true, (edit pool) => laps(edit pool, 17, 17)),
-    timed("10,000 steps round an octagon", true, (edit pool) => laps(edit pool, 8, 10_000)),
-    timed("10,000 disguises of a root", false, fixed_point),
-    timed("simplify a sum 1,000,000 deep", false, long_sum),
-    timed("two perimeters of 1,000 sides", true, long_perimeters),
-    timed("16,384 nested roots", false, deep_roots),
-    timed("numbers with no small form", true, no_small_form),
-    timed("give up on 2^30 terms", false, (edit pool) => {
+    timed("a 17-gon, step by step", :simplifying, (edit pool) => laps(edit pool, 17, 17)),
+    timed("10,000 steps round an octagon", :simplifying, (edit pool) => laps(edit pool, 8, 10_000)),
+    timed("10,000 disguises of a root", :ordinary, fixed_point),
+    timed("simplify a sum 1,000,000 deep", :ordinary, long_sum),
+    timed("two perimeters of 1,000 sides", :simplifying, long_perimeters),
+    timed("16,384 nested roots", :ordinary, deep_roots),
+    timed("numbers with no small form", :simplifying, no_small_form),
+    timed("give up on 2^30 terms", :ordinary, (edit pool) => {
       pool.to_fraction(product(edit pool, 3, 2)) == :undecided
     }),
-    timed("give up on slow growth", false, slow_growth),
-    timed("1,000 ones, after their total", true, disguised_ones),
+    timed("give up on slow growth", :ordinary, slow_growth),
+    timed("1,000 ones, after their total", :simplifying, disguised_ones),
   ]
 
   not results.has(false)

@@ -2,8 +2,8 @@
 
 import radicals { Pool }
 import ../bench/constructions { linear, root }
-import ../bench/footprint { both_orders, capped, harmonic }
-import ../bench/simplifying { timed }
+import ../bench/footprint { both_orders, harmonic }
+import ../bench/harness { capped, timed }
 
 // In the separation bound, each term's denominator has 60 factors.
 fn waiting_factors(edit pool: Pool) -> Bool {
@@ -30,13 +30,13 @@ fn many_parts(edit pool: Pool) -> Bool {
 
 fn main() -> u8 {
   results = [
-    capped(1000, "100,000 fractions in both orders", true, (edit pool) => {
+    capped(1000, "100,000 fractions in both orders", :simplifying, (edit pool) => {
       harmonic(edit pool, 1, 100_000) is :equal | :undecided
     }),
-    capped(1000, "1,200,000 bounds in both orders", false, waiting_factors),
-    capped(1000, "3,000,000 terms in both orders", false, waiting_short_estimates),
-    capped(1000, "a sum 30,000,000 deep", false, many_parts),
-    timed("20,000 products at 2^30 bits", false, (edit pool) => {
+    capped(1000, "1,200,000 bounds in both orders", :ordinary, waiting_factors),
+    capped(1000, "3,000,000 terms in both orders", :ordinary, waiting_short_estimates),
+    capped(1000, "a sum 30,000,000 deep", :ordinary, many_parts),
+    timed("20,000 products at 2^30 bits", :ordinary, (edit pool) => {
       pool.set_max_bits(1 << 30)
       harmonic(edit pool, 2, 20_000) == :equal
     }),
