@@ -2,13 +2,7 @@
 
 import radicals { Number, Pool }
 import ../demo/plane { Circle, Line, Point }
-
-pub fn root(edit pool: Pool, n: Int) -> Number { pool.sqrt(pool.integer(n)) }
-
-// Returns a + bx.
-pub fn linear(edit pool: Pool, a: Int, b: Int, x: Number) -> Number {
-  pool.add(pool.integer(a), pool.mul(pool.integer(b), x))
-}
+import ./numbers { linear, root }
 
 // Returns the squared side of a regular polygon in the unit circle.
 pub fn squared_side(edit pool: Pool, sides: Int) -> Number {
@@ -21,7 +15,8 @@ pub fn squared_side(edit pool: Pool, sides: Int) -> Number {
   }
 }
 
-fn gauss_cosine(edit pool: Pool) -> Number {
+// Returns cos(2π/17), by Gauss's formula.
+pub fn gauss_cosine(edit pool: Pool) -> Number {
   r = root(edit pool, 17)
   (m, p) = (pool.sqrt(linear(edit pool, 34, -2, r)), pool.sqrt(linear(edit pool, 34, 2, r)))
   inner = pool.sqrt(pool.sub(pool.sub(linear(edit pool, 17, 3, r), m), pool.add(p, p)))
@@ -29,15 +24,30 @@ fn gauss_cosine(edit pool: Pool) -> Number {
   pool.div(sum, pool.integer(16))
 }
 
-// Steps a compass counterclockwise around the unit circle.
-pub fn walk(edit pool: Pool, start: Point, squared_radius: Number, steps: Int) -> Point {
-  unit = Circle { center: plane.point(edit pool, 0, 0), squared_radius: pool.integer(1) }
+// Steps a compass counterclockwise around a circle whose center is (0, 0).
+pub fn walk(
+  edit pool: Pool,
+  start: Point,
+  squared_step: Number,
+  steps: Int,
+  radius: Int = 1,
+) -> Point {
+  center = plane.point(edit pool, 0, 0)
+  ring = Circle { center, squared_radius: pool.integer(radius * radius) }
   var at = start
   for _ in 0..steps {
-    at = plane.circles_meet(edit pool, unit, Circle { center: at, squared_radius })
+    at = plane.circles_meet(edit pool, ring, Circle { center: at, squared_radius: squared_step })
   }
 
   at
+}
+
+// Turns a point around (0, 0).
+pub fn turn(edit pool: Pool, at: Point, cosine: Number, sine: Number) -> Point {
+  Point {
+    x: pool.sub(pool.mul(at.x, cosine), pool.mul(at.y, sine)),
+    y: pool.add(pool.mul(at.x, sine), pool.mul(at.y, cosine)),
+  }
 }
 
 // Halves the segment from (0, 0) to (3, 1) again and again, and returns its far end.

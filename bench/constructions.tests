@@ -1,5 +1,6 @@
 import big { Integer }
 import radicals { Rationality }
+import ./numbers { ramanujan, two_to_minus }
 
 fn over_two_to(numerator: Int, exponent: Size) -> Rationality {
   :fraction(Integer.from_int(numerator), Integer.from_int(1).shl(exponent))
@@ -24,7 +25,7 @@ test "the 17-gon's end is an exact zero to build on" {
   var pool = Pool.new(simplifying: true)
   end = corner(edit pool, 17, 17)
   one = pool.integer(1)
-  tiny = pool.div(one, pool.big_integer(Integer.from_int(1).shl(5000)))
+  tiny = two_to_minus(edit pool, 5000)
   expect match each(0..3) {
     0 => pool.div(one, end.y) fails :division_by_zero
     1 => pool.compare(pool.sqrt(end.y), pool.integer(0)) == :equal
@@ -53,4 +54,27 @@ test "two perimeters of 200 sides are equal, and irrational" {
 test "Theodorus's spiral reaches √17" {
   var pool = Pool.new(simplifying: true)
   expect pool.to_fraction(spiral(edit pool, 16)) == over_two_to(17, 0)
+}
+
+test "three constructions in one pool keep their answers, even when the limit is raised" {
+  var pool = Pool.new(simplifying: true)
+  (start, side) = (plane.point(edit pool, 1, 0), squared_side(edit pool, 8))
+  var turning = start, stepping = start, signs = List<radicals.Sign>()
+  for turns in 1..=2000 {
+    turning = turn(edit pool, turning, pool.fraction(3, 5), pool.fraction(4, 5))
+    signs.push(pool.sign(turning.x))
+    if turns % 10 == 0 {
+      stepping = walk(edit pool, stepping, side, 8)
+      expect pool.compare(stepping.x, start.x) == :equal
+    }
+
+    if turns % 100 == 0 {
+      expect pool.compare(ramanujan(edit pool, 499 + turns / 100), pool.integer(3)) == :less
+    }
+
+    if turns == 1000 { pool.set_max_bits(1 << 21) }
+  }
+
+  expect signs.count(sign => sign == :positive) == 1000
+  expect signs.count(sign => sign == :negative) == 1000
 }

@@ -1,16 +1,8 @@
 // Numbers that are deeper than the stack. Each function returns true if its answers are allowed.
 
-import radicals { Number, Pool }
-import ./constructions { linear, root }
+import radicals { Pool }
 import ./harness { timed }
-import ./simplifying { is_whole }
-
-// Returns √(2 + √(2 + …)).
-fn nested(edit pool: Pool, depth: Int) -> Number {
-  var x = pool.integer(0)
-  for _ in 0..depth { x = pool.sqrt(linear(edit pool, 2, 1, x)) }
-  x
-}
+import ./numbers { is_whole, linear, nested, root }
 
 fn retried(edit pool: Pool, depth: Int, limit: radicals.Bits) -> Bool {
   y = pool.sqrt(linear(edit pool, 1, 1, nested(edit pool, depth)))

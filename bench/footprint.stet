@@ -1,31 +1,8 @@
 // Questions that could take gigabytes. Each function returns true if its answers are allowed.
 
-import big { Integer }
-import radicals { Number, Pool, Problem }
-import ./constructions { linear, root }
+import radicals { Number, Pool }
 import ./harness { capped }
-import ./simplifying { is_whole }
-
-// Adds the same terms in both orders, so that each has to wait for its second use.
-pub fn both_orders(
-  edit pool: Pool,
-  count: Int,
-  term: fn(edit Pool, Int) -> Number fails Problem,
-) -> (Number, Number) {
-  var up = pool.integer(0), down = pool.integer(0)
-  for k in 1..=count { up = pool.add(up, term(edit pool, k)) }
-  for k in reverse 1..=count { down = pool.add(down, term(edit pool, k)) }
-  (up, down)
-}
-
-// Compares the two sums of √n/k.
-pub fn harmonic(edit pool: Pool, n: Int, count: Int) -> radicals.Order {
-  top = root(edit pool, n)
-  (up, down) = both_orders(edit pool, count, (edit own, k) => own.div(top, own.integer(k)))
-  pool.compare(up, down)
-}
-
-pub fn two_to(edit pool: Pool, n: Size) -> Number { pool.big_integer(Integer.from_int(1).shl(n)) }
+import ./numbers { both_orders, harmonic, is_whole, linear, primes, product, root, two_to }
 
 fn waiting_float(edit pool: Pool) -> Bool {
   top = root(edit pool, 2)
@@ -45,22 +22,13 @@ fn canceled_terms(edit pool: Pool) -> Bool {
   pool.to_float(gap) == 0.0 and is_whole(edit pool, gap, 0)
 }
 
-// Multiplies x by 1 + √p for each of the first odd primes, which doubles its terms each time.
-fn product(edit pool: Pool, take x: Number, count: Size) -> Number {
-  for p in [3, 5, 7, 11, 13, 17, 19, 23, 29, 31, 37, 41, 43, 47][..count] {
-    x = pool.mul(x, linear(edit pool, 1, 1, root(edit pool, p)))
-  }
-
-  x
-}
-
 fn is_zero_or_undecided(edit pool: Pool, x: Number) -> Bool {
   pool.to_fraction(x) == :undecided or is_whole(edit pool, x, 0)
 }
 
 // Returns 0, as the difference of two sums of forms with 256 terms.
 fn waiting_forms(edit pool: Pool) -> Number {
-  x = product(edit pool, pool.integer(1), 8)
+  x = product(edit pool, pool.integer(1), 1, 1, primes[1..9])
   (up, down) = both_orders(edit pool, 50_000, (edit own, k) => linear(edit own, 0, k, x))
   pool.sub(up, down)
 }
@@ -68,7 +36,7 @@ fn waiting_forms(edit pool: Pool) -> Number {
 // One product copies a long integer into each of 16,384 terms.
 fn one_large_form(edit pool: Pool) -> Bool {
   two = root(edit pool, 2)
-  x = product(edit pool, two, 14)
+  x = product(edit pool, two, 1, 1, primes[1..15])
   large = pool.add(two_to(edit pool, 1_000_000), two)
   pool.to_fraction(pool.mul(x, large)) is :irrational | :undecided
 }

@@ -2,10 +2,10 @@
 // as in two.
 
 import radicals { Number, Pool }
-import ./constructions { linear, root }
-import ./footprint { two_to }
+import ../demo/plane { Point }
+import ./constructions { squared_side, turn, walk }
 import ./harness { cpu_micros, verdict }
-import ./racing
+import ./numbers { linear, primes, ramanujan, root, sum_of_roots, two_to, two_to_minus }
 
 // `rounds` is about how many take a few milliseconds.
 table Kind        | rounds: Int {
@@ -23,18 +23,9 @@ table Kind        | rounds: Int {
 }
 
 // A construction that's extended, and asked about, a round at a time.
-type Job {
-  kind: Kind,
-  x: Number,
-  y: Number,
-  rounds: Int = 0,
-  positives: Int = 0,
-  float: F64? = none,
-}
+type Job { kind: Kind, at: Point, rounds: Int = 0, positives: Int = 0, float: F64? = none }
 
-fn Job.new(edit pool: Pool, kind: Kind) -> Job {
-  Job { kind, x: pool.integer(1), y: pool.integer(0) }
-}
+fn Job.new(edit pool: Pool, kind: Kind) -> Job { Job { kind, at: plane.point(edit pool, 1, 0) } }
 
 // Returns true if the round's answers are the known ones.
 fn Job.take_round(edit self, edit pool: Pool) -> Bool {
@@ -48,10 +39,10 @@ fn Job.take_round(edit self, edit pool: Pool) -> Bool {
     }
     :laps => @lap(edit pool, 1)
     :fresh_laps => {
-      (@x, @y) = (pool.integer(@rounds), pool.integer(0))
+      @at = plane.point(edit pool, @rounds, 0)
       @lap(edit pool, @rounds)
     }
-    :ramanujan => racing.is_below_three(edit pool, 499 + @rounds)
+    :ramanujan => pool.compare(ramanujan(edit pool, 499 + @rounds), pool.integer(3)) == :less
 
     // Each of these is far quicker by one way: simplifying, an estimate, or the separation bound.
     :squares => {
@@ -60,7 +51,7 @@ fn Job.take_round(edit self, edit pool: Pool) -> Bool {
     }
     :small_misses => {
       inverse = pool.div(pool.integer(1), plus_roots(edit pool, @rounds, 8))
-      tiny = pool.div(pool.integer(1), two_to(edit pool, 600))
+      tiny = two_to_minus(edit pool, 600)
       pool.compare(pool.add(inverse, tiny), inverse) == :greater
     }
     :inverses => {
@@ -69,7 +60,7 @@ fn Job.take_round(edit self, edit pool: Pool) -> Bool {
     }
     :unasked_sum => {
       term = root(edit pool, 101)
-      for _ in 0..1000 { @x = pool.add(@x, term) }
+      for _ in 0..1000 { @at.x = pool.add(@at.x, term) }
       true
     }
     :giving_up => @gives_up(edit pool)
@@ -78,9 +69,7 @@ fn Job.take_round(edit self, edit pool: Pool) -> Bool {
 
 // Returns n plus the roots of the first few primes.
 fn plus_roots(edit pool: Pool, n: Int, count: Size) -> Number {
-  var sum = pool.integer(0)
-  for p in [2, 3, 5, 7, 11, 13, 17, 19, 23][..count] { sum = pool.add(sum, root(edit pool, p)) }
-  pool.add(sum, pool.integer(n))
+  pool.add(sum_of_roots(edit pool, primes[..count]), pool.integer(n))
 }
 
 // Finds megabytes of roots, before it comes to an integer that's too long.
@@ -97,11 +86,11 @@ fn Job.gives_up(self, edit pool: Pool) -> Bool {
 
 fn Job.ten_turns(edit self, edit pool: Pool, cosine: Number, sine: Number) -> Bool {
   for _ in 0..10 {
-    (@x, @y) = racing.turn(edit pool, @x, @y, cosine, sine)
+    @at = turn(edit pool, @at, cosine, sine)
     if @kind is :turning_floats {
-      @float = pool.to_float(@x) else return false
+      @float = pool.to_float(@at.x) else return false
     } else {
-      sign = pool.sign(@x)
+      sign = pool.sign(@at.x)
       if sign is :zero | :undecided { return false }
       @positives += Int(sign == :positive)
     }
@@ -110,18 +99,11 @@ fn Job.ten_turns(edit self, edit pool: Pool, cosine: Number, sine: Number) -> Bo
   true
 }
 
-// Takes README.md's eight compass steps, on a circle of any radius.
+// Steps a compass round an octagon, on a circle of any radius.
 fn Job.lap(edit self, edit pool: Pool, radius: Int) -> Bool {
-  square = pool.integer(radius * radius)
-  side = pool.mul(pool.sub(pool.integer(2), root(edit pool, 2)), square)
-  for _ in 0..8 {
-    d = pool.add(pool.mul(@x, @x), pool.mul(@y, @y))
-    along = pool.div(pool.add(pool.sub(square, side), d), pool.add(d, d))
-    across = pool.sqrt(pool.sub(pool.div(square, d), pool.mul(along, along)))
-    (@x, @y) = racing.turn(edit pool, @x, @y, along, across)
-  }
-
-  pool.compare(@x, pool.integer(radius)) == :equal
+  side = pool.mul(squared_side(edit pool, 8), pool.integer(radius * radius))
+  @at = walk(edit pool, @at, side, 8, radius)
+  pool.compare(@at.x, pool.integer(radius)) == :equal
 }
 
 // A kind of construction, and how many rounds it takes before the other has its go.

@@ -1,20 +1,16 @@
 // Large questions whose answers are known. Each function returns true if it gets them.
 
-import big
-import radicals { Number, Order, Pool }
-import ../demo/plane
+import radicals { Order, Pool }
+import ../demo/plane { Point }
+import ./constructions { gauss_cosine, turn }
 import ./harness { timed }
-
-// Returns a + b√n.
-fn surd(edit pool: Pool, a: Int, b: Int, n: Int) -> Number {
-  pool.add(pool.integer(a), pool.mul(pool.integer(b), pool.sqrt(pool.integer(n))))
-}
+import ./numbers { linear, nested, root, two_to_minus }
 
 // Builds a million numbers, and compares each with the one before.
 fn easy_comparisons(edit pool: Pool) -> Bool {
   var last = pool.integer(0)
   for n in 1..=1_000_000 {
-    next = pool.sqrt(surd(edit pool, n, 1, 2))
+    next = pool.sqrt(linear(edit pool, n, 1, root(edit pool, 2)))
     if pool.compare(last, next) != :less { return false }
     last = next
   }
@@ -25,8 +21,9 @@ fn easy_comparisons(edit pool: Pool) -> Bool {
 // √(n² + 2 + 2n√2) is n + √2.
 fn small_equalities(edit pool: Pool) -> Bool {
   for n in 1..=100_000 {
-    order = pool.compare(pool.sqrt(surd(edit pool, n * n + 2, 2 * n, 2)), surd(edit pool, n, 1, 2))
-    if order != :equal { return false }
+    two = root(edit pool, 2)
+    disguised = pool.sqrt(linear(edit pool, n * n + 2, 2 * n, two))
+    if pool.compare(disguised, linear(edit pool, n, 1, two)) != :equal { return false }
   }
 
   true
@@ -35,11 +32,7 @@ fn small_equalities(edit pool: Pool) -> Bool {
 // Gauss's formula for x = 2cos(2π/17). Four doublings of the angle bring it back to the same
 // cosine.
 fn seventeen_gon(edit pool: Pool) -> Bool {
-  minus = pool.sqrt(surd(edit pool, 34, -2, 17))
-  plus = pool.sqrt(surd(edit pool, 34, 2, 17))
-  inner = pool.sqrt(pool.sub(pool.sub(surd(edit pool, 17, 3, 17), minus), pool.add(plus, plus)))
-  sum = pool.add(pool.add(surd(edit pool, -1, 1, 17), minus), pool.add(inner, inner))
-  x = pool.div(sum, pool.integer(8))
+  x = pool.mul(pool.integer(2), gauss_cosine(edit pool))
   var doubled = x
   for _ in 0..4 {
     doubled = pool.sub(pool.mul(doubled, doubled), pool.integer(2))
@@ -62,9 +55,7 @@ fn hexagon_walk(edit pool: Pool) -> Bool {
 
 // Halves a right angle again and again, and doubles it back. Each halving nests another root.
 fn nested_roots(edit pool: Pool, depth: Int, expected: Order) -> Bool {
-  two = pool.integer(2)
-  var x = pool.integer(0)
-  for _ in 0..depth { x = pool.sqrt(pool.add(two, x)) }
+  var x = nested(edit pool, depth)
   for _ in 0..depth {
     x = pool.sub(
       pool.mul(pool.add(x, pool.integer(1)), pool.sub(x, pool.integer(1))),
@@ -79,36 +70,32 @@ fn nested_roots(edit pool: Pool, depth: Int, expected: Order) -> Bool {
 fn telescope(edit pool: Pool, terms: Int) -> Bool {
   var total = pool.integer(0)
   for n in 1..=terms {
-    pair = pool.add(pool.sqrt(pool.integer(n)), pool.sqrt(pool.integer(n + 1)))
+    pair = pool.add(root(edit pool, n), root(edit pool, n + 1))
     total = pool.add(total, pool.div(pool.integer(1), pair))
   }
 
-  pool.compare(total, surd(edit pool, -1, 1, terms + 1)) == :equal
+  pool.compare(total, linear(edit pool, -1, 1, root(edit pool, terms + 1))) == :equal
 }
 
 // Adds √2 a million times, which is as deep as an expression of that size can be.
 fn long_sum(edit pool: Pool) -> Bool {
-  root = pool.sqrt(pool.integer(2))
+  term = root(edit pool, 2)
   var total = pool.integer(0)
-  for _ in 0..1_000_000 { total = pool.add(total, root) }
-  pool.compare(total, surd(edit pool, 0, 1_000_000, 2)) == :equal
+  for _ in 0..1_000_000 { total = pool.add(total, term) }
+  pool.compare(total, linear(edit pool, 0, 1_000_000, term)) == :equal
 }
 
 // Turns a point by the angle whose cosine is 3/5, and back again. The bound needs many bits, and
 // there are many nodes to evaluate.
 fn rotations(edit pool: Pool, turns: Int) -> Bool {
-  start = pool.sqrt(pool.integer(2))
+  start = root(edit pool, 2)
   cosine = pool.fraction(3, 5)
-  var x = start, y = pool.integer(1)
-  for turn in 0..2 * turns {
-    sine = pool.fraction(if turn < turns { 4 } else { -4 }, 5)
-    (x, y) = (
-      pool.sub(pool.mul(x, cosine), pool.mul(y, sine)),
-      pool.add(pool.mul(x, sine), pool.mul(y, cosine)),
-    )
+  var at = Point { x: start, y: pool.integer(1) }
+  for step in 0..2 * turns {
+    at = turn(edit pool, at, cosine, pool.fraction(if step < turns { 4 } else { -4 }, 5))
   }
 
-  pool.compare(x, start) == :equal
+  pool.compare(at.x, start) == :equal
 }
 
 // x -> 2x√(1 - x²) doubles an angle, so it loses at least a bit at each step. Every root needs a
@@ -125,9 +112,9 @@ fn chaos(edit pool: Pool) -> Bool {
 
 // The two sides differ by 2^-1,000,000, just inside the default limit.
 fn near_miss(edit pool: Pool) -> Bool {
-  tiny = pool.div(pool.integer(1), pool.big_integer(big.Integer.from_int(1).shl(1_000_000)))
-  pool.compare(pool.sqrt(surd(edit pool, 3, 2, 2)), pool.add(surd(edit pool, 1, 1, 2), tiny))
-    == :less
+  two = root(edit pool, 2)
+  above = pool.add(linear(edit pool, 1, 1, two), two_to_minus(edit pool, 1_000_000))
+  pool.compare(pool.sqrt(linear(edit pool, 3, 2, two)), above) == :less
 }
 
 // Prints each verdict with its time, and returns true if all are right.

@@ -3,34 +3,21 @@
 
 import big { Integer }
 import radicals { Number, Pool, Problem }
-import ./constructions { linear, root }
-import ./footprint
+import ../demo/plane
+import ./constructions { turn }
 import ./harness { capped, cpu_micros }
-import ./simplifying
-
-pub fn turn(
-  edit pool: Pool,
-  x: Number,
-  y: Number,
-  cosine: Number,
-  sine: Number,
-) -> (Number, Number) {
-  (
-    pool.sub(pool.mul(x, cosine), pool.mul(y, sine)),
-    pool.add(pool.mul(x, sine), pool.mul(y, cosine)),
-  )
-}
+import ./numbers { is_whole, linear, primes, product, ramanujan, root, squared, two_to_minus }
 
 // Turns (1, 0) by the angle whose cosine is 3/5, asks about each x, and returns x² + y².
 fn turned(edit pool: Pool, steps: Int, ask: fn(edit Pool, Number)) -> Number {
   (cosine, sine) = (pool.fraction(3, 5), pool.fraction(4, 5))
-  var x = pool.integer(1), y = pool.integer(0)
+  var at = plane.point(edit pool, 1, 0)
   for _ in 0..steps {
-    (x, y) = turn(edit pool, x, y, cosine, sine)
-    ask(edit pool, x)
+    at = turn(edit pool, at, cosine, sine)
+    ask(edit pool, at.x)
   }
 
-  pool.add(pool.mul(x, x), pool.mul(y, y))
+  pool.add(pool.mul(at.x, at.x), pool.mul(at.y, at.y))
 }
 
 fn turning_signs(edit pool: Pool) -> Bool {
@@ -52,19 +39,12 @@ fn turning_floats(edit pool: Pool) -> Bool {
 // Without the signs, 12,000 steps take too many terms for one question.
 fn stays_on_circle(edit pool: Pool, steps: Int) -> Bool {
   square = turned(edit pool, steps, (edit own, x) => { _ = own.sign(x) })
-  pool.compare(square, pool.integer(1)) == :equal and simplifying.is_whole(edit pool, square, 1)
+  pool.compare(square, pool.integer(1)) == :equal and is_whole(edit pool, square, 1)
 }
 
-// Compares Ramanujan's root, cut off at this depth, with its limit.
-pub fn is_below_three(edit pool: Pool, depth: Int) -> Bool {
-  var x = pool.integer(1)
-  for k in reverse 2..=depth { x = pool.sqrt(linear(edit pool, 1, k, x)) }
-  pool.compare(x, pool.integer(3)) == :less
-}
-
-fn ramanujan(edit pool: Pool) -> Bool {
+fn stays_below_three(edit pool: Pool) -> Bool {
   for depth in 2..=700 {
-    if not is_below_three(edit pool, depth) { return false }
+    if pool.compare(ramanujan(edit pool, depth), pool.integer(3)) != :less { return false }
   }
 
   true
@@ -73,15 +53,10 @@ fn ramanujan(edit pool: Pool) -> Bool {
 // The ways in which simplifying can be costly.
 type Cost = terms | conjugates | roots | steps | squares | common_factor | cancellation
 
-fn squared(edit pool: Pool, take x: Number, times: Int) -> Number {
-  for _ in 0..times { x = pool.mul(x, x) }
-  x
-}
-
 fn costly(edit pool: Pool, cost: Cost) -> Number {
   one = pool.integer(1)
   match cost {
-    :terms => simplifying.product(edit pool, 3, 2)
+    :terms => product(edit pool, one, 3, 2, primes)
     :conjugates => pool.div(one, constructions.perimeters(edit pool, 20).0)
     :roots => {
       (up, down) = constructions.perimeters(edit pool, 2000)
@@ -115,7 +90,7 @@ fn costly(edit pool: Pool, cost: Cost) -> Number {
 
 // Each number is a construction of its own, with few parts and a form of 200,000 bits.
 fn unrelated_powers(edit pool: Pool) -> Bool {
-  tiny = pool.div(pool.integer(1), footprint.two_to(edit pool, 600))
+  tiny = two_to_minus(edit pool, 600)
   for k in 0..20_000 {
     x = squared(
       edit pool,
@@ -132,7 +107,7 @@ fn unrelated_powers(edit pool: Pool) -> Bool {
 fn near_misses(edit pool: Pool, x: Number, bits: Size) -> Bool {
   one = pool.integer(1)
   same = pool.sub(pool.add(x, one), one)
-  tiny = pool.div(one, pool.big_integer(Integer.from_int(1).shl(bits)))
+  tiny = two_to_minus(edit pool, bits)
   gaps = [1, 2, 3].map(n => pool.sub(pool.add(x, linear(edit pool, 0, n, tiny)), same))
   pool.sign(pool.add(x, tiny)) == :positive
     and pool.compare(pool.sub(x, tiny), same) == :less
@@ -156,7 +131,7 @@ pub fn answers_all() -> Bool {
   results = [
     keeps_up("20,000 turns, with floats", turning_floats),
     keeps_up("40,000 turns, with signs", turning_signs),
-    keeps_up("Ramanujan's root at 699 depths", ramanujan),
+    keeps_up("Ramanujan's root at 699 depths", stays_below_three),
     keeps_up("20,000 unrelated powers", unrelated_powers),
     capped(
       1000,

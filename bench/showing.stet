@@ -3,8 +3,9 @@
 import big { Integer }
 import radicals { Pool }
 import ../demo/plane
-import ./constructions { linear, root }
+import ./constructions
 import ./harness { timed }
+import ./numbers { linear, root }
 
 const depth = 1_000_000
 

@@ -1,14 +1,10 @@
 // Large questions about simplifying. Each returns true if its answers are the known ones.
 
-import big { Integer }
 import radicals { Number, Pool }
 import ../demo/plane
-import ./constructions { linear, root }
+import ./constructions
 import ./harness { timed }
-
-pub fn is_whole(edit pool: Pool, x: Number, n: Int) -> Bool {
-  pool.to_fraction(x) == :fraction(Integer.from_int(n), Integer.from_int(1))
-}
+import ./numbers { is_whole, linear, nested, primes, product, root, squared, sum_of_roots }
 
 // Steps around a polygon again and again, and asks each time whether it's back at the start.
 fn laps(edit pool: Pool, sides: Int, steps: Int) -> Bool {
@@ -45,20 +41,8 @@ fn long_perimeters(edit pool: Pool) -> Bool {
 
 // It has as many roots as the default limit allows, and the last root's norms go through them all.
 fn deep_roots(edit pool: Pool) -> Bool {
-  var x = pool.integer(0)
-  for _ in 0..16_383 { x = pool.sqrt(linear(edit pool, 2, 1, x)) }
+  x = nested(edit pool, 16_383)
   pool.to_fraction(pool.simplify(pool.sqrt(linear(edit pool, 1, 1, x)))) == :irrational
-}
-
-// Returns the product of a + b√p over the first 30 primes, which has 2^30 terms.
-pub fn product(edit pool: Pool, a: Int, b: Int) -> Number {
-  var x = pool.integer(1)
-  for n in 2..=113 {
-    if any divisor in 2..n { n % divisor == 0 } { continue }
-    x = pool.mul(x, linear(edit pool, a, b, root(edit pool, n)))
-  }
-
-  x
 }
 
 fn is_refused(edit pool: Pool, x: Number) -> Bool {
@@ -68,9 +52,9 @@ fn is_refused(edit pool: Pool, x: Number) -> Bool {
 
 fn no_small_form(edit pool: Pool) -> Bool {
   one = pool.integer(1)
-  var x = pool.add(one, pool.div(root(edit pool, 2), pool.integer(1_000_000_000_000_000)))
-  for _ in 0..40 { x = pool.mul(x, x) }
-  many = product(edit pool, 1, 1)
+  small = pool.div(root(edit pool, 2), pool.integer(1_000_000_000_000_000))
+  x = squared(edit pool, pool.add(one, small), 40)
+  many = product(edit pool, one, 1, 1, primes)
   is_refused(edit pool, x)
     and pool.compare(x, one) == :greater
     and pool.compare(x, pool.integer(2)) == :less
@@ -92,8 +76,8 @@ fn slow_growth(edit pool: Pool) -> Bool {
 // The total takes more terms than the limit allows, and each of its ones takes few.
 fn disguised_ones(edit pool: Pool) -> Bool {
   one = pool.integer(1)
-  var s = pool.integer(0), total = pool.integer(0), ones = List<Number>()
-  for p in [2, 3, 5, 7, 11, 13, 17] { s = pool.add(s, root(edit pool, p)) }
+  s = sum_of_roots(edit pool, primes[..7])
+  var total = pool.integer(0), ones = List<Number>()
   for k in 1..=1000 {
     t = linear(edit pool, k, 1, s)
     ones.push(pool.mul(pool.div(one, t), t))
@@ -117,7 +101,7 @@ pub fn answers_all() -> Bool {
     timed("16,384 nested roots", :ordinary, deep_roots),
     timed("numbers with no small form", :simplifying, no_small_form),
     timed("give up on 2^30 terms", :ordinary, (edit pool) => {
-      pool.to_fraction(product(edit pool, 3, 2)) == :undecided
+      pool.to_fraction(product(edit pool, pool.integer(1), 3, 2, primes)) == :undecided
     }),
     timed("give up on slow growth", :ordinary, slow_growth),
     timed("1,000 ones, after their total", :simplifying, disguised_ones),

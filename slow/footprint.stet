@@ -1,9 +1,8 @@
 // Checks the memory of questions whose pools, or whose raised limits, are too large for the gate.
 
 import radicals { Pool }
-import ../bench/constructions { linear, root }
-import ../bench/footprint { both_orders, harmonic }
 import ../bench/harness { capped, timed }
+import ../bench/numbers { both_orders, harmonic, linear, root }
 
 // In the separation bound, each term's denominator has 60 factors.
 fn waiting_factors(edit pool: Pool) -> Bool {
