@@ -1,53 +1,12 @@
 import random
 import sim
 import tasks
+import ./bench/numbers { primes, root, squared, sum_of_roots, two_to, two_to_minus }
 import ./core/close_calls
 import ./core/model
-import ./core/samples { Sample }
+import ./core/samples
 import ./reader
-
-fn Pool.power(edit self, x: Number, n: Int) -> Number {
-  var product = @integer(1)
-  for _ in 0..n { product = @mul(product, x) }
-  product
-}
-
-fn Pool.root(edit self, n: Int) -> Number { @sqrt(@integer(n)) }
-
-// Returns a + b√n.
-fn Pool.surd(edit self, a: Int, b: Int, n: Int) -> Number {
-  @add(@integer(a), @mul(@integer(b), @root(n)))
-}
-
-fn Pool.two_to_minus(edit self, n: Size) -> Number {
-  @div(@integer(1), @big_integer(big.Integer.from_int(1).shl(n)))
-}
-
-// Returns √2 + √3 - √(5 + 2√6), which is zero.
-fn Pool.disguised_zero(edit self) -> Number {
-  @sub(@add(@root(2), @root(3)), @sqrt(@surd(5, 2, 6)))
-}
-
-// Returns the number for each step, up to the first that's refused as undecided.
-fn Pool.build(edit self, sample: Sample) -> List<Number> {
-  var numbers = List<Number>()
-  for step in sample.steps {
-    number = match step {
-      :integer(n) => @big_integer(n)
-      :add(a, b) => @add(numbers[a], numbers[b])
-      :sub(a, b) => @sub(numbers[a], numbers[b])
-      :mul(a, b) => @mul(numbers[a], numbers[b])
-      :div(a, b) => @div(numbers[a], numbers[b])
-      :sqrt(a) => @sqrt(numbers[a])
-    } catch :undecided {
-      break
-    }
-
-    numbers.push(number)
-  }
-
-  numbers
-}
+import ./tests/helpers { build, disguised_zero, is_next_to, plain, power, surd, ten_to }
 
 fn order_of(sign: Int) -> Order {
   if sign < 0 { :less } else if sign == 0 { :equal } else { :greater }
@@ -56,7 +15,7 @@ fn order_of(sign: Int) -> Order {
 test "every comparison agrees with the exact model" (seed: u64) {
   sample = samples.generate(seed)
   var pool = Pool.new(simplifying: each(false, true))
-  numbers = pool.build(sample)
+  numbers = build(edit pool, sample)
   expect numbers.size == sample.steps.size
   for a, x in numbers {
     for b in max(a - 4, 0)..=a {
@@ -70,7 +29,7 @@ test "every comparison agrees with the exact model" (seed: u64) {
 test "under a low limit, an answer is right or undecided" (seed: u64, limit: u8) {
   sample = samples.generate(seed)
   var pool = Pool.new(Int(limit) + 1, each(false, true))
-  numbers = pool.build(sample)
+  numbers = build(edit pool, sample)
   for a, x in numbers {
     for b in max(a - 4, 0)..a {
       expected = order_of(sample.model.compare(sample.values[a], sample.values[b]))
@@ -83,7 +42,7 @@ test "under a low limit, an answer is right or undecided" (seed: u64, limit: u8)
 test "a division or a root is refused exactly when it has no value" (seed: u64) {
   sample = samples.generate(seed)
   var pool = Pool.new(simplifying: each(false, true))
-  numbers = pool.build(sample)
+  numbers = build(edit pool, sample)
   for a, x in numbers {
     for b in max(a - 3, 0)..a {
       sign = sample.model.compare(sample.values[a], sample.values[b])
@@ -105,22 +64,24 @@ test "a division or a root is refused exactly when it has no value" (seed: u64) 
 
 test "nested roots are equal to their plain forms" {
   var pool = Pool.new()
-  expect pool.sign(pool.disguised_zero()) == :zero
-  expect pool.compare(pool.sqrt(pool.surd(3, -2, 2)), pool.surd(-1, 1, 2)) == :equal
+  expect pool.sign(disguised_zero(edit pool)) == :zero
+  expect pool.compare(pool.sqrt(surd(edit pool, 3, -2, 2)), surd(edit pool, -1, 1, 2)) == :equal
 
   // Shanks: √5 + √(22 + 2√5) = √(11 + 2√29) + √(16 - 2√29 + 2√(55 - 10√29))
-  left = pool.add(pool.root(5), pool.sqrt(pool.surd(22, 2, 5)))
-  inner = pool.mul(pool.integer(2), pool.sqrt(pool.surd(55, -10, 29)))
-  right =
-    pool.add(pool.sqrt(pool.surd(11, 2, 29)), pool.sqrt(pool.add(pool.surd(16, -2, 29), inner)))
+  left = pool.add(root(edit pool, 5), pool.sqrt(surd(edit pool, 22, 2, 5)))
+  inner = pool.mul(pool.integer(2), pool.sqrt(surd(edit pool, 55, -10, 29)))
+  right = pool.add(
+    pool.sqrt(surd(edit pool, 11, 2, 29)),
+    pool.sqrt(pool.add(surd(edit pool, 16, -2, 29), inner)),
+  )
   expect pool.compare(left, right) == :equal
 }
 
 test "a tiny number beside a disguised zero keeps its sign" {
   var pool = Pool.new()
-  tiny = pool.two_to_minus(each(53, 127, 128, 129, 1074, 20_000))
-  expect pool.sign(pool.add(pool.disguised_zero(), tiny)) == :positive
-  expect pool.sign(pool.sub(pool.disguised_zero(), tiny)) == :negative
+  tiny = two_to_minus(edit pool, each(53, 127, 128, 129, 1074, 20_000))
+  expect pool.sign(pool.add(disguised_zero(edit pool), tiny)) == :positive
+  expect pool.sign(pool.sub(disguised_zero(edit pool), tiny)) == :negative
 }
 
 test "a number that's as small as its bound allows isn't called zero, at any limit" {
@@ -129,7 +90,7 @@ test "a number that's as small as its bound allows isn't called zero, at any lim
   for _ in 0..100 { (p, q) = (p.add(q.mul_int(2)), p.add(q)) }
   for limit in 2..300 {
     var pool = Pool.new(limit)
-    order = pool.compare(pool.big_integer(p), pool.mul(pool.big_integer(q), pool.root(2)))
+    order = pool.compare(pool.big_integer(p), pool.mul(pool.big_integer(q), root(edit pool, 2)))
     expect order == :greater or (order == :undecided and limit < 260)
   }
 }
@@ -139,7 +100,7 @@ test "a close call with many roots isn't called zero, at any limit" {
   last = sample.steps.size - 1
   expected: Sign = if sample.model.sign(sample.values[last]) > 0 { :positive } else { :negative }
   var pool = Pool.new()
-  x = pool.build(sample)[last]
+  x = build(edit pool, sample)[last]
   for limit in 64..=1600 by 64 {
     pool.set_max_bits(limit)
     sign = pool.sign(x)
@@ -161,9 +122,14 @@ test "a close call with up to twelve nested roots isn't called equal" {
 
 test "a zero is reported as a divisor, however it's disguised" {
   var pool = Pool.new()
-  zero = pool.disguised_zero()
-  divisor =
-    each(pool.integer(0), zero, pool.neg(zero), pool.mul(zero, zero), pool.div(zero, pool.root(7)))
+  zero = disguised_zero(edit pool)
+  divisor = each(
+    pool.integer(0),
+    zero,
+    pool.neg(zero),
+    pool.mul(zero, zero),
+    pool.div(zero, root(edit pool, 7)),
+  )
 
   expect pool.div(each(pool.integer(1), pool.integer(0), divisor), divisor) fails :division_by_zero
   expect pool.div(pool.integer(1), pool.sqrt(divisor)) fails :division_by_zero
@@ -172,19 +138,19 @@ test "a zero is reported as a divisor, however it's disguised" {
 
 test "a tiny divisor isn't zero, and a tiny negative number has no root" {
   var pool = Pool.new()
-  tiny = pool.add(pool.disguised_zero(), pool.two_to_minus(3000))
-  inverse = pool.big_integer(big.Integer.from_int(1).shl(3000))
+  tiny = pool.add(disguised_zero(edit pool), two_to_minus(edit pool, 3000))
+  inverse = two_to(edit pool, 3000)
   expect pool.compare(pool.div(pool.integer(1), tiny), inverse) == :equal
-  expect pool.compare(pool.sqrt(tiny), pool.two_to_minus(1500)) == :equal
+  expect pool.compare(pool.sqrt(tiny), two_to_minus(edit pool, 1500)) == :equal
   expect pool.sqrt(pool.neg(tiny)) fails :negative_root
 }
 
 test "at the limit nothing is guessed, and a higher limit decides" {
   var pool = Pool.new(500)
   n = pool.big_integer(big.Integer.from_int(1).shl(400).add_int(1))
-  root = pool.sqrt(n)
-  zero = pool.sub(pool.div(n, root), root)
-  near = pool.add(zero, pool.two_to_minus(499))
+  radical = pool.sqrt(n)
+  zero = pool.sub(pool.div(n, radical), radical)
+  near = pool.add(zero, two_to_minus(edit pool, 499))
   for x in [zero, near] {
     expect pool.sign(x) == :undecided and pool.compare(x, pool.integer(0)) == :undecided
     expect pool.div(pool.integer(1), x) fails :undecided
@@ -197,7 +163,7 @@ test "at the limit nothing is guessed, and a higher limit decides" {
 
 test "a number too large or too small for the limit is undecided" {
   var pool = Pool.new(4096)
-  var x = each(pool.surd(1, 1, 2), pool.surd(-1, 1, 2))
+  var x = each(surd(edit pool, 1, 1, 2), surd(edit pool, -1, 1, 2))
   for _ in 0..100 { x = pool.mul(x, x) }
   expect pool.compare(pool.add(x, x), pool.mul(x, pool.integer(2))) == :undecided
 }
@@ -210,7 +176,7 @@ test "whole numbers compare as Ints do" (a: Int, b: Int) {
 
 test "arithmetic goes on past an Int's range" {
   var pool = Pool.new()
-  cube = pool.power(pool.integer(Int.min_value()), 3)
+  cube = power(edit pool, pool.integer(Int.min_value()), 3)
   expected = big.Integer.from_int(Int.min_value()).pow(3)
   expect pool.compare(cube, pool.big_integer(expected)) == :equal
   expect pool.compare(cube, pool.big_integer(expected.add_int(1))) == :less
@@ -260,7 +226,7 @@ fn make_call(take pool: Pool, call: Call, a: Number, b: Number) {
 test "every call catches a number from another pool, in either place" {
   sim.allow_panics(1)
   var pool = Pool.new(), other = Pool.new()
-  own = [pool.integer(5), pool.root(7), pool.integer(0)]
+  own = [pool.integer(5), root(edit pool, 7), pool.integer(0)]
 
   // Its position is in use here, so without the check the call would go on with 5.
   stranger = other.integer(2)
@@ -273,14 +239,14 @@ test "every call catches a number from another pool, in either place" {
 
 test "comparing numbers that are far apart adds nothing to the pool" {
   var pool = Pool.new()
-  (a, b) = (pool.root(2), pool.root(3))
+  (a, b) = (root(edit pool, 2), root(edit pool, 3))
   size = pool.size()
   expect pool.compare(a, b) == :less and pool.compare(b, a) == :greater and pool.size() == size
 }
 
 test "what floats can settle is decided at any limit" {
   var pool = Pool.new(1)
-  x = pool.surd(-1000, 707, 2)
+  x = surd(edit pool, -1000, 707, 2)
   expect pool.sign(x) == :negative and pool.sign(pool.neg(x)) == :positive
 }
 
@@ -289,7 +255,7 @@ test "a zero that has been proved stays known, and costs nothing in later questi
   var total = pool.integer(0), zeros = List<Number>()
   for n in 2..40 {
     // √(n² + 2 + 2n√2) is n + √2.
-    zeros.push(pool.sub(pool.sqrt(pool.surd(n * n + 2, 2 * n, 2)), pool.surd(n, 1, 2)))
+    zeros.push(pool.sub(pool.sqrt(surd(edit pool, n * n + 2, 2 * n, 2)), surd(edit pool, n, 1, 2)))
     total = pool.add(total, zeros[zeros.size - 1])
   }
 
@@ -303,8 +269,8 @@ test "a zero that has been proved stays known, and costs nothing in later questi
 
 test "two numbers that were found equal stay equal once one is found to be zero" {
   var pool = Pool.new()
-  (zero, large) = (pool.disguised_zero(), pool.big_integer(big.Integer.from_int(1).shl(400)))
-  (a, b) = (pool.div(zero, large), pool.mul(zero, pool.root(7)))
+  (zero, large) = (disguised_zero(edit pool), two_to(edit pool, 400))
+  (a, b) = (pool.div(zero, large), pool.mul(zero, root(edit pool, 7)))
   pool.set_max_bits(300)
   expect pool.sign(zero) == :zero and pool.compare(a, b) == :equal
   expect pool.sign(b) == :zero
@@ -313,7 +279,7 @@ test "two numbers that were found equal stay equal once one is found to be zero"
 
 test "an answer survives other questions, and equal survives a lower limit too" (seed: u64) {
   var rng = random.new(seed), pool = Pool.new(simplifying: each(false, true))
-  built = pool.build(samples.generate(seed))
+  built = build(edit pool, samples.generate(seed))
   var numbers = copy built.last_items(3)
   for _ in 0..5 {
     (x, y) = (built[rng.below(built.size)], built[rng.below(built.size)])
@@ -332,15 +298,10 @@ test "an answer survives other questions, and equal survives a lower limit too" 
   }
 }
 
-fn is_next_to(sample: Sample, at: Int, x: F64) -> Bool {
-  sample.model.compare(model.float(x.nextafter(-F64.infinity())), sample.values[at]) < 0
-    and sample.model.compare(model.float(x.nextafter(F64.infinity())), sample.values[at]) > 0
-}
-
 test "the exact value lies between a float's two neighbors" (seed: u64) {
   sample = samples.generate(seed)
   var pool = Pool.new(simplifying: each(false, true))
-  for at, number in pool.build(sample) {
+  for at, number in build(edit pool, sample) {
     x = pool.to_float(number) else panic("the default limit is high enough")
     expect is_next_to(sample, at, x)
   }
@@ -349,7 +310,7 @@ test "the exact value lies between a float's two neighbors" (seed: u64) {
 test "under a low limit, a float is that close or is withheld" (seed: u64) {
   sample = samples.generate(seed)
   var pool = Pool.new(simplifying: each(false, true))
-  numbers = pool.build(sample)
+  numbers = build(edit pool, sample)
   for limit in 44..=68 by 3 {
     pool.set_max_bits(limit)
     for at, number in numbers {
@@ -361,42 +322,32 @@ test "under a low limit, a float is that close or is withheld" (seed: u64) {
 
 test "floats at the edges" {
   var pool = Pool.new()
-  zero = pool.disguised_zero()
-  expect pool.to_float(zero) == 0.0 and pool.to_float(pool.root(2)) == F64(2).sqrt()
-  expect pool.to_float(pool.add(zero, pool.two_to_minus(1074))) == 5e-324
-  expect pool.to_float(pool.power(pool.integer(-10), 401)) == -F64.infinity()
+  zero = disguised_zero(edit pool)
+  expect pool.to_float(zero) == 0.0 and pool.to_float(root(edit pool, 2)) == F64(2).sqrt()
+  expect pool.to_float(pool.add(zero, two_to_minus(edit pool, 1074))) == 5e-324
+  expect pool.to_float(power(edit pool, pool.integer(-10), 401)) == -F64.infinity()
 
   pool.set_max_bits(32)
-  expect pool.to_float(pool.root(2)) is none
+  expect pool.to_float(root(edit pool, 2)) is none
 }
 
 test "a zero that has been proved has a float, even under a low limit" {
   var pool = Pool.new(100)
-  zero = pool.disguised_zero()
+  zero = disguised_zero(edit pool)
   expect pool.to_float(zero) is none
   expect pool.sign(zero) == :zero and pool.to_float(zero) == 0.0
 }
 
-fn plain(numerator: Int, denominator: Int) -> Rationality {
-  :fraction(big.Integer.from_int(numerator), big.Integer.from_int(denominator))
-}
-
-fn Pool.squared(edit self, x: Number, times: Int) -> Number {
-  var power = x
-  for _ in 0..times { power = @mul(power, power) }
-  power
-}
-
 test "a disguised fraction is found, and a near miss is irrational" {
   var pool = Pool.new()
-  nested = pool.sqrt(pool.add(pool.integer(5), pool.root(24)))
-  zero = pool.sub(pool.sub(nested, pool.root(2)), pool.root(3))
+  nested = pool.sqrt(pool.add(pool.integer(5), root(edit pool, 24)))
+  zero = pool.sub(pool.sub(nested, root(edit pool, 2)), root(edit pool, 3))
   expect pool.to_fraction(zero) == plain(0, 1) and pool.simplify(zero) == pool.integer(0)
 
-  root = pool.sqrt(pool.sub(pool.integer(3), pool.root(8)))
-  half = pool.div(pool.sub(root, pool.root(2)), pool.integer(2))
+  radical = pool.sqrt(pool.sub(pool.integer(3), root(edit pool, 8)))
+  half = pool.div(pool.sub(radical, root(edit pool, 2)), pool.integer(2))
   expect pool.to_fraction(half) == plain(-1, 2) and pool.simplify(half) == pool.fraction(-1, 2)
-  expect pool.to_fraction(pool.add(root, pool.root(2))) == :irrational
+  expect pool.to_fraction(pool.add(radical, root(edit pool, 2))) == :irrational
 
   n = big.Integer.from_int(10).pow(20)
   near = pool.sub(pool.sqrt(pool.big_integer(n.mul(n).add_int(1))), pool.big_integer(n))
@@ -408,7 +359,7 @@ test "a fraction of any size comes back in lowest terms" (a: Int, b: Int, shift:
   (top, bottom) = (big.Integer.from_int(a).shl(shift), big.Integer.from_int(b).pow(3))
   if b == 0 { return }
 
-  disguised = pool.add(pool.big_integer(top), pool.disguised_zero())
+  disguised = pool.add(pool.big_integer(top), disguised_zero(edit pool))
   x = pool.div(disguised, pool.big_integer(bottom))
   :fraction(p, q) = pool.to_fraction(x) else panic("it's a fraction")
   expect p.mul(bottom) == q.mul(top) and q.sign() == 1
@@ -421,7 +372,7 @@ test "a fraction is the model's value, and a simplified number is as close as fl
 ) {
   sample = samples.generate(seed)
   var pool = Pool.new()
-  for at, x in pool.build(sample) {
+  for at, x in build(edit pool, sample) {
     if pool.to_fraction(x) is :fraction(p, q) {
       scaled = sample.model.mul(sample.values[at], model.dyadic(q, 0))
       expect sample.model.compare(scaled, model.dyadic(p, 0)) == 0
@@ -433,7 +384,7 @@ test "a fraction is the model's value, and a simplified number is as close as fl
 
 test "any fraction is found, whatever was added and taken away" (seed: u64, n: i32) {
   var rng = random.new(seed), pool = Pool.new()
-  built = pool.build(samples.generate(seed))
+  built = build(edit pool, samples.generate(seed))
   (x, y) = (built[built.size - 1], built[rng.below(built.size)])
   sum = pool.add(pool.mul(pool.add(x, y), pool.sub(x, y)), pool.fraction(n, 1))
   simple = pool.simplify(pool.sub(pool.mul(x, x), pool.mul(pool.simplify(y), y)))
@@ -442,10 +393,13 @@ test "any fraction is found, whatever was added and taken away" (seed: u64, n: i
 
 test "an integer beyond the limit is undecided, until the limit is raised" {
   var pool = Pool.new(each(1000, 5208))
-  sum = pool.add(pool.squared(pool.surd(1, 1, 2), 12), pool.squared(pool.surd(1, -1, 2), 12))
+  sum = pool.add(
+    squared(edit pool, surd(edit pool, 1, 1, 2), 12),
+    squared(edit pool, surd(edit pool, 1, -1, 2), 12),
+  )
   expect pool.simplify(sum) fails :undecided
   expect pool.to_fraction(sum) == :undecided
-  expect pool.to_fraction(pool.disguised_zero()) == plain(0, 1)
+  expect pool.to_fraction(disguised_zero(edit pool)) == plain(0, 1)
 
   pool.set_max_bits(each(5209, 1 << 20))
   :fraction(p, q) = pool.to_fraction(sum) else panic("it's an integer")
@@ -454,7 +408,7 @@ test "an integer beyond the limit is undecided, until the limit is raised" {
 
 test "an undecided simplification, division and root all blame the limit" {
   var pool = Pool.new(1000)
-  x = pool.squared(pool.surd(1, 1, 2), 12)
+  x = squared(edit pool, surd(edit pool, 1, 1, 2), 12)
   zero = pool.sub(pool.add(x, x), pool.mul(x, pool.integer(2)))
   var message = ""
   match each(0..3) {
@@ -470,10 +424,13 @@ test "an undecided simplification, division and root all blame the limit" {
 }
 
 // Returns 0, as the difference of two sums of 40 roots.
-fn Pool.deep_zero(edit self) -> Number {
-  var total = @integer(0)
-  for k in 1..=40 { total = @add(total, @root(k * k + 1)) }
-  for k in 1..=40 { total = @sub(total, @div(@root(4 * k * k + 4), @integer(2))) }
+fn deep_zero(edit pool: Pool) -> Number {
+  var total = pool.integer(0)
+  for k in 1..=40 { total = pool.add(total, root(edit pool, k * k + 1)) }
+  for k in 1..=40 {
+    total = pool.sub(total, pool.div(root(edit pool, 4 * k * k + 4), pool.integer(2)))
+  }
+
   total
 }
 
@@ -482,7 +439,7 @@ type Question = sign | compare | div | sqrt | to_float
 fn finds_zero(edit pool: Pool, question: Question, x: Number) -> Bool {
   match question {
     :sign => pool.sign(x) == :zero
-    :compare => pool.compare(pool.add(x, pool.root(3)), pool.root(3)) == :equal
+    :compare => pool.compare(pool.add(x, root(edit pool, 3)), root(edit pool, 3)) == :equal
     :div => {
       _ = pool.div(pool.integer(1), x) catch problem { return problem == :division_by_zero }
       false
@@ -496,7 +453,7 @@ test "only a simplifying pool settles a deep zero by itself, even after its limi
   simplifying = each(false, true)
   var pool = if simplifying { Pool.new(simplifying: true) } else { Pool.new() }
   pool.set_max_bits(1000)
-  expect finds_zero(edit pool, each(Question.all), pool.deep_zero()) == simplifying
+  expect finds_zero(edit pool, each(Question.all), deep_zero(edit pool)) == simplifying
 }
 
 test "a simplifying pool decides all that an ordinary one does, and the same way" (
@@ -505,7 +462,7 @@ test "a simplifying pool decides all that an ordinary one does, and the same way
 ) {
   sample = samples.generate(seed)
   var ordinary = Pool.new(4 * Int(limit) + 1), pool = Pool.new(4 * Int(limit) + 1, true)
-  (xs, ys) = (ordinary.build(sample), pool.build(sample))
+  (xs, ys) = (build(edit ordinary, sample), build(edit pool, sample))
   expect ys.size >= xs.size
   for a in 1..xs.size {
     expected = ordinary.compare(xs[a], xs[a - 1])
@@ -515,55 +472,60 @@ test "a simplifying pool decides all that an ordinary one does, and the same way
 
 test "a number that's too large to simplify is handled as in an ordinary pool" {
   var pool = Pool.new(4000, simplifying: true)
-  small = pool.div(pool.root(2), pool.integer(1_000_000_000_000_000))
-  x = pool.squared(pool.add(pool.integer(1), small), 40)
+  small = pool.div(root(edit pool, 2), pool.integer(1_000_000_000_000_000))
+  x = squared(edit pool, pool.add(pool.integer(1), small), 40)
   expect pool.simplify(x) fails :undecided
 
   // These are too close for a short estimate.
-  tiny = pool.sub(pool.add(x, pool.two_to_minus(900)), x)
+  tiny = pool.sub(pool.add(x, two_to_minus(edit pool, 900)), x)
   expect pool.sign(tiny) == :positive and pool.to_float(tiny) == F64(1).ldexp(-900)
   expect pool.compare(pool.add(x, x), pool.mul(x, pool.integer(2))) == :undecided
 }
 
 // Returns numbers that are parts of the last. At a limit of 500 to 2,000 bits, some are cheap, some
 // take most of the terms that are allowed, and some are zeros with too long an integer in them.
-fn Pool.costly_parts(edit self, edit rng: random.Rng) -> List<Number> {
-  var s = @integer(0), cheap_total = @integer(0), costly_total = @integer(0), parts = List<Number>()
-  for p in [2, 3, 5, 7, 11, 13] { s = @add(s, @root(p)) }
+fn costly_parts(edit pool: Pool, edit rng: random.Rng) -> List<Number> {
+  s = sum_of_roots(edit pool, primes[..6])
+  var cheap_total = pool.integer(0), costly_total = pool.integer(0), parts = List<Number>()
   for k in 1..=2 + rng.below(5) {
-    var cheap = @add(s, @integer(100 * k))
+    var cheap = pool.add(s, pool.integer(100 * k))
     for _ in 0..rng.below(5) {
-      cheap = @add(cheap, @integer(1))
-      cheap_total = @add(cheap_total, cheap)
+      cheap = pool.add(cheap, pool.integer(1))
+      cheap_total = pool.add(cheap_total, cheap)
     }
 
-    var costly = @mul(@div(@integer(1), cheap), cheap)
+    var costly = pool.mul(pool.div(pool.integer(1), cheap), cheap)
     if rng.below(8) == 0 {
-      large = @big_integer(big.Integer.from_int(k).shl(3000))
-      zero = @sub(@mul(@root(2), @root(2 * k * k)), @integer(2 * k))
+      large = pool.big_integer(big.Integer.from_int(k).shl(3000))
+      zero = pool.sub(pool.mul(root(edit pool, 2), root(edit pool, 2 * k * k)), pool.integer(2 * k))
       parts.push(zero)
-      costly = @mul(zero, large)
+      costly = pool.mul(zero, large)
     }
 
-    costly_total = @add(costly_total, costly)
+    costly_total = pool.add(costly_total, costly)
     parts.extend([cheap_total, costly, costly_total])
   }
 
-  parts + [@sub(@sub(cheap_total, costly_total), @sub(@add(cheap_total, s), @add(costly_total, s)))]
+  parts + [
+    pool.sub(
+      pool.sub(cheap_total, costly_total),
+      pool.sub(pool.add(cheap_total, s), pool.add(costly_total, s)),
+    ),
+  ]
 }
 
 // Returns x's sign or its fraction, or none if that's undecided.
-fn Pool.answer(edit self, x: Number, is_sign: Bool) -> Text? {
-  answer = if is_sign { "{@sign(x)}" } else { "{@to_fraction(x)}" }
+fn answer(edit pool: Pool, x: Number, is_sign: Bool) -> Text? {
+  answer = if is_sign { "{pool.sign(x)}" } else { "{pool.to_fraction(x)}" }
   if answer.contains("undecided") { none } else { answer }
 }
 
 test "giving up on a number costs no answer about its parts, in any order" (seed: u64) {
   var rng = random.new(seed)
   var pool = Pool.new(500 + rng.below(1500), rng.below(2) == 0)
-  parts = pool.costly_parts(edit rng)
+  parts = costly_parts(edit pool, edit rng)
   var unasked = copy pool
-  if pool.answer(parts[parts.size - 1], rng.below(2) == 0) is not none { return }
+  if answer(edit pool, parts[parts.size - 1], rng.below(2) == 0) is not none { return }
 
   for at in 0..3 * parts.size {
     x = parts[if at / parts.size == 1 { at % parts.size } else { rng.below(parts.size) }]
@@ -571,33 +533,33 @@ test "giving up on a number costs no answer about its parts, in any order" (seed
 
     var trial = copy unasked
     is_sign = rng.below(2) == 0
-    expected = trial.answer(x, is_sign) else continue
-    expect pool.answer(x, is_sign) == expected
+    expected = answer(edit trial, x, is_sign) else continue
+    expect answer(edit pool, x, is_sign) == expected
     unasked = trial
   }
 }
 
 // Returns 0, as the sum of √(t·t) - t, where t is k plus the roots of the first few primes.
-fn Pool.roots_of_squares(edit self, primes: Size, count: Int) -> Number {
-  var s = @integer(0), x = @integer(0)
-  for p in [2, 3, 5, 7, 11, 13, 17, 19, 23][..primes] { s = @add(s, @root(p)) }
+fn roots_of_squares(edit pool: Pool, roots: Size, count: Int) -> Number {
+  s = sum_of_roots(edit pool, primes[..roots])
+  var x = pool.integer(0)
   for k in 1..=count {
-    t = @add(s, @integer(k))
-    x = @add(x, @sub(@sqrt(@mul(t, t)), t))
+    t = pool.add(s, pool.integer(k))
+    x = pool.add(x, pool.sub(pool.sqrt(pool.mul(t, t)), t))
   }
 
   x
 }
 
 test "a costly zero is found, whether or not the fraction of one more was asked for first" {
-  (limit, primes, count, question) = each(
+  (limit, roots, count, question) = each(
     (default_max_bits, 9, 10, Question.sign),
     (1000, 5, 3, Question.sign),
     (1000, 5, 3, Question.to_float),
     (1000, 5, 3, Question.div),
   )
   var pool = Pool.new(limit, simplifying: true)
-  x = pool.roots_of_squares(primes, count)
+  x = roots_of_squares(edit pool, roots, count)
   if each(false, true) {
     fraction = pool.to_fraction(pool.add(x, pool.integer(1)))
     expect fraction == plain(1, 1) or fraction == :undecided
@@ -607,31 +569,31 @@ test "a costly zero is found, whether or not the fraction of one more was asked 
 }
 
 test "with terms to spare, one more than a costly zero is 1, and the zero is then found" {
-  (limit, primes, count) = each((1 << 22, 9, 10), (1 << 20, 9, 9), (1 << 20, 5, 3))
+  (limit, roots, count) = each((1 << 22, 9, 10), (1 << 20, 9, 9), (1 << 20, 5, 3))
   var pool = Pool.new(limit, simplifying: true)
-  x = pool.roots_of_squares(primes, count)
+  x = roots_of_squares(edit pool, roots, count)
   expect pool.to_fraction(pool.add(x, pool.integer(1))) == plain(1, 1)
   expect pool.sign(x) == :zero
 }
 
 // Returns some zeros, each followed by the total so far. They may be cheap, or costly to divide, to
 // take a root of or to bring into one field.
-fn Pool.costly_zeros(edit self, edit rng: random.Rng) -> List<Number> {
-  (one, primes) = (@integer(1), [2, 3, 5, 7, 11])
-  var up = @integer(0), down = @integer(0), total = @integer(0), parts = List<Number>()
-  for p in primes { up = @add(up, @root(p)) }
-  for p in reverse primes { down = @add(down, @root(p)) }
+fn costly_zeros(edit pool: Pool, edit rng: random.Rng) -> List<Number> {
+  one = pool.integer(1)
+  (up, down) =
+    (sum_of_roots(edit pool, primes[..5]), sum_of_roots(edit pool, primes[..5].reversed()))
+  var total = pool.integer(0), parts = List<Number>()
   for _ in 0..2 + rng.below(9) {
-    k = @integer(1 + rng.below(30))
-    (t, u) = (@add(up, k), @add(down, k))
+    k = pool.integer(1 + rng.below(30))
+    (t, u) = (pool.add(up, k), pool.add(down, k))
     zero = match rng.below(6) {
-      0 => @sub(@sub(@add(t, one), one), t)
-      1 => @sub(@mul(@div(one, t), t), one)
-      2 => @sub(@sqrt(@mul(t, u)), u)
-      else => @sub(@sqrt(@mul(t, t)), t)
+      0 => pool.sub(pool.sub(pool.add(t, one), one), t)
+      1 => pool.sub(pool.mul(pool.div(one, t), t), one)
+      2 => pool.sub(pool.sqrt(pool.mul(t, u)), u)
+      else => pool.sub(pool.sqrt(pool.mul(t, t)), t)
     }
 
-    total = @add(total, zero)
+    total = pool.add(total, zero)
     parts.extend([zero, total])
   }
 
@@ -640,27 +602,31 @@ fn Pool.costly_zeros(edit self, edit rng: random.Rng) -> List<Number> {
 
 type Query = sign | compare | div | to_float | to_fraction
 
-fn Pool.decides(edit self, query: Query, x: Number) -> Bool {
+fn decides(edit pool: Pool, query: Query, x: Number) -> Bool {
   match query {
-    :sign => @sign(x) != :undecided
-    :compare => @compare(@add(x, @integer(1)), @integer(1)) != :undecided
+    :sign => pool.sign(x) != :undecided
+    :compare => pool.compare(pool.add(x, pool.integer(1)), pool.integer(1)) != :undecided
     :div => {
-      _ = @div(@integer(1), x) catch problem { return problem != :undecided }
+      _ = pool.div(pool.integer(1), x) catch problem { return problem != :undecided }
       true
     }
-    :to_float => @to_float(x) is not none
-    :to_fraction => @to_fraction(x) != :undecided
+    :to_float => pool.to_float(x) is not none
+    :to_fraction => pool.to_fraction(x) != :undecided
   }
 }
 
 // Returns a limit at which all the queries are decided, though they aren't with one bit less.
-fn Pool.tight_limit(self, queries: [(Query, Number)]) -> Int {
+fn tight_limit(pool: Pool, queries: [(Query, Number)]) -> Int {
   var low = 64, high = 16_384
   while high - low > 1 {
-    var pool = copy self
+    var trial = copy pool
     middle = (low + high) / 2
-    pool.set_max_bits(middle)
-    if queries.all(((query, x)) => pool.decides(query, x)) { high = middle } else { low = middle }
+    trial.set_max_bits(middle)
+    if queries.all(((query, x)) => decides(edit trial, query, x)) {
+      high = middle
+    } else {
+      low = middle
+    }
   }
 
   high
@@ -668,44 +634,44 @@ fn Pool.tight_limit(self, queries: [(Query, Number)]) -> Int {
 
 test "giving up costs no kind of answer about a part, even with nothing to spare" (seed: u64) {
   var rng = random.new(seed), pool = Pool.new(simplifying: true)
-  var parts = pool.costly_zeros(edit rng)
+  var parts = costly_zeros(edit pool, edit rng)
   if rng.below(3) == 0 {
-    parts.push(pool.add(parts[parts.size - 1], pool.two_to_minus(520 + rng.below(200))))
+    parts.push(pool.add(parts[parts.size - 1], two_to_minus(edit pool, 520 + rng.below(200))))
   }
 
-  (x, others) = (parts[parts.size - 1], pool.costly_zeros(edit rng))
+  (x, others) = (parts[parts.size - 1], costly_zeros(edit pool, edit rng))
   whole = pool.sub(x, others[others.size - 1])
   queries = List.filled_by(1 + rng.below(4), _ => {
     query = Query.all[rng.below(Query.all.size)]
     (query, if rng.below(2) == 0 { x } else { parts[rng.below(parts.size)] })
   })
 
-  pool.set_max_bits(pool.tight_limit(queries))
+  pool.set_max_bits(tight_limit(pool, queries))
   for first in Query.all {
     var asked = copy pool
-    if asked.decides(first, whole) { continue }
-    for (query, part) in queries { expect asked.decides(query, part) }
+    if decides(edit asked, first, whole) { continue }
+    for (query, part) in queries { expect decides(edit asked, query, part) }
   }
 }
 
 test "a part that fits once another has found its roots still does, after giving up on it" {
   var pool = Pool.new(simplifying: each(false, true))
   var up = pool.integer(1), down = pool.integer(1)
-  for k in 1..=30 { up = pool.add(up, pool.root(k * k + 1)) }
-  for k in reverse 1..=30 { down = pool.add(down, pool.root(k * k + 1)) }
+  for k in 1..=30 { up = pool.add(up, root(edit pool, k * k + 1)) }
+  for k in reverse 1..=30 { down = pool.add(down, root(edit pool, k * k + 1)) }
 
   // The gap brings the two sums into one field. It comes first in the part, and not in the whole.
   (gap, product) = (pool.neg(pool.sub(up, down)), pool.mul(up, down))
   part = pool.add(gap, product)
   whole = pool.add(pool.neg(pool.neg(pool.neg(product))), part)
-  pool.set_max_bits(pool.tight_limit([(Query.to_fraction, part)]))
+  pool.set_max_bits(tight_limit(pool, [(Query.to_fraction, part)]))
   expect pool.to_fraction(whole) == :undecided and pool.to_fraction(part) == :irrational
 }
 
 test "a part that's answered once a zero in it is found still is, after giving up on the whole" {
   var pool = Pool.new(1000, each(false, true))
-  zero = pool.disguised_zero()
-  part = pool.add(pool.mul(zero, pool.big_integer(big.Integer.from_int(1).shl(3000))), pool.root(2))
+  zero = disguised_zero(edit pool)
+  part = pool.add(pool.mul(zero, two_to(edit pool, 3000)), root(edit pool, 2))
   expect pool.sign(pool.add(part, pool.integer(1))) == :undecided
   expect pool.sign(zero) == :zero and pool.sign(part) == :positive
 }
@@ -715,8 +681,8 @@ test "a number that's simplified when it's asked about first still is, after any
   seed: u64,
 ) {
   var rng = random.new(seed), pool = Pool.new(700 + rng.below(2500), simplifying: true)
-  parts = pool.costly_parts(edit rng)
-  tiny = pool.two_to_minus(600)
+  parts = costly_parts(edit pool, edit rng)
+  tiny = two_to_minus(edit pool, 600)
   fresh = copy pool
   for _ in 0..12 {
     x = parts[rng.below(parts.size)]
@@ -733,7 +699,7 @@ test "a number that's simplified when it's asked about first still is, after any
 
 test "a construction that closes takes no long estimates" {
   var pool = Pool.new(simplifying: true)
-  (one, start) = (pool.integer(1), pool.root(2))
+  (one, start) = (pool.integer(1), root(edit pool, 2))
   var x = start
   for _ in 0..500 {
     x = pool.sqrt(pool.mul(x, pool.div(pool.add(pool.mul(x, x), x), pool.add(x, one))))
@@ -743,13 +709,11 @@ test "a construction that closes takes no long estimates" {
   expect pool.evaluator.work == 0
 }
 
-fn Pool.ten_to(edit self, n: Size) -> Number { @big_integer(big.Integer.from_int(10).pow(n)) }
-
 test "an integer shows all its digits, and a fraction has its sign in front" {
   var pool = Pool.new()
   expect pool.show(pool.integer(0)) == "0" and pool.show(pool.integer(-7)) == "-7"
   expect pool.show(pool.fraction(6, -8)) == "-3/4"
-  expect pool.show(pool.ten_to(40)) == "1" + "0".repeat(40)
+  expect pool.show(ten_to(edit pool, 40)) == "1" + "0".repeat(40)
   expect pool.show(pool.integer(Int.min_value())) == "-9223372036854775808"
 }
 
@@ -758,21 +722,24 @@ test "a simplified fraction of any size shows as a plain one" {
   top = each(big.Integer.from_int(1), big.Integer.from_int(3), big.Integer.from_int(3).pow(200))
   bottom = big.Integer.from_int(2).pow(each(1, 62, 63, 300))
   signed = each(top, top.neg())
-  x = pool.div(pool.add(pool.big_integer(signed), pool.disguised_zero()), pool.big_integer(bottom))
+  x = pool.div(
+    pool.add(pool.big_integer(signed), disguised_zero(edit pool)),
+    pool.big_integer(bottom),
+  )
   expect pool.show(pool.simplify(x)) == "{signed}/{bottom}"
 }
 
 test "a root has brackets unless it's of an integer" {
   var pool = Pool.new()
-  expect pool.show(pool.root(2)) == "√2" and pool.show(pool.neg(pool.root(2))) == "-√2"
+  expect pool.show(root(edit pool, 2)) == "√2" and pool.show(pool.neg(root(edit pool, 2))) == "-√2"
   expect pool.show(pool.sqrt(pool.fraction(2, 3))) == "√(2/3)"
-  expect pool.show(pool.sqrt(pool.root(2))) == "√(√2)"
+  expect pool.show(pool.sqrt(root(edit pool, 2))) == "√(√2)"
   expect pool.show(pool.sqrt(pool.neg(pool.integer(Int.min_value())))) == "√9223372036854775808"
 }
 
 test "brackets are shown only where the value needs them" {
   var pool = Pool.new()
-  (a, b, c) = (pool.root(2), pool.root(3), pool.root(5))
+  (a, b, c) = (root(edit pool, 2), root(edit pool, 3), root(edit pool, 5))
   expect pool.show(pool.sub(pool.sub(a, b), c)) == "√2 - √3 - √5"
   expect pool.show(pool.sub(a, pool.sub(b, c))) == "√2 - (√3 - √5)"
   expect pool.show(pool.div(a, pool.mul(b, c))) == "√2/(√3*√5)"
@@ -786,16 +753,16 @@ test "brackets are shown only where the value needs them" {
 
 test "a fraction comes first, unless it only divides" {
   var pool = Pool.new()
-  expect pool.show(pool.div(pool.add(pool.integer(1), pool.root(5)), pool.integer(2)))
+  expect pool.show(pool.div(pool.add(pool.integer(1), root(edit pool, 5)), pool.integer(2)))
     == "(1 + √5)/2"
-  expect pool.show(pool.add(pool.root(2), pool.integer(-3))) == "-3 + √2"
-  expect pool.show(pool.mul(pool.root(2), pool.fraction(2, 3))) == "2/3*√2"
-  expect pool.show(pool.div(pool.root(2), pool.integer(-3))) == "-√2/3"
+  expect pool.show(pool.add(root(edit pool, 2), pool.integer(-3))) == "-3 + √2"
+  expect pool.show(pool.mul(root(edit pool, 2), pool.fraction(2, 3))) == "2/3*√2"
+  expect pool.show(pool.div(root(edit pool, 2), pool.integer(-3))) == "-√2/3"
 }
 
 test "a minus sign moves to the front of its term, and two of them cancel" {
   var pool = Pool.new()
-  (a, b, c) = (pool.root(2), pool.root(3), pool.root(5))
+  (a, b, c) = (root(edit pool, 2), root(edit pool, 3), root(edit pool, 5))
   expect pool.show(pool.add(a, pool.neg(b))) == "√2 - √3"
   expect pool.show(pool.sub(a, pool.integer(-3))) == "√2 + 3"
   expect pool.show(pool.add(a, pool.mul(b, pool.integer(-3)))) == "√2 - 3*√3"
@@ -808,28 +775,28 @@ test "a minus sign moves to the front of its term, and two of them cancel" {
 
 test "showing doesn't simplify, in either kind of pool" {
   var pool = Pool.new(simplifying: each(false, true))
-  nested = pool.sqrt(pool.add(pool.integer(5), pool.root(24)))
-  zero = pool.sub(pool.sub(nested, pool.root(2)), pool.root(3))
+  nested = pool.sqrt(pool.add(pool.integer(5), root(edit pool, 24)))
+  zero = pool.sub(pool.sub(nested, root(edit pool, 2)), root(edit pool, 3))
   expect pool.show(zero) == "√(5 + √24) - √2 - √3" and pool.show(pool.simplify(zero)) == "0"
 
-  root = pool.sqrt(pool.sub(pool.integer(3), pool.root(8)))
-  half = pool.div(pool.sub(root, pool.root(2)), pool.integer(2))
+  radical = pool.sqrt(pool.sub(pool.integer(3), root(edit pool, 8)))
+  half = pool.div(pool.sub(radical, root(edit pool, 2)), pool.integer(2))
   expect pool.show(pool.simplify(half)) == "-1/2"
   expect pool.show(half) == "(√(3 - √8) - √2)/2"
 }
 
 test "a part that was found to be zero shows as 0" {
   var pool = Pool.new()
-  zero = pool.disguised_zero()
-  x = pool.sub(pool.root(7), zero)
+  zero = disguised_zero(edit pool)
+  x = pool.sub(root(edit pool, 7), zero)
   expect pool.sign(zero) == :zero
   expect pool.show(zero) == "0" and pool.show(x) == "√7 - 0"
 }
 
 test "showing needs no precision" {
   var pool = Pool.new()
-  root = pool.sqrt(pool.big_integer(big.Integer.from_int(10).pow(40).add_int(1)))
-  x = pool.sub(root, pool.ten_to(20))
+  radical = pool.sqrt(pool.big_integer(big.Integer.from_int(10).pow(40).add_int(1)))
+  x = pool.sub(radical, ten_to(edit pool, 20))
   pool.set_max_bits(1)
   expect pool.show(x) == "√10000000000000000000000000000000000000001 - 100000000000000000000"
 
@@ -837,16 +804,16 @@ test "showing needs no precision" {
   expect pool.sign(x) == :positive
 }
 
-fn Pool.reads_as(edit self, text: Str, x: Number) -> Bool {
-  value = reader.value_of(edit self, text) catch :negative_root { return false }
-  order = @compare(value, x)
+fn reads_as(edit pool: Pool, text: Str, x: Number) -> Bool {
+  value = reader.value_of(edit pool, text) catch :negative_root { return false }
+  order = pool.compare(value, x)
   expect order != :undecided
   order == :equal
 }
 
-fn Pool.check_text(edit self, x: Number) {
-  text = @show(x)
-  expect @reads_as(text, x)
+fn check_text(edit pool: Pool, x: Number) {
+  text = pool.show(x)
+  expect reads_as(edit pool, text, x)
   for clash in ["+ -", "- -", "--", "*-", "/-"] { expect not text.contains(clash) }
 }
 
@@ -854,45 +821,48 @@ test "a text has its number's value, before and after zeros are found or it's si
   seed: u64,
 ) {
   var pool = Pool.new(simplifying: true)
-  numbers = pool.build(samples.generate(seed))
-  for x in numbers { pool.check_text(x) }
+  numbers = build(edit pool, samples.generate(seed))
+  for x in numbers { check_text(edit pool, x) }
 
   last = numbers[numbers.size - 1]
   for x in numbers {
     difference = pool.sub(x, last)
     built_on_it = pool.sub(pool.neg(difference), pool.mul(difference, x))
     _ = pool.sign(difference)
-    pool.check_text(built_on_it)
-    pool.check_text(pool.simplify(x))
+    check_text(edit pool, built_on_it)
+    check_text(edit pool, pool.simplify(x))
   }
 }
 
 // Its constants are unrelated, so two ways to group it don't have the same value by chance.
-fn Pool.random_tree(edit self, edit rng: random.Rng, leaves: Int) -> Number fails Problem {
+fn random_tree(edit pool: Pool, edit rng: random.Rng, leaves: Int) -> Number fails Problem {
   x = if leaves == 1 {
     (p, q) = (2 + rng.below(1 << 40), 2 + rng.below(1 << 40))
     match rng.below(6) {
-      0 => @integer(p)
-      1 => @fraction(1, q)
-      2 => @fraction(p, q)
-      3 => @big_integer(big.Integer.from_int(p).shl(64).add_int(q).mul_int(2 * rng.below(2) - 1))
-      else => @root(p)
+      0 => pool.integer(p)
+      1 => pool.fraction(1, q)
+      2 => pool.fraction(p, q)
+      3 => pool.big_integer(
+        big.Integer.from_int(p).shl(64).add_int(q).mul_int(2 * rng.below(2) - 1)
+      )
+      else => root(edit pool, p)
     }
   } else {
     left = 1 + rng.below(leaves - 1)
-    (a, b) = (@random_tree(edit rng, left), @random_tree(edit rng, leaves - left))
+    (a, b) =
+      (random_tree(edit pool, edit rng, left), random_tree(edit pool, edit rng, leaves - left))
     match rng.below(4) {
-      0 => @add(a, b)
-      1 => @sub(a, b)
-      2 => @mul(a, b)
-      else => @div(a, b)
+      0 => pool.add(a, b)
+      1 => pool.sub(a, b)
+      2 => pool.mul(a, b)
+      else => pool.div(a, b)
     }
   }
 
   match rng.below(8) {
-    0 | 1 => @neg(x)
-    2 => @neg(@neg(x))
-    3 => @sqrt(if @sign(x) == :negative { @neg(x) } else { x })
+    0 | 1 => pool.neg(x)
+    2 => pool.neg(pool.neg(x))
+    3 => pool.sqrt(if pool.sign(x) == :negative { pool.neg(x) } else { x })
     else => x
   }
 }
@@ -900,8 +870,8 @@ fn Pool.random_tree(edit self, edit rng: random.Rng, leaves: Int) -> Number fail
 test "a text has its number's value, and loses it without any pair of its brackets" (seed: u64) {
   var rng = random.new(seed), pool = Pool.new(simplifying: true)
   for leaves in 1..=6 {
-    x = pool.random_tree(edit rng, leaves)
-    pool.check_text(x)
+    x = random_tree(edit pool, edit rng, leaves)
+    check_text(edit pool, x)
 
     text = pool.show(x)
     var opened = List<Int>()
@@ -913,7 +883,7 @@ test "a text has its number's value, and loses it without any pair of its bracke
       if before.ends_with("√") {
         expect not inside.bytes.all(c => c.is_digit())
       } else {
-        expect not pool.reads_as("{before}{inside}{after}", x)
+        expect not reads_as(edit pool, "{before}{inside}{after}", x)
       }
     }
   }
@@ -921,7 +891,7 @@ test "a text has its number's value, and loses it without any pair of its bracke
 
 test "showing changes no later answer, and the limit changes no text" (seed: u64, limit: u8) {
   var pool = Pool.new(simplifying: each(false, true))
-  numbers = pool.build(samples.generate(seed))
+  numbers = build(edit pool, samples.generate(seed))
   texts = numbers.map(x => pool.show(x))
   pool.set_max_bits(Int(limit) + 1)
 
@@ -936,7 +906,10 @@ test "showing changes no later answer, and the limit changes no text" (seed: u64
 
 test "a shared part is named only if it has more than 60 characters" {
   var pool = Pool.new()
-  (short, long) = (pool.add(pool.root(2), pool.ten_to(54)), pool.add(pool.root(2), pool.ten_to(55)))
+  (short, long) = (
+    pool.add(root(edit pool, 2), ten_to(edit pool, 54)),
+    pool.add(root(edit pool, 2), ten_to(edit pool, 55)),
+  )
   (short_text, long_text) = (pool.show(short), pool.show(long))
   expect short_text.char_count() == 60 and long_text.char_count() == 61
   expect pool.show(pool.mul(short, short)) == "({short_text})*({short_text})"
@@ -946,26 +919,31 @@ test "a shared part is named only if it has more than 60 characters" {
 
 test "a name has brackets only under a root, and stands for its part's negation too" {
   var pool = Pool.new()
-  (large, root) = (pool.ten_to(60), pool.root(2))
-  x = each(large, pool.sub(root, pool.neg(large)), pool.div(large, root))
+  (large, radical) = (ten_to(edit pool, 60), root(edit pool, 2))
+  x = each(large, pool.sub(radical, pool.neg(large)), pool.div(large, radical))
   definition = "where t1 = {pool.show(x)}"
   expect pool.show(pool.div(pool.sqrt(x), x)) == "√(t1)/t1 {definition}"
-  expect pool.show(pool.sub(pool.sub(pool.root(3), x), pool.neg(x))) == "√3 - t1 + t1 {definition}"
+  expect pool.show(pool.sub(pool.sub(root(edit pool, 3), x), pool.neg(x)))
+    == "√3 - t1 + t1 {definition}"
 }
 
 test "squaring again and again doesn't double the text" {
   var pool = Pool.new()
-  x = pool.surd(1, 1, 2)
+  x = surd(edit pool, 1, 1, 2)
   (first, second) = (["(1 + √2)"; 8].join("*"), ["t1"; 32].join("*"))
-  expect pool.show(pool.squared(x, 9)) == "t2*t2 where t1 = {first}, t2 = {second}"
-  expect pool.show(pool.squared(x, 1000)).size < 40_000
+  expect pool.show(squared(edit pool, x, 9)) == "t2*t2 where t1 = {first}, t2 = {second}"
+  expect pool.show(squared(edit pool, x, 1000)).size < 40_000
 }
 
 test "however parts are shared, a text has its number's value and grows only with the pool" (
   seed: u64,
 ) {
   var rng = random.new(seed), pool = Pool.new(simplifying: true)
-  var numbers: List<Number> = [pool.root(2), pool.surd(-1, 1, 3), pool.neg(pool.ten_to(60))]
+  var numbers: List<Number> = [
+    root(edit pool, 2),
+    surd(edit pool, -1, 1, 3),
+    pool.neg(ten_to(edit pool, 60)),
+  ]
   for _ in 0..100 {
     // Only sums take two late numbers, which keeps the values small enough to compare.
     (a, b) = (numbers[numbers.size - 1], numbers[numbers.size - 1 - rng.below(3)])
@@ -982,26 +960,30 @@ test "however parts are shared, a text has its number's value and grows only wit
 
   x = numbers[numbers.size - 1]
   expect pool.show(x).char_count() <= 150 * pool.size()
-  pool.check_text(x)
+  check_text(edit pool, x)
 }
 
 // The attempt on x fails at a part that has found roots, and then estimates answer the question.
 test "the roots of an attempt's finished parts outlive a question that estimates answer" {
   var pool = Pool.new(1000, simplifying: true)
   powers = [2, 3].map(n => {
-    pool.squared(pool.add(pool.integer(1), pool.div(pool.root(n), pool.integer(1 << 50))), 4)
+    squared(
+      edit pool,
+      pool.add(pool.integer(1), pool.div(root(edit pool, n), pool.integer(1 << 50))),
+      4,
+    )
   })
 
   x = pool.mul(powers[0], powers[1])
-  expect pool.compare(pool.add(x, pool.two_to_minus(600)), x) == :greater
-  expect pool.to_fraction(pool.mul(pool.root(2), pool.root(3))) == :irrational
-  expect pool.to_fraction(pool.mul(pool.root(2), pool.root(8))) == plain(4, 1)
-  expect pool.to_fraction(pool.mul(pool.root(3), pool.root(12))) == plain(6, 1)
+  expect pool.compare(pool.add(x, two_to_minus(edit pool, 600)), x) == :greater
+  expect pool.to_fraction(pool.mul(root(edit pool, 2), root(edit pool, 3))) == :irrational
+  expect pool.to_fraction(pool.mul(root(edit pool, 2), root(edit pool, 8))) == plain(4, 1)
+  expect pool.to_fraction(pool.mul(root(edit pool, 3), root(edit pool, 12))) == plain(6, 1)
 }
 
 test "a refused root says why, and leaves the pool usable" {
   var pool = Pool.new(simplifying: each(false, true)), message = ""
-  (two, three) = (pool.root(2), pool.root(3))
+  (two, three) = (root(edit pool, 2), root(edit pool, 3))
   _ = pool.sqrt(pool.sub(two, three)) catch problem { message = "{problem}" }
   expect message == "square root of a negative number"
 
@@ -1019,34 +1001,34 @@ test "the least Int can be a numerator or a denominator" {
 
 test "beyond a float's range, a float is infinite or 0, and the sign is still known" {
   var pool = Pool.new(simplifying: each(false, true))
-  expect pool.to_float(pool.mul(pool.ten_to(400), pool.root(2))) == F64.infinity()
+  expect pool.to_float(pool.mul(ten_to(edit pool, 400), root(edit pool, 2))) == F64.infinity()
 
-  tiny = pool.div(pool.root(2), pool.ten_to(400))
+  tiny = pool.div(root(edit pool, 2), ten_to(edit pool, 400))
   expect pool.to_float(tiny) == 0.0 and pool.sign(tiny) == :positive
 }
 
 test "an order is undecided under a lower limit, and is found again under a higher one" {
   var pool = Pool.new(simplifying: each(false, true))
-  above = pool.add(pool.root(2), pool.two_to_minus(2000))
-  expect pool.compare(above, pool.root(2)) == :greater
+  above = pool.add(root(edit pool, 2), two_to_minus(edit pool, 2000))
+  expect pool.compare(above, root(edit pool, 2)) == :greater
   pool.set_max_bits(100)
-  expect pool.compare(above, pool.root(2)) == :undecided
+  expect pool.compare(above, root(edit pool, 2)) == :undecided
   pool.set_max_bits(3000)
-  expect pool.compare(above, pool.root(2)) == :greater
+  expect pool.compare(above, root(edit pool, 2)) == :greater
 }
 
 test "only a number's own roots count in simplifying it" {
   var pool = Pool.new(simplifying: each(false, true))
-  _ = pool.simplify(pool.add(pool.root(2), pool.root(3)))
-  expect pool.show(pool.simplify(pool.root(6))) == "√6"
-  expect pool.show(pool.simplify(pool.root(8))) == "2*√2"
+  _ = pool.simplify(pool.add(root(edit pool, 2), root(edit pool, 3)))
+  expect pool.show(pool.simplify(root(edit pool, 6))) == "√6"
+  expect pool.show(pool.simplify(root(edit pool, 8))) == "2*√2"
 }
 
 test "brackets go by the operations, and stay around a part that was found to be zero" {
   var pool = Pool.new(simplifying: each(false, true))
-  zero = pool.sub(pool.mul(pool.root(2), pool.root(3)), pool.root(6))
-  difference = pool.sub(pool.root(2), pool.sub(pool.root(3), zero))
-  sum = pool.sub(pool.root(2), pool.add(pool.root(3), zero))
+  zero = pool.sub(pool.mul(root(edit pool, 2), root(edit pool, 3)), root(edit pool, 6))
+  difference = pool.sub(root(edit pool, 2), pool.sub(root(edit pool, 3), zero))
+  sum = pool.sub(root(edit pool, 2), pool.add(root(edit pool, 3), zero))
   expect pool.sign(zero) == :zero
   expect pool.show(difference) == "√2 - (√3 - 0)" and pool.show(sum) == "√2 - (0 + √3)"
 }

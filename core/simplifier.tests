@@ -26,6 +26,12 @@ fn Simplifier.must(edit self, edit graph: Graph, id: Id) -> Id {
   @simplify(edit graph, id) else panic("it's small enough")
 }
 
+// Adds the roots of the first few primes to x.
+fn plus_roots(edit graph: Graph, take x: Id, count: Size) -> Id {
+  for p in [2, 3, 5, 7, 11, 13, 17][..count] { x = graph.add(x, graph.sqrt(graph.integer(p))) }
+  x
+}
+
 fn roots_in(graph: Graph, id: Id) -> List<Id> {
   schedule.of(graph, id, _ => false).order.filter(part => graph.op(part) is :sqrt(_))
 }
@@ -118,8 +124,8 @@ test "constructions that take turns in a full cache don't redo their steps, or a
 
 // Returns the running totals of ten ones, each of which takes a third of the terms for 8,000 bits.
 fn costly_totals(edit graph: Graph) -> List<Id> {
-  var s = graph.integer(0), total = graph.integer(0), totals = List<Id>()
-  for p in [2, 3, 5, 7, 11, 13, 17] { s = graph.add(s, graph.sqrt(graph.integer(p))) }
+  s = plus_roots(edit graph, graph.integer(0), 7)
+  var total = graph.integer(0), totals = List<Id>()
   for k in 1..=10 {
     t = graph.add(s, graph.integer(k))
     total = graph.add(total, graph.mul(graph.div(graph.integer(1), t), t))
@@ -156,8 +162,7 @@ test "a number that was simplified a step at a time still is, after giving up em
 
 test "an attempt in short turns ends just as one that's never paused does" (limit: u16) {
   var graph = Graph.new()
-  var t = graph.integer(1)
-  for p in [2, 3, 5, 7, 11, 13] { t = graph.add(t, graph.sqrt(graph.integer(p))) }
+  t = plus_roots(edit graph, graph.integer(1), 6)
   x = graph.sqrt(graph.mul(t, t))
 
   var steady = Simplifier.new(1000 + limit % 6000)
