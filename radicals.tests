@@ -6,6 +6,7 @@ import ./core/close_calls
 import ./core/model
 import ./core/samples
 import ./reader
+import ./tests/asking { Question, ask }
 import ./tests/helpers { build, disguised_zero, is_next_to, plain, power, surd, ten_to }
 
 fn order_of(sign: Int) -> Order {
@@ -434,26 +435,12 @@ fn deep_zero(edit pool: Pool) -> Number {
   total
 }
 
-type Question = sign | compare | div | sqrt | to_float
-
-fn finds_zero(edit pool: Pool, question: Question, x: Number) -> Bool {
-  match question {
-    :sign => pool.sign(x) == :zero
-    :compare => pool.compare(pool.add(x, root(edit pool, 3)), root(edit pool, 3)) == :equal
-    :div => {
-      _ = pool.div(pool.integer(1), x) catch problem { return problem == :division_by_zero }
-      false
-    }
-    :sqrt => (pool.sqrt(x) catch _ { return false }) == pool.integer(0)
-    :to_float => pool.to_float(x) == 0.0
-  }
-}
-
 test "only a simplifying pool settles a deep zero by itself, even after its limit is changed" {
   simplifying = each(false, true)
   var pool = if simplifying { Pool.new(simplifying: true) } else { Pool.new() }
   pool.set_max_bits(1000)
-  expect finds_zero(edit pool, each(Question.all), deep_zero(edit pool)) == simplifying
+  question: Question = each(:sign, :compare(3), :div, :sqrt, :to_float)
+  expect (ask(edit pool, question, deep_zero(edit pool)) == :zero) == simplifying
 }
 
 test "a simplifying pool decides all that an ordinary one does, and the same way" (
@@ -514,10 +501,8 @@ fn costly_parts(edit pool: Pool, edit rng: random.Rng) -> List<Number> {
   ]
 }
 
-// Returns x's sign or its fraction, or none if that's undecided.
-fn answer(edit pool: Pool, x: Number, is_sign: Bool) -> Text? {
-  answer = if is_sign { "{pool.sign(x)}" } else { "{pool.to_fraction(x)}" }
-  if answer.contains("undecided") { none } else { answer }
+fn sign_or_fraction(edit rng: random.Rng) -> Question {
+  if rng.below(2) == 0 { :sign } else { :to_fraction }
 }
 
 test "giving up on a number costs no answer about its parts, in any order" (seed: u64) {
@@ -525,16 +510,17 @@ test "giving up on a number costs no answer about its parts, in any order" (seed
   var pool = Pool.new(500 + rng.below(1500), rng.below(2) == 0)
   parts = costly_parts(edit pool, edit rng)
   var unasked = copy pool
-  if answer(edit pool, parts[parts.size - 1], rng.below(2) == 0) is not none { return }
+  if ask(edit pool, sign_or_fraction(edit rng), parts[parts.size - 1]) != :undecided { return }
 
   for at in 0..3 * parts.size {
     x = parts[if at / parts.size == 1 { at % parts.size } else { rng.below(parts.size) }]
     if x == parts[parts.size - 1] { continue }
 
     var trial = copy unasked
-    is_sign = rng.below(2) == 0
-    expected = answer(edit trial, x, is_sign) else continue
-    expect answer(edit pool, x, is_sign) == expected
+    question = sign_or_fraction(edit rng)
+    expected = ask(edit trial, question, x)
+    if expected is :undecided { continue }
+    expect ask(edit pool, question, x) == expected
     unasked = trial
   }
 }
@@ -565,7 +551,7 @@ test "a costly zero is found, whether or not the fraction of one more was asked 
     expect fraction == plain(1, 1) or fraction == :undecided
   }
 
-  expect finds_zero(edit pool, question, x)
+  expect ask(edit pool, question, x) == :zero
 }
 
 test "with terms to spare, one more than a costly zero is 1, and the zero is then found" {
@@ -600,29 +586,14 @@ fn costly_zeros(edit pool: Pool, edit rng: random.Rng) -> List<Number> {
   parts
 }
 
-type Query = sign | compare | div | to_float | to_fraction
-
-fn decides(edit pool: Pool, query: Query, x: Number) -> Bool {
-  match query {
-    :sign => pool.sign(x) != :undecided
-    :compare => pool.compare(pool.add(x, pool.integer(1)), pool.integer(1)) != :undecided
-    :div => {
-      _ = pool.div(pool.integer(1), x) catch problem { return problem != :undecided }
-      true
-    }
-    :to_float => pool.to_float(x) is not none
-    :to_fraction => pool.to_fraction(x) != :undecided
-  }
-}
-
-// Returns a limit at which all the queries are decided, though they aren't with one bit less.
-fn tight_limit(pool: Pool, queries: [(Query, Number)]) -> Int {
+// Returns a limit at which all the questions are decided, though they aren't with one bit less.
+fn tight_limit(pool: Pool, questions: [(Question, Number)]) -> Int {
   var low = 64, high = 16_384
   while high - low > 1 {
     var trial = copy pool
     middle = (low + high) / 2
     trial.set_max_bits(middle)
-    if queries.all(((query, x)) => decides(edit trial, query, x)) {
+    if questions.all(((question, x)) => ask(edit trial, question, x) != :undecided) {
       high = middle
     } else {
       low = middle
@@ -641,16 +612,17 @@ test "giving up costs no kind of answer about a part, even with nothing to spare
 
   (x, others) = (parts[parts.size - 1], costly_zeros(edit pool, edit rng))
   whole = pool.sub(x, others[others.size - 1])
-  queries = List.filled_by(1 + rng.below(4), _ => {
-    query = Query.all[rng.below(Query.all.size)]
-    (query, if rng.below(2) == 0 { x } else { parts[rng.below(parts.size)] })
+  kinds: List<Question> = [:sign, :compare(1), :div, :to_float, :to_fraction]
+  questions = List.filled_by(1 + rng.below(4), _ => {
+    question = kinds[rng.below(kinds.size)]
+    (question, if rng.below(2) == 0 { x } else { parts[rng.below(parts.size)] })
   })
 
-  pool.set_max_bits(tight_limit(pool, queries))
-  for first in Query.all {
+  pool.set_max_bits(tight_limit(pool, questions))
+  for first in kinds {
     var asked = copy pool
-    if decides(edit asked, first, whole) { continue }
-    for (query, part) in queries { expect decides(edit asked, query, part) }
+    if ask(edit asked, first, whole) != :undecided { continue }
+    for (question, part) in questions { expect ask(edit asked, question, part) != :undecided }
   }
 }
 
@@ -664,7 +636,7 @@ test "a part that fits once another has found its roots still does, after giving
   (gap, product) = (pool.neg(pool.sub(up, down)), pool.mul(up, down))
   part = pool.add(gap, product)
   whole = pool.add(pool.neg(pool.neg(pool.neg(product))), part)
-  pool.set_max_bits(tight_limit(pool, [(Query.to_fraction, part)]))
+  pool.set_max_bits(tight_limit(pool, [(Question.to_fraction, part)]))
   expect pool.to_fraction(whole) == :undecided and pool.to_fraction(part) == :irrational
 }
 
