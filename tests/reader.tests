@@ -1,7 +1,7 @@
 // Reads a formula as README.md says to, for the tests of `show`. It shares no code with the writer.
 
 import big
-import ./radicals { Number, Pool }
+import radicals { Number, Pool }
 
 type Reader { rest: Str, named: List<Number> = [] }
 
