@@ -215,11 +215,8 @@ test "a number that's simplified when it's asked about first still is, after any
 test "the roots of an attempt's finished parts outlive a question that estimates answer" {
   var pool = Pool.new(1000, simplifying: true)
   powers = [2, 3].map(n => {
-    squared(
-      edit pool,
-      pool.add(pool.integer(1), pool.div(root(edit pool, n), pool.integer(1 << 50))),
-      4,
-    )
+    small = pool.div(root(edit pool, n), pool.integer(1 << 50))
+    squared(edit pool, pool.add(pool.integer(1), small), 4)
   })
 
   x = pool.mul(powers[0], powers[1])
