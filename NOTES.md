@@ -18,31 +18,16 @@
 15. Two constructions that share only constants take at most a few times as long in one simplifying pool as in two, in whatever order I ask about them.
 
 ## Other rules
-- The caller sets the precision limit, and the default is 2^20 bits.
-- A division or a root is refused as undecided if the sign that it needs is undecided, so every number that exists has a value.
-- An ordinary pool may work out the bound afresh for each number that looks like zero.
-- Input is taken not to be hostile.
-- The precision limit applies on both sides of the point. If floats don't settle a question, and it involves a value of more than about 2^max_bits, it's undecided.
-- The limit bounds the size of each value, and not the time, which also grows with the number of parts.
-- A pool remembers the zeros that it has proved. So a question that was undecided may be decided later at the same limit, and one that was answered zero or equal keeps that answer at any limit.
-- Any other sign or order is worked out again each time. It's never contradicted, but may become undecided, as under a lower limit.
-- The root of a number that's exactly zero is 0, however the zero was disguised. Zero divided by zero is a division by zero.
+- A pool remembers the zeros that it has proved. So zero or equal keeps that answer at any limit, and a question that was undecided may be decided later at the same limit. Any other sign or order is worked out again each time. It's never contradicted, but may become undecided, as under a lower limit.
+- The root of a number that's exactly zero is 0, however the zero was disguised, and zero divided by zero is a division by zero.
 - A refused division or root leaves the pool and its numbers usable.
-- Numbers have no `==`, since it would compare how they were built and not their values.
-- `to_float` gives an infinity for a value beyond a float's range.
-- `to_float` may give either neighbor of a value that's almost halfway between two floats. So equal numbers, or one number that's asked about twice, can get different floats.
-- A simplified number belongs to the same pool, and the original stays usable. One whose value is a fraction comes back as that plain fraction.
-- A number's fraction is in lowest terms, with a positive denominator, and zero is 0/1.
-- Simplifying is undecided if it would need an integer of more than about as many bits as the limit, or too many terms. At the default limit, giving up takes seconds and less than 1 GB, and leaves the pool usable.
-- Simplifying does a shared part once, works at any depth, and doesn't redo the earlier steps of a construction whose values stay simple.
-- A pool is a simplifying one only if it was made so, and changing the limit keeps that. It handles a number that's too large to simplify as an ordinary pool would.
-- Where nothing is zero or equal, a simplifying pool's questions take at most a few times as long in all as an ordinary pool's.
+- `to_float` gives an infinity for a value beyond a float's range, and may give either neighbor of a value that's almost halfway between two floats. So equal numbers, or one number that's asked about twice, can get different floats.
+- A number's fraction has a positive denominator, and zero is 0/1.
+- A simplified number belongs to the same pool, and the original stays usable.
+- Only a number's own roots count in simplifying it, and not the pool's others. Where several would do, as any two of √2, √3 and √6 would, it isn't promised which stay. So two equal numbers may simplify to different expressions, unless they're fractions.
+- A question about a construction's latest step usually works out only the new parts. Simplifying doesn't redo the earlier steps of one whose values stay simple.
+- The limit on terms counts work, and is the same for a sign or a float as for a fraction. So a long run of steps on large integers can be undecided though each fits the limit, as 100,000 rotations by a 3-4-5 angle are. But a part that an earlier, answered question needed counts against that question. So a simplifying pool that put off those steps' simplifying, while it answered their signs, does it all when it's needed, however long that takes.
 - A number that was given up on as too large to simplify stays so until `set_max_bits` is called, unless its sign is found to be zero. If one part was too large by itself, a zero among the parts that weren't finished does that too. What was built on the number stays too large with it, even if the large part cancels.
+- For rule 14, the pool's own parts include what answers leave in it: simplified numbers, the roots that were found for them, and the latest form. An estimate of a plain fraction isn't held, and a term that several forms share may count for each. `show` takes memory in step with the number's parts.
 - For rule 15, a small shared part such as 2 - √2 counts as a constant too, once the constructions have some hundreds of parts.
-- Two equal numbers may simplify to different expressions, unless they're fractions.
-- Only a number's own roots count in simplifying it, and not the pool's others. Where several would do, as any two of √2, √3 and √6 would, it isn't promised which stay.
-- The rule for terms counts work. So a long run of steps on large integers can be undecided though each fits the limit, as 100,000 rotations by a 3-4-5 angle are. But a simplifying pool that put off those steps' simplifying, while it answered their signs, does it all when it's needed, however long that takes.
-- Any number can be shown, at any depth and any limit, and showing never simplifies it.
-- Whether brackets are needed goes by the operations, and not by the operands' values. So `√2 - (0 + √3)` keeps them.
-- A number's text can change once one of its parts is found to be zero, and can depend on the order in which the pool met its parts.
-- To keep rule 6, a part that's used more than once and takes more than 60 characters is shown once, under a name. That goes for a long integer too.
+- A number's text can change once one of its parts is found to be zero, and can depend on the order in which the pool met its parts. Its brackets go by the operations, and not by the operands' values, so `√2 - (0 + √3)` keeps them.
