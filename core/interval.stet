@@ -144,7 +144,7 @@ pub fn Interval.div(self, divisor: Interval) -> Interval {
       // x/y is between the quotients of x's two ends, and each of those is between two corners.
       quotient_is_between(@low, x, @high, y)
       inverse_is_between(divisor.low, y, divisor.high, @low)
-      inverse_is_between(divisor.low, y, divisor.high, @high)
+      inverse_is_between(divisor.low, y, divisor.high, @high)  // The same goes for the other end.
     }
   }
 
